@@ -1,0 +1,47 @@
+import ./samples { even_layout }
+
+expect welcome(even_layout(3), 1) == "welcome 3 20000 4000 1500 3000 6000 6500"
+
+test "a reading gives the level, each end and any boat" {
+  expect parse_report("reading 7 3000 shut open 0 ajar shut 6000 Kate up 800") == Report {
+    serial: 7,
+    reading: Reading {
+      level: 3_000,
+      below: End { gate: :shut, paddle: :open, beyond: 0 },
+      above: End { gate: :ajar, paddle: :shut, beyond: 6_000 },
+      boat: Boat { name: "Kate", heading: :up, draft: 800 },
+    },
+  }
+}
+
+test "a paddle order gives its floor and then its ceiling" {
+  order = Order { gate: 2, action: :open_paddle(Cutoffs { floor: 5_980, ceiling: 6_020 }) }
+  expect Command.order(7, order).line() == "order 7 open-paddle 2 5980 6020"
+}
+
+test "a damaged reading is refused, and is never taken for an empty chamber" {
+  expect parse_report(
+    each(
+      "",
+      "reading 7 3000 shut shut 0 shut shut",
+      "reading 7 3000 shut shut 0 shut shut 6000 Kate up",
+      "reading 7 3000 shut shut 0 shut shut 6000 Kate up 0",
+      "reading 7 3000 shut shut 0 shut shut 6000 Ka\u{1b}te up 800",
+      "reading 7 3000 shut ajar 0 shut shut 6000",
+      "reading 7 10000001 shut shut 0 shut shut 6000",
+    )
+  ) is none
+}
+
+test "a damaged command is refused" {
+  expect parse_command(each("order", "order 7", "order 7 open-paddle 2 5980", "order 7 wave 0"))
+    is none
+}
+
+test "a report reads back as it was written" (report: Report) {
+  expect parse_report(report.line()) == report
+}
+
+test "a command reads back as it was written" (command: Command) {
+  expect parse_command(command.line()) == command
+}
