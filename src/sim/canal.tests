@@ -1,0 +1,80 @@
+import /share/layout { Dimensions }
+import /share/samples { even_layout, layout_of, usual }
+import /share/wire { Action }
+
+const kate = Boat { name: "Kate", heading: :up, draft: 800 }
+const uncut: Action = :open_paddle(Cutoffs { floor: -99_000, ceiling: 99_000 })
+
+// Carries out each order, and gives it time to finish.
+fn Canal.work(edit self, orders: [(Int, Action)]) {
+  for (gate, action) in orders {
+    @carry_out(Order { gate, action })
+    @advance(1h)
+  }
+}
+
+fn Canal.gauges(self) -> List<Int> { @levels.map(level => Int(gauge(level))) }
+
+test "two chambers meet at the level that their areas give, and the paddle drops" {
+  var canal = Canal(layout_of([Dimensions { ..usual, length_mm: 40_000 }, usual]))
+  canal.work([(2, uncut), (1, uncut)])
+  expect canal.gauges() == [2_000, 2_000]
+  expect canal.sense(0).above.paddle is :shut
+}
+
+test "a paddle drops at its floor or its ceiling, whichever comes first" {
+  (floor, ceiling, levels) = each((5_000, 3_000, [1_000, 5_000]), (3_000, 400, [400, 5_600]))
+  var canal = Canal(even_layout(2))
+  canal.work([(2, uncut), (1, :open_paddle(Cutoffs { floor, ceiling }))])
+  expect canal.gauges() == levels
+}
+
+test "a chamber fills in about two minutes, quickly at first" {
+  var canal = Canal(even_layout(1))
+  canal.carry_out(Order { gate: 1, action: uncut })
+  canal.advance(65s)
+  expect canal.gauges() == [2_246]
+  for _ in 0..66 { canal.advance(1s) }
+  expect canal.gauges() == [3_000]
+  expect canal.sense(0).above.paddle is :shut
+}
+
+test "a stop holds the water and the gate, and lets a boat finish its move" {
+  var canal = Canal(even_layout(3))
+  canal.work([(0, :open_gate)])
+  canal.carry_out(Order { gate: 0, action: :wave(kate) })
+  canal.carry_out(Order { gate: 3, action: uncut })
+  canal.advance(10s)
+  levels = canal.gauges()
+  for chamber in 0..3 { canal.stop(chamber) }
+  canal.advance(1h)
+  expect canal.gauges() == levels
+  expect canal.sense(0).boat == kate
+
+  canal.carry_out(Order { gate: 0, action: :shut_gate })
+  canal.advance(10s)
+  canal.stop(0)
+  canal.advance(1h)
+  expect canal.sense(0).below.gate is :ajar
+  expect canal.mishap is none
+}
+
+test "each kind of mishap is noticed" {
+  entry: List<(Int, Action)> = [(0, :open_gate), (0, :wave(kate))]
+  dave = Boat { ..kate, name: "Dave", heading: :down }
+  cases: List<(List<(Int, Action)>, Mishap)> = [
+    ([(1, :open_gate)], :gate_forced(1)),
+    ([(0, :open_gate), (1, uncut)], :gate_and_paddle_open(0)),
+    ([(2, uncut), (1, uncut), (2, uncut), (1, uncut)], :flooded(0)),
+    (entry + [(0, :shut_gate), (2, uncut), (2, :open_gate), (2, :wave(dave))], :opposed_boats),
+    ([(0, :open_gate), (0, :wave(Boat { ..kate, draft: 1_500 }))], :grounded(0)),
+    ([(0, :wave(kate))], :boat_hit_gate(0)),
+    ([(0, :open_gate), (0, :wave(dave))], :no_such_boat(0)),
+    (entry + [(0, :wave(kate))], :collision(0)),
+  ]
+
+  (orders, mishap) = cases[each(0..cases.size)]
+  var canal = Canal(even_layout(2))
+  canal.work(orders)
+  expect canal.mishap == mishap
+}
