@@ -1,5 +1,6 @@
-// Staircases for tests.
-import ./layout { Dimensions, Layout, Survey }
+// Staircases, boats and readings for tests.
+import ./layout { Dimensions, Layout, Level, Survey }
+import ./wire { Boat, End, Reading }
 
 pub const usual = Dimensions {
   length_mm: 20_000,
@@ -15,3 +16,16 @@ pub fn layout_of(chambers: [Dimensions]) -> Layout {
 
 // A staircase of equal chambers, whose gates open at 0, 3000, 6000 and so on.
 pub fn even_layout(size: Size) -> Layout { layout_of(List.filled(size, usual)) }
+
+pub const kate = Boat { name: "Kate", heading: :up, draft: 800 }
+pub const dave = Boat { name: "Dave", heading: :down, draft: 800 }
+
+// The readings of an empty staircase with everything shut. `levels` has the lower pound, each
+// chamber, and then the upper pound.
+pub fn readings_at(levels: [Level]) -> List<Reading> {
+  List.filled_by(levels.size - 2, chamber => Reading {
+    level: levels[chamber + 1],
+    below: End { gate: :shut, paddle: :shut, beyond: levels[chamber] },
+    above: End { gate: :shut, paddle: :shut, beyond: levels[chamber + 2] },
+  })
+}

@@ -1,8 +1,7 @@
 import /share/layout { Dimensions }
-import /share/samples { even_layout, layout_of, usual }
+import /share/samples { dave, even_layout, kate, layout_of, usual }
 import /share/wire { Action }
 
-const kate = Boat { name: "Kate", heading: :up, draft: 800 }
 const uncut: Action = :open_paddle(Cutoffs { floor: -99_000, ceiling: 99_000 })
 
 // Carries out each order, and gives it time to finish.
@@ -61,7 +60,6 @@ test "a stop holds the water and the gate, and lets a boat finish its move" {
 
 test "each kind of mishap is noticed" {
   entry: List<(Int, Action)> = [(0, :open_gate), (0, :wave(kate))]
-  dave = Boat { ..kate, name: "Dave", heading: :down }
   cases: List<(List<(Int, Action)>, Mishap)> = [
     ([(1, :open_gate)], :gate_forced(1)),
     ([(0, :open_gate), (1, uncut)], :gate_and_paddle_open(0)),

@@ -1,0 +1,157 @@
+// What the server knows of the staircase, and how far that can be trusted.
+//
+// Controllers only speak when polled. Polls are numbered in one series, so a serial number shows
+// whether a reading was asked for after some event, however long it then spent on the network.
+import /share/layout { Layout }
+import /share/wire { End, Reading, Report }
+
+// A reading's age counts from when its poll was sent.
+const reading_lifetime = 1s
+
+pub data Poll { serial: Int, sent_at: MonotonicTime }
+
+// One chamber's controller. `reading` outlasts the connection, as the last that was known, but
+// `answered`, the poll that it answered, doesn't.
+pub data Post {
+  is_online: Bool = false,
+  awaited: Poll? = none,
+  answered: Poll? = none,
+  reading: Reading? = none,
+}
+
+pub type Motion =
+  | ordered      // An order is on its way, or is being carried out.
+  | unexplained  // Something may be moving that this server didn't order.
+  | settled
+
+// What a gate and its paddle have been doing since the poll numbered `after`.
+pub data Activity { motion: Motion, after: Int }
+
+pub type Picture {
+  pub readonly staircase: Layout,
+  pub readonly posts: List<Post>,
+  pub readonly gates: List<Activity>,
+  pub readonly last_serial: Int = 0,
+}
+  claim @posts.size == @staircase.chambers.size and @gates.size == @posts.size + 1
+  claim every post in @posts { was_sent(post.awaited, @last_serial) }
+  claim every post in @posts { was_sent(post.answered, @last_serial) }
+
+spec fn was_sent(poll: Poll?, last_serial: Int) -> Bool {
+  if poll is some(sent) { sent.serial <= last_serial }
+}
+
+pub fn Picture.new(staircase: Layout) -> Picture {
+  Picture {
+    staircase,
+    posts: List.filled(staircase.size(), Post {}),
+    gates: List.filled(staircase.size() + 1, Activity { motion: :unexplained, after: 0 }),
+  }
+}
+
+// Returns false if the chamber already has a controller.
+pub fn Picture.connect(edit self, chamber: Int) -> Bool {
+  claim result == not (old @posts)[chamber].is_online
+  claim if result {
+    @posts[chamber].answered is none and @posts[chamber].awaited is none
+  }
+
+  if @posts[chamber].is_online { return false }
+  @posts[chamber] = Post { is_online: true, reading: @posts[chamber].reading }
+  true
+}
+
+pub fn Picture.disconnect(edit self, chamber: Int) {
+  claim not @posts[chamber].is_online
+  claim @gates == old @gates  // An order that's unaccounted for stays so.
+
+  @posts[chamber] = Post { reading: @posts[chamber].reading }
+}
+
+// Returns the serial number of a new poll, unless the controller is away or still owes an answer.
+pub fn Picture.poll(edit self, chamber: Int, now: MonotonicTime) -> Int? {
+  claim if result is some(serial) {
+    serial > old @last_serial and @posts[chamber].awaited == Poll { serial, sent_at: now }
+  }
+
+  if not @posts[chamber].is_online or @posts[chamber].awaited is not none { return none }
+  @last_serial += 1
+  @posts[chamber].awaited = Poll { serial: @last_serial, sent_at: now }
+  @last_serial
+}
+
+// Returns false, and learns nothing, unless the report answers the poll that's awaited.
+pub fn Picture.record(edit self, chamber: Int, report: Report) -> Bool {
+  claim result == ((old @posts)[chamber].awaited?.serial == report.serial)
+  claim if not result { identical(self, old self) }
+  claim if result { @posts[chamber].answered == (old @posts)[chamber].awaited }
+  claim if result { @posts[chamber].reading == report.reading }
+
+  poll = @posts[chamber].awaited else return false
+  if poll.serial != report.serial { return false }
+  @posts[chamber] = Post { is_online: true, answered: poll, reading: report.reading }
+  for (gate, end) in [(chamber, report.reading.below), (chamber + 1, report.reading.above)] {
+    is_operator = @staircase.operator(gate) == chamber
+    @gates[gate] = @gates[gate].updated(poll.serial, end, is_operator, @last_serial)
+  }
+
+  true
+}
+
+// Only a gate's operator can say that an order is over, since a neighbor that sees nothing moving
+// may have looked before the order arrived.
+fn Activity.updated(self, serial: Int, end: End, is_operator: Bool, last_serial: Int) -> Activity {
+  claim if @motion is not :settled and result.motion is :settled {
+    is_operator
+      and serial > @after
+      and result.after == last_serial
+      and end.paddle is :shut
+      and end.gate is not :swinging | :crossing
+  }
+
+  if serial <= @after { return self }
+  if @motion is :settled {
+    if end.is_still() { self } else { Activity { motion: :unexplained, after: last_serial } }
+  } else {
+    if is_operator and end.is_still() {
+      Activity { motion: :settled, after: last_serial }
+    } else {
+      self
+    }
+  }
+}
+
+pub fn Picture.note_order(edit self, gate: Int) {
+  claim @gates[gate] == Activity { motion: :ordered, after: @last_serial }
+
+  @gates[gate] = Activity { motion: :ordered, after: @last_serial }
+}
+
+// The chamber's reading, if it's recent and came over the connection that's open now.
+pub fn Picture.fresh(self, chamber: Int, now: MonotonicTime) -> read Reading? {
+  post = @posts[chamber]
+  poll = try post.answered
+  if not post.is_online or now - poll.sent_at > reading_lifetime { return none }
+  try post.reading
+}
+
+// The chamber's reading, if it's fresh and was asked for after both of its gates had settled. Such
+// a reading shows the chamber as it is now, and as it will stay until the next order.
+pub fn Picture.confirmed(self, chamber: Int, now: MonotonicTime) -> read Reading? {
+  poll = try @posts[chamber].answered
+  if not @gates[chamber].settled_before(poll) or not @gates[chamber + 1].settled_before(poll) {
+    return none
+  }
+
+  @fresh(chamber, now)
+}
+
+fn Activity.settled_before(self, poll: Poll) -> Bool {
+  @motion is :settled and @after < poll.serial
+}
+
+// The last reading from each chamber, however old, or none until every chamber has sent one.
+pub fn Picture.last_readings(self) -> List<Reading>? {
+  readings = @posts.filter_map(post => post.reading)
+  if readings.size == @posts.size { readings } else { none }
+}
