@@ -1,0 +1,147 @@
+// The safety rules. Everything that's sent to a controller is a Dispatch, and only this module can
+// make one, so a mistake in the planner can hold boats up but can't get past these rules.
+import /share/layout { Layout, keel_clearance, wall_clearance }
+import /share/wire { Boat, Command, Cutoffs, End, Heading, Order, Reading, Report }
+import ./picture { Picture }
+
+// A command for one chamber's controller.
+pub type Dispatch { pub readonly chamber: Int, pub readonly command: Command }
+
+// It starts halted, since an earlier run of the server may have been halted for a reason.
+// `traffic` is the heading of the last boat that was waved through a gate.
+pub type Interlock {
+  pub readonly picture: Picture,
+  pub readonly is_halted: Bool = true,
+  traffic: Heading? = none,
+}
+
+pub fn Interlock.new(staircase: Layout) -> Interlock {
+  claim result.is_halted
+
+  Interlock { picture: Picture(staircase) }
+}
+
+pub fn Interlock.halt(edit self) { @is_halted = true }
+
+pub fn Interlock.resume(edit self) { @is_halted = false }
+
+pub fn Interlock.connect(edit self, chamber: Int) -> Bool { @picture.connect(chamber) }
+
+pub fn Interlock.disconnect(edit self, chamber: Int) { @picture.disconnect(chamber) }
+
+pub fn Interlock.record(edit self, chamber: Int, report: Report) -> Bool {
+  @picture.record(chamber, report)
+}
+
+pub fn Interlock.poll(edit self, chamber: Int, now: MonotonicTime) -> Dispatch? {
+  Dispatch { chamber, command: :poll(try @picture.poll(chamber, now)) }
+}
+
+// Returns the order for sending, or none if it isn't safe now.
+pub fn Interlock.issue(edit self, order: Order, now: MonotonicTime) -> Dispatch? {
+  if not @permits(order, now) { return none }
+  chamber = @picture.staircase.operator(order.gate)
+  basis = @picture.posts[chamber].answered else panic("a confirmed chamber has answered a poll")
+  @picture.note_order(order.gate)
+  if order.action is :wave(boat) { @traffic = boat.heading }
+  Dispatch { chamber, command: :order(basis.serial, order) }
+}
+
+fn Interlock.permits(self, order: Order, now: MonotonicTime) -> Bool {
+  (gate, top) = (order.gate, @picture.staircase.size())
+  if @is_halted or not 0 <= gate <= top { return false }
+
+  // A controller ignores an order unless it relies on its latest reading.
+  if @picture.posts[@picture.staircase.operator(gate)].awaited is not none { return false }
+
+  lower = if gate > 0 { @picture.confirmed(gate - 1, now) } else { none }
+  upper = if gate < top { @picture.confirmed(gate, now) } else { none }
+  if lower is some(below) and upper is some(above) and not agree(below, above) { return false }
+  if order.action is :wave(boat) and not @may_travel(gate, boat.heading, now) { return false }
+
+  (gate == 0 or (lower is some(reading) and @suits(gate - 1, reading, order)))
+    and (gate == top or (upper is some(reading) and @suits(gate, reading, order)))
+}
+
+// Whether two neighbors tell the same story about their levels and the gate between them.
+fn agree(lower: Reading, upper: Reading) -> Bool {
+  lower.above == End { ..upper.below, beyond: upper.level } and upper.below.beyond == lower.level
+}
+
+// Whether an order is safe for one of the chambers beside its gate.
+fn Interlock.suits(self, chamber: Int, reading: Reading, order: Order) -> Bool {
+  is_upper = chamber == order.gate
+  (near, far) = if is_upper {
+    (reading.below, reading.above)
+  } else {
+    (reading.above, reading.below)
+  }
+
+  if near.paddle is :open or far.paddle is :open { return false }
+
+  is_level = reading.level == near.beyond
+  is_sealed = near.gate is :shut and far.gate is :shut
+  match order.action {
+    :open_gate => is_sealed and is_level
+    :shut_gate => near.gate is :open | :ajar
+    :open_paddle(cutoffs) => is_sealed
+      and if is_upper {
+        near.beyond < reading.level and cutoffs.floor >= @least_level(chamber, reading.boat)
+      } else {
+        reading.level < near.beyond and cutoffs.ceiling <= @greatest_level(chamber)
+      }
+    :wave(boat) => {
+      is_source = is_upper == (boat.heading is :down)
+      has_room = reading.boat is none and reading.level >= @least_level(chamber, boat)
+      near.gate is :open and is_level and if is_source { reading.boat == boat } else { has_room }
+    }
+  }
+}
+
+fn Interlock.least_level(self, chamber: Int, boat: Boat?) -> Int {
+  @picture.staircase.chambers[chamber].bed + keel_clearance + (boat?.draft else 0)
+}
+
+fn Interlock.greatest_level(self, chamber: Int) -> Int {
+  @picture.staircase.chambers[chamber].wall - wall_clearance
+}
+
+// A boat that's already inside may always go on, since it was let in with no opposing boat.
+fn Interlock.may_travel(self, gate: Int, heading: Heading, now: MonotonicTime) -> Bool {
+  entrance = if heading is :up { 0 } else { @picture.staircase.size() }
+  gate != entrance or @may_admit(heading, now)
+}
+
+// Readings are taken at different moments, so they can all miss a boat that's changing chambers.
+// That's why the traffic only turns around when everything is confirmed to be still.
+pub fn Interlock.may_admit(self, heading: Heading, now: MonotonicTime) -> Bool {
+  for chamber in 0..@picture.staircase.size() {
+    reading = @picture.fresh(chamber, now) else return false
+    if reading.boat is some(boat) and boat.heading != heading { return false }
+    if @traffic != heading and @picture.confirmed(chamber, now) is none { return false }
+  }
+
+  true
+}
+
+// Returns a stop for the gate's operator, if anything may be moving there that shouldn't be.
+pub fn Interlock.stop_for(self, gate: Int, now: MonotonicTime) -> Dispatch? {
+  must_stop = match @picture.gates[gate].motion {
+    :settled => false
+    :unexplained => true
+    :ordered => @is_halted or not @picture.staircase.beside(gate).all(c => @may_go_on(c, gate, now))
+  }
+
+  if not must_stop { return none }
+  Dispatch { chamber: @picture.staircase.operator(gate), command: :stop }
+}
+
+// Work at a gate goes on while this chamber keeps reporting, and no paddle overruns its cutoffs.
+fn Interlock.may_go_on(self, chamber: Int, gate: Int, now: MonotonicTime) -> Bool {
+  reading = @picture.fresh(chamber, now) else return false
+  if chamber == gate {
+    reading.below.paddle is :shut or reading.level >= @least_level(chamber, reading.boat)
+  } else {
+    reading.above.paddle is :shut or reading.level <= @greatest_level(chamber)
+  }
+}

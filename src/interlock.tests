@@ -1,0 +1,129 @@
+import /share/samples { dave, even_layout, kate, readings_at }
+import /share/wire { Action }
+
+fn Interlock.hear(edit self, readings: [Reading]) {
+  for chamber, reading in readings {
+    poll = @poll(chamber, Clock.monotonic()) else continue
+    :poll(serial) = poll.command else panic("that isn't a poll")
+    expect @record(chamber, Report { serial, reading })
+  }
+}
+
+// A running interlock that has confirmed these readings.
+fn showing(readings: [Reading]) -> Interlock {
+  var interlock = Interlock(even_layout(readings.size))
+  for chamber in 0..readings.size { expect interlock.connect(chamber) }
+  interlock.resume()
+  for _ in 0..2 { interlock.hear(readings) }
+  interlock
+}
+
+fn Interlock.allows(self, gate: Int, action: Action) -> Bool {
+  @permits(Order { gate, action }, Clock.monotonic())
+}
+
+fn Interlock.stops(self, gate: Int) -> Bool { @stop_for(gate, Clock.monotonic()) is not none }
+
+fn paddle(floor: Int, ceiling: Int) -> Action { :open_paddle(Cutoffs { floor, ceiling }) }
+
+// Gates 1 and 3 have equal levels on both sides, and gates 0, 2 and 4 don't.
+fn four_chambers() -> List<Reading> { readings_at([0, 3_000, 3_000, 9_000, 9_000, 12_000]) }
+
+test "a gate opens at equal levels, and not a millimeter apart" {
+  expect showing(readings_at([0, 3_000, 3_000, 6_000])).allows(1, :open_gate)
+  expect not showing(readings_at([0, 3_000, 3_001, 6_000])).allows(1, :open_gate)
+  expect not showing(readings_at([0, 1, 3_000, 6_000])).allows(0, :open_gate)
+  expect not showing(readings_at([0, 0, 5_999, 6_000])).allows(2, :open_gate)
+}
+
+test "a gate stays shut on stale readings, a halt, or neighbors that disagree" {
+  var readings = four_chambers(), interlock = showing(readings)
+  expect interlock.issue(Order { gate: 1, action: :open_gate }, Clock.monotonic() + 2s) is none
+  interlock.halt()
+  expect not interlock.allows(1, :open_gate)
+
+  readings[1].level = 3_500
+  readings[1].below.beyond = 3_500
+  expect not showing(readings).allows(1, :open_gate)
+}
+
+test "a gate stays shut once a paddle of either chamber has been ordered open" {
+  var interlock = showing(four_chambers())
+  order =
+    each(Order { gate: 0, action: paddle(0, 0) }, Order { gate: 2, action: paddle(6_000, 6_000) })
+  expect interlock.issue(order, Clock.monotonic()) is not none
+  expect not interlock.allows(1, :open_gate)
+}
+
+test "a paddle keeps 50 mm of wall above the water, and 100 mm of water under a boat" {
+  var readings = four_chambers()
+  readings[2].boat = kate
+  interlock = showing(readings)
+  expect interlock.allows(2, paddle(5_400, 6_450))
+  expect not interlock.allows(2, paddle(5_399, 6_450))
+  expect not interlock.allows(2, paddle(5_400, 6_451))
+}
+
+test "a paddle stays shut while any gate of its chambers isn't" {
+  var readings = four_chambers()
+  gate = each(1, 3)
+  readings[gate - 1].above.gate = :ajar
+  readings[gate].below.gate = :ajar
+  expect not showing(readings).allows(2, paddle(6_000, 6_000))
+  expect showing(readings).allows(gate, :shut_gate)
+}
+
+test "a boat isn't let in against another, into a full chamber, or past a lost controller" {
+  var readings = readings_at([0, 0, 3_000, 6_000, 9_000])
+  readings[0].below.gate = :open
+  readings[2].boat = Boat { ..kate, name: "Leader" }
+  var interlock = showing(readings)
+  expect interlock.allows(0, :wave(kate))
+  expect not interlock.allows(0, :wave(Boat { ..kate, draft: 1_401 }))
+  interlock.disconnect(2)
+  expect not interlock.allows(0, :wave(kate))
+
+  readings[2].boat = dave
+  expect not showing(readings).allows(0, :wave(kate))
+  readings[2].boat = none
+  readings[0].boat = Boat { ..kate, name: "Leader" }
+  expect not showing(readings).allows(0, :wave(kate))
+}
+
+test "a boat that no reading shows yet keeps out one that's heading the other way" {
+  var readings = readings_at([0, 0, 3_000, 9_000, 9_000])
+  readings[0].below.gate = :open
+  readings[2].above.gate = :open
+  var interlock = showing(readings)
+  expect interlock.allows(3, :wave(dave))
+  expect interlock.issue(Order { gate: 0, action: :wave(kate) }, Clock.monotonic()) is not none
+  expect not interlock.allows(3, :wave(dave))
+}
+
+test "work is stopped by a halt or the loss of either chamber, and not by a distant one" {
+  var interlock = showing(four_chambers())
+  expect interlock.issue(Order { gate: 1, action: :open_gate }, Clock.monotonic()) is not none
+  interlock.disconnect(3)
+  expect not interlock.stops(1)
+  expect interlock.stop_for(1, Clock.monotonic() + 2s) is not none
+
+  match each(0..3) {
+    2 => interlock.halt()
+    chamber => interlock.disconnect(chamber)
+  }
+
+  expect interlock.stops(1)
+}
+
+test "a paddle that overruns its cutoffs is stopped" {
+  var interlock = showing(four_chambers())
+  order = Order { gate: 2, action: paddle(6_000, 6_000) }
+  expect interlock.issue(order, Clock.monotonic()) is not none
+  (lower, upper, is_overrun) =
+    each((5_000, 7_000, false), (6_451, 7_000, true), (4_000, 4_599, true))
+  var readings = readings_at([0, 3_000, lower, upper, 9_000, 12_000])
+  readings[1].above.paddle = :open
+  readings[2].below.paddle = :open
+  interlock.hear(readings)
+  expect interlock.stops(2) == is_overrun
+}
