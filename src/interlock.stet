@@ -3,6 +3,7 @@
 import /share/layout { Layout, keel_clearance, wall_clearance }
 import /share/wire { Boat, Command, Cutoffs, End, Heading, Order, Reading, Report }
 import ./picture { Picture }
+import ./promises
 
 // A command for one chamber's controller.
 pub type Dispatch { pub readonly chamber: Int, pub readonly command: Command }
@@ -14,6 +15,9 @@ pub type Interlock {
   pub readonly is_halted: Bool = true,
   traffic: Heading? = none,
 }
+  claim every method except [resume] {
+    if old @is_halted { @is_halted }
+  }
 
 pub fn Interlock.new(staircase: Layout) -> Interlock {
   claim result.is_halted
@@ -21,7 +25,11 @@ pub fn Interlock.new(staircase: Layout) -> Interlock {
   Interlock { picture: Picture(staircase) }
 }
 
-pub fn Interlock.halt(edit self) { @is_halted = true }
+pub fn Interlock.halt(edit self) {
+  claim @is_halted
+
+  @is_halted = true
+}
 
 pub fn Interlock.resume(edit self) { @is_halted = false }
 
@@ -39,6 +47,42 @@ pub fn Interlock.poll(edit self, chamber: Int, now: MonotonicTime) -> Dispatch? 
 
 // Returns the order for sending, or none if it isn't safe now.
 pub fn Interlock.issue(edit self, order: Order, now: MonotonicTime) -> Dispatch? {
+  spec seen = old @picture
+  spec gate = order.gate
+  claim if result is none { identical(self, old self) }
+  claim if old @is_halted { result is none }
+  claim if result is some(sent) {
+    sent.chamber == min(gate, seen.posts.size - 1)
+      and sent.command is :order(serial, carried)
+      and carried == order
+      and seen.posts[sent.chamber].answered?.serial == serial
+  }
+
+  claim if result is not none {
+    every chamber in 0..seen.posts.size {
+      if chamber == gate - 1 or chamber == gate {
+        promises.is_known(seen, chamber, now) and not promises.is_known(@picture, chamber, now)
+      }
+    }
+  }
+
+  claim if result is not none and order.action is :open_gate { promises.gate_may_open(seen, gate) }
+  claim if result is not none and order.action is :open_paddle(cutoffs) {
+    promises.paddle_may_open(seen, gate, cutoffs)
+  }
+
+  claim if result is not none and order.action is :wave(boat) {
+    promises.boat_may_cross(seen, gate, boat)
+  }
+
+  claim if result is not none
+      and order.action is :wave(boat)
+      and promises.enters(seen, gate, boat) {
+    promises.is_unopposed(seen, boat.heading, now)
+      and @traffic == boat.heading
+      and if old @traffic != boat.heading { promises.is_all_known(seen, now) }
+  }
+
   if not @permits(order, now) { return none }
   chamber = @picture.staircase.operator(order.gate)
   basis = @picture.posts[chamber].answered else panic("a confirmed chamber has answered a poll")
@@ -115,6 +159,9 @@ fn Interlock.may_travel(self, gate: Int, heading: Heading, now: MonotonicTime) -
 // Readings are taken at different moments, so they can all miss a boat that's changing chambers.
 // That's why the traffic only turns around when everything is confirmed to be still.
 pub fn Interlock.may_admit(self, heading: Heading, now: MonotonicTime) -> Bool {
+  claim if result { promises.is_unopposed(@picture, heading, now) }
+  claim if result and @traffic != heading { promises.is_all_known(@picture, now) }
+
   for chamber in 0..@picture.staircase.size() {
     reading = @picture.fresh(chamber, now) else return false
     if reading.boat is some(boat) and boat.heading != heading { return false }
@@ -126,6 +173,14 @@ pub fn Interlock.may_admit(self, heading: Heading, now: MonotonicTime) -> Bool {
 
 // Returns a stop for the gate's operator, if anything may be moving there that shouldn't be.
 pub fn Interlock.stop_for(self, gate: Int, now: MonotonicTime) -> Dispatch? {
+  claim if result is some(sent) {
+    sent.chamber == min(gate, @picture.posts.size - 1) and sent.command is :stop
+  }
+
+  claim if @picture.gates[gate].motion is not :settled {
+    if @is_halted or promises.has_lost_sight(@picture, gate, now) { result is not none }
+  }
+
   must_stop = match @picture.gates[gate].motion {
     :settled => false
     :unexplained => true

@@ -87,6 +87,18 @@ pub fn Picture.record(edit self, chamber: Int, report: Report) -> Bool {
   claim if result { @posts[chamber].answered == (old @posts)[chamber].awaited }
   claim if result { @posts[chamber].reading == report.reading }
 
+  // Work at a gate is only over when its operator, polled since the order, shows nothing moving.
+  claim every gate, was in old @gates {
+    if was.motion is not :settled and @gates[gate].motion is :settled {
+      end = if gate == chamber { report.reading.below } else { report.reading.above }
+      chamber == min(gate, @posts.size - 1)
+        and report.serial > was.after
+        and @gates[gate].after == @last_serial
+        and end.paddle is :shut
+        and end.gate is not :swinging | :crossing
+    }
+  }
+
   poll = @posts[chamber].awaited else return false
   if poll.serial != report.serial { return false }
   @posts[chamber] = Post { is_online: true, answered: poll, reading: report.reading }
@@ -101,14 +113,6 @@ pub fn Picture.record(edit self, chamber: Int, report: Report) -> Bool {
 // Only a gate's operator can say that an order is over, since a neighbor that sees nothing moving
 // may have looked before the order arrived.
 fn Activity.updated(self, serial: Int, end: End, is_operator: Bool, last_serial: Int) -> Activity {
-  claim if @motion is not :settled and result.motion is :settled {
-    is_operator
-      and serial > @after
-      and result.after == last_serial
-      and end.paddle is :shut
-      and end.gate is not :swinging | :crossing
-  }
-
   if serial <= @after { return self }
   if @motion is :settled {
     if end.is_still() { self } else { Activity { motion: :unexplained, after: last_serial } }

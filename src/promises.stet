@@ -1,0 +1,107 @@
+// The terms in which the interlock's claims state the spec's rules. They're written from the spec,
+// and use none of the interlock's functions or constants, so one slip can't change both.
+import /share/wire { Boat, Cutoffs, Heading }
+import ./picture { Picture }
+
+// The chamber's controller is connected, and has answered a poll that was sent in the last second.
+pub spec fn is_fresh(seen: Picture, chamber: Int, now: MonotonicTime) -> Bool {
+  seen.posts.get(chamber) is some(post)
+    and post.is_online
+    and post.reading is not none
+    and post.answered is some(poll)
+    and now - poll.sent_at <= 1s
+}
+
+// That poll was also sent after the last work at both of the chamber's gates was seen to be over.
+pub spec fn is_known(seen: Picture, chamber: Int, now: MonotonicTime) -> Bool {
+  is_fresh(seen, chamber, now)
+    and seen.posts[chamber].answered is some(poll)
+    and seen.gates[chamber].motion is :settled
+    and seen.gates[chamber].after < poll.serial
+    and seen.gates[chamber + 1].motion is :settled
+    and seen.gates[chamber + 1].after < poll.serial
+}
+
+pub spec fn is_all_known(seen: Picture, now: MonotonicTime) -> Bool {
+  every chamber in 0..seen.posts.size { is_known(seen, chamber, now) }
+}
+
+pub spec fn has_lost_sight(seen: Picture, gate: Int, now: MonotonicTime) -> Bool {
+  (gate > 0 and not is_fresh(seen, gate - 1, now))
+    or (gate < seen.posts.size and not is_fresh(seen, gate, now))
+}
+
+// Both of the chamber's gates and both of its paddles are shut. A pound has none of its own.
+spec fn is_closed_up(seen: Picture, chamber: Int) -> Bool {
+  if seen.posts.get(chamber) is some(post) {
+    post.reading is some(reading)
+      and reading.below.gate is :shut
+      and reading.above.gate is :shut
+      and reading.below.paddle is :shut
+      and reading.above.paddle is :shut
+  }
+}
+
+// The level in a chamber by its own gauge, or in a pound by that of the chamber next to it.
+spec fn level(seen: Picture, chamber: Int) -> Int? {
+  if chamber < 0 {
+    seen.posts.first()?.reading?.below.beyond
+  } else if chamber < seen.posts.size {
+    seen.posts[chamber].reading?.level
+  } else {
+    seen.posts.last()?.reading?.above.beyond
+  }
+}
+
+spec fn is_level(seen: Picture, gate: Int) -> Bool {
+  level(seen, gate) is not none and level(seen, gate - 1) == level(seen, gate)
+}
+
+pub spec fn gate_may_open(seen: Picture, gate: Int) -> Bool {
+  is_level(seen, gate) and is_closed_up(seen, gate - 1) and is_closed_up(seen, gate)
+}
+
+// Water only runs down, so the upper chamber can't flood and a boat in the lower one can't ground.
+pub spec fn paddle_may_open(seen: Picture, gate: Int, cutoffs: Cutoffs) -> Bool {
+  is_closed_up(seen, gate - 1)
+    and is_closed_up(seen, gate)
+    and level(seen, gate - 1) is some(lower)
+    and level(seen, gate) is some(upper)
+    and lower < upper
+    and (if seen.staircase.chambers.get(gate - 1) is some(shape) {
+      cutoffs.ceiling + 50 <= shape.wall
+    })
+    and (if seen.posts.get(gate)?.reading?.boat is some(boat) {
+      floats(seen, gate, boat, cutoffs.floor)
+    })
+}
+
+spec fn floats(seen: Picture, chamber: Int, boat: Boat, water: Int) -> Bool {
+  if seen.staircase.chambers.get(chamber) is some(shape) { water - boat.draft - shape.bed >= 100 }
+}
+
+// The gate is open, the boat is behind it, and the chamber ahead is free and deep enough.
+pub spec fn boat_may_cross(seen: Picture, gate: Int, boat: Boat) -> Bool {
+  (behind, ahead) = if boat.heading is :up { (gate - 1, gate) } else { (gate, gate - 1) }
+  is_level(seen, gate)
+    and (if seen.posts.get(gate - 1) is some(post) { post.reading?.above.gate == :open })
+    and (if seen.posts.get(gate) is some(post) { post.reading?.below.gate == :open })
+    and (if seen.posts.get(behind) is some(post) { post.reading?.boat == boat })
+    and (if seen.posts.get(ahead) is some(post) {
+      post.reading is some(reading)
+        and reading.boat is none
+        and floats(seen, ahead, boat, reading.level)
+    })
+}
+
+pub spec fn enters(seen: Picture, gate: Int, boat: Boat) -> Bool {
+  if boat.heading is :up { gate == 0 } else { gate == seen.posts.size }
+}
+
+// Every chamber has a fresh reading, and none shows a boat that's heading the other way.
+pub spec fn is_unopposed(seen: Picture, heading: Heading, now: MonotonicTime) -> Bool {
+  every chamber in 0..seen.posts.size {
+    is_fresh(seen, chamber, now)
+      and if seen.posts[chamber].reading?.boat is some(boat) { boat.heading == heading }
+  }
+}
