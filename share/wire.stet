@@ -8,6 +8,11 @@ pub table Heading | step: Int {
   down            | -1
 }
 
+// The gate by which a boat with this heading comes in.
+pub fn Heading.entrance(self, staircase: Layout) -> Int {
+  if self is :up { 0 } else { staircase.size() }
+}
+
 pub type Name = Text where is_name(it)
 pub type Draft = Int where 1 <= it <= 1_000_000
 

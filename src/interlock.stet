@@ -152,8 +152,7 @@ fn Interlock.greatest_level(self, chamber: Int) -> Int {
 
 // A boat that's already inside may always go on, since it was let in with no opposing boat.
 fn Interlock.may_travel(self, gate: Int, heading: Heading, now: MonotonicTime) -> Bool {
-  entrance = if heading is :up { 0 } else { @picture.staircase.size() }
-  gate != entrance or @may_admit(heading, now)
+  gate != heading.entrance(@picture.staircase) or @may_admit(heading, now)
 }
 
 // Readings are taken at different moments, so they can all miss a boat that's changing chambers.
