@@ -1,0 +1,182 @@
+// Sequences the passages. It takes requests, readings and the time, and leaves what's to be sent in
+// `outputs`, so the server and the tests drive it in the same way.
+import /share/layout { Hull, Layout }
+import /share/wire { Boat, Heading, Name, Report }
+import ./events { Event }
+import ./interlock { Dispatch, Interlock }
+import ./planner
+import ./turns { Turns }
+
+pub const tick_interval = 100ms
+const max_waiting = 1_000
+
+pub type Output = command(Dispatch) | event(Event)
+pub type Refusal = too_long | too_wide | too_deep | name_in_use | queue_full | not_waiting
+
+// A boat that has been let in. `chamber` is where it was last confirmed, which is none until it's
+// first seen inside, and `is_waved` is whether it has been told to move on from there.
+pub data Passage { boat: Boat, chamber: Int? = none, is_waved: Bool = false }
+
+pub type Control {
+  pub readonly interlock: Interlock,
+  pub readonly turns: Turns,
+  pub readonly passages: List<Passage> = [],
+  outputs: List<Output> = [],
+}
+
+pub fn Control.new(staircase: Layout) -> Control {
+  Control { interlock: Interlock(staircase), turns: Turns() }
+}
+
+pub fn Control.staircase(self) -> read Layout { @interlock.picture.staircase }
+
+pub fn Control.take_outputs(edit self) -> List<Output> { replace(edit @outputs, []) }
+
+fn Control.announce(edit self, take event: Event) { @outputs.push(:event(event)) }
+
+pub fn Control.passage_of(self, name: Str) -> read Passage? {
+  @passages.first_where(passage => passage.boat.name == name)
+}
+
+pub fn Control.request(edit self, name: Name, heading: Heading, hull: Hull) fails Refusal {
+  largest = @staircase().largest_hull()
+  if hull.length > largest.length { fail Refusal.too_long }
+  if hull.beam > largest.beam { fail Refusal.too_wide }
+  if hull.draft > largest.draft { fail Refusal.too_deep }
+  if @turns.has(name) or @passage_of(name) is not none { fail Refusal.name_in_use }
+  if @turns.waiting.size >= max_waiting { fail Refusal.queue_full }
+
+  boat = Boat { name, heading, draft: hull.draft }
+  @turns.join(boat)
+  @announce(:queued(boat, @turns.waiting.size))
+}
+
+// A boat that has been waved in can't be called back.
+pub fn Control.cancel(edit self, name: Name) fails Refusal {
+  if not @turns.has(name) { fail Refusal.not_waiting }
+  @turns.leave(name)
+  @announce(:canceled(name))
+}
+
+pub fn Control.halt(edit self, now: MonotonicTime) {
+  @interlock.halt()
+  @send_stops(now)
+  @announce(:halted)
+}
+
+pub fn Control.resume(edit self) {
+  @interlock.resume()
+  @announce(:resumed)
+}
+
+// Returns false if the chamber already has a controller.
+pub fn Control.connect(edit self, chamber: Int) -> Bool {
+  if not @interlock.connect(chamber) { return false }
+  @announce(:online(chamber))
+  true
+}
+
+pub fn Control.disconnect(edit self, chamber: Int, now: MonotonicTime) {
+  @interlock.disconnect(chamber)
+  @send_stops(now)
+  @announce(:offline(chamber))
+}
+
+// Returns false if the report doesn't answer the controller's poll.
+pub fn Control.record(edit self, chamber: Int, report: Report) -> Bool {
+  @interlock.record(chamber, report)
+}
+
+// Polls come last, so that an order reaches its controller while its reading is still the latest.
+pub fn Control.tick(edit self, now: MonotonicTime) {
+  @send_stops(now)
+  @note_departures(now)
+  @note_arrivals(now)
+  @send_orders(now)
+  for chamber in 0..@staircase().size() {
+    if @interlock.poll(chamber, now) is some(poll) { @outputs.push(:command(poll)) }
+  }
+}
+
+fn Control.send_stops(edit self, now: MonotonicTime) {
+  for gate in 0..=@staircase().size() {
+    if @interlock.stop_for(gate, now) is some(stop) { @outputs.push(:command(stop)) }
+  }
+}
+
+fn Control.send_orders(edit self, now: MonotonicTime) {
+  readings = @interlock.picture.last_readings() else return
+  arrival = @arrival(now)
+  for order in planner.propose(@staircase(), readings, arrival) {
+    dispatch = @interlock.issue(order, now) else continue
+    @outputs.push(:command(dispatch))
+    @announce(:ordered(order))
+    if order.action is :wave(boat) { @note_wave(boat, order.gate) }
+  }
+}
+
+fn Control.heading_inside(self) -> Heading? { @passages.first()?.boat.heading }
+
+// The boat to make the entrance ready for. One that was waved in but never came is tried again.
+fn Control.arrival(self, now: MonotonicTime) -> Boat? {
+  entering: Boat? = @passages.first_where(passage => passage.chamber is none)?.boat
+  next: Boat? = @turns.next(@heading_inside())
+  boat = try (entering else next)
+  if @interlock.may_admit(boat.heading, now) { boat } else { none }
+}
+
+fn Control.note_wave(edit self, boat: Boat, gate: Int) {
+  if edit @passages.first_where(passage => passage.boat.name == boat.name) is some(passage) {
+    passage.is_waved = true
+  } else {
+    @turns.call_next(@heading_inside())
+    @passages.push(Passage { boat, is_waved: true })
+  }
+
+  @announce(:proceed(boat.name, gate))
+}
+
+// A boat that this server didn't let in, as after a restart, is taken over where it's found.
+fn Control.note_arrivals(edit self, now: MonotonicTime) {
+  for chamber in 0..@staircase().size() {
+    boat = @interlock.picture.confirmed(chamber, now)?.boat else continue
+    if @passage_of(boat.name) is none {
+      @turns.leave(boat.name)
+      @passages.push(Passage { boat })
+    }
+
+    at = @passages.find_where(passage => passage.boat.name == boat.name)
+      else panic("it was just added")
+    was = @passages[at].chamber
+
+    // If two chambers report the same name, the passage stays with the first.
+    if was is some(other) and other != chamber and @holds(other, boat, now) == true { continue }
+    @passages[at] = Passage { boat, chamber }
+    if was != chamber { @announce(:arrived(boat.name, chamber)) }
+  }
+}
+
+// A boat that goes missing means that a sensor is wrong or someone has moved it, so that halts the
+// staircase until a lockkeeper has looked.
+fn Control.note_departures(edit self, now: MonotonicTime) {
+  for passage in copy @passages {
+    (boat, chamber) = (passage.boat, passage.chamber else continue)
+    if @holds(chamber, boat, now) != false { continue }
+    ahead = chamber + boat.heading.step
+    is_last = not 0 <= ahead < @staircase().size()
+    if not is_last and @holds(ahead, boat, now) != false { continue }
+
+    @passages.retain(other => other.boat.name != boat.name)
+    if is_last and passage.is_waved {
+      @announce(:done(boat.name))
+    } else {
+      @announce(:lost(boat.name))
+      @halt(now)
+    }
+  }
+}
+
+// Whether the boat is in the chamber, or none if the chamber isn't confirmed.
+fn Control.holds(self, chamber: Int, boat: Boat, now: MonotonicTime) -> Bool? {
+  (try @interlock.picture.confirmed(chamber, now)).boat?.name == boat.name
+}

@@ -1,0 +1,31 @@
+// What boaters and lockkeepers are told as it happens.
+import /share/wire { Boat, Name, Order }
+
+pub type Event =
+  | halted
+  | resumed
+  | online(chamber: Int)
+  | offline(chamber: Int)
+  | ordered(Order)
+  | queued(boat: Boat, place: Int)
+  | canceled(Name)
+  | proceed(name: Name, gate: Int)
+  | arrived(name: Name, chamber: Int)
+  | done(Name)
+  | lost(Name)
+
+pub fn Event.line(self) -> Text {
+  match self {
+    :halted => "halted"
+    :resumed => "resumed"
+    :online(chamber) => "online {chamber}"
+    :offline(chamber) => "offline {chamber}"
+    :ordered(order) => "ordered {order.line()}"
+    :queued(boat, place) => "queued {boat.name} {boat.heading.name} {place}"
+    :canceled(name) => "canceled {name}"
+    :proceed(name, gate) => "proceed {name} gate {gate}"
+    :arrived(name, chamber) => "arrived {name} chamber {chamber}"
+    :done(name) => "done {name}"
+    :lost(name) => "lost {name}"
+  }
+}

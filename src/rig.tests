@@ -1,0 +1,142 @@
+// The real Control and the simulated controllers and water, joined by a network that a test can
+// hold up or cut. Every tick checks that the water has seen no mishap.
+import /share/layout { Hull, Layout }
+import /share/wire { Command, Heading }
+import ./control { Control, tick_interval }
+import ./sim/canal { Canal }
+import ./sim/controller { Controller }
+
+// The water runs this much faster than the network.
+const speed = 50
+
+data Line {
+  controller: Controller,
+  to_controller: List<Command> = [],
+  is_stalled: Bool = false,
+  is_abandoned: Bool = false,  // The server has hung up, and the controller doesn't know yet.
+}
+
+pub data Rig {
+  control: Control,
+  canal: Canal,
+  lines: List<Line?>,
+  now: MonotonicTime,
+  events: List<Text> = [],
+}
+
+// A running staircase with every controller connected.
+pub fn Rig.new(staircase: Layout) -> Rig {
+  var rig = Rig {
+    control: Control(staircase),
+    canal: Canal(staircase),
+    lines: List.filled(staircase.size(), none),
+    now: Clock.monotonic(),
+  }
+
+  rig.repair()
+  rig
+}
+
+// Asks for the largest boat that fits.
+pub fn Rig.request(edit self, name: Str, heading: Heading) {
+  hull: Hull = @control.staircase().largest_hull()
+  @control.request(name, heading, hull)
+}
+
+pub fn Rig.connect(edit self, chamber: Int) {
+  if @lines[chamber]?.is_abandoned == true { @cut(chamber) }
+  if @control.connect(chamber) { @lines[chamber] = Line { controller: Controller(chamber) } }
+}
+
+// The server hangs up, but what it has sent may still arrive.
+pub fn Rig.abandon(edit self, chamber: Int) {
+  edit line = @lines[chamber] else return
+  if line.is_abandoned { return }
+  line.is_abandoned = true
+  @control.disconnect(chamber, @now)
+}
+
+// Both ends hang up, and what was on its way is lost.
+pub fn Rig.cut(edit self, chamber: Int) {
+  @abandon(chamber)
+  @lines[chamber] = none
+  @canal.stop(chamber)
+}
+
+// While a line is stalled, messages wait on it in both directions.
+pub fn Rig.set_stalled(edit self, chamber: Int, is_stalled: Bool) {
+  if edit @lines[chamber] is some(line) { line.is_stalled = is_stalled }
+}
+
+pub fn Rig.restart_server(edit self) {
+  for chamber in 0..@lines.size { @abandon(chamber) }
+  @deliver()
+  @control = Control(@control.staircase())
+}
+
+pub fn Rig.repair(edit self) {
+  for chamber in 0..@lines.size {
+    @connect(chamber)
+    @set_stalled(chamber, false)
+  }
+
+  if @control.interlock.is_halted { @control.resume() }
+}
+
+// Puts the server's outputs on the lines that it has open.
+pub fn Rig.deliver(edit self) {
+  for output in @control.take_outputs() {
+    match output {
+      :event(event) => @events.push(event.line())
+      :command(sent) => if edit @lines[sent.chamber] is some(line) and not line.is_abandoned {
+        line.to_controller.push(sent.command)
+      }
+    }
+  }
+}
+
+pub fn Rig.tick(edit self) {
+  @now += tick_interval
+  @control.tick(@now)
+  @deliver()
+  for chamber in 0..@lines.size {
+    edit line = @lines[chamber] else continue
+    if line.is_stalled { continue }
+    for command in replace(edit line.to_controller, []) {
+      report = line.controller.obey(edit @canal, command, @now) else continue
+      if not line.is_abandoned { expect @control.record(chamber, report) }
+    }
+  }
+
+  @canal.advance(tick_interval * speed)
+  expect @canal.mishap is none
+}
+
+pub fn Rig.run_for(edit self, time: Duration) {
+  for _ in 0..time / tick_interval { @tick() }
+}
+
+pub fn Rig.run_until(edit self, is_reached: fn(Rig) -> Bool) {
+  deadline = @now + 1h
+  while not is_reached(self) {
+    expect @now < deadline
+    @tick()
+  }
+}
+
+pub fn Rig.run_until_event(edit self, line: Str) {
+  since = @events.size
+  @run_until(rig => rig.events[since..].any(event => event.starts_with(line)))
+}
+
+pub fn Rig.run_until_empty(edit self) {
+  @run_until(
+    rig => rig.control.turns.waiting.is_empty()
+      and rig.control.passages.is_empty()
+      and rig.canal.boats.all(boat => boat is none)
+  )
+}
+
+pub fn Rig.events_of(self, kind: Str) -> List<Text> {
+  @events.filter_map(event => event.strip_prefix("{kind} ").map(rest => Text(rest)))
+}
