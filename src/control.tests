@@ -1,5 +1,7 @@
-import /share/samples { even_layout }
-import ./rig { Rig }
+import /share/layout { Dimensions }
+import /share/samples { even_layout, layout_of, usual }
+import ./rig { Rig, Stall }
+import ./sim/canal { Canal }
 
 test "a boat is guided through each chamber in turn, and the gates are left shut" {
   var rig = Rig(even_layout(2))
@@ -50,4 +52,150 @@ test "a boat may cancel until it's waved in" {
   rig.control.cancel("Lena")
   rig.run_until_empty()
   expect rig.events_of("done") == ["Kate"]
+}
+
+fn Rig.gauges(self) -> List<Text> {
+  List.filled_by(
+    @lines.size,
+    chamber => Report { serial: 0, reading: @canal.sense(chamber) }.line(),
+  )
+}
+
+// Runs until water is passing from chamber 1 to chamber 0, where Kate is.
+fn mid_transfer() -> Rig {
+  var rig = Rig(even_layout(3))
+  rig.request("Kate", :up)
+  rig.run_until(now => now.canal.sense(0).level > 1_000)
+  expect rig.canal.sense(0).above.paddle is :open
+  rig
+}
+
+test "a transfer stops when either of its controllers is lost, and is finished when it's back" {
+  var rig = mid_transfer()
+  rig.cut(each(0, 1))
+  rig.tick()
+  stopped = rig.gauges()
+  expect rig.canal.sense(0).level < 3_000
+  rig.run_for(1m)
+  expect rig.gauges() == stopped
+
+  rig.repair()
+  rig.run_until_empty()
+  expect rig.events_of("done") == ["Kate"]
+}
+
+test "a boat far from a lost controller carries on, but no new one is let in" {
+  var rig = Rig(even_layout(4))
+  rig.request("Dave", :down)
+  rig.run_until_event("arrived Dave chamber 2")
+  rig.run_for(2s)
+  rig.cut(3)
+  rig.request("Eric", :down)
+  rig.run_until_event("done Dave")
+  rig.run_for(1m)
+  expect rig.control.turns.has("Eric")
+}
+
+test "an order that's held up on the network isn't carried out when it arrives" {
+  var rig = Rig(even_layout(1))
+  rig.run_for(1s)
+  rig.stall(0, :commands)
+  rig.request("Kate", :up)
+  rig.run_for(5s)
+  expect rig.events_of("ordered") == ["open-gate 0"]
+
+  rig.abandon(0)
+  rig.drop_stops(0)
+  rig.stall(0, :nothing)
+  rig.run_for(5s)
+  expect rig.canal.sense(0).below.gate is :shut
+
+  rig.repair()
+  rig.run_until_event("done Kate")
+}
+
+test "a halt holds the water where it is until the lockkeeper resumes" {
+  var rig = mid_transfer()
+  level = rig.canal.sense(0).level
+  rig.control.halt(rig.now)
+  rig.run_for(1m)
+  expect rig.canal.sense(0).level == level
+
+  rig.control.resume()
+  rig.run_until_event("done Kate")
+}
+
+test "a server that restarts takes over the boat inside, and keeps opposing boats out" {
+  var rig = mid_transfer()
+  rig.restart_server()
+  rig.request("Dave", :down)
+  rig.repair()
+  rig.run_until_empty()
+  expect rig.events_of("done") == ["Kate", "Dave"]
+}
+
+test "a boat that vanishes is reported lost, and the staircase halts" {
+  var rig = Rig(even_layout(each(1, 2)))
+  rig.request("Kate", :up)
+  rig.run_until_event("arrived Kate chamber 0")
+  for chamber in 0..rig.lines.size { rig.cut(chamber) }
+  rig.canal = Canal(rig.control.staircase())
+  rig.repair()
+  rig.run_until_event("lost Kate")
+  expect rig.control.interlock.is_halted
+}
+
+type Pick = Int where 0 <= it <= 11
+type Ticks = Int where 0 <= it <= 60
+
+type Step =
+  | request(Heading)
+  | cut(Pick)
+  | abandon(Pick)
+  | stall(Pick, Stall)
+  | connect(Pick)
+  | halt
+  | restart
+  | repair
+
+type Lengths = List<Pick> where 1 <= it.size <= 4
+type Story = List<(Step, Ticks)> where it.size <= 25
+
+test "whatever fails, there's no mishap, and every boat gets through once it's repaired" (
+  lengths: Lengths,
+  story: Story,
+) {
+  size = lengths.size
+  var rig = Rig(layout_of(lengths.map(n => Dimensions { ..usual, length_mm: 15_000 + 2_000 * n })))
+  var expected: List<Text> = ["First"]
+  rig.request("First", :up)
+  for at, (step, ticks) in story {
+    match step {
+      :request(heading) => {
+        rig.request("Boat{at}", heading)
+        expected.push("Boat{at}")
+      }
+      :cut(pick) => rig.cut(pick % size)
+      :abandon(pick) => rig.abandon(pick % size)
+      :stall(pick, stall) => rig.stall(pick % size, stall)
+      :connect(pick) => rig.connect(pick % size)
+      :halt => rig.control.halt(rig.now)
+      :restart => {
+        rig.restart_server()
+
+        // The queue isn't saved. The boats inside are checked by `run_until_empty`.
+        expected.clear()
+      }
+      :repair => rig.repair()
+    }
+
+    rig.run_for(tick_interval * ticks)
+  }
+
+  rig.repair()
+  rig.run_until_empty()
+  expect rig.events_of("lost").is_empty()
+  for name in expected {
+    expect rig.events_of("done").count(done => done == name) == 1
+  }
 }

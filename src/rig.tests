@@ -1,7 +1,7 @@
 // The real Control and the simulated controllers and water, joined by a network that a test can
 // hold up or cut. Every tick checks that the water has seen no mishap.
 import /share/layout { Hull, Layout }
-import /share/wire { Command, Heading }
+import /share/wire { Command, Heading, Report }
 import ./control { Control, tick_interval }
 import ./sim/canal { Canal }
 import ./sim/controller { Controller }
@@ -9,10 +9,14 @@ import ./sim/controller { Controller }
 // The water runs this much faster than the network.
 const speed = 50
 
+// Which messages are being held up on a line.
+pub type Stall = nothing | commands | reports
+
 data Line {
   controller: Controller,
   to_controller: List<Command> = [],
-  is_stalled: Bool = false,
+  to_server: List<Report> = [],
+  stall: Stall = :nothing,
   is_abandoned: Bool = false,  // The server has hung up, and the controller doesn't know yet.
 }
 
@@ -63,9 +67,15 @@ pub fn Rig.cut(edit self, chamber: Int) {
   @canal.stop(chamber)
 }
 
-// While a line is stalled, messages wait on it in both directions.
-pub fn Rig.set_stalled(edit self, chamber: Int, is_stalled: Bool) {
-  if edit @lines[chamber] is some(line) { line.is_stalled = is_stalled }
+pub fn Rig.stall(edit self, chamber: Int, stall: Stall) {
+  if edit @lines[chamber] is some(line) { line.stall = stall }
+}
+
+// Loses the stops that are on their way, so that they can't hide what came before them.
+pub fn Rig.drop_stops(edit self, chamber: Int) {
+  if edit @lines[chamber] is some(line) {
+    line.to_controller.retain(command => command is not :stop)
+  }
 }
 
 pub fn Rig.restart_server(edit self) {
@@ -77,7 +87,7 @@ pub fn Rig.restart_server(edit self) {
 pub fn Rig.repair(edit self) {
   for chamber in 0..@lines.size {
     @connect(chamber)
-    @set_stalled(chamber, false)
+    @stall(chamber, :nothing)
   }
 
   if @control.interlock.is_halted { @control.resume() }
@@ -101,10 +111,14 @@ pub fn Rig.tick(edit self) {
   @deliver()
   for chamber in 0..@lines.size {
     edit line = @lines[chamber] else continue
-    if line.is_stalled { continue }
-    for command in replace(edit line.to_controller, []) {
-      report = line.controller.obey(edit @canal, command, @now) else continue
-      if not line.is_abandoned { expect @control.record(chamber, report) }
+    if line.stall is not :commands {
+      for command in replace(edit line.to_controller, []) {
+        line.to_server.push(line.controller.obey(edit @canal, command, @now) else continue)
+      }
+    }
+
+    if line.stall is not :reports and not line.is_abandoned {
+      for report in replace(edit line.to_server, []) { expect @control.record(chamber, report) }
     }
   }
 
