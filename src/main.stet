@@ -3,11 +3,15 @@ import cli
 import net
 import settings
 import tasks
+import server/config
 import server/listener
 import /share/layout { Layout, Survey }
+import ./control { tick_interval }
+import ./sessions { Shared }
 import ./talk
 
-// Guides boats through a staircase of canal locks.
+// Guides boats through a staircase of canal locks. Set KEEPER_TOKEN and CONTROLLER_TOKEN to the
+// secrets with which lockkeepers and controllers sign in.
 data Options is cli.Cli {
   listen: net.Address,  // where boaters, controllers and lockkeepers connect
   layout: cli.File,     // a JSON file of the chambers' dimensions
@@ -17,14 +21,29 @@ data Options is cli.Cli {
 fn main() {
   options = cli.read<Options>("staircase")
   staircase = Layout.new(settings.json_file<Survey>(options.layout.path()))
+  access = talk.Access {
+    keepers: config.token_from_env("KEEPER_TOKEN", "keeper"),
+    controllers: config.token_from_env("CONTROLLER_TOKEN", "controller"),
+  }
+
   address = options.listen
-  has_listened = listener.serve(
-    address.host,
-    address.port,
-    talk.options,
-    port => Console.line("listening on {address.line_with_port(port)}"),
-    connection => talk.handle_connection(edit connection, staircase),
-    talk.send_goodbye,
-  )
-  if not has_listened { tasks.quit(1) }
+  with Shared = sessions.new(staircase) {
+    has_listened = listener.serve(
+      address.host,
+      address.port,
+      talk.options,
+      port => Console.line("listening on {address.line_with_port(port)}"),
+      connection => talk.handle_connection(edit connection, staircase, access),
+      talk.send_goodbye,
+      background: keep_time,
+    )
+    if not has_listened { tasks.quit(1) }
+  }
+}
+
+// A panic here ends the server, which is the safe outcome, since every controller then stops.
+fn keep_time() {
+  while tasks.sleep(tick_interval) is :woke {
+    sessions.change((state, tx, now) => state.tick(edit tx, now))
+  }
 }

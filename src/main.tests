@@ -1,7 +1,12 @@
 // These tests run the real main on a simulated network and clock.
 import json
-import server/scenarios { checkpoint, run_command, send_sigterm, write_bytes }
+import server/scenarios {
+  checkpoint, run_command, send_sigterm, wait, write_bytes, write_bytes_until,
+}
 import /share/samples { usual }
+
+const keeper_token = "keeper-token-for-tests"
+const controller_token = "controller-token-for-tests"
 
 fn survey_file(size: Size) -> Text { json.encode(Survey { chambers: List.filled(size, usual) }) }
 
@@ -10,7 +15,14 @@ fn with_server(size: Size, scenario: fn()) {
   survey = survey_file(size)
   scenarios.run(
     main,
-    settings: ["--listen", "127.0.0.1:8090", "--layout", "staircase.json"],
+    settings: [
+      "KEEPER_TOKEN={keeper_token}",
+      "CONTROLLER_TOKEN={controller_token}",
+      "--listen",
+      "0.0.0.0:8090",
+      "--layout",
+      "staircase.json",
+    ],
     files: [("staircase.json", survey.bytes)],
     scenario,
   )
@@ -20,6 +32,10 @@ fn with_server(size: Size, scenario: fn()) {
 fn send(connection: Str, text: Str) -> Text {
   write_bytes(connection, text, 1s).bytes().utf8_lossy()
 }
+
+fn receive(connection: Str) -> Text { send(connection, "") }
+
+fn sign_in_keeper() -> Text { send("keeper", "keeper {keeper_token}\n") }
 
 test "anyone may ask how large a boat fits, and a bad line closes the connection" with scenarios {
   with_server(2, () => {
@@ -50,5 +66,75 @@ test "a shutdown doesn't wait for an idle client" with scenarios {
     expect since.exit_codes() == [0]
     elapsed_ms = checkpoint().at - since.at
     expect elapsed_ms < 1000
+  })
+}
+
+test "only the right token gives a role, and only a lockkeeper can halt or resume" with scenarios {
+  (line, refusal) = each(
+    ("keeper {controller_token}", "bad-token"),
+    ("controller 0 {keeper_token}", "bad-token"),
+    ("controller 2 {controller_token}", "no-such-chamber"),
+    ("controller -1 {controller_token}", "no-such-chamber"),
+    ("resume", "bad-line"),
+    ("halt", "bad-line"),
+  )
+
+  with_server(2, () => {
+    reply = write_bytes("stranger", "{line}\nresume\n", 1s)
+    expect reply.bytes() == "error {refusal}\n"
+    expect reply.is_closed()
+    expect sign_in_keeper() == "status halted\nchamber 0 offline\nchamber 1 offline\nend\n"
+  })
+}
+
+test "every lockkeeper hears of a resume and a halt" with scenarios {
+  with_server(1, () => {
+    _ = sign_in_keeper()
+    _ = send("relief", "keeper {keeper_token}\n")
+    expect send("keeper", "resume\nstatus\n") == "resumed\nstatus running\nchamber 0 offline\nend\n"
+    expect send("keeper", "halt\n") == "halted\n"
+    expect receive("relief") == "resumed\nhalted\n"
+  })
+}
+
+// Sends a controller's line, and returns what arrives up to the next poll.
+fn until_poll(connection: Str, line: Str) -> Text {
+  write_bytes_until(connection, line, 1s, reply => reply.contains("poll")).bytes().utf8_lossy()
+}
+
+test "a controller is polled, and is dropped when it falls silent" with scenarios {
+  with_server(1, () => {
+    expect until_poll("c", "controller 0 {controller_token}\n")
+      == "welcome 1 20000 4000 -1500 0 3000 3500\nstop\nstop\npoll 1\n"
+    _ = until_poll("c", "reading 1 1200 shut shut 0 shut shut 3000 Kate up 800\n")
+    _ = until_poll("c", "reading 2 1200 shut shut 0 shut shut 3000 Kate up 800\n")
+    details = "level=1200 gates=shut,shut paddles=shut,shut boat=Kate,up"
+    expect sign_in_keeper() == "status halted\nchamber 0 confirmed {details}\nend\n"
+
+    wait(1s)
+    expect send("keeper", "status\n").contains("chamber 0 stale")
+    wait(2s)
+    expect receive("keeper") == "offline 0\n"
+    expect receive("c") == "error silent\n"
+  })
+}
+
+test "a controller that answers the wrong poll is dropped" with scenarios {
+  with_server(1, () => {
+    _ = until_poll("c", "controller 0 {controller_token}\n")
+    reply = write_bytes("c", "reading 9 0 shut shut 0 shut shut 3000\n", 1s)
+    expect reply.contains("error not-polled\n") and reply.is_closed()
+    expect sign_in_keeper() == "status halted\nchamber 0 offline\nend\n"
+  })
+}
+
+test "of the controllers that claim a chamber at once, one gets it" with scenarios {
+  with_server(1, () => {
+    replies = simulate(only: [], () => tasks.map_index(3, i => {
+      until_poll("c{i}", "controller 0 {controller_token}\n")
+    }))
+
+    expect replies.count(reply => reply.starts_with("welcome")) == 1
+    expect replies.count(reply => reply == "error chamber-taken\n") == 2
   })
 }

@@ -1,26 +1,111 @@
-// Handles one connection: it reads each line, parses it, and sends the reply.
+// Handles one connection. Its first lines say who is calling, and it then keeps that role.
 import net
+import shared_state
 import tasks
+import server/auth_throttle
+import server/config
 import server/listener
 import /share/layout { Layout }
+import /share/wire { max_line_size }
+import ./sessions { Instruction, SessionId, Shared }
 
-const max_line_size = 512
-
+// An idle client with no role can be evicted, so that it can't keep a controller from coming back.
 pub const options: listener.Options = listener.Options {
   shutdown_timeout: 4s,
   files_per_connection: 0,
+  evict_when_full: :any_idle,
   limits: tasks.Limits { cpu: :per_slice(10s), memory: 8 << 20 },
 }
 
-pub fn handle_connection(edit connection: listener.Connection, staircase: Layout) {
+// It's sent just before the connection is closed, since the client may speak some other protocol.
+const bad_line = "error bad-line\n"
+
+pub data Access { keepers: config.Tokens, controllers: config.Tokens }
+
+type Opening = limits | keeper(token: Text) | controller(chamber: Int, token: Text)
+
+fn parse_opening(line: [u8]) -> Opening? {
+  match (try line.utf8()).words().list() {
+    ["limits"] => :limits
+    ["keeper", token] => :keeper(token)
+    ["controller", chamber, token] => :controller(try chamber.to_int(), token)
+    else => none
+  }
+}
+
+pub fn handle_connection(edit connection: listener.Connection, staircase: Layout, access: Access) {
   loop {
     connection.mark_idle()
     line = connection.read_line(max_line_size)
+    match parse_opening(line) else return connection.send(bad_line) {
+      :limits => {
+        hull = staircase.largest_hull()
+        connection.send("limits {hull.length} {hull.beam} {hull.draft}\n")
+      }
+      :keeper(token) => {
+        if signs_in(edit connection, token, access.keepers) { serve_keeper(edit connection) }
+        return
+      }
+      :controller(chamber, token) => {
+        if not signs_in(edit connection, token, access.controllers) { return }
+        if not 0 <= chamber < staircase.size() { return connection.send("error no-such-chamber\n") }
+        return serve_controller(edit connection, chamber)
+      }
+    }
+  }
+}
 
-    // A bad line closes the connection, since the client may be speaking some other protocol.
-    if line != "limits".bytes { return connection.send("error bad-line\n") }
-    hull = staircase.largest_hull()
-    connection.send("limits {hull.length} {hull.beam} {hull.draft}\n")
+// Tells the client if its token is refused.
+fn signs_in(edit connection: listener.Connection, token: Str, tokens: config.Tokens) -> Bool {
+  match auth_throttle.verify_token_text(connection.socket, token, tokens) {
+    :valid(_) => return true
+    :invalid => connection.send("error bad-token\n")
+    :try_later => connection.send("error try-later\n")
+  }
+
+  false
+}
+
+fn serve_keeper(edit connection: listener.Connection) {
+  session = Session { id: sessions.change((state, _, now) => state.open_keeper(now)) }
+  while next_line(edit connection, session) is some(line) {
+    instruction =
+      Instruction.from_name(line.utf8_lossy().trim()) else return connection.send(bad_line)
+    sessions.change((state, tx, now) => state.instruct(edit tx, session.id, instruction, now))
+  }
+}
+
+fn serve_controller(edit connection: listener.Connection, chamber: Int) {
+  id = sessions.change((state, _, _) => state.open_controller(chamber))
+    else return connection.send("error chamber-taken\n")
+  session = Session { id }
+  while next_line(edit connection, session) is some(line) {
+    report = wire.parse_report(line) else return connection.send(bad_line)
+    sessions.change((state, tx, now) => state.record(edit tx, session.id, report, now))
+  }
+}
+
+// However the connection ends, even in a panic, its Session is dropped, and that runs the cleanup.
+unique type Session { id: SessionId } cleanup close(id)
+
+fn close(id: SessionId) { sessions.change((state, _, now) => state.close(id, now)) }
+
+// Sends the session's output until the client has a line for us. Returns none once the session is
+// over.
+fn next_line(edit connection: listener.Connection, session: Session) -> List<u8>? {
+  connection.idle_timeout = forever  // A client may only listen. TCP keepalive drops a dead one.
+  connection.evict_when_full = :never
+  loop {
+    outbox = shared_state.change(Shared, (state, _) => state.take_outbox(session.id))
+    connection.send(outbox.text)
+    if outbox.is_last { return none }
+
+    connection.mark_idle()
+    return connection.read_line_or(
+      max_line_size,
+      sessions.output_key(session.id),
+      () => shared_state.read(Shared, state => state.has_output(session.id)),
+    ) else continue
   }
 }
 
@@ -28,7 +113,7 @@ pub fn handle_connection(edit connection: listener.Connection, staircase: Layout
 pub fn send_goodbye(socket: net.Conn, reason: listener.EndReason) {
   match reason {
     :full => _ = Net.write(socket, "error full\n")
-    :too_long => _ = Net.write(socket, "error bad-line\n")
+    :too_long => _ = Net.write(socket, bad_line)
     :draining | :idle | :stopped(_) | :closed | :aborted => {}
   }
 }

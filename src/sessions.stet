@@ -1,0 +1,163 @@
+// The state that all connections share: the staircase's Control, and an outbox for each client.
+// An outbox ends with its connection, so nothing is kept to send to a controller that comes back.
+import shared_state { SharedState, Table, Tx, Visitor }
+import tasks
+import /share/layout { Layout }
+import /share/wire { Report }
+import ./control { Control }
+import ./events { Event }
+import ./status
+
+// A client that falls further behind than this is disconnected.
+const max_outbox_size = 256 << 10
+
+// A controller that leaves a poll unanswered for this long is disconnected, to make way for its
+// return. Work around it has stopped well before, when its reading went stale.
+const max_silence = 3s
+
+const output_added = tasks.Notify.new()
+
+pub type SessionId = distinct Int
+pub type Role = keeper | controller(chamber: Int)
+
+// What a client has yet to be sent. If `is_last` is set, its connection ends after that.
+pub data Outbox { text: Text = "", is_last: Bool = false }
+
+// A session that's closing has no role.
+data Session { role: Role?, outbox: Outbox = Outbox {} }
+
+pub shared port Shared = SharedState<State>
+
+pub type State {
+  control: Control,
+  sessions: Table<SessionId, Session> = Table(),
+  controllers: Map<Int, SessionId> = Map(),
+  last_id: Int = 0,
+}
+
+fn State.visit_tables(edit self, edit visitor: Visitor) { @sessions.visit(edit visitor) }
+
+pub fn new(staircase: Layout) -> SharedState<State> {
+  shared_state.new(State { control: Control(staircase) }, State.visit_tables)
+}
+
+// Makes a change at the current time, and passes on whatever Control has to say about it.
+pub fn change<R: Owned, E>(f: pure fn(edit State, edit Tx, MonotonicTime) -> R fails E) -> R {
+  shared_state.change(Shared, (state, tx) => {
+    now = Clock.monotonic()
+    outcome = f(edit state, edit tx, now)
+    state.deliver(edit tx)
+    outcome
+  })
+}
+
+pub fn output_key(id: SessionId) -> tasks.Notify { output_added.derive(Int(id)) }
+
+pub fn State.has_output(self, id: SessionId) -> Bool { @sessions.at(id).outbox != Outbox {} }
+
+pub fn State.take_outbox(edit self, id: SessionId) -> Outbox {
+  replace(edit @sessions.at_to_edit(id).outbox, Outbox {})
+}
+
+fn State.open(edit self, role: Role, greeting: Str) -> SessionId {
+  @last_id += 1
+  @sessions.put(SessionId(@last_id), Session { role, outbox: Outbox { text: greeting } })
+  SessionId(@last_id)
+}
+
+fn State.tell(edit self, edit tx: Tx, id: SessionId, text: Str) {
+  edit outbox = @sessions.at_to_edit(id).outbox
+  if outbox.is_last { return }
+  outbox.is_last = outbox.text.size + text.size > max_outbox_size
+  outbox.text.add(if outbox.is_last { "error too-far-behind\n" } else { text })
+  tx.wake_all(output_key(id))
+}
+
+// Gives up what the session holds.
+fn State.release(edit self, id: SessionId, now: MonotonicTime) {
+  match @sessions.at_to_edit(id).role.take() else return {
+    :keeper => {}
+    :controller(chamber) => {
+      @controllers.swap_remove(chamber)
+      @control.disconnect(chamber, now)
+    }
+  }
+}
+
+pub fn State.close(edit self, id: SessionId, now: MonotonicTime) {
+  @release(id, now)
+  @sessions.remove(id)
+}
+
+fn State.deliver(edit self, edit tx: Tx) {
+  for output in @control.take_outputs() {
+    match output {
+      :command(sent) => {
+        id = @controllers.get(sent.chamber) else continue
+        @tell(edit tx, id, "{sent.command.line()}\n")
+      }
+      :event(event) => @publish(edit tx, event)
+    }
+  }
+}
+
+fn State.publish(edit self, edit tx: Tx, event: Event) {
+  line = event.line()
+  if event is :halted | :resumed | :online(_) | :offline(_) | :lost(_) {
+    tx.log_after_commit("{line}")
+  }
+
+  for id in @sessions.keys_where((_, session) => session.role is some(:keeper)) {
+    @tell(edit tx, id, "{line}\n")
+  }
+}
+
+pub fn State.tick(edit self, edit tx: Tx, now: MonotonicTime) {
+  for chamber, id in copy @controllers {
+    poll = @control.interlock.picture.posts[chamber].awaited else continue
+    if now - poll.sent_at > max_silence { @dismiss(edit tx, id, "error silent\n", now) }
+  }
+
+  @control.tick(now)
+}
+
+// Ends a session, and drops what it hasn't been sent.
+fn State.dismiss(edit self, edit tx: Tx, id: SessionId, farewell: Str, now: MonotonicTime) {
+  @release(id, now)
+  @sessions.at_to_edit(id).outbox = Outbox { text: farewell, is_last: true }
+  tx.wake_all(output_key(id))
+}
+
+// Returns none if the chamber already has a controller.
+pub fn State.open_controller(edit self, chamber: Int) -> SessionId? {
+  if not @control.connect(chamber) { return none }
+  id = @open(:controller(chamber), "{wire.welcome(@control.staircase(), chamber)}\n")
+  @controllers[chamber] = id
+  id
+}
+
+pub fn State.record(edit self, edit tx: Tx, id: SessionId, report: Report, now: MonotonicTime) {
+  // A controller that has been dismissed no longer speaks for its chamber.
+  some(:controller(chamber)) = @sessions.at(id).role else return
+  if not @control.record(chamber, report) { @dismiss(edit tx, id, "error not-polled\n", now) }
+}
+
+pub fn State.open_keeper(edit self, now: MonotonicTime) -> SessionId {
+  @open(:keeper, status.describe(@control, now))
+}
+
+pub type Instruction = status | halt | resume
+
+pub fn State.instruct(
+  edit self,
+  edit tx: Tx,
+  id: SessionId,
+  instruction: Instruction,
+  now: MonotonicTime,
+) {
+  match instruction {
+    :status => @tell(edit tx, id, status.describe(@control, now))
+    :halt => @control.halt(now)
+    :resume => @control.resume()
+  }
+}

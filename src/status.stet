@@ -1,0 +1,31 @@
+// The lockkeeper's view of the whole staircase.
+import /share/wire { End, Reading }
+import ./control { Control }
+import ./picture { Picture }
+
+pub fn describe(staircase: Control, now: MonotonicTime) -> Text {
+  seen = staircase.interlock.picture
+  var text = "status {if staircase.interlock.is_halted { "halted" } else { "running" }}\n"
+  for chamber, post in seen.posts {
+    details = if post.reading is some(reading) { describe_reading(reading) } else { "" }
+    text.add("chamber {chamber} {trust(seen, chamber, now)}{details}\n")
+  }
+
+  for ticket in staircase.turns.waiting {
+    text.add("waiting {ticket.boat.name} {ticket.boat.heading.name}\n")
+  }
+
+  text + "end\n"
+}
+
+fn trust(seen: Picture, chamber: Int, now: MonotonicTime) -> Str {
+  if not seen.posts[chamber].is_online { return "offline" }
+  if seen.fresh(chamber, now) is none { return "stale" }
+  if seen.confirmed(chamber, now) is none { "unsettled" } else { "confirmed" }
+}
+
+fn describe_reading(reading: Reading) -> Text {
+  boat = if reading.boat is some(inside) { " boat={inside.name},{inside.heading.name}" } else { "" }
+  " level={reading.level} gates={reading.below.gate.name},{reading.above.gate.name}"
+    + " paddles={reading.below.paddle.name},{reading.above.paddle.name}{boat}"
+}
