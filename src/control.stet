@@ -11,7 +11,17 @@ pub const tick_interval = 100ms
 const max_waiting = 1_000
 
 pub type Output = command(Dispatch) | event(Event)
-pub type Refusal = too_long | too_wide | too_deep | name_in_use | queue_full | not_waiting
+
+pub type Refusal =
+  | too_long
+  | too_wide
+  | too_deep
+  | name_in_use
+  | queue_full
+  | not_waiting
+  | not_inside
+
+pub fn Refusal.line(self) -> Text { "refused {@name.replace("_", "-")}\n" }
 
 // A boat that has been let in. `chamber` is where it was last confirmed, which is none until it's
 // first seen inside, and `is_waved` is whether it has been told to move on from there.
@@ -51,11 +61,12 @@ pub fn Control.request(edit self, name: Name, heading: Heading, hull: Hull) fail
   @announce(:queued(boat, @turns.waiting.size))
 }
 
-// A boat that has been waved in can't be called back.
-pub fn Control.cancel(edit self, name: Name) fails Refusal {
-  if not @turns.has(name) { fail Refusal.not_waiting }
+// Returns false unless the boat was waiting. One that has been waved in can't be called back.
+pub fn Control.cancel(edit self, name: Name) -> Bool {
+  if not @turns.has(name) { return false }
   @turns.leave(name)
   @announce(:canceled(name))
+  true
 }
 
 pub fn Control.halt(edit self, now: MonotonicTime) {

@@ -48,8 +48,8 @@ test "a boat may cancel until it's waved in" {
   var rig = Rig(even_layout(2))
   for name in ["Kate", "Lena"] { rig.request(name, :up) }
   rig.run_until_event("proceed Kate")
-  expect rig.control.cancel("Kate") fails :not_waiting
-  rig.control.cancel("Lena")
+  expect not rig.control.cancel("Kate")
+  expect rig.control.cancel("Lena")
   rig.run_until_empty()
   expect rig.events_of("done") == ["Kate"]
 }

@@ -1,7 +1,7 @@
 // These tests run the real main on a simulated network and clock.
 import json
 import server/scenarios {
-  checkpoint, run_command, send_sigterm, wait, write_bytes, write_bytes_until,
+  checkpoint, close, run_command, send_sigterm, wait, write_bytes, write_bytes_until,
 }
 import /share/samples { usual }
 
@@ -136,5 +136,44 @@ test "of the controllers that claim a chamber at once, one gets it" with scenari
 
     expect replies.count(reply => reply.starts_with("welcome")) == 1
     expect replies.count(reply => reply == "error chamber-taken\n") == 2
+  })
+}
+
+fn request(name: Str, heading: Str) -> Text {
+  send(name, "request {name} {heading} 17000 2100 800\n")
+}
+
+test "a boater is told its place and what's holding it up, and may try again if refused"
+    with scenarios {
+  with_server(1, () => {
+    expect request("Kate", "up") == "halted\noffline 0\nqueued Kate up 1\n"
+    expect send("Dave", "request Dave down 17000 2100 1381\n") == "refused too-deep\n"
+    expect send("Dave", "request Dave down 9223372036854775807 1 1\n") == "refused too-long\n"
+    expect send("Dave", "request Kate down 17000 2100 800\n") == "refused name-in-use\n"
+    expect send("Dave", "follow Kate\n") == "refused not-inside\n"
+    expect request("Dave", "down").ends_with("queued Dave down 2\n")
+    expect send("Eric", "request Eric down 17000 2100 0\n") == "error bad-line\n"
+
+    expect sign_in_keeper().ends_with("waiting Kate up\nwaiting Dave down\nend\n")
+    _ = send("keeper", "resume\n")
+    expect receive("Kate") == "resumed\n"
+  })
+}
+
+test "a waiting boat loses its place when its boater cancels or disconnects" with scenarios {
+  with_server(1, () => {
+    for name in ["Kate", "Lena", "Mary"] { _ = request(name, "up") }
+    reply = write_bytes("Kate", "cancel\n", 1s)
+    expect reply.bytes() == "canceled Kate\n" and reply.is_closed()
+    close("Lena")
+    wait(2m)  // A boater who's waiting isn't dropped for being idle.
+    expect sign_in_keeper() == "status halted\nchamber 0 offline\nwaiting Mary up\nend\n"
+  })
+}
+
+test "boaters who ask at once each get a different place" with scenarios {
+  with_server(1, () => {
+    replies = simulate(only: [], () => tasks.map_index(3, i => request("Boat{i}", "up")))
+    expect replies.map(reply => reply.last_bytes(2)).sorted() == ["1\n", "2\n", "3\n"]
   })
 }

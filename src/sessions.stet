@@ -2,9 +2,9 @@
 // An outbox ends with its connection, so nothing is kept to send to a controller that comes back.
 import shared_state { SharedState, Table, Tx, Visitor }
 import tasks
-import /share/layout { Layout }
-import /share/wire { Report }
-import ./control { Control }
+import /share/layout { Hull, Layout }
+import /share/wire { Heading, Name, Report }
+import ./control { Control, Refusal }
 import ./events { Event }
 import ./status
 
@@ -18,7 +18,7 @@ const max_silence = 3s
 const output_added = tasks.Notify.new()
 
 pub type SessionId = distinct Int
-pub type Role = keeper | controller(chamber: Int)
+pub type Role = keeper | controller(chamber: Int) | boater(Name)
 
 // What a client has yet to be sent. If `is_last` is set, its connection ends after that.
 pub data Outbox { text: Text = "", is_last: Bool = false }
@@ -81,6 +81,7 @@ fn State.release(edit self, id: SessionId, now: MonotonicTime) {
       @controllers.swap_remove(chamber)
       @control.disconnect(chamber, now)
     }
+    :boater(name) => _ = @control.cancel(name)  // A boat inside is still guided.
   }
 }
 
@@ -107,8 +108,28 @@ fn State.publish(edit self, edit tx: Tx, event: Event) {
     tx.log_after_commit("{line}")
   }
 
-  for id in @sessions.keys_where((_, session) => session.role is some(:keeper)) {
+  for id in @sessions.keys_where((_, session) => session.role is some(role) and role.hears(event)) {
     @tell(edit tx, id, "{line}\n")
+    edit session = @sessions.at_to_edit(id)
+    if session.role is some(:boater(_)) and event is :canceled(_) | :done(_) | :lost(_) {
+      session.role = none
+      session.outbox.is_last = true
+    }
+  }
+}
+
+// Boaters hear about their own boat, and about whatever may hold it up.
+fn Role.hears(self, event: Event) -> Bool {
+  match self {
+    :keeper => true
+    :controller(_) => false
+    :boater(own) => match event {
+      :halted | :resumed | :online(_) | :offline(_) => true
+      :ordered(_) => false
+      :queued(boat, _) => boat.name == own
+      :canceled(name) | :proceed(name, _) | :arrived(name, _) | :done(name) | :lost(name) =>
+        name == own
+    }
   }
 }
 
@@ -160,4 +181,23 @@ pub fn State.instruct(
     :halt => @control.halt(now)
     :resume => @control.resume()
   }
+}
+
+pub fn State.open_boater(edit self, name: Name, heading: Heading, hull: Hull) -> SessionId
+    fails Refusal {
+  @control.request(name, heading, hull)
+  @open(:boater(name), status.holdups(@control))
+}
+
+// Reunites a boater with a boat that's inside, after a lost connection or a restart.
+pub fn State.open_follower(edit self, name: Name) -> SessionId fails Refusal {
+  passage = @control.passage_of(name) else fail Refusal.not_inside
+  if @sessions.any((_, session) => session.role == Role.boater(name)) { fail Refusal.name_in_use }
+  place = if passage.chamber is some(chamber) { "chamber {chamber}" } else { "entering" }
+  @open(:boater(name), "{status.holdups(@control)}following {name} {place}\n")
+}
+
+pub fn State.cancel(edit self, edit tx: Tx, id: SessionId) {
+  some(:boater(name)) = @sessions.at(id).role else return
+  if not @control.cancel(name) { @tell(edit tx, id, Refusal.not_waiting.line()) }
 }

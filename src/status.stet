@@ -1,8 +1,10 @@
-// The lockkeeper's view of the whole staircase.
-import /share/wire { End, Reading }
+// Describes the state of the staircase to clients.
+import /share/wire { Reading }
 import ./control { Control }
+import ./events { Event }
 import ./picture { Picture }
 
+// The lockkeeper's view of everything.
 pub fn describe(staircase: Control, now: MonotonicTime) -> Text {
   seen = staircase.interlock.picture
   var text = "status {if staircase.interlock.is_halted { "halted" } else { "running" }}\n"
@@ -28,4 +30,15 @@ fn describe_reading(reading: Reading) -> Text {
   boat = if reading.boat is some(inside) { " boat={inside.name},{inside.heading.name}" } else { "" }
   " level={reading.level} gates={reading.below.gate.name},{reading.above.gate.name}"
     + " paddles={reading.below.paddle.name},{reading.above.paddle.name}{boat}"
+}
+
+// What a boater who has just connected has missed, and may be held up by.
+pub fn holdups(staircase: Control) -> Text {
+  var text = ""
+  if staircase.interlock.is_halted { text.add("{Event.halted.line()}\n") }
+  for chamber, post in staircase.interlock.picture.posts {
+    if not post.is_online { text.add("{Event.offline(chamber).line()}\n") }
+  }
+
+  text
 }

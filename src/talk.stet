@@ -5,8 +5,8 @@ import tasks
 import server/auth_throttle
 import server/config
 import server/listener
-import /share/layout { Layout }
-import /share/wire { max_line_size }
+import /share/layout { Hull, Layout }
+import /share/wire { Heading, Name, max_line_size }
 import ./sessions { Instruction, SessionId, Shared }
 
 // An idle client with no role can be evicted, so that it can't keep a controller from coming back.
@@ -22,11 +22,30 @@ const bad_line = "error bad-line\n"
 
 pub data Access { keepers: config.Tokens, controllers: config.Tokens }
 
-type Opening = limits | keeper(token: Text) | controller(chamber: Int, token: Text)
+type Opening =
+  | limits
+  | request(Name, Heading, Hull)
+  | follow(Name)
+  | keeper(token: Text)
+  | controller(chamber: Int, token: Text)
+
+fn parse_size(word: Str) -> Int? {
+  if word.to_int() is some(size) and size > 0 { size } else { none }
+}
 
 fn parse_opening(line: [u8]) -> Opening? {
   match (try line.utf8()).words().list() {
     ["limits"] => :limits
+    ["request", name, heading, length, beam, draft] => {
+      hull = Hull {
+        length: try parse_size(length),
+        beam: try parse_size(beam),
+        draft: try parse_size(draft),
+      }
+
+      :request(try Name.of(name), try Heading.from_name(heading), hull)
+    }
+    ["follow", name] => :follow(try Name.of(name))
     ["keeper", token] => :keeper(token)
     ["controller", chamber, token] => :controller(try chamber.to_int(), token)
     else => none
@@ -41,6 +60,24 @@ pub fn handle_connection(edit connection: listener.Connection, staircase: Layout
       :limits => {
         hull = staircase.largest_hull()
         connection.send("limits {hull.length} {hull.beam} {hull.draft}\n")
+      }
+      :request(name, heading, hull) => {
+        id = sessions.change(
+          (state, _, _) => state.open_boater(name, heading, hull)
+        ) catch refusal {
+          connection.send(refusal.line())
+          continue
+        }
+
+        return serve_boater(edit connection, Session { id })
+      }
+      :follow(name) => {
+        id = sessions.change((state, _, _) => state.open_follower(name)) catch refusal {
+          connection.send(refusal.line())
+          continue
+        }
+
+        return serve_boater(edit connection, Session { id })
       }
       :keeper(token) => {
         if signs_in(edit connection, token, access.keepers) { serve_keeper(edit connection) }
@@ -64,6 +101,13 @@ fn signs_in(edit connection: listener.Connection, token: Str, tokens: config.Tok
   }
 
   false
+}
+
+fn serve_boater(edit connection: listener.Connection, take session: Session) {
+  while next_line(edit connection, session) is some(line) {
+    if line.trim() != "cancel".bytes { return connection.send(bad_line) }
+    sessions.change((state, tx, _) => state.cancel(edit tx, session.id))
+  }
 }
 
 fn serve_keeper(edit connection: listener.Connection) {
