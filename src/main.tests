@@ -1,32 +1,8 @@
 // These tests run the real main on a simulated network and clock.
-import json
 import server/scenarios {
   checkpoint, close, run_command, send_sigterm, wait, write_bytes, write_bytes_until,
 }
-import /share/samples { usual }
-
-const keeper_token = "keeper-token-for-tests"
-const controller_token = "controller-token-for-tests"
-
-fn survey_file(size: Size) -> Text { json.encode(Survey { chambers: List.filled(size, usual) }) }
-
-// Starts the server on a staircase of equal chambers, and runs `scenario` against it.
-fn with_server(size: Size, scenario: fn()) {
-  survey = survey_file(size)
-  scenarios.run(
-    main,
-    settings: [
-      "KEEPER_TOKEN={keeper_token}",
-      "CONTROLLER_TOKEN={controller_token}",
-      "--listen",
-      "0.0.0.0:8090",
-      "--layout",
-      "staircase.json",
-    ],
-    files: [("staircase.json", survey.bytes)],
-    scenario,
-  )
-}
+import ./scene { controller_token, keeper_token, survey_file, with_server }
 
 // Sends text on the named connection, which stays open, and returns what arrives within a second.
 fn send(connection: Str, text: Str) -> Text {

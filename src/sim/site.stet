@@ -1,0 +1,54 @@
+// The simulated canal with its controllers, as the simulator's connections share it.
+import /share/layout { Layout }
+import /share/wire { Command, Report }
+import ./canal { Canal, Mishap }
+import ./controller { Controller }
+
+pub type Speed = Int where 1 <= it <= 10_000
+
+pub shared port World = Site { obey, hang_up, set_cut, is_cut, mishap }
+
+pub type Site {
+  canal: Canal,
+  controllers: List<Controller>,
+  cut: List<Bool>,
+  speed: Speed,
+  advanced_to: MonotonicTime,
+}
+
+pub fn Site.new(staircase: Layout, speed: Speed) -> Site {
+  Site {
+    canal: Canal(staircase),
+    controllers: List.filled_by(staircase.size(), chamber => Controller(chamber)),
+    cut: List.filled(staircase.size(), false),
+    speed,
+    advanced_to: Clock.monotonic(),
+  }
+}
+
+// The canal can take a step of any length, so it's only brought up to date when it's touched.
+fn Site.catch_up(edit self) -> MonotonicTime {
+  now = Clock.monotonic()
+  @canal.advance((now - @advanced_to) * @speed)
+  @advanced_to = now
+  now
+}
+
+pub fn Site.obey(edit self, chamber: Int, command: Command) -> Report? {
+  now = @catch_up()
+  @controllers[chamber].obey(edit @canal, command, now)
+}
+
+// A controller without a server stops what it was doing, and forgets what it had reported.
+pub fn Site.hang_up(edit self, chamber: Int) {
+  _ = @catch_up()
+  @canal.stop(chamber)
+  @controllers[chamber] = Controller(chamber)
+}
+
+// A controller whose line is cut drops its connection, and stays away until that's undone.
+pub fn Site.set_cut(edit self, chamber: Int, is_cut: Bool) { @cut[chamber] = is_cut }
+
+pub fn Site.is_cut(self, chamber: Int) -> Bool { @cut[chamber] }
+
+pub fn Site.mishap(self) -> Mishap? { @canal.mishap }

@@ -1,0 +1,134 @@
+// These tests run the real server and the real simulator together, on two simulated machines.
+import server/scenarios {
+  HostProcess, becomes_true, close, heal_network, host, kill, partition, start, wait,
+  write_bytes_until,
+}
+import ./scene { controller_token, keeper_token, survey_file, with_server }
+
+fn start_simulator(size: Size = 2, token: Str = controller_token) -> HostProcess {
+  host("canal").write_file("staircase.json", survey_file(size))
+  arguments = "--server server:8090 --layout staircase.json --speed 50 --console"
+  host("canal").start_command("CONTROLLER_TOKEN={token} {arguments}", program: "sim")
+}
+
+// Sends text, and returns what arrives up to the expected words.
+fn expect_reply(connection: Str, text: Str, expected: Str) -> Text {
+  reply = write_bytes_until(connection, text, 2m, so_far => so_far.contains(expected))
+  expect reply.contains(expected)
+  reply.bytes().utf8_lossy()
+}
+
+fn resume(connection: Str) {
+  _ = expect_reply(connection, "keeper {keeper_token}\nresume\n", "resumed")
+}
+
+fn chamber_line(chamber: Int) -> Text {
+  status = expect_reply("keeper", "status\n", "end\n")
+  status.lines().first_where(line => line.starts_with("chamber {chamber}"))
+    else panic("no such chamber")
+}
+
+// Runs until Kate is in chamber 0, and water has begun to run into it from chamber 1.
+fn start_transfer() -> HostProcess {
+  simulation = start_simulator()
+  resume("keeper")
+  _ = expect_reply("Kate", "request Kate up 17000 2100 800\n", "queued")
+  _ = expect_reply("keeper", "", "ordered open-paddle 1")
+  wait(300ms)
+  simulation
+}
+
+// Kate's transfer has stopped partway.
+fn expect_held() {
+  wait(1s)
+  held = chamber_line(0)
+  expect held.contains("paddles=shut,shut") and not held.contains("level=3000")
+  wait(10s)
+  expect chamber_line(0) == held
+}
+
+test "boats from both ends are guided through, one after the other" with scenarios {
+  with_server(2, () => {
+    simulation = start_simulator()
+    wait(1s)
+    resume("keeper")
+    expect expect_reply("Kate", "request Kate up 17000 2100 800\n", "queued")
+      == "queued Kate up 1\n"
+    _ = expect_reply("Dave", "request Dave down 17000 2100 800\n", "queued")
+    expect expect_reply("Kate", "", "done") == """
+      proceed Kate gate 0
+      arrived Kate chamber 0
+      proceed Kate gate 1
+      arrived Kate chamber 1
+      proceed Kate gate 2
+      done Kate
+
+      """
+    last = write_bytes_until("Dave", "", 2m, reply => reply.is_closed())
+    expect last.is_closed() and last.bytes().ends_with("done Dave\n")
+    expect simulation.exit_code() is none
+  })
+}
+
+test "a transfer waits for a controller whose line is cut, and the boater is told" with scenarios {
+  with_server(2, () => {
+    simulation = start_transfer()
+    _ = expect_reply("Kate", "", "arrived")
+    simulation.type_text("cut 1\n")
+    _ = expect_reply("Kate", "", "offline 1")
+    expect_held()
+    simulation.type_text("restore 1\n")
+    expect expect_reply("Kate", "", "done Kate").starts_with("online 1\n")
+  })
+}
+
+test "a halt stops a transfer until the lockkeeper resumes" with scenarios {
+  with_server(2, () => {
+    _ = start_transfer()
+    _ = expect_reply("keeper", "halt\n", "halted")
+    expect_held()
+    _ = expect_reply("keeper", "resume\n", "resumed")
+    _ = expect_reply("Kate", "", "done Kate")
+  })
+}
+
+test "a server that was killed comes back halted, and the boater can follow its boat"
+    with scenarios {
+  with_server(2, () => {
+    _ = start_transfer()
+    kill()
+    start([])
+    for connection in ["keeper", "Kate"] { close(connection) }
+    _ = expect_reply("keeper", "keeper {keeper_token}\n", "status halted")
+    expect_held()
+
+    expect expect_reply("Kate", "follow Kate\n", "chamber") == "halted\nfollowing Kate chamber 0\n"
+    _ = expect_reply("impostor", "follow Kate\n", "refused name-in-use")
+    _ = expect_reply("Kate", "cancel\n", "refused not-waiting")
+    _ = expect_reply("keeper", "resume\n", "resumed")
+    _ = expect_reply("Kate", "", "done Kate")
+  })
+}
+
+test "a boat gets through after a partition, even if its boater has gone" with scenarios {
+  with_server(2, () => {
+    simulation = start_transfer()
+    close("Kate")
+    partition([host("canal")])
+    _ = expect_reply("keeper", "", "offline 1")
+    wait(10s)
+    heal_network()
+    _ = expect_reply("keeper", "", "done Kate")
+    expect simulation.exit_code() is none
+  })
+}
+
+test "the simulator gives up on a wrong token or other dimensions" with scenarios {
+  (size, token, complaint) =
+    each((1, controller_token, "other dimensions"), (2, keeper_token, "bad-token"))
+  with_server(2, () => {
+    simulation = start_simulator(size, token)
+    expect simulation.wait_for_exit(5s) == 1
+    expect simulation.stderr().contains(complaint)
+  })
+}
