@@ -1,0 +1,109 @@
+#!/usr/bin/env python3
+"""Runs the built server and simulator on real sockets, at a usual size and at the largest.
+
+It starts in an empty folder, with the server's path in PROGRAM, the folder of the other programs in
+BIN, and a free port in PORT.
+"""
+import contextlib
+import json
+import os
+import resource
+import signal
+import socket
+import subprocess
+import time
+
+PORT = int(os.environ["PORT"])
+TOKENS = {"KEEPER_TOKEN": os.urandom(16).hex(), "CONTROLLER_TOKEN": os.urandom(16).hex()}
+
+
+class Client:
+    def __init__(self, opening):
+        self.socket = socket.create_connection(("127.0.0.1", PORT), timeout=60)
+        self.lines = self.socket.makefile("r")
+        self.send(opening)
+
+    def send(self, line):
+        self.socket.sendall(f"{line}\n".encode())
+
+    def until(self, start):
+        """Returns the lines up to and including the first that begins with `start`."""
+        seen = []
+        for line in self.lines:
+            seen.append(line.rstrip("\n"))
+            if line.startswith(start):
+                return seen
+        raise AssertionError(f"closed before {start!r}, after {seen[-5:]}")
+
+
+@contextlib.contextmanager
+def staircase(lengths):
+    """Starts both programs, and yields the simulator and a lockkeeper who has seen it connect."""
+    chamber = {"width_mm": 4400, "rise_mm": 3000, "depth_mm": 1500, "freeboard_mm": 500}
+    with open("layout.json", "w") as file:
+        json.dump({"chambers": [{**chamber, "length_mm": length} for length in lengths]}, file)
+
+    with contextlib.ExitStack() as stack:
+        def start(*command, **options):
+            command += ("--layout", "layout.json")
+            process = subprocess.Popen(command, env={**os.environ, **TOKENS}, **options)
+            stack.callback(process.wait)
+            stack.callback(process.kill)
+            return process
+
+        address = f"127.0.0.1:{PORT}"
+        server = start(os.environ["PROGRAM"], "--listen", address, stdout=subprocess.PIPE)
+        assert server.stdout.readline().startswith(b"listening")
+        keeper = Client(f"keeper {TOKENS['KEEPER_TOKEN']}")
+        keeper.until("end")
+        simulator = start(f"{os.environ['BIN']}/sim", "--server", address, "--speed", "1000")
+        for _ in lengths:
+            keeper.until("online")
+
+        yield simulator, keeper
+
+        assert simulator.poll() is None, "the simulator saw a mishap"
+        server.terminate()
+        assert server.wait(10) == 0
+
+
+def passages_outlast_frozen_controllers():
+    with staircase([22000, 19000]) as (simulator, keeper):
+        keeper.send("resume")
+        kate = Client("request Kate up 17000 2100 1380")
+        kate.until("arrived Kate chamber 0")
+        dave = Client("request Dave down 17000 2100 1380")
+
+        simulator.send_signal(signal.SIGSTOP)
+        kate.until("offline")
+        simulator.send_signal(signal.SIGCONT)
+
+        events = keeper.until("done Dave")
+        assert events.index("done Kate") < events.index("proceed Dave gate 2")
+        dave.until("done Dave")
+
+
+def the_largest_staircase_and_queue_keep_moving():
+    with staircase([20000] * 100) as (_, keeper):
+        boaters = []
+        for number in range(1000):
+            boaters.append(Client(f"request {number:032} down 17000 2100 800"))
+            assert boaters[-1].until("queued")[-1].endswith(f" {number + 1}")
+        assert Client("request Late up 17000 2100 800").until("refused") == ["refused queue-full"]
+
+        keeper.send("status")
+        assert sum(line.startswith("waiting") for line in keeper.until("end")) == 1000
+        keeper.send("resume")
+        boaters[0].until(f"arrived {0:032} chamber 98")
+
+        asked_at = time.monotonic()
+        keeper.send("halt")
+        boaters[-1].until("resumed")
+        boaters[-1].until("halted")
+        print(f"the last of 1000 boaters heard the halt in {time.monotonic() - asked_at:.3f} s")
+
+
+_, most_files = resource.getrlimit(resource.RLIMIT_NOFILE)
+resource.setrlimit(resource.RLIMIT_NOFILE, (min(most_files, 8192), most_files))
+passages_outlast_frozen_controllers()
+the_largest_staircase_and_queue_keep_moving()
