@@ -27,7 +27,7 @@ fn main() {
   }
 
   address = options.listen
-  with Shared = sessions.new(staircase) {
+  with Shared = sessions.new(staircase, talk.options.effective_max_connections()) {
     has_listened = listener.serve(
       address.host,
       address.port,

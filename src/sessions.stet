@@ -15,6 +15,9 @@ const max_outbox_size = 256 << 10
 // return. Work around it has stopped well before, when its reading went stale.
 const max_silence = 3s
 
+// For lockkeepers, and for clients that are arriving or leaving.
+const spare_connections = 32
+
 const output_added = tasks.Notify.new()
 
 pub type SessionId = distinct Int
@@ -30,6 +33,7 @@ pub shared port Shared = SharedState<State>
 
 pub type State {
   control: Control,
+  max_boaters: Int,
   sessions: Table<SessionId, Session> = Table(),
   controllers: Map<Int, SessionId> = Map(),
   last_id: Int = 0,
@@ -37,8 +41,11 @@ pub type State {
 
 fn State.visit_tables(edit self, edit visitor: Visitor) { @sessions.visit(edit visitor) }
 
-pub fn new(staircase: Layout) -> SharedState<State> {
-  shared_state.new(State { control: Control(staircase) }, State.visit_tables)
+// Boaters never get the last of the listener's connections, or a long queue could keep out the
+// lockkeeper, or the very controller that it's waiting for.
+pub fn new(staircase: Layout, max_connections: Int) -> SharedState<State> {
+  max_boaters = max_connections - staircase.size() - spare_connections
+  shared_state.new(State { control: Control(staircase), max_boaters }, State.visit_tables)
 }
 
 // Makes a change at the current time, and passes on whatever Control has to say about it.
@@ -183,8 +190,13 @@ pub fn State.instruct(
   }
 }
 
+fn State.has_room_for_boater(self) -> Bool {
+  @sessions.count((_, session) => session.role is some(:boater(_))) < @max_boaters
+}
+
 pub fn State.open_boater(edit self, name: Name, heading: Heading, hull: Hull) -> SessionId
     fails Refusal {
+  if not @has_room_for_boater() { fail Refusal.queue_full }
   @control.request(name, heading, hull)
   @open(:boater(name), status.holdups(@control))
 }
@@ -193,6 +205,7 @@ pub fn State.open_boater(edit self, name: Name, heading: Heading, hull: Hull) ->
 pub fn State.open_follower(edit self, name: Name) -> SessionId fails Refusal {
   passage = @control.passage_of(name) else fail Refusal.not_inside
   if @sessions.any((_, session) => session.role == Role.boater(name)) { fail Refusal.name_in_use }
+  if not @has_room_for_boater() { fail Refusal.queue_full }
   place = if passage.chamber is some(chamber) { "chamber {chamber}" } else { "entering" }
   @open(:boater(name), "{status.holdups(@control)}following {name} {place}\n")
 }

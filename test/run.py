@@ -37,7 +37,7 @@ class Client:
 
 
 @contextlib.contextmanager
-def staircase(lengths):
+def staircase(lengths, max_files=None):
     """Starts both programs, and yields the simulator and a lockkeeper who has seen it connect."""
     chamber = {"width_mm": 4400, "rise_mm": 3000, "depth_mm": 1500, "freeboard_mm": 500}
     with open("layout.json", "w") as file:
@@ -51,8 +51,14 @@ def staircase(lengths):
             stack.callback(process.kill)
             return process
 
+        def limit_files():
+            if max_files:
+                resource.setrlimit(resource.RLIMIT_NOFILE, (max_files, max_files))
+
         address = f"127.0.0.1:{PORT}"
-        server = start(os.environ["PROGRAM"], "--listen", address, stdout=subprocess.PIPE)
+        server = start(
+            os.environ["PROGRAM"], "--listen", address, stdout=subprocess.PIPE, preexec_fn=limit_files
+        )
         assert server.stdout.readline().startswith(b"listening")
         keeper = Client(f"keeper {TOKENS['KEEPER_TOKEN']}")
         keeper.until("end")
@@ -103,7 +109,21 @@ def the_largest_staircase_and_queue_keep_moving():
         print(f"the last of 1000 boaters heard the halt in {time.monotonic() - asked_at:.3f} s")
 
 
+def a_crowd_of_boaters_leaves_room_for_a_lockkeeper():
+    with staircase([20000], max_files=512):
+        boaters = []
+        while True:
+            boater = Client(f"request Boat{len(boaters)} up 17000 2100 800")
+            if boater.until(("queued", "refused"))[-1] == "refused queue-full":
+                break
+            boaters.append(boater)
+
+        assert 100 < len(boaters) < 512
+        Client(f"keeper {TOKENS['KEEPER_TOKEN']}").until("status halted")
+
+
 _, most_files = resource.getrlimit(resource.RLIMIT_NOFILE)
 resource.setrlimit(resource.RLIMIT_NOFILE, (min(most_files, 8192), most_files))
 passages_outlast_frozen_controllers()
 the_largest_staircase_and_queue_keep_moving()
+a_crowd_of_boaters_leaves_room_for_a_lockkeeper()
