@@ -27,15 +27,16 @@ pub fn Refusal.line(self) -> Text { "refused {@name.replace("_", "-")}\n" }
 // first seen inside, and `is_waved` is whether it has been told to move on from there.
 pub data Passage { boat: Boat, chamber: Int? = none, is_waved: Bool = false }
 
+// The queue is Frozen because the server copies a Control for each change, and few of them edit it.
 pub type Control {
   pub readonly interlock: Interlock,
-  pub readonly turns: Turns,
+  pub readonly turns: Frozen<Turns>,
   pub readonly passages: List<Passage> = [],
   outputs: List<Output> = [],
 }
 
 pub fn Control.new(staircase: Layout) -> Control {
-  Control { interlock: Interlock(staircase), turns: Turns() }
+  Control { interlock: Interlock(staircase), turns: Frozen.of(Turns()) }
 }
 
 pub fn Control.staircase(self) -> read Layout { @interlock.picture.staircase }
@@ -57,14 +58,14 @@ pub fn Control.request(edit self, name: Name, heading: Heading, hull: Hull) fail
   if @turns.waiting.size >= max_waiting { fail Refusal.queue_full }
 
   boat = Boat { name, heading, draft: hull.draft }
-  @turns.join(boat)
+  @turns.edit_value(queue => queue.join(boat))
   @announce(:queued(boat, @turns.waiting.size))
 }
 
 // Returns false unless the boat was waiting. One that has been waved in can't be called back.
 pub fn Control.cancel(edit self, name: Name) -> Bool {
   if not @turns.has(name) { return false }
-  @turns.leave(name)
+  @turns.edit_value(queue => queue.leave(name))
   @announce(:canceled(name))
   true
 }
@@ -140,7 +141,8 @@ fn Control.note_wave(edit self, boat: Boat, gate: Int) {
   if edit @passages.first_where(passage => passage.boat.name == boat.name) is some(passage) {
     passage.is_waved = true
   } else {
-    @turns.call_next(@heading_inside())
+    inside = @heading_inside()
+    @turns.edit_value(queue => queue.call_next(inside))
     @passages.push(Passage { boat, is_waved: true })
   }
 
@@ -152,7 +154,7 @@ fn Control.note_arrivals(edit self, now: MonotonicTime) {
   for chamber in 0..@staircase().size() {
     boat = @interlock.picture.confirmed(chamber, now)?.boat else continue
     if @passage_of(boat.name) is none {
-      @turns.leave(boat.name)
+      @turns.edit_value(queue => queue.leave(boat.name))
       @passages.push(Passage { boat })
     }
 
