@@ -63,13 +63,15 @@ test "only the right token gives a role, and only a lockkeeper can halt or resum
   })
 }
 
-test "every lockkeeper hears of a resume and a halt" with scenarios {
+test "every lockkeeper hears of a resume and a halt, and they're logged" with scenarios {
   with_server(1, () => {
+    since = checkpoint()
     _ = sign_in_keeper()
     _ = send("relief", "keeper {keeper_token}\n")
     expect send("keeper", "resume\nstatus\n") == "resumed\nstatus running\nchamber 0 offline\nend\n"
     expect send("keeper", "halt\n") == "halted\n"
     expect receive("relief") == "resumed\nhalted\n"
+    expect since.log_lines() == ["resumed", "halted"]
   })
 }
 

@@ -1,6 +1,7 @@
 // The state that all connections share: the staircase's Control, and an outbox for each client.
 // An outbox ends with its connection, so nothing is kept to send to a controller that comes back.
 import shared_state { SharedState, Table, Tx, Visitor }
+import system
 import tasks
 import /share/layout { Hull, Layout }
 import /share/wire { Heading, Name, Report }
@@ -112,7 +113,7 @@ fn State.deliver(edit self, edit tx: Tx) {
 fn State.publish(edit self, edit tx: Tx, event: Event) {
   line = event.line()
   if event is :halted | :resumed | :online(_) | :offline(_) | :lost(_) {
-    tx.log_after_commit("{line}")
+    tx.log_after_commit(system.unquoted_line(line))
   }
 
   for id in @sessions.keys_where((_, session) => session.role is some(role) and role.hears(event)) {
