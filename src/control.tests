@@ -1,5 +1,6 @@
-import /share/layout { Dimensions }
-import /share/samples { even_layout, layout_of, usual }
+import /share/layout { Dimensions, Level }
+import /share/samples { even_layout, layout_of, readings_at, usual }
+import /share/wire { Gate }
 import ./rig { Rig, Stall }
 import ./sim/canal { Canal }
 
@@ -197,5 +198,34 @@ test "whatever fails, there's no mishap, and every boat gets through once it's r
   expect rig.events_of("lost").is_empty()
   for name in expected {
     expect rig.events_of("done").count(done => done == name) == 1
+  }
+}
+
+type Sightings = List<(Pick, Level, Boat?, Gate)> where it.size <= 12
+
+// A panic in a tick would end the server. Neighbors are made to agree, so that orders get through.
+test "no readings make a tick panic, even on the largest chambers" (sightings: Sightings) {
+  largest = Dimensions { ..usual, length_mm: 1_000_000, width_mm: 100_000, rise_mm: 50_000 }
+  var rig = Rig(layout_of([largest, largest, largest]))
+  var levels: List<Level> = [0, 0, 50_000, 100_000, 150_000]
+  var boats: List<Boat?> = [none, none, none]
+  var gates: List<Gate> = List.filled(4, :shut)
+  rig.request("Kate", :up)
+  for (pick, level, boat, gate) in sightings {
+    levels[pick % 5] = level
+    boats[pick % 3] = boat
+    gates[pick % 4] = gate
+    rig.control.resume()
+    for _ in 0..4 {
+      rig.control.tick(rig.now)
+      var readings = readings_at(levels)
+      for chamber, edit reading in readings {
+        reading.boat = boats[chamber]
+        reading.below.gate = gates[chamber]
+        reading.above.gate = gates[chamber + 1]
+        poll = rig.control.interlock.picture.posts[chamber].awaited else panic("it wasn't polled")
+        expect rig.control.record(chamber, Report { serial: poll.serial, reading })
+      }
+    }
   }
 }
