@@ -36,6 +36,16 @@ pub type Picture {
   claim @posts.size == @staircase.chambers.size and @gates.size == @posts.size + 1
   claim every post in @posts { was_sent(post.awaited, @last_serial) }
   claim every post in @posts { was_sent(post.answered, @last_serial) }
+  // Nothing but a controller's report gives a reading, refreshes one or settles a gate.
+  claim every method except [record] {
+    (every chamber, post in @posts {
+      post.reading == (old @posts)[chamber].reading
+        and (post.answered is none or post.answered == (old @posts)[chamber].answered)
+    })
+      and (every gate, activity in @gates {
+        activity.motion is :ordered or activity == (old @gates)[gate]
+      })
+  }
 
 spec fn was_sent(poll: Poll?, last_serial: Int) -> Bool {
   if poll is some(sent) { sent.serial <= last_serial }
@@ -86,6 +96,7 @@ pub fn Picture.record(edit self, chamber: Int, report: Report) -> Bool {
   claim if not result { identical(self, old self) }
   claim if result { @posts[chamber].answered == (old @posts)[chamber].awaited }
   claim if result { @posts[chamber].reading == report.reading }
+  claim every other, post in @posts { other == chamber or post == (old @posts)[other] }
 
   // Work at a gate is only over when its operator, polled since the order, shows nothing moving.
   claim every gate, was in old @gates {
