@@ -13,3 +13,17 @@
 5. A stale command is never carried out or replayed.
 6. When the lockkeeper halts the staircase, nothing starts until a lockkeeper resumes it.
 7. Every boat gets its turn, however many come the other way.
+
+## Other rules
+- Levels are equal when they read the same to the millimeter. A reading is fresh for 1 second from when it was asked for.
+- Nothing is ordered at a gate while the two controllers beside it disagree about it or about their levels.
+- A controller that leaves a poll unanswered for 3 seconds, or answers the wrong one, is disconnected. A second controller for a chamber gets `error chamber-taken`.
+- Work resumes by itself once a lost controller's state is confirmed. It doesn't need the lockkeeper.
+- A gate or paddle that moves without an order is told to stop, and so is a paddle that takes the water past a safe level.
+- Boats go in the order that they asked, except that a boat may pass opposing ones to follow boats of its own heading that are inside. No boat is passed more than three times.
+- A boat's draft may be at most the least `depth_mm`, less 120 mm.
+- A waiting boat loses its place when its boater disconnects. One that has been waved in is guided through regardless.
+- At most 1,000 boats wait, or fewer if the server has too few file descriptors to keep some free for controllers and lockkeepers.
+- Nothing is saved. After a restart the queue is empty, the boats inside are taken over from the readings, and nothing moves until every controller has reported once.
+- A boat that vanishes from its chamber is reported `lost`, and that halts the staircase.
+- A client that falls 256 KB behind is disconnected, and so is one with no role that's idle for a minute.

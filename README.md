@@ -1,3 +1,104 @@
 # Staircase lock session controller
 
-A TCP server that guides boats through a simulated staircase of canal locks. SPEC.md says what it's for.
+A TCP server that queues boats and guides them through a staircase of canal locks, and a simulator of the water and of each chamber's controller. Boaters request passage, controllers report levels and carry out orders, and a lockkeeper watches and can halt everything.
+
+## Running it
+
+Build both programs into tmp/:
+
+    stet build
+    stet build src/sim/main.stet
+
+Then, in bash, start them and take a boat up, which takes about 40 seconds:
+
+    export KEEPER_TOKEN=$(od -An -N16 -tx1 /dev/urandom | tr -d ' ')
+    export CONTROLLER_TOKEN=$(od -An -N16 -tx1 /dev/urandom | tr -d ' ')
+    tmp/main --listen 127.0.0.1:7400 --layout staircase.json & server=$!
+    tmp/sim --server 127.0.0.1:7400 --layout staircase.json & sim=$!
+    sleep 2
+
+    exec 3<>/dev/tcp/127.0.0.1/7400 4<>/dev/tcp/127.0.0.1/7400
+    printf 'keeper %s\nresume\n' "$KEEPER_TOKEN" >&3
+    echo 'request Kingfisher up 17000 2100 800' >&4
+    cat <&4
+    kill $sim $server
+
+**The server always starts halted,** and nothing moves until a lockkeeper sends `resume`. Any line-based client, such as `nc`, will do. There's no encryption and boaters don't sign in, so run it on a network that you trust.
+
+The simulator runs 30 times faster than life, which `--speed` changes. With `--console`, typing `cut 1` disconnects chamber 1's controller, and `restore 1` brings it back. The simulated canal does whatever it's told, and exits with 1 if that leads to a mishap, such as a flood or a gate opened against water.
+
+## The staircase
+
+[staircase.json](staircase.json) lists 1 to 100 chambers from the bottom up. They may all differ.
+
+| Field | Meaning | Range |
+|-|-|-|
+| `length_mm`, `width_mm` | the chamber's size | up to 1 km and 100 m |
+| `rise_mm` | from its low level to its high level | 100 mm to 50 m |
+| `depth_mm` | from its bed to its low level | 200 mm to 50 m |
+| `freeboard_mm` | from its high level to the top of its wall | 100 mm to 50 m |
+
+Chambers and gates are numbered from 0 at the bottom, so chamber 1 lies between gates 1 and 2. A paddle has its gate's number. Levels are millimeters above the lower pound, the canal at the foot. A chamber holds one boat, and boats of one heading follow each other through. Water that one chamber lacks is fetched from above, and any surplus is spilled below.
+
+## Protocol
+
+Each message is a line of words, of at most 512 bytes. A line that isn't understood gets `error bad-line`, and every `error` closes the connection.
+
+### Boaters
+
+| Send | Reply |
+|-|-|
+| `limits` | `limits LENGTH BEAM DRAFT`, the largest boat that fits, in millimeters |
+| `request NAME up\|down LENGTH BEAM DRAFT` | `queued NAME HEADING PLACE`, or `refused` with `too-long`, `too-wide`, `too-deep`, `name-in-use` or `queue-full` |
+| `follow NAME`, to pick up a boat that's inside | `following NAME chamber N`, `following NAME entering`, or `refused` with `not-inside`, `name-in-use` or `queue-full` |
+| `cancel`, once queued | `canceled NAME`, or `refused not-waiting` if the boat has been waved in |
+
+A name is 1 to 32 ASCII letters, digits, `-` or `_`. The boater then hears `proceed NAME gate N` and `arrived NAME chamber N` as the simulated boat moves. The connection closes after `done NAME`, `canceled NAME` or `lost NAME`. Boaters also hear `halted`, `resumed`, `offline N` and `online N`, and those that are in force come before `queued` or `following`.
+
+### Lockkeepers
+
+Send `keeper TOKEN`, and then any of `status`, `halt` and `resume`. A lockkeeper hears every event above, and each order as `ordered …`. The status is also sent on signing in:
+
+    status running
+    chamber 0 unsettled level=1412 gates=shut,shut paddles=shut,open boat=Kingfisher,up
+    chamber 1 unsettled level=3965 gates=shut,shut paddles=open,shut
+    chamber 2 confirmed level=5600 gates=shut,shut paddles=shut,shut
+    waiting Heron down
+    end
+
+Pairs give the lower end first. A chamber is `confirmed`, `unsettled` while there's work at one of its gates, `stale` or `offline`. The last two show its last known state.
+
+### Controllers
+
+Send `controller CHAMBER TOKEN`, and get `welcome CHAMBERS LENGTH WIDTH BED LOW HIGH WALL`. A controller senses both ends of its chamber, and works its lower gate and paddle. The top one works its upper ones too.
+
+| The server sends | The controller |
+|-|-|
+| `poll SERIAL`, ten times a second | answers `reading SERIAL LEVEL END END`, and adds `NAME HEADING DRAFT` if there's a boat |
+| `order SERIAL open-gate N` or `shut-gate N` | swings the gate |
+| `order SERIAL open-paddle N FLOOR CEILING` | lets water down until the upper side falls to FLOOR, the lower rises to CEILING, or they're level |
+| `order SERIAL wave N NAME HEADING DRAFT` | signals the boat through the gate |
+| `stop` | drops its paddles and stills its gates |
+
+An END is the gate (`shut`, `swinging`, `ajar`, `open` or `crossing`), the paddle (`shut` or `open`), and the level beyond the gate. The lower end comes first.
+
+A controller must ignore an order unless SERIAL is that of its latest reading on this connection, taken within the last second and not followed by another order or a stop. It must also stop when its connection ends or is silent for 2 seconds.
+
+## What's proved
+
+These are about the orders that the interlock (src/interlock.stet) makes, given the readings that it has. No other module can make one.
+
+- An order is made only if each chamber beside its gate has a connected controller, which answered a poll sent in the last second and after the last work there was over. Only the controller that works a gate can report that work as over.
+- A gate is ordered open only if the levels on both sides are equal, and all the gates and paddles of those chambers are shut.
+- A paddle is ordered open only if those gates are shut, its ceiling is at least 50 mm below the lower chamber's wall, and its floor leaves 100 mm under any boat in the upper chamber.
+- A boat is waved in only if every chamber has a fresh reading and none shows an opposing boat. A boat is only waved through an open gate, into a free chamber where it floats.
+- No order is made while the staircase is halted, and only a resume ends a halt. Asked about unfinished work at a gate, the interlock gives a stop if it's halted or a chamber beside that gate has no fresh reading.
+
+It's also proved that the simulated controller carries out only an order that relies on its latest reading, once, and within a second, and that the queue lets at most three later boats pass any boat, and none of its own heading.
+
+## What's only tested
+
+- That these rules add up to a safe canal, with no flood, grounding or opposing boats inside. Generated runs cut, delay and restart the connections, and the simulated water judges the result.
+- That boats get through at all, for chambers of different sizes and after any repair. The proofs would also pass an interlock that refused everything.
+- That stops are sent and obeyed, that nothing is kept for a controller that reconnects, and that paddles drop at their cutoffs.
+- The protocol, the tokens, and the built programs at 100 chambers with 1,000 boats waiting.
