@@ -41,6 +41,12 @@ pub fn Chamber.area(self) -> Int { @length * @width }
 pub type Layout { pub readonly chambers: List<Chamber> } where 1 <= chambers.size <= max_chambers
 
 pub fn Layout.new(survey: Survey) -> Layout {
+  claim result.chambers.size == survey.chambers.size
+  claim every at, chamber in result.chambers {
+    has_dimensions(chamber, survey.chambers[at])
+      and chamber.low == if at == 0 { 0 } else { result.chambers[at - 1].high }
+  }
+
   var chambers = List<Chamber>(), low = 0
   for given in survey.chambers {
     high = low + given.rise_mm
@@ -57,6 +63,14 @@ pub fn Layout.new(survey: Survey) -> Layout {
   }
 
   Layout { chambers }
+}
+
+spec fn has_dimensions(chamber: Chamber, given: Dimensions) -> Bool {
+  chamber.length == given.length_mm
+    and chamber.width == given.width_mm
+    and chamber.low - chamber.bed == given.depth_mm
+    and chamber.high - chamber.low == given.rise_mm
+    and chamber.wall - chamber.high == given.freeboard_mm
 }
 
 // The number of chambers, which is also the number of the top gate.
@@ -76,8 +90,27 @@ pub data Hull { length: Int, beam: Int, draft: Int }
 // The largest boat that fits every chamber, and floats in it at the lowest level that it's taken
 // to.
 pub fn Layout.largest_hull(self) -> Hull {
+  claim every chamber in @chambers {
+    result.length <= chamber.length
+      and result.beam <= chamber.width
+      and result.draft + 120 <= chamber.low - chamber.bed
+  }
+
+  // No larger boat would fit.
+  claim @chambers.any(chamber => result.length == chamber.length)
+  claim @chambers.any(chamber => result.beam == chamber.width)
+  claim @chambers.any(chamber => result.draft + 120 == chamber.low - chamber.bed)
+
   var hull = Hull { length: Int.max_value(), beam: Int.max_value(), draft: Int.max_value() }
-  for chamber in @chambers {
+  for at, chamber in @chambers {
+    invariant if at == 0 {
+      hull.length == hull.beam == hull.draft == Int.max_value()
+    } else {
+      @chambers.any(other => hull.length == other.length)
+        and @chambers.any(other => hull.beam == other.width)
+        and @chambers.any(other => hull.draft + 120 == other.low - other.bed)
+    }
+
     hull.length = min(hull.length, chamber.length)
     hull.beam = min(hull.beam, chamber.width)
     hull.draft = min(hull.draft, chamber.low - level_slack - keel_clearance - chamber.bed)

@@ -21,3 +21,9 @@ test "each gate has one operator, which is beside it" {
   expect [0, 1, 2].map(gate => staircase.operator(gate)) == [0, 1, 1]
   expect [0, 1, 2].map(gate => staircase.beside(gate)) == [[0], [0, 1], [1]]
 }
+
+test "the tallest staircase has levels that fit" {
+  tallest = Dimensions { ..usual, rise_mm: 50_000, depth_mm: 50_000, freeboard_mm: 50_000 }
+  staircase = layout_of(List.filled(100, tallest))
+  expect staircase.chambers[0].bed == -50_000 and staircase.chambers[99].wall == 5_050_000
+}

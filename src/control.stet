@@ -34,8 +34,13 @@ pub type Control {
   pub readonly passages: List<Passage> = [],
   outputs: List<Output> = [],
 }
+  claim every method {
+    @interlock.picture.staircase == old @interlock.picture.staircase
+  }
 
 pub fn Control.new(staircase: Layout) -> Control {
+  claim result.interlock.picture.staircase == staircase
+
   Control { interlock: Interlock(staircase), turns: Frozen.of(Turns()) }
 }
 

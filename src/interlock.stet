@@ -15,12 +15,13 @@ pub type Interlock {
   pub readonly is_halted: Bool = true,
   traffic: Heading? = none,
 }
+  claim every method { @picture.staircase == old @picture.staircase }
   claim every method except [resume] {
     if old @is_halted { @is_halted }
   }
 
 pub fn Interlock.new(staircase: Layout) -> Interlock {
-  claim result.is_halted
+  claim result.is_halted and result.picture.staircase == staircase
 
   Interlock { picture: Picture(staircase) }
 }

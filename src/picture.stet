@@ -36,6 +36,7 @@ pub type Picture {
   claim @posts.size == @staircase.chambers.size and @gates.size == @posts.size + 1
   claim every post in @posts { was_sent(post.awaited, @last_serial) }
   claim every post in @posts { was_sent(post.answered, @last_serial) }
+  claim every method { @staircase == old @staircase }
   // Nothing but a controller's report gives a reading, refreshes one or settles a gate.
   claim every method except [record] {
     (every chamber, post in @posts {
@@ -52,6 +53,8 @@ spec fn was_sent(poll: Poll?, last_serial: Int) -> Bool {
 }
 
 pub fn Picture.new(staircase: Layout) -> Picture {
+  claim result.staircase == staircase
+
   Picture {
     staircase,
     posts: List.filled(staircase.size(), Post {}),
