@@ -2,7 +2,7 @@
 // make one, so a mistake in the planner can hold boats up but can't get past these rules.
 import /share/layout { Layout, keel_clearance, wall_clearance }
 import /share/wire { Boat, Command, Cutoffs, End, Heading, Order, Reading, Report }
-import ./picture { Picture }
+import ./picture { Picture, Poll }
 import ./promises
 
 // A command for one chamber's controller.
@@ -20,8 +20,13 @@ pub type Interlock {
     if old @is_halted { @is_halted }
   }
 
+  // Only an order changes the traffic, and only a report or an order changes what a gate is doing.
+  claim every method except [issue] { @traffic == old @traffic }
+  claim every method except [issue, record] { @picture.gates == old @picture.gates }
+
 pub fn Interlock.new(staircase: Layout) -> Interlock {
   claim result.is_halted and result.picture.staircase == staircase
+  claim result.traffic is none
 
   Interlock { picture: Picture(staircase) }
 }
@@ -36,13 +41,25 @@ pub fn Interlock.resume(edit self) { @is_halted = false }
 
 pub fn Interlock.connect(edit self, chamber: Int) -> Bool { @picture.connect(chamber) }
 
-pub fn Interlock.disconnect(edit self, chamber: Int) { @picture.disconnect(chamber) }
+pub fn Interlock.disconnect(edit self, chamber: Int) {
+  claim not @picture.posts[chamber].is_online
+
+  @picture.disconnect(chamber)
+}
 
 pub fn Interlock.record(edit self, chamber: Int, report: Report) -> Bool {
   @picture.record(chamber, report)
 }
 
 pub fn Interlock.poll(edit self, chamber: Int, now: MonotonicTime) -> Dispatch? {
+  // It's only ever a poll, and the reading that answers it will be dated from now.
+  claim if result is some(sent) {
+    sent.chamber == chamber
+      and sent.command is :poll(serial)
+      and serial > old @picture.last_serial
+      and @picture.posts[chamber].awaited == Poll { serial, sent_at: now }
+  }
+
   Dispatch { chamber, command: :poll(try @picture.poll(chamber, now)) }
 }
 
@@ -76,11 +93,16 @@ pub fn Interlock.issue(edit self, order: Order, now: MonotonicTime) -> Dispatch?
     promises.boat_may_cross(seen, gate, boat)
   }
 
+  claim if result is not none and order.action is :wave(boat) {
+    @traffic == boat.heading
+  } else {
+    @traffic == old @traffic
+  }
+
   claim if result is not none
       and order.action is :wave(boat)
       and promises.enters(seen, gate, boat) {
     promises.is_unopposed(seen, boat.heading, now)
-      and @traffic == boat.heading
       and if old @traffic != boat.heading { promises.is_all_known(seen, now) }
   }
 

@@ -127,3 +127,17 @@ test "a paddle that overruns its cutoffs is stopped" {
   interlock.hear(readings)
   expect interlock.stops(2) == is_overrun
 }
+
+test "losing a distant controller doesn't let a boat in against one that no reading shows yet" {
+  var readings = readings_at([0, 0, 3_000, 6_000, 12_000, 12_000])
+  readings[0].below.gate = :open
+  readings[3].above.gate = :open
+  var interlock = showing(readings)
+  (first, second) = each(((0, kate), (4, dave)), ((4, dave), (0, kate)))
+  expect interlock.issue(Order { gate: first.0, action: :wave(first.1) }, Clock.monotonic())
+    is not none
+  interlock.disconnect(1)
+  expect interlock.connect(1)
+  interlock.hear(readings)
+  expect not interlock.allows(second.0, :wave(second.1))
+}

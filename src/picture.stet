@@ -36,7 +36,20 @@ pub type Picture {
   claim @posts.size == @staircase.chambers.size and @gates.size == @posts.size + 1
   claim every post in @posts { was_sent(post.awaited, @last_serial) }
   claim every post in @posts { was_sent(post.answered, @last_serial) }
-  claim every method { @staircase == old @staircase }
+  // A lost controller's polls are forgotten, so one that comes back has to be asked again.
+  claim every post in @posts {
+    post.is_online or (post.awaited is none and post.answered is none)
+  }
+  claim every method {
+    @staircase == old @staircase and @last_serial >= old @last_serial
+  }
+  // A poll keeps the number and the time that it was sent with.
+  claim every method except [poll] {
+    every chamber, post in @posts {
+      post.awaited is none or post.awaited == (old @posts)[chamber].awaited
+    }
+  }
+
   // Nothing but a controller's report gives a reading, refreshes one or settles a gate.
   claim every method except [record] {
     (every chamber, post in @posts {
@@ -54,6 +67,8 @@ spec fn was_sent(poll: Poll?, last_serial: Int) -> Bool {
 
 pub fn Picture.new(staircase: Layout) -> Picture {
   claim result.staircase == staircase
+  claim every post in result.posts { not post.is_online and post.reading is none }
+  claim every activity in result.gates { activity.motion is :unexplained }
 
   Picture {
     staircase,
@@ -85,6 +100,10 @@ pub fn Picture.disconnect(edit self, chamber: Int) {
 pub fn Picture.poll(edit self, chamber: Int, now: MonotonicTime) -> Int? {
   claim if result is some(serial) {
     serial > old @last_serial and @posts[chamber].awaited == Poll { serial, sent_at: now }
+  }
+
+  claim every other, post in @posts {
+    (other == chamber and result is not none) or post == (old @posts)[other]
   }
 
   if not @posts[chamber].is_online or @posts[chamber].awaited is not none { return none }
