@@ -84,7 +84,9 @@ pub fn Interlock.issue(edit self, order: Order, now: MonotonicTime) -> Dispatch?
     }
   }
 
+  claim if result is not none { promises.is_ready(seen, gate, now) }
   claim if result is not none and order.action is :open_gate { promises.gate_may_open(seen, gate) }
+  claim if result is not none and order.action is :shut_gate { promises.gate_may_shut(seen, gate) }
   claim if result is not none and order.action is :open_paddle(cutoffs) {
     promises.paddle_may_open(seen, gate, cutoffs)
   }
@@ -104,6 +106,17 @@ pub fn Interlock.issue(edit self, order: Order, now: MonotonicTime) -> Dispatch?
       and promises.enters(seen, gate, boat) {
     promises.is_unopposed(seen, boat.heading, now)
       and if old @traffic != boat.heading { promises.is_all_known(seen, now) }
+  }
+
+  // An order that keeps those rules is never refused.
+  claim if not old @is_halted and promises.is_ready(seen, gate, now) and match order.action {
+    :open_gate => promises.gate_may_open(seen, gate)
+    :shut_gate => promises.gate_may_shut(seen, gate)
+    :open_paddle(cutoffs) => promises.paddle_may_open(seen, gate, cutoffs)
+    :wave(boat) => promises.boat_may_cross(seen, gate, boat)
+      and (not promises.enters(seen, gate, boat) or (old self).may_admit(boat.heading, now))
+  } {
+    result is not none
   }
 
   if not @permits(order, now) { return none }
@@ -181,8 +194,9 @@ fn Interlock.may_travel(self, gate: Int, heading: Heading, now: MonotonicTime) -
 // Readings are taken at different moments, so they can all miss a boat that's changing chambers.
 // That's why the traffic only turns around when everything is confirmed to be still.
 pub fn Interlock.may_admit(self, heading: Heading, now: MonotonicTime) -> Bool {
-  claim if result { promises.is_unopposed(@picture, heading, now) }
-  claim if result and @traffic != heading { promises.is_all_known(@picture, now) }
+  claim result
+    == (promises.is_unopposed(@picture, heading, now)
+      and (@traffic == heading or promises.is_all_known(@picture, now)))
 
   for chamber in 0..@picture.staircase.size() {
     reading = @picture.fresh(chamber, now) else return false

@@ -141,3 +141,19 @@ test "losing a distant controller doesn't let a boat in against one that no read
   interlock.hear(readings)
   expect not interlock.allows(second.0, :wave(second.1))
 }
+
+test "nothing is ordered at a gate that its two controllers see differently" {
+  var readings = four_chambers()
+  readings[0].above.gate = :open
+  readings[1].below.gate = :open
+  expect showing(readings).allows(1, :shut_gate)
+
+  match each(0..4) {
+    0 => readings[0].above.gate = :ajar
+    1 => readings[1].below.gate = :ajar
+    2 => readings[0].above.beyond += 1
+    else => readings[1].below.beyond += 1
+  }
+
+  expect not showing(readings).allows(1, :shut_gate)
+}

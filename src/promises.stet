@@ -31,15 +31,44 @@ pub spec fn has_lost_sight(seen: Picture, gate: Int, now: MonotonicTime) -> Bool
     or (gate < seen.posts.size and not is_fresh(seen, gate, now))
 }
 
-// Both of the chamber's gates and both of its paddles are shut. A pound has none of its own.
-spec fn is_closed_up(seen: Picture, chamber: Int) -> Bool {
+// The controllers on the two sides of a gate report the same gate, paddle and levels.
+pub spec fn neighbors_agree(seen: Picture, gate: Int) -> Bool {
+  if 0 < gate < seen.posts.size {
+    seen.posts[gate - 1].reading is some(lower)
+      and seen.posts[gate].reading is some(upper)
+      and lower.above.gate == upper.below.gate
+      and lower.above.paddle == upper.below.paddle
+      and lower.above.beyond == upper.level
+      and upper.below.beyond == lower.level
+  }
+}
+
+// The gate exists, the chambers beside it are known and agree, and its controller has no poll to
+// answer that would make it ignore an order.
+pub spec fn is_ready(seen: Picture, gate: Int, now: MonotonicTime) -> Bool {
+  top = seen.posts.size
+  0 <= gate <= top
+    and (gate == 0 or is_known(seen, gate - 1, now))
+    and (gate == top or is_known(seen, gate, now))
+    and neighbors_agree(seen, gate)
+    and seen.posts[min(gate, top - 1)].awaited is none
+}
+
+// Both of the chamber's paddles are shut. A pound has none of its own.
+spec fn is_calm(seen: Picture, chamber: Int) -> Bool {
   if seen.posts.get(chamber) is some(post) {
     post.reading is some(reading)
-      and reading.below.gate is :shut
-      and reading.above.gate is :shut
       and reading.below.paddle is :shut
       and reading.above.paddle is :shut
   }
+}
+
+// So are both of its gates.
+spec fn is_closed_up(seen: Picture, chamber: Int) -> Bool {
+  is_calm(seen, chamber)
+    and if seen.posts.get(chamber) is some(post) {
+      post.reading is some(reading) and reading.below.gate is :shut and reading.above.gate is :shut
+    }
 }
 
 // The level in a chamber by its own gauge, or in a pound by that of the chamber next to it.
@@ -61,6 +90,16 @@ pub spec fn gate_may_open(seen: Picture, gate: Int) -> Bool {
   is_level(seen, gate) and is_closed_up(seen, gate - 1) and is_closed_up(seen, gate)
 }
 
+// The gate is standing open or ajar, so there's no boat in it.
+pub spec fn gate_may_shut(seen: Picture, gate: Int) -> Bool {
+  is_calm(seen, gate - 1)
+    and is_calm(seen, gate)
+    and (if seen.posts.get(gate - 1) is some(post) {
+      post.reading?.above.gate is some(:open | :ajar)
+    })
+    and (if seen.posts.get(gate) is some(post) { post.reading?.below.gate is some(:open | :ajar) })
+}
+
 // Water only runs down, so the upper chamber can't flood and a boat in the lower one can't ground.
 pub spec fn paddle_may_open(seen: Picture, gate: Int, cutoffs: Cutoffs) -> Bool {
   is_closed_up(seen, gate - 1)
@@ -71,8 +110,14 @@ pub spec fn paddle_may_open(seen: Picture, gate: Int, cutoffs: Cutoffs) -> Bool 
     and (if seen.staircase.chambers.get(gate - 1) is some(shape) {
       cutoffs.ceiling + 50 <= shape.wall
     })
-    and (if seen.posts.get(gate)?.reading?.boat is some(boat) {
-      floats(seen, gate, boat, cutoffs.floor)
+    and holds_water(seen, gate, cutoffs.floor)
+}
+
+// At this level there are 100 mm of water over the chamber's bed, and under any boat that's in it.
+spec fn holds_water(seen: Picture, chamber: Int, water: Int) -> Bool {
+  (if seen.staircase.chambers.get(chamber) is some(shape) { water - shape.bed >= 100 })
+    and (if seen.posts.get(chamber)?.reading?.boat is some(boat) {
+      floats(seen, chamber, boat, water)
     })
 }
 
@@ -80,10 +125,13 @@ spec fn floats(seen: Picture, chamber: Int, boat: Boat, water: Int) -> Bool {
   if seen.staircase.chambers.get(chamber) is some(shape) { water - boat.draft - shape.bed >= 100 }
 }
 
-// The gate is open, the boat is behind it, and the chamber ahead is free and deep enough.
+// The gate is open, no water is running, the boat is behind it, and the chamber ahead is free and
+// deep enough.
 pub spec fn boat_may_cross(seen: Picture, gate: Int, boat: Boat) -> Bool {
   (behind, ahead) = if boat.heading is :up { (gate - 1, gate) } else { (gate, gate - 1) }
   is_level(seen, gate)
+    and is_calm(seen, gate - 1)
+    and is_calm(seen, gate)
     and (if seen.posts.get(gate - 1) is some(post) { post.reading?.above.gate == :open })
     and (if seen.posts.get(gate) is some(post) { post.reading?.below.gate == :open })
     and (if seen.posts.get(behind) is some(post) { post.reading?.boat == boat })
