@@ -1,6 +1,6 @@
 import /share/layout { Dimensions, Level }
 import /share/samples { even_layout, layout_of, readings_at, usual }
-import /share/wire { Gate }
+import /share/wire { Gate, Order }
 import ./rig { Rig, Stall }
 import ./sim/canal { Canal }
 
@@ -228,4 +228,14 @@ test "no readings make a tick panic, even on the largest chambers" (sightings: S
       }
     }
   }
+}
+
+test "a gate that swings without an order is stopped partway, and then shut" {
+  var rig = Rig(even_layout(1))
+  rig.run_for(1s)
+  rig.canal.carry_out(Order { gate: 0, action: :open_gate })
+  rig.run_until(now => now.canal.sense(0).below.gate is not :swinging)
+  expect rig.canal.sense(0).below.gate is :ajar
+  rig.run_for(2s)
+  expect rig.canal.sense(0).below.gate is :shut
 }

@@ -213,8 +213,12 @@ pub fn Interlock.stop_for(self, gate: Int, now: MonotonicTime) -> Dispatch? {
     sent.chamber == min(gate, @picture.posts.size - 1) and sent.command is :stop
   }
 
-  claim if @picture.gates[gate].motion is not :settled {
-    if @is_halted or promises.has_lost_sight(@picture, gate, now) { result is not none }
+  claim (result is not none) == match @picture.gates[gate].motion {
+    :settled => false
+    :unexplained => true
+    :ordered => @is_halted
+      or promises.has_lost_sight(@picture, gate, now)
+      or promises.overruns(@picture, gate)
   }
 
   must_stop = match @picture.gates[gate].motion {

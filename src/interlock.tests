@@ -157,3 +157,15 @@ test "nothing is ordered at a gate that its two controllers see differently" {
 
   expect not showing(readings).allows(1, :shut_gate)
 }
+
+test "a paddle that overruns its floor is stopped before the boat above it grounds" {
+  var readings = four_chambers()
+  readings[2].boat = kate
+  var interlock = showing(readings)
+  order = Order { gate: 2, action: paddle(6_000, 6_000) }
+  expect interlock.issue(order, Clock.monotonic()) is not none
+  readings[2].level = each(5_400, 5_399)
+  readings[2].below.paddle = :open
+  interlock.hear(readings)
+  expect interlock.stops(2) == (readings[2].level == 5_399)
+}

@@ -40,6 +40,14 @@ pub type Picture {
   claim every post in @posts {
     post.is_online or (post.awaited is none and post.answered is none)
   }
+  // A gate doesn't count as settled if a reading that was asked for since shows anything moving.
+  claim every chamber, post in @posts {
+    if post.answered is some(poll) and post.reading is some(reading) {
+      bears_out(reading.below, poll, @gates[chamber])
+        and bears_out(reading.above, poll, @gates[chamber + 1])
+    }
+  }
+
   claim every method {
     @staircase == old @staircase and @last_serial >= old @last_serial
   }
@@ -63,6 +71,12 @@ pub type Picture {
 
 spec fn was_sent(poll: Poll?, last_serial: Int) -> Bool {
   if poll is some(sent) { sent.serial <= last_serial }
+}
+
+spec fn is_moving(end: End) -> Bool { end.paddle is :open or end.gate is :swinging | :crossing }
+
+spec fn bears_out(end: End, poll: Poll, activity: Activity) -> Bool {
+  if activity.motion is :settled and activity.after < poll.serial { not is_moving(end) }
 }
 
 pub fn Picture.new(staircase: Layout) -> Picture {
@@ -127,8 +141,17 @@ pub fn Picture.record(edit self, chamber: Int, report: Report) -> Bool {
       chamber == min(gate, @posts.size - 1)
         and report.serial > was.after
         and @gates[gate].after == @last_serial
-        and end.paddle is :shut
-        and end.gate is not :swinging | :crossing
+        and not is_moving(end)
+    }
+  }
+
+  // Either chamber beside a settled gate can show that it has begun to move without an order.
+  claim every gate, was in old @gates {
+    end = if gate == chamber { report.reading.below } else { report.reading.above }
+    if not result or not chamber <= gate <= chamber + 1 or report.serial <= was.after {
+      @gates[gate] == was
+    } else if was.motion is :settled {
+      @gates[gate].motion == if is_moving(end) { :unexplained } else { :settled }
     }
   }
 

@@ -71,6 +71,16 @@ test "a reading that was asked for before an order doesn't settle it" {
   expect picture.gates[1].motion is :ordered
 }
 
+test "a gate that swings or is crossed without an order leaves both of its chambers unconfirmed" {
+  var picture = known(), readings = copy at_rest
+  readings[0].above.gate = each(:swinging, :crossing)
+  readings[1].below.gate = readings[0].above.gate
+  witness = each(0, 1)
+  picture.hear(witness, readings[witness])
+  expect picture.gates[1].motion is :unexplained
+  expect not picture.is_confirmed(0) and not picture.is_confirmed(1)
+}
+
 test "a paddle that opens by itself leaves both of its chambers unconfirmed" {
   var picture = known(), leaking = copy at_rest[0]
   leaking.above.paddle = :open

@@ -31,6 +31,17 @@ pub spec fn has_lost_sight(seen: Picture, gate: Int, now: MonotonicTime) -> Bool
     or (gate < seen.posts.size and not is_fresh(seen, gate, now))
 }
 
+// The gate's paddle is open, with the water below it less than 50 mm from the top of the wall, or
+// the water above it too shallow.
+pub spec fn overruns(seen: Picture, gate: Int) -> Bool {
+  (seen.posts.get(gate - 1)?.reading is some(lower)
+      and lower.above.paddle is :open
+      and lower.level + 50 > seen.staircase.chambers[gate - 1].wall)
+    or (seen.posts.get(gate)?.reading is some(upper)
+      and upper.below.paddle is :open
+      and not holds_water(seen, gate, upper.level))
+}
+
 // The controllers on the two sides of a gate report the same gate, paddle and levels.
 pub spec fn neighbors_agree(seen: Picture, gate: Int) -> Bool {
   if 0 < gate < seen.posts.size {
