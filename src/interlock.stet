@@ -84,6 +84,14 @@ pub fn Interlock.issue(edit self, order: Order, now: MonotonicTime) -> Dispatch?
     }
   }
 
+  // The gate is then watched for anything but this work.
+  claim if result is not none {
+    @picture.gates[gate].after == seen.last_serial
+      and @picture.gates[gate].motion is :ordered(work)
+      and (work is :transfer) == (order.action is :open_paddle(_))
+      and (work is :crossing) == (order.action is :wave(_))
+  }
+
   claim if result is not none { promises.is_ready(seen, gate, now) }
   claim if result is not none and order.action is :open_gate { promises.gate_may_open(seen, gate) }
   claim if result is not none and order.action is :shut_gate { promises.gate_may_shut(seen, gate) }
@@ -122,7 +130,12 @@ pub fn Interlock.issue(edit self, order: Order, now: MonotonicTime) -> Dispatch?
   if not @permits(order, now) { return none }
   chamber = @picture.staircase.operator(order.gate)
   basis = @picture.posts[chamber].answered else panic("a confirmed chamber has answered a poll")
-  @picture.note_order(order.gate)
+  @picture.note_order(order.gate, match order.action {
+    :open_gate | :shut_gate => :swing
+    :open_paddle(_) => :transfer
+    :wave(_) => :crossing
+  })
+
   if order.action is :wave(boat) { @traffic = boat.heading }
   Dispatch { chamber, command: :order(basis.serial, order) }
 }
@@ -216,7 +229,7 @@ pub fn Interlock.stop_for(self, gate: Int, now: MonotonicTime) -> Dispatch? {
   claim (result is not none) == match @picture.gates[gate].motion {
     :settled => false
     :unexplained => true
-    :ordered => @is_halted
+    :ordered(_) => @is_halted
       or promises.has_lost_sight(@picture, gate, now)
       or promises.overruns(@picture, gate)
   }
@@ -224,7 +237,8 @@ pub fn Interlock.stop_for(self, gate: Int, now: MonotonicTime) -> Dispatch? {
   must_stop = match @picture.gates[gate].motion {
     :settled => false
     :unexplained => true
-    :ordered => @is_halted or not @picture.staircase.beside(gate).all(c => @may_go_on(c, gate, now))
+    :ordered(_) =>
+      @is_halted or not @picture.staircase.beside(gate).all(c => @may_go_on(c, gate, now))
   }
 
   if not must_stop { return none }

@@ -1,5 +1,5 @@
 import /share/samples { dave, even_layout, kate, readings_at }
-import /share/wire { Action }
+import /share/wire { Action, Gate, Paddle }
 
 fn Interlock.hear(edit self, readings: [Reading]) {
   for chamber, reading in readings {
@@ -168,4 +168,25 @@ test "a paddle that overruns its floor is stopped before the boat above it groun
   readings[2].below.paddle = :open
   interlock.hear(readings)
   expect interlock.stops(2) == (readings[2].level == 5_399)
+}
+
+test "an order for a gate doesn't excuse its paddle's moving, or the other way around" {
+  (action, gate, paddle_state, is_stopped) = each(
+    (Action.open_gate, Gate.swinging, Paddle.shut, false),
+    (Action.open_gate, Gate.swinging, Paddle.open, true),
+    (Action.open_gate, Gate.open, Paddle.open, true),
+    (Action.open_gate, Gate.crossing, Paddle.shut, true),
+    (paddle(6_000, 6_000), Gate.shut, Paddle.open, false),
+    (paddle(6_000, 6_000), Gate.swinging, Paddle.open, true),
+    (paddle(6_000, 6_000), Gate.swinging, Paddle.shut, true),
+    (paddle(6_000, 6_000), Gate.ajar, Paddle.open, true),
+  )
+
+  at = if action is :open_gate { 1 } else { 2 }
+  var readings = four_chambers(), interlock = showing(readings)
+  expect interlock.issue(Order { gate: at, action }, Clock.monotonic()) is not none
+  readings[at - 1].above = End { ..readings[at - 1].above, gate, paddle: paddle_state }
+  readings[at].below = End { ..readings[at].below, gate, paddle: paddle_state }
+  interlock.hear(readings)
+  expect interlock.stops(at) == is_stopped
 }

@@ -19,9 +19,12 @@ pub data Post {
   reading: Reading? = none,
 }
 
+// What an order sets moving: the gate, the water or a boat.
+pub type Work = swing | transfer | crossing
+
 pub type Motion =
-  | ordered      // An order is on its way, or is being carried out.
-  | unexplained  // Something may be moving that this server didn't order.
+  | ordered(Work)  // An order is on its way, or is being carried out.
+  | unexplained    // Something may be moving that this server didn't order.
   | settled
 
 // What a gate and its paddle have been doing since the poll numbered `after`.
@@ -65,7 +68,7 @@ pub type Picture {
         and (post.answered is none or post.answered == (old @posts)[chamber].answered)
     })
       and (every gate, activity in @gates {
-        activity.motion is :ordered or activity == (old @gates)[gate]
+        activity.motion is :ordered(_) or activity == (old @gates)[gate]
       })
   }
 
@@ -74,6 +77,16 @@ spec fn was_sent(poll: Poll?, last_serial: Int) -> Bool {
 }
 
 spec fn is_moving(end: End) -> Bool { end.paddle is :open or end.gate is :swinging | :crossing }
+
+// An order for the gate, the paddle or a boat is no excuse for either of the other two.
+spec fn is_unordered(end: End, motion: Motion) -> Bool {
+  motion is not :unexplained
+    and ((end.paddle is :open and motion is not :ordered(:transfer))
+      or (end.gate is :swinging and motion is not :ordered(:swing))
+      or (end.gate is :crossing and motion is not :ordered(:crossing))
+      or (end.gate is not :shut and motion is :ordered(:transfer))
+      or (end.gate is :shut | :ajar and motion is :ordered(:crossing)))
+}
 
 spec fn bears_out(end: End, poll: Poll, activity: Activity) -> Bool {
   if activity.motion is :settled and activity.after < poll.serial { not is_moving(end) }
@@ -145,13 +158,15 @@ pub fn Picture.record(edit self, chamber: Int, report: Report) -> Bool {
     }
   }
 
-  // Either chamber beside a settled gate can show that it has begun to move without an order.
+  // Either chamber beside a gate can show that something has moved there without an order.
   claim every gate, was in old @gates {
     end = if gate == chamber { report.reading.below } else { report.reading.above }
     if not result or not chamber <= gate <= chamber + 1 or report.serial <= was.after {
       @gates[gate] == was
-    } else if was.motion is :settled {
-      @gates[gate].motion == if is_moving(end) { :unexplained } else { :settled }
+    } else if is_unordered(end, was.motion) {
+      @gates[gate] == Activity { motion: :unexplained, after: @last_serial }
+    } else {
+      @gates[gate] == was or (was.motion is not :settled and @gates[gate].motion is :settled)
     }
   }
 
@@ -170,21 +185,26 @@ pub fn Picture.record(edit self, chamber: Int, report: Report) -> Bool {
 // may have looked before the order arrived.
 fn Activity.updated(self, serial: Int, end: End, is_operator: Bool, last_serial: Int) -> Activity {
   if serial <= @after { return self }
-  if @motion is :settled {
-    if end.is_still() { self } else { Activity { motion: :unexplained, after: last_serial } }
-  } else {
-    if is_operator and end.is_still() {
-      Activity { motion: :settled, after: last_serial }
-    } else {
-      self
-    }
+  if not @motion.allows(end) { return Activity { motion: :unexplained, after: last_serial } }
+  is_over = @motion is not :settled and is_operator and end.is_still()
+  if is_over { Activity { motion: :settled, after: last_serial } } else { self }
+}
+
+// Whether a gate with this motion may look like this.
+fn Motion.allows(self, end: End) -> Bool {
+  match self {
+    :ordered(:swing) => end.paddle is :shut and end.gate is not :crossing
+    :ordered(:transfer) => end.gate is :shut
+    :ordered(:crossing) => end.paddle is :shut and end.gate is :open | :crossing
+    :unexplained => true
+    :settled => end.is_still()
   }
 }
 
-pub fn Picture.note_order(edit self, gate: Int) {
-  claim @gates[gate] == Activity { motion: :ordered, after: @last_serial }
+pub fn Picture.note_order(edit self, gate: Int, work: Work) {
+  claim @gates[gate] == Activity { motion: :ordered(work), after: @last_serial }
 
-  @gates[gate] = Activity { motion: :ordered, after: @last_serial }
+  @gates[gate] = Activity { motion: :ordered(work), after: @last_serial }
 }
 
 // The chamber's reading, if it's recent and came over the connection that's open now.

@@ -51,7 +51,7 @@ test "a controller that comes back has to report again, and can't answer an old 
 
 test "a neighbor can't vouch for an order that went to a lost controller" {
   var picture = known()
-  picture.note_order(1)
+  picture.note_order(1, :swing)
   picture.disconnect(1)
   for _ in 0..3 { picture.hear(0, at_rest[0]) }
   expect not picture.is_confirmed(0)
@@ -66,9 +66,9 @@ test "a neighbor can't vouch for an order that went to a lost controller" {
 test "a reading that was asked for before an order doesn't settle it" {
   var picture = known()
   serial = picture.poll(1, Clock.monotonic()) else panic("no poll was sent")
-  picture.note_order(1)
+  picture.note_order(1, :swing)
   expect picture.record(1, Report { serial, reading: at_rest[1] })
-  expect picture.gates[1].motion is :ordered
+  expect picture.gates[1].motion is :ordered(:swing)
 }
 
 test "a gate that swings or is crossed without an order leaves both of its chambers unconfirmed" {
