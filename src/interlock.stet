@@ -232,6 +232,7 @@ pub fn Interlock.stop_for(self, gate: Int, now: MonotonicTime) -> Dispatch? {
     :ordered(_) => @is_halted
       or promises.has_lost_sight(@picture, gate, now)
       or promises.overruns(@picture, gate)
+      or promises.is_disturbed(@picture, gate)
   }
 
   must_stop = match @picture.gates[gate].motion {
@@ -245,12 +246,15 @@ pub fn Interlock.stop_for(self, gate: Int, now: MonotonicTime) -> Dispatch? {
   Dispatch { chamber: @picture.staircase.operator(gate), command: :stop }
 }
 
-// Work at a gate goes on while this chamber keeps reporting, and no paddle overruns its cutoffs.
+// Work at a gate goes on while this chamber keeps reporting, its other end stays as it was, and no
+// paddle overruns its cutoffs.
 fn Interlock.may_go_on(self, chamber: Int, gate: Int, now: MonotonicTime) -> Bool {
   reading = @picture.fresh(chamber, now) else return false
-  if chamber == gate {
-    reading.below.paddle is :shut or reading.level >= @least_level(chamber, reading.boat)
+  (near, far, is_level_safe) = if chamber == gate {
+    (reading.below, reading.above, reading.level >= @least_level(chamber, reading.boat))
   } else {
-    reading.above.paddle is :shut or reading.level <= @greatest_level(chamber)
+    (reading.above, reading.below, reading.level <= @greatest_level(chamber))
   }
+
+  far.is_still() and (near.paddle is :shut or (far.gate is :shut and is_level_safe))
 }

@@ -190,3 +190,29 @@ test "an order for a gate doesn't excuse its paddle's moving, or the other way a
   interlock.hear(readings)
   expect interlock.stops(at) == is_stopped
 }
+
+test "work is stopped when something moves by itself at the other end of either chamber" {
+  (order, far_gate, far_paddle) = each(
+    (Order { gate: 2, action: paddle(6_000, 6_000) }, Gate.swinging, Paddle.shut),
+    (Order { gate: 2, action: paddle(6_000, 6_000) }, Gate.ajar, Paddle.shut),
+    (Order { gate: 1, action: :open_gate }, Gate.shut, Paddle.open),
+  )
+
+  var readings = four_chambers(), interlock = showing(readings)
+  expect interlock.issue(order, Clock.monotonic()) is not none
+  edit lower = readings[order.gate - 1].above
+  if order.action is :open_gate { lower.gate = :swinging } else { lower.paddle = :open }
+  readings[order.gate].below = End { ..lower, beyond: readings[order.gate - 1].level }
+  interlock.hear(readings)
+  expect not interlock.stops(order.gate)
+
+  edit far = if each(true, false) {
+    readings[order.gate - 1].below
+  } else {
+    readings[order.gate].above
+  }
+
+  far = End { ..far, gate: far_gate, paddle: far_paddle }
+  interlock.hear(readings)
+  expect interlock.stops(order.gate)
+}

@@ -1,6 +1,6 @@
 // The terms in which the interlock's claims state the spec's rules. They're written from the spec,
 // and use none of the interlock's functions or constants, so one slip can't change both.
-import /share/wire { Boat, Cutoffs, Heading }
+import /share/wire { Boat, Cutoffs, End, Heading }
 import ./picture { Picture }
 
 // The chamber's controller is connected, and has answered a poll that was sent in the last second.
@@ -40,6 +40,19 @@ pub spec fn overruns(seen: Picture, gate: Int) -> Bool {
     or (seen.posts.get(gate)?.reading is some(upper)
       and upper.below.paddle is :open
       and not holds_water(seen, gate, upper.level))
+}
+
+// At the far end of a chamber beside the gate, something is moving, or a gate isn't shut though
+// this one's paddle is open.
+pub spec fn is_disturbed(seen: Picture, gate: Int) -> Bool {
+  (seen.posts.get(gate - 1)?.reading is some(lower) and disturbs(lower.below, lower.above))
+    or (seen.posts.get(gate)?.reading is some(upper) and disturbs(upper.above, upper.below))
+}
+
+spec fn disturbs(far: End, near: End) -> Bool {
+  far.paddle is :open
+    or far.gate is :swinging | :crossing
+    or (near.paddle is :open and far.gate is not :shut)
 }
 
 // The controllers on the two sides of a gate report the same gate, paddle and levels.
