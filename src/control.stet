@@ -4,7 +4,9 @@ import /share/layout { Hull, Layout }
 import /share/wire { Boat, Heading, Name, Report }
 import ./events { Event }
 import ./interlock { Dispatch, Interlock }
+import ./picture { Picture }
 import ./planner
+import ./promises
 import ./turns { Turns }
 
 pub const tick_interval = 100ms
@@ -37,6 +39,35 @@ pub type Control {
   claim every method {
     @interlock.picture.staircase == old @interlock.picture.staircase
   }
+
+  // Only a resume ends a halt, and until then no order is added to the outputs.
+  claim every method except [resume] {
+    if old @interlock.is_halted {
+      @interlock.is_halted and @outputs.count(is_order) <= (old @outputs).count(is_order)
+    }
+  }
+
+// These outputs include a stop for the controller that works the gate.
+spec fn has_stop(outputs: [Output], seen: Picture, gate: Int) -> Bool {
+  any output in outputs {
+    output is :command(sent)
+      and sent.command is :stop
+      and sent.chamber == min(gate, seen.posts.size - 1)
+  }
+}
+
+// They have one for every gate where work has to stop.
+spec fn has_stops(outputs: [Output], interlock: Interlock, now: MonotonicTime) -> Bool {
+  every gate in 0..interlock.picture.gates.size {
+    if promises.must_stop(interlock.picture, interlock.is_halted, gate, now) {
+      has_stop(outputs, interlock.picture, gate)
+    }
+  }
+}
+
+spec fn is_order(output: Output) -> Bool {
+  output is :command(sent) and sent.command is :order(_, _)
+}
 
 pub fn Control.new(staircase: Layout) -> Control {
   claim result.interlock.picture.staircase == staircase
@@ -76,6 +107,12 @@ pub fn Control.cancel(edit self, name: Name) -> Bool {
 }
 
 pub fn Control.halt(edit self, now: MonotonicTime) {
+  spec seen = old @interlock.picture
+  claim @interlock.is_halted
+  claim every gate, activity in seen.gates {
+    activity.motion is :settled or has_stop(@outputs, seen, gate)
+  }
+
   @interlock.halt()
   @send_stops(now)
   @announce(:halted)
@@ -94,6 +131,12 @@ pub fn Control.connect(edit self, chamber: Int) -> Bool {
 }
 
 pub fn Control.disconnect(edit self, chamber: Int, now: MonotonicTime) {
+  spec seen = old @interlock.picture
+  claim not @interlock.picture.posts[chamber].is_online
+  claim every gate in chamber..=chamber + 1 {
+    seen.gates[gate].motion is :settled or has_stop(@outputs, seen, gate)
+  }
+
   @interlock.disconnect(chamber)
   @send_stops(now)
   @announce(:offline(chamber))
@@ -106,6 +149,8 @@ pub fn Control.record(edit self, chamber: Int, report: Report) -> Bool {
 
 // Polls come last, so that an order reaches its controller while its reading is still the latest.
 pub fn Control.tick(edit self, now: MonotonicTime) {
+  claim has_stops(@outputs, old @interlock, now)
+
   @send_stops(now)
   @note_departures(now)
   @note_arrivals(now)
@@ -116,6 +161,8 @@ pub fn Control.tick(edit self, now: MonotonicTime) {
 }
 
 fn Control.send_stops(edit self, now: MonotonicTime) {
+  claim has_stops(@outputs, @interlock, now)
+
   for gate in 0..=@staircase().size() {
     if @interlock.stop_for(gate, now) is some(stop) { @outputs.push(:command(stop)) }
   }

@@ -226,14 +226,7 @@ pub fn Interlock.stop_for(self, gate: Int, now: MonotonicTime) -> Dispatch? {
     sent.chamber == min(gate, @picture.posts.size - 1) and sent.command is :stop
   }
 
-  claim (result is not none) == match @picture.gates[gate].motion {
-    :settled => false
-    :unexplained => true
-    :ordered(_) => @is_halted
-      or promises.has_lost_sight(@picture, gate, now)
-      or promises.overruns(@picture, gate)
-      or promises.is_disturbed(@picture, gate)
-  }
+  claim (result is not none) == promises.must_stop(@picture, @is_halted, gate, now)
 
   must_stop = match @picture.gates[gate].motion {
     :settled => false

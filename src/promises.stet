@@ -26,14 +26,25 @@ pub spec fn is_all_known(seen: Picture, now: MonotonicTime) -> Bool {
   every chamber in 0..seen.posts.size { is_known(seen, chamber, now) }
 }
 
-pub spec fn has_lost_sight(seen: Picture, gate: Int, now: MonotonicTime) -> Bool {
+pub spec fn must_stop(seen: Picture, is_halted: Bool, gate: Int, now: MonotonicTime) -> Bool {
+  match seen.gates[gate].motion {
+    :settled => false
+    :unexplained => true
+    :ordered(_) => is_halted
+      or has_lost_sight(seen, gate, now)
+      or overruns(seen, gate)
+      or is_disturbed(seen, gate)
+  }
+}
+
+spec fn has_lost_sight(seen: Picture, gate: Int, now: MonotonicTime) -> Bool {
   (gate > 0 and not is_fresh(seen, gate - 1, now))
     or (gate < seen.posts.size and not is_fresh(seen, gate, now))
 }
 
 // The gate's paddle is open, with the water below it less than 50 mm from the top of the wall, or
 // the water above it too shallow.
-pub spec fn overruns(seen: Picture, gate: Int) -> Bool {
+spec fn overruns(seen: Picture, gate: Int) -> Bool {
   (seen.posts.get(gate - 1)?.reading is some(lower)
       and lower.above.paddle is :open
       and lower.level + 50 > seen.staircase.chambers[gate - 1].wall)
@@ -44,7 +55,7 @@ pub spec fn overruns(seen: Picture, gate: Int) -> Bool {
 
 // At the far end of a chamber beside the gate, something is moving, or a gate isn't shut though
 // this one's paddle is open.
-pub spec fn is_disturbed(seen: Picture, gate: Int) -> Bool {
+spec fn is_disturbed(seen: Picture, gate: Int) -> Bool {
   (seen.posts.get(gate - 1)?.reading is some(lower) and disturbs(lower.below, lower.above))
     or (seen.posts.get(gate)?.reading is some(upper) and disturbs(upper.above, upper.below))
 }
@@ -56,7 +67,7 @@ spec fn disturbs(far: End, near: End) -> Bool {
 }
 
 // The controllers on the two sides of a gate report the same gate, paddle and levels.
-pub spec fn neighbors_agree(seen: Picture, gate: Int) -> Bool {
+spec fn neighbors_agree(seen: Picture, gate: Int) -> Bool {
   if 0 < gate < seen.posts.size {
     seen.posts[gate - 1].reading is some(lower)
       and seen.posts[gate].reading is some(upper)
