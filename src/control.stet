@@ -7,7 +7,7 @@ import ./interlock { Dispatch, Interlock }
 import ./picture { Picture }
 import ./planner
 import ./promises
-import ./turns { Turns }
+import ./turns { Ticket, Turns }
 
 pub const tick_interval = 100ms
 const max_waiting = 1_000
@@ -86,6 +86,25 @@ pub fn Control.passage_of(self, name: Str) -> read Passage? {
 }
 
 pub fn Control.request(edit self, name: Name, heading: Heading, hull: Hull) fails Refusal {
+  // A boat is queued, behind all the others, exactly if it fits every chamber, its name is free and
+  // there's room.
+  claim succeeds
+    == ((every chamber in @interlock.picture.staircase.chambers {
+      hull.length <= chamber.length
+        and hull.beam <= chamber.width
+        and hull.draft + 120 <= chamber.low - chamber.bed
+    })
+      and (old @turns.waiting).all(ticket => ticket.boat.name != name)
+      and @passages.all(passage => passage.boat.name != name)
+      and old @turns.waiting.size < 1_000)
+
+  claim if succeeds {
+    @turns.waiting
+      == old @turns.waiting + [Ticket { boat: Boat { name, heading, draft: hull.draft } }]
+  } else {
+    identical(self, old self)
+  }
+
   largest = @staircase().largest_hull()
   if hull.length > largest.length { fail Refusal.too_long }
   if hull.beam > largest.beam { fail Refusal.too_wide }

@@ -239,3 +239,60 @@ test "a gate that swings without an order is stopped partway, and then shut" {
   rig.run_for(2s)
   expect rig.canal.sense(0).below.gate is :shut
 }
+
+type Arrivals = List<(Heading, Ticks)> where it.size <= 10
+
+test "no boat is passed by one of its own heading, or by more than three others" (
+  arrivals: Arrivals,
+) {
+  var rig = Rig(even_layout(3)), headings: List<Heading> = [:up, :down]
+
+  // The first two are there to be followed and to be passed.
+  for number, heading in headings { rig.request("{number}", heading) }
+  for (heading, ticks) in arrivals {
+    rig.request("{headings.size}", heading)
+    headings.push(heading)
+    rig.run_for(tick_interval * ticks)
+  }
+
+  rig.run_until_empty()
+  finished = rig.events_of("done").map(name => name.to_int() else panic("names are numbers"))
+  expect finished.sorted() == List.filled_by(headings.size, number => number)
+  for place, number in finished {
+    passers = finished[..place].filter(other => other > number)
+    expect passers.size <= 3
+    expect passers.all(other => headings[other] != headings[number])
+  }
+}
+
+test "a boat gets its turn while others never stop coming the other way" {
+  (heading, opposite) = each((Heading.up, Heading.down), (Heading.down, Heading.up))
+  var rig = Rig(even_layout(3))
+  rig.request("Other0", opposite)
+  rig.request("Lone", heading)
+  for number in 1..=4 {
+    rig.request("Other{number}", opposite)
+    rig.run_until_event("proceed Other{number - 1}")
+  }
+
+  rig.run_until_event("done Lone")
+  expect rig.events_of("done") == ["Other0", "Other1", "Other2", "Other3", "Lone"]
+}
+
+test "a boat that was waved in but never got the signal keeps its turn, and keeps others out" {
+  var rig = Rig(even_layout(2))
+  rig.request("Kate", :up)
+  rig.request("Dave", :down)
+  while rig.control.passage_of("Kate") is none {
+    rig.tick_server()
+    if rig.control.passage_of("Kate") is none { rig.tick_canal() }
+  }
+
+  rig.cut(0)
+  rig.run_for(5s)
+  expect rig.canal.boats[0] is none
+  rig.repair()
+  rig.run_until_empty()
+  expect rig.events_of("proceed")[..2] == ["Kate gate 0", "Kate gate 0"]
+  expect rig.events_of("done") == ["Kate", "Dave"]
+}

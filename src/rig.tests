@@ -106,9 +106,17 @@ pub fn Rig.deliver(edit self) {
 }
 
 pub fn Rig.tick(edit self) {
+  @tick_server()
+  @tick_canal()
+}
+
+pub fn Rig.tick_server(edit self) {
   @now += tick_interval
   @control.tick(@now)
   @deliver()
+}
+
+pub fn Rig.tick_canal(edit self) {
   for chamber in 0..@lines.size {
     edit line = @lines[chamber] else continue
     if line.stall is not :commands {

@@ -27,7 +27,15 @@ pub fn Turns.leave(edit self, name: Str) {
 }
 
 // The boat whose turn it is. `inside` is the heading of the boats in the staircase.
-pub fn Turns.next(self, inside: Heading?) -> read Boat? { @waiting.get(@next_place(inside))?.boat }
+pub fn Turns.next(self, inside: Heading?) -> read Boat? {
+  claim if @waiting.is_empty() {
+    result is none
+  } else {
+    result == @waiting[@next_place(inside)].boat
+  }
+
+  @waiting.get(@next_place(inside))?.boat
+}
 
 fn Turns.next_place(self, inside: Heading?) -> Int {
   // No boat is passed by one that's going its own way, or when the staircase is empty.
