@@ -17,6 +17,12 @@ data Options is cli.Cli {
   layout: cli.File,     // a JSON file of the chambers' dimensions
 }
 
+// handle_connection's claims say who may take a role and act in it, and there's no other way to.
+claim never uses sessions.State.open_keeper except [talk.handle_connection]
+claim never uses sessions.State.instruct except [talk.handle_connection]
+claim never uses sessions.State.open_controller except [talk.handle_connection]
+claim never uses sessions.State.record except [talk.handle_connection]
+
 // The exit code is 2 for a bad option, and 1 for any other failure.
 fn main() {
   options = cli.read<Options>("staircase")

@@ -1,6 +1,6 @@
 // These tests run the real main on a simulated network and clock.
 import server/scenarios {
-  checkpoint, close, run_command, send_sigterm, wait, write_bytes, write_bytes_until,
+  checkpoint, close, kill, run_command, send_sigterm, start, wait, write_bytes, write_bytes_until,
 }
 import ./scene { controller_token, keeper_token, survey_file, with_server }
 
@@ -153,5 +153,51 @@ test "boaters who ask at once each get a different place" with scenarios {
   with_server(1, () => {
     replies = simulate(only: [], () => tasks.map_index(3, i => request("Boat{i}", "up")))
     expect replies.map(reply => reply.last_bytes(2)).sorted() == ["1\n", "2\n", "3\n"]
+  })
+}
+
+test "a boater or a controller can't give a lockkeeper's instruction" with scenarios {
+  opening = each("request Kate up 17000 2100 800", "controller 0 {controller_token}")
+  with_server(1, () => {
+    _ = write_bytes_until("client", "{opening}\n", 1s, reply => reply.contains("\n"))
+    reply = write_bytes_until("client", "resume\n", 1s, so_far => so_far.is_closed())
+    expect reply.bytes().ends_with("error bad-line\n") and reply.is_closed()
+    expect sign_in_keeper() == "status halted\nchamber 0 offline\nend\n"
+  })
+}
+
+// Starts the server afresh with these tokens, has both used, and returns all that outsiders hear.
+fn overheard(keeper: Str, controller: Str) -> List<Text> {
+  kill()
+  since = checkpoint()
+  start(["KEEPER_TOKEN={keeper}", "CONTROLLER_TOKEN={controller}"])
+  var heard: List<Text> = [request("Kate", "up")]
+  expect send("keeper", "keeper {keeper}\nresume\n").contains("resumed")
+  expect until_poll("c", "controller 0 {controller}\n").starts_with("welcome")
+
+  // These guesses are close to the usual tokens, and far from any others.
+  for line in [
+    "limits",
+    "keeper {keeper_token.first_bytes(keeper_token.size - 1)}",
+    "keeper {keeper_token}x",
+    "controller 0 {controller_token.upper_ascii()}",
+    "controller 7 {controller_token}x",
+    "follow {keeper_token}",
+  ] {
+    heard.push(send("stranger", "{line}\n"))
+    close("stranger")
+  }
+
+  heard.push(receive("Kate"))
+  expect since.places_reached("resumed") == [:log]
+  for token in [keeper, controller] { expect since.places_reached(token).is_empty() }
+  for connection in ["Kate", "keeper", "c"] { close(connection) }
+  heard
+}
+
+test "nothing that an outsider hears depends on the tokens, and they aren't logged" with scenarios {
+  with_server(1, () => {
+    expect overheard(keeper_token, controller_token)
+      == overheard("another-secret-of-another-length", "yet-another-secret")
   })
 }

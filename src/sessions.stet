@@ -39,6 +39,10 @@ pub type State {
   controllers: Map<Int, SessionId> = Map(),
   last_id: Int = 0,
 }
+  // Only a lockkeeper's instruction ends a halt.
+  claim every method except [instruct] {
+    if old @control.interlock.is_halted { @control.interlock.is_halted }
+  }
 
 fn State.visit_tables(edit self, edit visitor: Visitor) { @sessions.visit(edit visitor) }
 
@@ -184,6 +188,12 @@ pub fn State.instruct(
   instruction: Instruction,
   now: MonotonicTime,
 ) {
+  claim @control.interlock.is_halted == match instruction {
+    :status => old @control.interlock.is_halted
+    :halt => true
+    :resume => false
+  }
+
   match instruction {
     :status => @tell(edit tx, id, status.describe(@control, now))
     :halt => @control.halt(now)

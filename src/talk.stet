@@ -53,6 +53,27 @@ fn parse_opening(line: [u8]) -> Opening? {
 }
 
 pub fn handle_connection(edit connection: listener.Connection, staircase: Layout, access: Access) {
+  // A connection only acts in a role once it has given that role's token.
+  claim before sessions.State.open_keeper(_, _) {
+    any signs_in(_, _, tokens) returned is_valid { is_valid and identical(tokens, access.keepers) }
+  }
+
+  claim before sessions.State.instruct(_, _, _, _, _) {
+    any signs_in(_, _, tokens) returned is_valid { is_valid and identical(tokens, access.keepers) }
+  }
+
+  claim before sessions.State.open_controller(_, _) {
+    any signs_in(_, _, tokens) returned is_valid {
+      is_valid and identical(tokens, access.controllers)
+    }
+  }
+
+  claim before sessions.State.record(_, _, _, _, _) {
+    any signs_in(_, _, tokens) returned is_valid {
+      is_valid and identical(tokens, access.controllers)
+    }
+  }
+
   loop {
     connection.mark_idle()
     line = connection.read_line(max_line_size)
@@ -94,6 +115,12 @@ pub fn handle_connection(edit connection: listener.Connection, staircase: Layout
 
 // Tells the client if its token is refused.
 fn signs_in(edit connection: listener.Connection, token: Str, tokens: config.Tokens) -> Bool {
+  claim if succeeds {
+    result == any auth_throttle.verify_token_text(_, given, known) returned outcome {
+      outcome is :valid(_) and given == token and identical(known, tokens)
+    }
+  }
+
   match auth_throttle.verify_token_text(connection.socket, token, tokens) {
     :valid(_) => return true
     :invalid => connection.send("error bad-token\n")
