@@ -201,3 +201,37 @@ test "nothing that an outsider hears depends on the tokens, and they aren't logg
       == overheard("another-secret-of-another-length", "yet-another-secret")
   })
 }
+
+test "a lockkeeper who stops reading is dropped, and holds nobody up" with scenarios {
+  with_server(1, () => {
+    _ = sign_in_keeper()
+    _ = send("relief", "keeper {keeper_token}\n")
+
+    // This is 490 KB of events, which is more than an outbox and the network hold together.
+    for _ in 0..49 {
+      expect send("relief", "resume\n".repeat(1_250)) == "resumed\n".repeat(1_250)
+    }
+
+    reply = write_bytes_until("keeper", "", 10s, so_far => so_far.is_closed())
+    expect reply.bytes().ends_with("resumed\nerror too-far-behind\n") and reply.is_closed()
+  })
+}
+
+test "a client with no role is dropped after an idle minute, and a lockkeeper isn't"
+    with scenarios {
+  with_server(1, () => {
+    _ = sign_in_keeper()
+    _ = send("ann", "limits\n")
+    expect not write_bytes("ann", "", 59s).is_closed()
+    expect write_bytes("ann", "", 2s).is_closed()
+    expect send("keeper", "halt\n") == "halted\n"
+  })
+}
+
+test "a line may have 512 bytes, and no more" with scenarios {
+  with_server(1, () => {
+    expect send("ann", "{"limits".pad_end(512)}\n") == "limits 20000 4000 1380\n"
+    reply = write_bytes("ann", "{"limits".pad_end(513)}\n", 1s)
+    expect reply.bytes() == "error bad-line\n" and reply.is_closed()
+  })
+}
