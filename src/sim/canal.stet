@@ -127,10 +127,21 @@ fn Canal.start_crossing(edit self, gate: Int, boat: Boat) {
 // Drops the paddles and stills the gates that a chamber's controller works. A boat that's under way
 // finishes its move.
 pub fn Canal.stop(edit self, chamber: Int) {
+  claim @is_stopped(chamber)
+
   for gate in chamber..=chamber + 1 {
     if @staircase.operator(gate) != chamber { continue }
     @works[gate].cutoffs = none
     @works[gate].swing = :still
+  }
+}
+
+pub spec fn Canal.is_stopped(self, chamber: Int) -> Bool {
+  every gate, works in @works {
+    if 0 <= gate <= @staircase.chambers.size
+        and min(gate, @staircase.chambers.size - 1) == chamber {
+      works.cutoffs is none and works.swing is :still
+    }
   }
 }
 

@@ -76,3 +76,18 @@ test "each kind of mishap is noticed" {
   canal.work(orders)
   expect canal.mishap == mishap
 }
+
+test "shutting a gate on a boat is noticed" {
+  var canal = Canal(even_layout(1))
+  canal.work([(0, :open_gate)])
+  for action in [Action.wave(kate), :shut_gate] { canal.carry_out(Order { gate: 0, action }) }
+  expect canal.mishap == :boat_hit_gate(0)
+}
+
+test "a paddle whose cutoff has already been passed lets no water through" {
+  (floor, ceiling) = each((6_001, 3_000), (3_000, -1))
+  var canal = Canal(even_layout(2))
+  canal.work([(2, uncut), (1, :open_paddle(Cutoffs { floor, ceiling }))])
+  expect canal.gauges() == [0, 6_000]
+  expect canal.sense(0).above.paddle is :shut
+}

@@ -15,7 +15,7 @@ data Sent { serial: Int, at: MonotonicTime }
 pub type Controller { chamber: Int, unused: Sent? = none }
 
 pub fn Controller.new(chamber: Int) -> Controller {
-  claim result.unused is none
+  claim result.chamber == chamber and result.unused is none
 
   Controller { chamber }
 }
@@ -36,6 +36,13 @@ pub fn Controller.obey(
       and sent.serial == serial
       and now - sent.at <= 1s
   }
+
+  // Such an order is carried out, and a stop always is.
+  claim if command is :order(serial, _) and old @unused is some(sent) {
+    if sent.serial == serial and now - sent.at <= 1s { Canal.carry_out called }
+  }
+
+  claim if command is :stop { canal.is_stopped(@chamber) }
 
   // A reading allows one order at most, and none after a stop.
   claim if command is :poll(serial) { @unused == Sent { serial, at: now } } else { @unused is none }

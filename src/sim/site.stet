@@ -41,6 +41,8 @@ pub fn Site.obey(edit self, chamber: Int, command: Command) -> Report? {
 
 // A controller without a server stops what it was doing, and forgets what it had reported.
 pub fn Site.hang_up(edit self, chamber: Int) {
+  claim @canal.is_stopped(chamber) and @controllers[chamber] == Controller(chamber)
+
   _ = @catch_up()
   @canal.stop(chamber)
   @controllers[chamber] = Controller(chamber)
