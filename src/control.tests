@@ -1,6 +1,6 @@
 import /share/layout { Dimensions, Level }
-import /share/samples { even_layout, layout_of, readings_at, usual }
-import /share/wire { Gate, Order }
+import /share/samples { even_layout, kate, layout_of, readings_at, usual }
+import /share/wire { Gate, Order, Reading }
 import ./rig { Rig, Stall }
 import ./sim/canal { Canal }
 
@@ -295,4 +295,90 @@ test "a boat that was waved in but never got the signal keeps its turn, and keep
   rig.run_until_empty()
   expect rig.events_of("proceed")[..2] == ["Kate gate 0", "Kate gate 0"]
   expect rig.events_of("done") == ["Kate", "Dave"]
+}
+
+// Runs the server on these readings, in place of the simulated canal's, until they're confirmed.
+fn Rig.show(edit self, readings: [Reading]) {
+  for _ in 0..4 {
+    @tick_server()
+    for chamber, reading in readings {
+      poll = @control.interlock.picture.posts[chamber].awaited else continue
+      expect @control.record(chamber, Report { serial: poll.serial, reading })
+    }
+  }
+}
+
+// Two chambers, where Kate is in one, with the gate ahead of her open.
+fn kate_at_open_gate(chamber: Int) -> List<Reading> {
+  level = 3_000 * (chamber + 1)
+  var readings = readings_at([0, 3_000, level, 6_000])
+  readings[chamber].boat = kate
+  readings[chamber].above.gate = :open
+  if chamber == 0 { readings[1].below.gate = :open }
+  readings
+}
+
+test "a boat that's waved into a chamber and never arrives is lost, and isn't done" {
+  var rig = Rig(even_layout(2)), readings = kate_at_open_gate(0)
+  rig.show(readings)
+  expect rig.control.passages == [Passage { boat: kate, chamber: 0, is_waved: true }]
+  readings[0].boat = none
+  rig.show(readings)
+  expect rig.events_of("lost") == ["Kate"] and rig.events_of("done").is_empty()
+  expect rig.control.interlock.is_halted
+}
+
+test "a boat isn't lost while the chamber ahead of it can't be seen" {
+  var rig = Rig(even_layout(2)), readings = kate_at_open_gate(0)
+  rig.control.halt(rig.now)
+  rig.show(readings)
+  rig.cut(1)
+  readings[0].boat = none
+  readings[1].boat = kate
+  rig.show(readings)
+  rig.connect(1)
+  rig.show(readings)
+  expect rig.events_of("arrived") == ["Kate chamber 0", "Kate chamber 1"]
+  expect rig.events_of("lost").is_empty()
+}
+
+test "a boat that stayed put after a wave is lost if it then vanishes" {
+  var rig = Rig(even_layout(2)), readings = kate_at_open_gate(1)
+  rig.show(readings)
+  expect rig.events_of("proceed").has("Kate gate 2")
+  rig.control.halt(rig.now)
+  rig.show(readings)
+  readings[1].boat = none
+  rig.show(readings)
+  expect rig.events_of("lost") == ["Kate"] and rig.events_of("done").is_empty()
+}
+
+test "a boat that asks again after a restart, and is then found inside, goes through once" {
+  var rig = mid_transfer()
+  rig.restart_server()
+  rig.request("Kate", :up)
+  rig.repair()
+  rig.run_until_empty()
+  expect rig.events_of("done") == ["Kate"]
+}
+
+test "a name that two chambers report stays with the first" {
+  var rig = Rig(even_layout(2)), readings = kate_at_open_gate(0)
+  readings[1].boat = kate
+  rig.show(readings)
+  expect rig.events_of("arrived") == ["Kate chamber 0"]
+}
+
+test "after a restart, nothing is ordered until every controller has reported" {
+  var rig = Rig(even_layout(4))
+  rig.request("Kate", :up)
+  rig.run_until_event("arrived Kate chamber 0")
+  rig.restart_server()
+  rig.events.clear()
+  rig.control.resume()
+  for chamber in 0..3 { rig.connect(chamber) }
+  rig.run_for(1m)
+  expect rig.events_of("ordered").is_empty()
+  rig.connect(3)
+  rig.run_until_event("done Kate")
 }
