@@ -91,3 +91,29 @@ test "a paddle whose cutoff has already been passed lets no water through" {
   expect canal.gauges() == [0, 6_000]
   expect canal.sense(0).above.paddle is :shut
 }
+
+test "a gate is forced by 2 mm of water, and not by 1" {
+  head = each(1, 2)
+  var canal = Canal(even_layout(1))
+  canal.work([(1, :open_paddle(Cutoffs { floor: 3_000, ceiling: head })), (0, :open_gate)])
+  expect canal.mishap == if head == 2 { :gate_forced(0) } else { none }
+}
+
+test "a chamber floods when the water reaches the top of its wall" {
+  ceiling = each(3_499, 3_500)
+  var canal = Canal(even_layout(2))
+  for _ in 0..2 {
+    canal.work([(2, uncut), (1, :open_paddle(Cutoffs { floor: 0, ceiling }))])
+  }
+
+  expect canal.mishap == if ceiling == 3_500 { :flooded(0) } else { none }
+}
+
+test "boats are opposed from when they start through the gates, before either is in a chamber" {
+  var canal = Canal(even_layout(2))
+  canal.work([(2, uncut), (2, :open_gate), (0, :open_gate)])
+  canal.carry_out(Order { gate: 0, action: :wave(kate) })
+  expect canal.mishap is none
+  canal.carry_out(Order { gate: 2, action: :wave(dave) })
+  expect canal.mishap == :opposed_boats
+}

@@ -84,3 +84,15 @@ test "the simulator exits with 1 after a mishap" with scenarios {
     expect simulation.stderr().contains("mishap")
   })
 }
+
+test "at a speed of 1, a gate takes its 20 seconds to swing" with scenarios {
+  with_simulator(_ => {
+    welcome()
+    _ = poll(0)
+    _ = write_bytes("line", "order 0 open-gate 0\n", 10ms)
+    for second in 1..=21 {
+      wait(890ms)  // With the 100 ms after each reply, the polls are just under a second apart.
+      expect poll(second).below.gate == if second <= 20 { :swinging } else { :open }
+    }
+  })
+}
