@@ -382,3 +382,6 @@ test "after a restart, nothing is ordered until every controller has reported" {
   rig.connect(3)
   rig.run_until_event("done Kate")
 }
+
+// README.md promises controllers a poll ten times a second.
+expect tick_interval == 100ms

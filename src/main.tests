@@ -235,3 +235,33 @@ test "a line may have 512 bytes, and no more" with scenarios {
     expect reply.bytes() == "error bad-line\n" and reply.is_closed()
   })
 }
+
+test "a lockkeeper's slip of the pen doesn't resume the staircase" with scenarios {
+  with_server(1, () => {
+    _ = sign_in_keeper()
+    reply = write_bytes("keeper", each("hlat\n", "\n", "resume later\n"), 1s)
+    expect reply.bytes() == "error bad-line\n" and reply.is_closed()
+    expect send("relief", "keeper {keeper_token}\n").starts_with("status halted\n")
+  })
+}
+
+// Plays a controller that answers each poll with this reading, and returns all that it's sent.
+fn answer_polls(count: Int, opening: Str, reading: Str) -> Text {
+  var sent = until_poll("c", opening)
+  for _ in 0..count {
+    poll = sent.lines().last_where(line => line.starts_with("poll ")) else panic("it wasn't polled")
+    sent.add(until_poll("c", "reading {poll.trim_prefix("poll ")} {reading}\n"))
+  }
+
+  sent
+}
+
+test "a paddle that opens by itself is told to stop, and its chamber shows as unsettled"
+    with scenarios {
+  with_server(1, () => {
+    sent = answer_polls(3, "controller 0 {controller_token}\n", "900 shut shut 0 shut open 3000")
+    expect sent.contains("poll 3\nstop\n")
+    expect sign_in_keeper()
+      == "status halted\nchamber 0 unsettled level=900 gates=shut,shut paddles=shut,open\nend\n"
+  })
+}

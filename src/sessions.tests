@@ -1,4 +1,5 @@
-import /share/samples { even_layout, readings_at }
+import /share/samples { even_layout, kate, readings_at }
+import /share/wire { Reading }
 
 const narrowboat = Hull { length: 17_000, beam: 2_100, draft: 800 }
 
@@ -77,9 +78,43 @@ test "a controller has 3 seconds to answer a poll" with Shared = new(even_layout
 
 test "boaters leave a connection for each controller, and 32 more"
     with Shared = new(even_layout(3), 37) {
-  kate = change((state, _, _) => state.open_boater("Kate", :up, narrowboat))
+  first = change((state, _, _) => state.open_boater("Kate", :up, narrowboat))
   _ = change((state, _, _) => state.open_boater("Lena", :up, narrowboat))
   expect change((state, _, _) => state.open_boater("Mary", :up, narrowboat)) fails :queue_full
-  change((state, _, now) => state.close(kate, now))
+  change((state, _, now) => state.close(first, now))
   expect change((state, _, _) => state.open_boater("Mary", :up, narrowboat)) succeeds
+}
+
+// Has the controller answer its polls with this reading, until that's confirmed and acted on.
+fn show(id: SessionId, reading: Reading) {
+  for _ in 0..4 {
+    change((state, tx, now) => {
+      state.tick(edit tx, now)
+      poll = state.control.interlock.picture.posts[0].awaited else panic("it wasn't polled")
+      state.record(edit tx, id, Report { serial: poll.serial, reading }, now)
+    })
+  }
+}
+
+test "a boater may follow a boat that's entering, if there's room, and hears last that it's lost"
+    with Shared = new(even_layout(1), 34) {
+  controller = open_controller()
+  change((state, _, _) => state.control.resume())
+  boater = change((state, _, _) => state.open_boater("Kate", :up, narrowboat))
+  var reading = copy readings_at([0, 0, 3_000])[0]
+  reading.below.gate = :open
+  show(controller, reading)
+  change((state, _, now) => state.close(boater, now))
+
+  other = change((state, _, _) => state.open_boater("Lena", :up, narrowboat))
+  expect change((state, _, _) => state.open_follower("Kate")) fails :queue_full
+  change((state, _, now) => state.close(other, now))
+  follower = change((state, _, _) => state.open_follower("Kate"))
+  expect take_outbox(follower) == Outbox { text: "following Kate entering\n" }
+
+  // She's waved again first, since the last reading showed that she hadn't moved.
+  show(controller, Reading { ..reading, boat: kate })
+  show(controller, reading)
+  expect take_outbox(follower)
+    == Outbox { text: "proceed Kate gate 0\narrived Kate chamber 0\nlost Kate\n", is_last: true }
 }

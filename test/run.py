@@ -110,7 +110,7 @@ def the_largest_staircase_and_queue_keep_moving():
 
 
 def a_crowd_of_boaters_leaves_room_for_a_lockkeeper():
-    with staircase([20000], max_files=512):
+    with staircase([20000], max_files=512) as (_, keeper):
         boaters = []
         while True:
             boater = Client(f"request Boat{len(boaters)} up 17000 2100 800")
@@ -120,6 +120,19 @@ def a_crowd_of_boaters_leaves_room_for_a_lockkeeper():
 
         assert 100 < len(boaters) < 512
         Client(f"keeper {TOKENS['KEEPER_TOKEN']}").until("status halted")
+
+        # Strangers take the spare connections. After 5 idle seconds they're evicted to make room,
+        # and nobody who has a role is.
+        strangers = [Client("limits")]
+        while strangers[-1].until(("limits", "error"))[-1] != "error full":
+            strangers.append(Client("limits"))
+
+        time.sleep(7)
+        Client(f"keeper {TOKENS['KEEPER_TOKEN']}").until("status halted")
+        keeper.send("status")
+        lines = keeper.until("end")
+        assert not any(line.startswith(("offline", "canceled")) for line in lines)
+        assert sum(line.startswith("waiting") for line in lines) == len(boaters)
 
 
 _, most_files = resource.getrlimit(resource.RLIMIT_NOFILE)
