@@ -1,6 +1,6 @@
 // These tests run the real server and the real simulator together, on two simulated machines.
 import server/scenarios {
-  HostProcess, becomes_true, close, heal_network, host, kill, partition, start, wait,
+  HostProcess, becomes_true, checkpoint, close, heal_network, host, kill, partition, start, wait,
   write_bytes_until,
 }
 import ./scene { controller_token, keeper_token, survey_file, with_server }
@@ -130,5 +130,27 @@ test "the simulator gives up on a wrong token or other dimensions" with scenario
     simulation = start_simulator(size, token)
     expect simulation.wait_for_exit(5s) == 1
     expect simulation.stderr().contains(complaint)
+  })
+}
+
+// Crashes are left out, since killing the simulator takes the water and the boats with it. A test
+// above kills the server.
+test "whatever the network does during a transfer, the boat gets through unharmed" with scenarios {
+  set_time_limit(120s)
+  with_server(2, () => {
+    simulation = start_transfer()
+    since = checkpoint()
+    simulate(
+      only: [:lost_request, :lost_reply, :slow, :outage, :silence, :cut_short],
+      () => wait(3s),
+    )
+
+    // The earlier clients may have been cut off too. Dave can't come in until Kate has left.
+    expect expect_reply("Dave", "request Dave down 17000 2100 800\n", "done Dave")
+      .contains("queued")
+    status = expect_reply("relief", "keeper {keeper_token}\n", "end\n")
+    expect status.starts_with("status running\n") and not status.contains("boat=")
+    expect not since.was_logged("lost")
+    expect simulation.exit_code() is none
   })
 }
