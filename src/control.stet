@@ -47,6 +47,11 @@ pub type Control {
     }
   }
 
+  // Orders are only put out by a tick.
+  claim every method except [tick, send_orders] {
+    every output in @outputs { not is_order(output) or (old @outputs).has(output) }
+  }
+
 // These outputs include a stop for the controller that works the gate.
 spec fn has_stop(outputs: [Output], seen: Picture, gate: Int) -> Bool {
   any output in outputs {
@@ -163,12 +168,22 @@ pub fn Control.disconnect(edit self, chamber: Int, now: MonotonicTime) {
 
 // Returns false if the report doesn't answer the controller's poll.
 pub fn Control.record(edit self, chamber: Int, report: Report) -> Bool {
+  claim if result { @interlock.picture.posts[chamber].reading == report.reading }
+
   @interlock.record(chamber, report)
 }
 
 // Polls come last, so that an order reaches its controller while its reading is still the latest.
 pub fn Control.tick(edit self, now: MonotonicTime) {
   claim has_stops(@outputs, old @interlock, now)
+
+  // Each new order is one that the interlock has just issued, at this time.
+  claim every output in @outputs {
+    if is_order(output) and not (old @outputs).has(output) {
+      output is :command(sent)
+        and any Interlock.issue(_, _, at) returned issued { issued == sent and at == now }
+    }
+  }
 
   @send_stops(now)
   @note_departures(now)

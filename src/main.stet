@@ -7,6 +7,7 @@ import server/config
 import server/listener
 import /share/layout { Layout, Survey }
 import ./control { tick_interval }
+import ./picture
 import ./sessions { Shared }
 import ./talk
 
@@ -22,6 +23,10 @@ claim never uses sessions.State.open_keeper except [talk.handle_connection]
 claim never uses sessions.State.instruct except [talk.handle_connection]
 claim never uses sessions.State.open_controller except [talk.handle_connection]
 claim never uses sessions.State.record except [talk.handle_connection]
+
+// No reading is made up, and no order skips the tick that's proved to clear it with the interlock.
+claim never uses picture.Picture.record except [sessions.State.record]
+claim never uses control.Control.send_orders except [control.Control.tick]
 
 // The exit code is 2 for a bad option, and 1 for any other failure.
 fn main() {
