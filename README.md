@@ -86,19 +86,34 @@ A controller must ignore an order unless SERIAL is that of its latest reading on
 
 ## What's proved
 
-These are about the orders that the interlock (src/interlock.stet) makes, given the readings that it has. No other module can make one.
+**Orders.** Every order that the server decides to send has passed the interlock (src/interlock.stet). These hold of the readings that it has, which only come from controllers' reports.
 
-- An order is made only if each chamber beside its gate has a connected controller, which answered a poll sent in the last second and after the last work there was over. Only the controller that works a gate can report that work as over.
-- A gate is ordered open only if the levels on both sides are equal, and all the gates and paddles of those chambers are shut.
-- A paddle is ordered open only if those gates are shut, its ceiling is at least 50 mm below the lower chamber's wall, and its floor leaves 100 mm under any boat in the upper chamber.
-- A boat is waved in only if every chamber has a fresh reading and none shows an opposing boat. A boat is only waved through an open gate, into a free chamber where it floats.
-- No order is made while the staircase is halted, and only a resume ends a halt. Asked about unfinished work at a gate, the interlock gives a stop if it's halted or a chamber beside that gate has no fresh reading.
+- An order is made only if each chamber beside its gate has a connected controller, which answered a poll sent in the last second and after the last work there was over. The two have to agree on the gate, the paddle and both levels. Only the controller that works a gate can report that work as over.
+- A gate is ordered open only if the levels on both sides are equal, and all the gates and paddles of those chambers are shut. It's ordered shut only if no boat is in the gateway.
+- A paddle is ordered open only if those gates are shut, its ceiling is at least 50 mm below the lower chamber's wall, and its floor leaves 100 mm over the upper chamber's bed and under any boat there. Each bed and wall is where the user's dimensions put it.
+- A boat is only waved through an open gate, in still water, into a free chamber where it floats.
+- A boat is waved in only if every chamber has a fresh reading and none shows an opposing boat. Unless the last boat to be waved had the same heading, every chamber also has to be confirmed at rest.
+- No order is made while the staircase is halted, and only a lockkeeper's `resume` ends a halt.
+- The interlock refuses no order that keeps these rules, as src/promises.stet spells them out, unless the gate's controller has a poll to answer first.
 
-It's also proved that the simulated controller carries out only an order that relies on its latest reading, once, and within a second, and that the queue lets at most three later boats pass any boat, and none of its own heading.
+**Stops.** Each tick puts out a stop for every gate with unfinished work, if the staircase is halted, a chamber beside it has no fresh reading, its paddle has taken the water past a safe level, or a reading shows something moving there or at the far end of those chambers that wasn't ordered. A halt and a lost controller put out their stops at once.
+
+**Boats and roles.** A boat joins the back of the queue exactly if it fits every chamber, its name is free and fewer than 1,000 are waiting, provided that there's a connection for its boater. The queue lets at most three later boats pass any boat, and none of its own heading. A connection acts as a lockkeeper or a controller only after that role's token has been accepted.
+
+**The simulated controller** carries out an order exactly if it relies on its latest reading, once, and within a second. A stop or a hang-up drops its paddles and stills its gates.
+
+The proofs stop at the messages that the server has decided to send, and take the readings, the clock and the library's check of a token on trust. They're about calls that return, and don't rule out a panic.
 
 ## What's only tested
 
 - That these rules add up to a safe canal, with no flood, grounding or opposing boats inside. Generated runs cut, delay and restart the connections, and the simulated water judges the result.
-- That boats get through at all, for chambers of different sizes and after any repair. The proofs would also pass an interlock that refused everything.
-- That stops are sent and obeyed, that nothing is kept for a controller that reconnects, and that paddles drop at their cutoffs.
-- The protocol, the tokens, and the built programs at 100 chambers with 1,000 boats waiting.
+- That the planner gets boats through at all, and after any repair. It's tried on chambers that differ up to 30 times in area.
+- That boats are waved in as the queue calls them, and are rightly reported as arrived, done or lost.
+- That orders and stops reach the right controller, and that nothing is kept for one that reconnects.
+- That a simulated controller hangs up when its connection ends or is silent for 2 seconds, and that paddles drop at their cutoffs.
+- That the tokens aren't logged, and that nothing an outsider hears depends on them.
+- Reading the settings and the dimensions' file, the protocol with its limits of size and time, and the built programs at 100 chambers with 1,000 boats waiting.
+
+## What's checked at run time
+
+The ranges of dimensions, levels and drafts, and the form of names, are checked as they're read. Indexes and arithmetic have guards. If one failed in a tick, it would end the server, and every controller would then stop.
