@@ -1,6 +1,7 @@
 // These tests run the real main on a simulated network and clock.
 import server/scenarios {
-  checkpoint, close, kill, run_command, send_sigterm, start, wait, write_bytes, write_bytes_until,
+  HostProcess, checkpoint, close, kill, run_command, send_sigterm, start, start_command, wait,
+  write_bytes, write_bytes_until,
 }
 import ./scene { controller_token, keeper_token, survey_file, with_server }
 
@@ -31,6 +32,27 @@ test "the server doesn't start on dimensions that it can't work with" with scena
     outcome = run_command("--listen 127.0.0.1:8090 --layout bad.json")
     expect outcome.exit_code == 2
     expect outcome.stderr.contains(complaint)
+  })
+}
+
+// Starts the server with these tokens, and gives `scenario` its process.
+fn with_tokens(keeper: Str, controller: Str, scenario: fn(HostProcess)) {
+  survey = survey_file(1)
+  scenarios.run(
+    main,
+    autostart: false,
+    settings: ["KEEPER_TOKEN={keeper}", "CONTROLLER_TOKEN={controller}"],
+    files: [("staircase.json", survey.bytes)],
+    () => scenario(start_command("--listen 0.0.0.0:8090 --layout staircase.json")),
+  )
+}
+
+test "the server doesn't start if a controller's token would also make it a lockkeeper"
+    with scenarios {
+  with_tokens(controller_token, controller_token, server => {
+    expect server.wait_for_exit(1s) == 2
+    expect server.stderr().contains("KEEPER_TOKEN")
+      and not server.stderr().contains(controller_token)
   })
 }
 
