@@ -20,7 +20,9 @@ pub const options: listener.Options = listener.Options {
 // It's sent just before the connection is closed, since the client may speak some other protocol.
 const bad_line = "error bad-line\n"
 
+// No token gives both roles, or a controller could end a lockkeeper's halt.
 pub data Access { keepers: config.Tokens, controllers: config.Tokens }
+  where not keepers.overlaps(controllers)
 
 type Opening =
   | limits
