@@ -11,8 +11,8 @@ import ./picture
 import ./sessions { Shared }
 import ./talk
 
-// Guides boats through a staircase of canal locks. Set KEEPER_TOKEN and CONTROLLER_TOKEN to the
-// secrets with which lockkeepers and controllers sign in.
+// Guides boats through a staircase of canal locks. Set KEEPER_TOKEN and CONTROLLER_TOKEN to two
+// different secrets, with which lockkeepers and controllers sign in.
 data Options is cli.Cli {
   listen: net.Address,  // where boaters, controllers and lockkeepers connect
   layout: cli.File,     // a JSON file of the chambers' dimensions
@@ -32,11 +32,7 @@ claim never uses control.Control.send_orders except [control.Control.tick]
 fn main() {
   options = cli.read<Options>("staircase")
   staircase = Layout.new(settings.json_file<Survey>(options.layout.path()))
-  access = talk.Access {
-    keepers: config.token_from_env("KEEPER_TOKEN", "keeper"),
-    controllers: config.token_from_env("CONTROLLER_TOKEN", "controller"),
-  }
-
+  access = read_access()
   address = options.listen
   with Shared = sessions.new(staircase, talk.options.effective_max_connections()) {
     has_listened = listener.serve(
@@ -50,6 +46,16 @@ fn main() {
     )
     if not has_listened { tasks.quit(1) }
   }
+}
+
+fn read_access() -> talk.Access {
+  keepers = config.token_from_env("KEEPER_TOKEN", "keeper")
+  controllers = config.token_from_env("CONTROLLER_TOKEN", "controller")
+  if keepers.overlaps(controllers) {
+    fail settings.invalid("KEEPER_TOKEN", "it has to differ from CONTROLLER_TOKEN")
+  }
+
+  talk.Access { keepers, controllers }
 }
 
 // A panic here ends the server, which is the safe outcome, since every controller then stops.
