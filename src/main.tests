@@ -56,6 +56,19 @@ test "the server doesn't start if a controller's token would also make it a lock
   })
 }
 
+test "the server doesn't start with a token that no line could carry" with scenarios {
+  token = each(Text("a passphrase of several words"), "x".repeat(600))
+  (keeper, controller, name) = each(
+    (token[..], controller_token, "KEEPER_TOKEN"),
+    (keeper_token, token[..], "CONTROLLER_TOKEN"),
+  )
+
+  with_tokens(keeper, controller, server => {
+    expect server.wait_for_exit(1s) == 2
+    expect server.stderr().contains(name) and not server.stderr().contains(token)
+  })
+}
+
 test "a shutdown doesn't wait for an idle client" with scenarios {
   with_server(2, () => {
     _ = send("ann", "limits\n")

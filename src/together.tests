@@ -123,9 +123,14 @@ test "a boat gets through after a partition, even if its boater has gone" with s
   })
 }
 
+const too_long_token = "x".repeat(600)
+
 test "the simulator gives up on a wrong token or other dimensions" with scenarios {
-  (size, token, complaint) =
-    each((1, controller_token, "other dimensions"), (2, keeper_token, "bad-token"))
+  (size, token, complaint) = each(
+    (1, controller_token, "other dimensions"),
+    (2, keeper_token, "bad-token"),
+    (2, too_long_token[..], "bad-line"),
+  )
   with_server(2, () => {
     simulation = start_simulator(size, token)
     expect simulation.wait_for_exit(5s) == 1
