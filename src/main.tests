@@ -69,6 +69,24 @@ test "the server doesn't start with a token that no line could carry" with scena
   })
 }
 
+test "any token that the server starts with can be used to sign in" (middle: Char) with scenarios {
+  (odd, size) = (each(middle, ' ', '\t'), each(20, 498, 499, 506))
+  if Int(odd) == 0 { return }  // No variable can hold it.
+  token = "a{odd}" + "z".repeat(size - 1 - odd.utf8_size())
+  (keeper, controller, opening, reply) = each(
+    (token[..], controller_token, "keeper", "status halted"),
+    (keeper_token, token[..], "controller 99", "error no-such-chamber"),
+  )
+
+  with_tokens(keeper, controller, server => {
+    if server.wait_for_exit(1s) == 2 {
+      expect size > 498 or Int(odd) <= 32
+    } else {
+      expect send("client", "{opening} {token}\n").starts_with(reply)
+    }
+  })
+}
+
 test "a shutdown doesn't wait for an idle client" with scenarios {
   with_server(2, () => {
     _ = send("ann", "limits\n")
