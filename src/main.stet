@@ -51,11 +51,21 @@ fn main() {
 fn read_access() -> talk.Access {
   keepers = config.token_from_env("KEEPER_TOKEN", "keeper")
   controllers = config.token_from_env("CONTROLLER_TOKEN", "controller")
+  check_token("KEEPER_TOKEN")
+  check_token("CONTROLLER_TOKEN")
   if keepers.overlaps(controllers) {
     fail settings.invalid("KEEPER_TOKEN", "it has to differ from CONTROLLER_TOKEN")
   }
 
   talk.Access { keepers, controllers }
+}
+
+// A token is sent as the last word of a line, so nobody could sign in with any other kind.
+fn check_token(name: Literal) {
+  token = settings.secret(name) else fail settings.invalid(name, "it isn't set")
+  if token.expose().words().count() != 1 or token.expose().size > talk.max_token_size {
+    fail settings.invalid(name, "it has to be one word, of at most {talk.max_token_size} bytes")
+  }
 }
 
 // A panic here ends the server, which is the safe outcome, since every controller then stops.

@@ -5,7 +5,7 @@ import tasks
 import server/auth_throttle
 import server/config
 import server/listener
-import /share/layout { Hull, Layout }
+import /share/layout { Hull, Layout, max_chambers }
 import /share/wire { Heading, Name, max_line_size }
 import ./sessions { Instruction, SessionId, Shared }
 
@@ -19,6 +19,8 @@ pub const options: listener.Options = listener.Options {
 
 // It's sent just before the connection is closed, since the client may speak some other protocol.
 const bad_line = "error bad-line\n"
+
+pub const max_token_size = max_line_size - "controller {max_chambers - 1} ".size
 
 // No token gives both roles, or a controller could end a lockkeeper's halt.
 pub data Access { keepers: config.Tokens, controllers: config.Tokens }

@@ -65,7 +65,7 @@ fn work(server: settings.Peer, token: settings.Secret, staircase: Layout, chambe
     return false
   }
 
-  if greeting is "error bad-token" | "error no-such-chamber" {
+  if greeting is "error bad-token" | "error bad-line" | "error no-such-chamber" {
     give_up("the server said {greeting}")
   }
 
