@@ -261,12 +261,29 @@ test "a lockkeeper who stops reading is dropped, and holds nobody up" with scena
     _ = send("relief", "keeper {keeper_token}\n")
 
     // This is 490 KB of events, which is more than an outbox and the network hold together.
-    for _ in 0..49 {
-      expect send("relief", "resume\n".repeat(1_250)) == "resumed\n".repeat(1_250)
-    }
-
+    make_events(49)
     reply = write_bytes_until("keeper", "", 10s, so_far => so_far.is_closed())
     expect reply.bytes().ends_with("resumed\nerror too-far-behind\n") and reply.is_closed()
+  })
+}
+
+// Has the lockkeeper called relief make this many batches of events, each of 10 KB.
+fn make_events(batches: Int) {
+  for _ in 0..batches {
+    expect send("relief", "resume\n".repeat(1_250)) == "resumed\n".repeat(1_250)
+  }
+}
+
+// Sends text, and reads only what the network already holds.
+fn send_blind(connection: Str, text: Str) { _ = write_bytes(connection, text, 0s) }
+
+test "a lockkeeper who has fallen behind with reading can still halt" with scenarios {
+  with_server(1, () => {
+    _ = sign_in_keeper()
+    _ = send("relief", "keeper {keeper_token}\n")
+    make_events(15)
+    send_blind("keeper", "halt\n")
+    expect receive("relief") == "halted\n"
   })
 }
 
