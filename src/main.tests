@@ -287,6 +287,25 @@ test "a lockkeeper who has fallen behind with reading can still halt" with scena
   })
 }
 
+test "however far behind a client is, its line takes effect at once if it's still connected"
+    with scenarios {
+  set_time_limit(120s)
+  batches = each(0, 7, 15, 30, 45)
+  (opening, line, event) = each(
+    ("keeper {keeper_token}", "halt", "halted"),
+    ("keeper {keeper_token}", "resume", "resumed"),
+    ("request Kate up 17000 2100 800", "cancel", "canceled Kate"),
+  )
+
+  with_server(1, () => {
+    _ = send("client", "{opening}\n")
+    _ = send("relief", "keeper {keeper_token}\n")
+    make_events(batches)
+    send_blind("client", "{line}\n")
+    expect receive("relief") == "{event}\n"
+  })
+}
+
 test "a client with no role is dropped after an idle minute, and a lockkeeper isn't"
     with scenarios {
   with_server(1, () => {
