@@ -97,6 +97,13 @@ fn State.release(edit self, id: SessionId, now: MonotonicTime) {
   }
 }
 
+// Ends a session once it has been sent what's in its outbox, and then `farewell`.
+pub fn State.finish(edit self, edit tx: Tx, id: SessionId, farewell: Str, now: MonotonicTime) {
+  @release(id, now)
+  @tell(edit tx, id, farewell)
+  @sessions.at_to_edit(id).outbox.is_last = true
+}
+
 pub fn State.close(edit self, id: SessionId, now: MonotonicTime) {
   @release(id, now)
   @sessions.remove(id)
@@ -156,9 +163,8 @@ pub fn State.tick(edit self, edit tx: Tx, now: MonotonicTime) {
 
 // Ends a session, and drops what it hasn't been sent.
 fn State.dismiss(edit self, edit tx: Tx, id: SessionId, farewell: Str, now: MonotonicTime) {
-  @release(id, now)
-  @sessions.at_to_edit(id).outbox = Outbox { text: farewell, is_last: true }
-  tx.wake_all(output_key(id))
+  _ = @take_outbox(id)
+  @finish(edit tx, id, farewell, now)
 }
 
 // Returns none if the chamber already has a controller.

@@ -135,29 +135,31 @@ fn signs_in(edit connection: listener.Connection, token: Str, tokens: config.Tok
 }
 
 fn serve_boater(edit connection: listener.Connection, take session: Session) {
-  while next_line(edit connection, session) is some(line) {
-    if line.trim() != "cancel".bytes { return connection.send(bad_line) }
+  converse(edit connection, session, line => {
+    if line.trim() != "cancel".bytes { return false }
     sessions.change((state, tx, _) => state.cancel(edit tx, session.id))
-  }
+    true
+  })
 }
 
 fn serve_keeper(edit connection: listener.Connection) {
   session = Session { id: sessions.change((state, _, now) => state.open_keeper(now)) }
-  while next_line(edit connection, session) is some(line) {
-    instruction =
-      Instruction.from_name(line.utf8_lossy().trim()) else return connection.send(bad_line)
+  converse(edit connection, session, line => {
+    instruction = Instruction.from_name(line.utf8_lossy().trim()) else return false
     sessions.change((state, tx, now) => state.instruct(edit tx, session.id, instruction, now))
-  }
+    true
+  })
 }
 
 fn serve_controller(edit connection: listener.Connection, chamber: Int) {
   id = sessions.change((state, _, _) => state.open_controller(chamber))
     else return connection.send("error chamber-taken\n")
   session = Session { id }
-  while next_line(edit connection, session) is some(line) {
-    report = wire.parse_report(line) else return connection.send(bad_line)
+  converse(edit connection, session, line => {
+    report = wire.parse_report(line) else return false
     sessions.change((state, tx, now) => state.record(edit tx, session.id, report, now))
-  }
+    true
+  })
 }
 
 // However the connection ends, even in a panic, its Session is dropped, and that runs the cleanup.
@@ -165,22 +167,48 @@ unique type Session { id: SessionId } cleanup close(id)
 
 fn close(id: SessionId) { sessions.change((state, _, now) => state.close(id, now)) }
 
-// Sends the session's output until the client has a line for us. Returns none once the session is
-// over.
-fn next_line(edit connection: listener.Connection, session: Session) -> List<u8>? {
+// Passes each of the client's lines to `obey`, which returns false for a bad one, until the session
+// is over. Another task does the writing, so that a client that has stopped reading is still heard.
+fn converse(edit connection: listener.Connection, session: Session, obey: fn([u8]) -> Bool) {
   connection.idle_timeout = forever  // A client may only listen. TCP keepalive drops a dead one.
   connection.evict_when_full = :never
-  loop {
-    outbox = shared_state.change(Shared, (state, _) => state.take_outbox(session.id))
-    connection.send(outbox.text)
-    if outbox.is_last { return none }
+  connection.flush()
+  (socket, id) = (connection.socket, session.id)
+  tasks.cancel_when(
+    () => {
+      farewell = if hear(edit connection, obey) is :bad_line { bad_line } else { "" }
+      sessions.change((state, tx, now) => state.finish(edit tx, id, farewell, now))
+      _ = tasks.sleep(forever)  // That ends when the last of the output has been sent.
+    },
+    () => send_output(socket, id),
+  )
+}
 
+type Ending = bad_line | no_more_lines
+
+fn hear(edit connection: listener.Connection, obey: fn([u8]) -> Bool) -> Ending {
+  loop {
     connection.mark_idle()
-    return connection.read_line_or(
-      max_line_size,
-      sessions.output_key(session.id),
-      () => shared_state.read(Shared, state => state.has_output(session.id)),
-    ) else continue
+    line = connection.read_line(max_line_size) catch reason {
+      return if reason is :too_long { :bad_line } else { :no_more_lines }
+    }
+
+    if not obey(line) { return :bad_line }
+
+    // The reply gets a chance to go out, or a burst of lines could overflow the outbox.
+    _ = tasks.sleep(0s)
+  }
+}
+
+// Returns after the session's last output, or when the client has read nothing for too long.
+fn send_output(socket: net.ConnId, id: SessionId) {
+  key = sessions.output_key(id)
+  while key.wait_until(test: () => shared_state.read(Shared, state => state.has_output(id))) {
+    outbox = shared_state.change(Shared, (state, _) => state.take_outbox(id))
+    outcome = tasks.idle_write_timeout(options.write_timeout, () => Net.write(socket, outbox.text))
+
+    // A client that has hung up may have left lines, such as a halt, that are still to be heard.
+    if outcome is not :sent | :closed or outbox.is_last { return }
   }
 }
 

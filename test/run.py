@@ -89,6 +89,14 @@ def passages_outlast_frozen_controllers():
         dave.until("done Dave")
 
 
+def a_halt_counts_though_its_sender_has_hung_up():
+    with staircase([20000]) as (_, keeper):
+        hasty = Client(f"keeper {TOKENS['KEEPER_TOKEN']}\nresume\nstatus\nstatus\nhalt")
+        hasty.lines.close()
+        hasty.socket.close()
+        keeper.until("halted")
+
+
 def the_largest_staircase_and_queue_keep_moving():
     with staircase([20000] * 100) as (_, keeper):
         boaters = []
@@ -97,8 +105,10 @@ def the_largest_staircase_and_queue_keep_moving():
             assert boaters[-1].until("queued")[-1].endswith(f" {number + 1}")
         assert Client("request Late up 17000 2100 800").until("refused") == ["refused queue-full"]
 
-        keeper.send("status")
-        assert sum(line.startswith("waiting") for line in keeper.until("end")) == 1000
+        # Together, the replies are more than an outbox holds.
+        keeper.send("\n".join(["status"] * 10))
+        for _ in range(10):
+            assert sum(line.startswith("waiting") for line in keeper.until("end")) == 1000
         keeper.send("resume")
         boaters[0].until(f"arrived {0:032} chamber 98")
 
@@ -138,5 +148,6 @@ def a_crowd_of_boaters_leaves_room_for_a_lockkeeper():
 _, most_files = resource.getrlimit(resource.RLIMIT_NOFILE)
 resource.setrlimit(resource.RLIMIT_NOFILE, (min(most_files, 8192), most_files))
 passages_outlast_frozen_controllers()
+a_halt_counts_though_its_sender_has_hung_up()
 the_largest_staircase_and_queue_keep_moving()
 a_crowd_of_boaters_leaves_room_for_a_lockkeeper()
