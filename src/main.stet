@@ -29,16 +29,18 @@ claim never uses picture.Picture.record except [sessions.State.record]
 claim never uses control.Control.send_orders except [control.Control.tick]
 
 // The exit code is 2 for a bad option, and 1 for any other failure.
-fn main() {
+fn main() { serve(talk.options) }
+
+fn serve(listening: listener.Options) {
   options = cli.read<Options>("staircase")
   staircase = Layout.new(settings.json_file<Survey>(options.layout.path()))
   access = read_access()
   address = options.listen
-  with Shared = sessions.new(staircase, talk.options.effective_max_connections()) {
+  with Shared = sessions.new(staircase, listening.effective_max_connections()) {
     has_listened = listener.serve(
       address.host,
       address.port,
-      talk.options,
+      listening,
       port => Console.line("listening on {address.line_with_port(port)}"),
       connection => talk.handle_connection(edit connection, staircase, access),
       talk.send_goodbye,

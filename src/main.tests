@@ -354,3 +354,45 @@ test "a paddle that opens by itself is told to stop, and its chamber shows as un
       == "status halted\nchamber 0 unsettled level=900 gates=shut,shut paddles=shut,open\nend\n"
   })
 }
+
+const few_connections = 40
+
+fn cramped_main() -> u8 {
+  serve(listener.Options { ..talk.options, max_connections: few_connections }) catch _ { return 1 }
+  0
+}
+
+// Fills the server with strangers, who each send `opening` and then `chatter` every few seconds. A
+// lockkeeper and a controller then have to get in.
+fn expect_way_through_crowd(opening: Str, chatter: Str) {
+  survey = survey_file(1)
+  scenarios.run(
+    cramped_main,
+    settings: [
+      "KEEPER_TOKEN={keeper_token}",
+      "CONTROLLER_TOKEN={controller_token}",
+      "--listen",
+      "0.0.0.0:8090",
+      "--layout",
+      "staircase.json",
+    ],
+    files: [("staircase.json", survey.bytes)],
+    () => {
+      for round in 0..4 {
+        for stranger in 0..few_connections {
+          send_blind("stranger{stranger}", if round == 0 { opening } else { chatter })
+        }
+
+        wait(2s)
+      }
+
+      expect sign_in_keeper().starts_with("status halted\n")
+      expect until_poll("c", "controller 0 {controller_token}\n").starts_with("welcome")
+    },
+  )
+}
+
+test "clients that keep asking for the limits can't keep out a lockkeeper or a controller"
+    with scenarios {
+  expect_way_through_crowd("limits\n", "limits\n")
+}
