@@ -380,7 +380,8 @@ fn expect_way_through_crowd(opening: Str, chatter: Str) {
     () => {
       for round in 0..4 {
         for stranger in 0..few_connections {
-          send_blind("stranger{stranger}", if round == 0 { opening } else { chatter })
+          text = if round == 0 { opening.replace("NAME", "Boat{stranger}") } else { Text(chatter) }
+          if round == 0 or not text.is_empty() { send_blind("stranger{stranger}", text) }
         }
 
         wait(2s)
@@ -395,4 +396,13 @@ fn expect_way_through_crowd(opening: Str, chatter: Str) {
 test "clients that keep asking for the limits can't keep out a lockkeeper or a controller"
     with scenarios {
   expect_way_through_crowd("limits\n", "limits\n")
+}
+
+test "whatever a crowd without tokens sends, a lockkeeper and a controller get in" with scenarios {
+  set_time_limit(120s)
+  unread = "limits\n".repeat(9_000)  // The replies are more than the network holds.
+  opening =
+    each("", "lim", "limits\n", "follow NAME\n", "request NAME up 1 1 1\n", "ahoy\n", unread[..])
+  chatter = each("", " ", "limits\n", "follow Kate\n", "request Kate up 99999 1 1\n", "cancel\n")
+  expect_way_through_crowd(opening, chatter)
 }
