@@ -4,7 +4,7 @@
 - **Does "halt everything" stop a boat that's already moving through a gate?** Here it doesn't. Paddles drop and gates stop where they are, but that boat finishes its move, since a gateway is the worst place to hold one.
 - **May a transfer rely on being cut off?** Here it does. Chambers of different sizes can't be worked by only letting levels equalize, so each paddle order carries a floor and a ceiling, and the controller drops the paddle at either, or when it loses the server. A paddle that jams open is outside the model.
 - **How far does "around its chamber" reach?** Here it's the two gates and two paddles of that chamber, and a neighbor's as well if an order at their shared gate is unaccounted for. Boats elsewhere carry on, but no new boat is let in until every controller is back.
-- **Can anyone on the network be trusted not to crowd the server?** Here they are. Boaters don't sign in, so clients that keep asking for `limits` can hold every spare connection. Lockkeepers and controllers who are connected stay so, but no other could sign in.
+- **Can anyone on the network be trusted not to attack the server?** Here they are, since boaters don't sign in. Clients can't keep the spare connections, but an attacker who keeps opening new ones, and sends bad lines on them, can take each as it's freed. Lockkeepers and controllers who are connected stay so, but no other could sign in. An attacker can also fill the queue. The alternative is tokens for boaters, and a second port behind a firewall for the other two roles.
 
 ## Rules that must always hold
 1. A gate opens only when fresh readings show equal levels on both sides, and no open paddle could disturb them.
@@ -28,4 +28,5 @@
 - Nothing is saved. After a restart the queue is empty, the boats inside are taken over from the readings, and nothing moves until every controller has reported once.
 - A boat that vanishes from its chamber is reported `lost`, and that halts the staircase.
 - A client that falls 256 KB behind is disconnected, and so is one with no role that's idle for a minute. Until its connection ends, what it sends takes effect at once, whether or not it's reading.
+- While fewer than 32 connections are free, a client with no role gets `error full` after its reply to `limits` or a refusal. At any time, it's dropped if a reply has to wait 5 seconds for it to read.
 - When the server has no connection to spare, a newcomer gets `error full`, unless a client with no role has been idle for 5 seconds, which is then dropped to make room.

@@ -357,14 +357,15 @@ test "a paddle that opens by itself is told to stop, and its chamber shows as un
 
 const few_connections = 40
 
+// The replies to this are more than the network holds.
+const unread = "limits\n".repeat(9_000)
+
 fn cramped_main() -> u8 {
   serve(listener.Options { ..talk.options, max_connections: few_connections }) catch _ { return 1 }
   0
 }
 
-// Fills the server with strangers, who each send `opening` and then `chatter` every few seconds. A
-// lockkeeper and a controller then have to get in.
-fn expect_way_through_crowd(opening: Str, chatter: Str) {
+fn with_cramped_server(scenario: fn()) {
   survey = survey_file(1)
   scenarios.run(
     cramped_main,
@@ -377,20 +378,52 @@ fn expect_way_through_crowd(opening: Str, chatter: Str) {
       "staircase.json",
     ],
     files: [("staircase.json", survey.bytes)],
-    () => {
-      for round in 0..4 {
-        for stranger in 0..few_connections {
-          text = if round == 0 { opening.replace("NAME", "Boat{stranger}") } else { Text(chatter) }
-          if round == 0 or not text.is_empty() { send_blind("stranger{stranger}", text) }
-        }
+    scenario,
+  )
+}
 
-        wait(2s)
+// Fills the server with strangers, who each send `opening` and then `chatter` every few seconds. A
+// lockkeeper and a controller then have to get in.
+fn expect_way_through_crowd(opening: Str, chatter: Str) {
+  with_cramped_server(() => {
+    for round in 0..4 {
+      for stranger in 0..few_connections {
+        text = if round == 0 { opening.replace("NAME", "Boat{stranger}") } else { Text(chatter) }
+        if round == 0 or not text.is_empty() { send_blind("stranger{stranger}", text) }
       }
 
-      expect sign_in_keeper().starts_with("status halted\n")
-      expect until_poll("c", "controller 0 {controller_token}\n").starts_with("welcome")
-    },
-  )
+      wait(2s)
+    }
+
+    expect sign_in_keeper().starts_with("status halted\n")
+    expect until_poll("c", "controller 0 {controller_token}\n").starts_with("welcome")
+  })
+}
+
+test "a stranger is only sent away while fewer than 32 connections are free" with scenarios {
+  with_cramped_server(() => {
+    limits = "limits 20000 4000 1380\n"
+    for stranger in 0..8 { expect send("stranger{stranger}", "limits\n") == limits }
+    reply = write_bytes("ninth", "limits\n", 1s)
+    expect reply.bytes() == "{limits}error full\n" and reply.is_closed()
+
+    close("stranger0")
+    expect send("Kate", "limits\n") == limits
+    expect request("Kate", "up").ends_with("queued Kate up 1\n")
+  })
+}
+
+test "a stranger who stops talking or reading makes way in a full server, and no lockkeeper does"
+    with scenarios {
+  with_cramped_server(() => {
+    send_blind("stranger", each("limits\n", unread[..]))
+    keepers = List.filled_by(few_connections - 1, number => "keeper{number}")
+    for keeper in keepers { _ = send(keeper, "keeper {keeper_token}\n") }
+    wait(6s)
+    expect until_poll("c", "controller 0 {controller_token}\n").starts_with("welcome")
+    expect write_bytes_until("stranger", "", 1s, reply => reply.is_closed()).is_closed()
+    for keeper in keepers { expect not write_bytes(keeper, "", 100ms).is_closed() }
+  })
 }
 
 test "clients that keep asking for the limits can't keep out a lockkeeper or a controller"
@@ -400,7 +433,6 @@ test "clients that keep asking for the limits can't keep out a lockkeeper or a c
 
 test "whatever a crowd without tokens sends, a lockkeeper and a controller get in" with scenarios {
   set_time_limit(120s)
-  unread = "limits\n".repeat(9_000)  // The replies are more than the network holds.
   opening =
     each("", "lim", "limits\n", "follow NAME\n", "request NAME up 1 1 1\n", "ahoy\n", unread[..])
   chatter = each("", " ", "limits\n", "follow Kate\n", "request Kate up 99999 1 1\n", "cancel\n")

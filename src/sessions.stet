@@ -34,7 +34,8 @@ pub shared port Shared = SharedState<State>
 
 pub type State {
   control: Control,
-  max_boaters: Int,
+  max_connections: Int,
+  connections: Int = 0,  // all that are open, whether or not they have a session
   sessions: Table<SessionId, Session> = Table(),
   controllers: Map<Int, SessionId> = Map(),
   last_id: Int = 0,
@@ -46,11 +47,8 @@ pub type State {
 
 fn State.visit_tables(edit self, edit visitor: Visitor) { @sessions.visit(edit visitor) }
 
-// Boaters never get the last of the listener's connections, or a long queue could keep out the
-// lockkeeper, or the very controller that it's waiting for.
 pub fn new(staircase: Layout, max_connections: Int) -> SharedState<State> {
-  max_boaters = max_connections - staircase.size() - spare_connections
-  shared_state.new(State { control: Control(staircase), max_boaters }, State.visit_tables)
+  shared_state.new(State { control: Control(staircase), max_connections }, State.visit_tables)
 }
 
 // Makes a change at the current time, and passes on whatever Control has to say about it.
@@ -207,8 +205,18 @@ pub fn State.instruct(
   }
 }
 
+pub fn State.count_connection(edit self) { @connections += 1 }
+
+pub fn State.forget_connection(edit self) { @connections -= 1 }
+
+// Whether any of the spare connections is in use.
+pub fn State.is_crowded(self) -> Bool { @connections > @max_connections - spare_connections }
+
+// Boaters never get the last of the listener's connections, or a long queue could keep out the
+// lockkeeper, or the very controller that it's waiting for.
 fn State.has_room_for_boater(self) -> Bool {
-  @sessions.count((_, session) => session.role is some(:boater(_))) < @max_boaters
+  max_boaters = @max_connections - @control.staircase().size() - spare_connections
+  @sessions.count((_, session) => session.role is some(:boater(_))) < max_boaters
 }
 
 pub fn State.open_boater(edit self, name: Name, heading: Heading, hull: Hull) -> SessionId

@@ -17,8 +17,13 @@ pub const options: listener.Options = listener.Options {
   limits: tasks.Limits { cpu: :per_slice(10s), memory: 8 << 20 },
 }
 
+// The listener can't evict a client while it's waiting to write to it.
+const stranger_write_timeout = 5s
+
 // It's sent just before the connection is closed, since the client may speak some other protocol.
 const bad_line = "error bad-line\n"
+
+const full = "error full\n"
 
 pub const max_token_size = max_line_size - "controller {max_chambers - 1} ".size
 
@@ -78,9 +83,21 @@ pub fn handle_connection(edit connection: listener.Connection, staircase: Layout
     }
   }
 
+  _caller = count_caller()
+  connection.write_timeout = stranger_write_timeout
+  var has_spoken = false
   loop {
+    // The listener only evicts clients that are idle. So one that keeps talking without a role is
+    // sent away here, if a lockkeeper or a controller may need its connection.
+    if has_spoken and shared_state.read(Shared, state => state.is_crowded()) {
+      connection.send(full)
+      connection.flush()
+      fail listener.EndReason.closed  // After a return, it could hold on for 8 seconds by talking.
+    }
+
     connection.mark_idle()
     line = connection.read_line(max_line_size)
+    has_spoken = true
     match parse_opening(line) else return connection.send(bad_line) {
       :limits => {
         hull = staircase.largest_hull()
@@ -115,6 +132,18 @@ pub fn handle_connection(edit connection: listener.Connection, staircase: Layout
       }
     }
   }
+}
+
+// Every connection holds one of these, which counts it until it ends.
+unique type Caller {} cleanup forget_caller()
+
+fn count_caller() -> Caller {
+  shared_state.change(Shared, (state, _) => state.count_connection())
+  Caller {}
+}
+
+fn forget_caller() {
+  shared_state.change(Shared, (state, _) => state.forget_connection())
 }
 
 // Tells the client if its token is refused.
@@ -215,7 +244,7 @@ fn send_output(socket: net.ConnId, id: SessionId) {
 // The listener calls this whenever a connection ends, unless handle_connection returned normally.
 pub fn send_goodbye(socket: net.Conn, reason: listener.EndReason) {
   match reason {
-    :full => _ = Net.write(socket, "error full\n")
+    :full => _ = Net.write(socket, full)
     :too_long => _ = Net.write(socket, bad_line)
     :draining | :idle | :stopped(_) | :closed | :aborted => {}
   }

@@ -131,12 +131,18 @@ def a_crowd_of_boaters_leaves_room_for_a_lockkeeper():
         assert 100 < len(boaters) < 512
         Client(f"keeper {TOKENS['KEEPER_TOKEN']}").until("status halted")
 
-        # Strangers take the spare connections. After 5 idle seconds they're evicted to make room,
+        # A stranger who speaks can't keep a spare connection. Silent ones are evicted to make room,
         # and nobody who has a role is.
-        strangers = [Client("limits")]
-        while strangers[-1].until(("limits", "error"))[-1] != "error full":
-            strangers.append(Client("limits"))
+        assert Client("limits").until("error") == ["limits 20000 4400 1380", "error full"]
+        talkers = [Client("limits") for _ in range(100)]
+        for _ in range(10):
+            for talker in talkers:
+                with contextlib.suppress(OSError):
+                    talker.send("limits")
+            time.sleep(0.1)
+        Client(f"keeper {TOKENS['KEEPER_TOKEN']}").until("status halted")
 
+        strangers = [socket.create_connection(("127.0.0.1", PORT)) for _ in range(100)]
         time.sleep(7)
         Client(f"keeper {TOKENS['KEEPER_TOKEN']}").until("status halted")
         keeper.send("status")
