@@ -362,6 +362,17 @@ test "a boat that asks again after a restart, and is then found inside, goes thr
   expect rig.events_of("done") == ["Kate"]
 }
 
+test "a boater whose name turns out to be that of another boat inside is told it has no place" {
+  var rig = mid_transfer()
+  rig.restart_server()
+  rig.events.clear()
+  rig.request("Kate", :down)
+  rig.repair()
+  rig.run_until_event("arrived Kate")
+  expect rig.events.filter(event => event.contains("Kate")).first_items(3)
+    == ["queued Kate down 1", "canceled Kate", "arrived Kate chamber 0"]
+}
+
 test "a name that two chambers report stays with the first" {
   var rig = Rig(even_layout(2)), readings = kate_at_open_gate(0)
   readings[1].boat = kate
