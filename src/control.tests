@@ -373,6 +373,45 @@ test "a boater whose name turns out to be that of another boat inside is told it
     == ["queued Kate down 1", "canceled Kate", "arrived Kate chamber 0"]
 }
 
+type Askers = List<(Pick, Heading, Bool, Pick)> where it.size <= 6
+
+test "a boat that was queued is waiting or being guided, until its boater hears otherwise" (
+  head_start: Ticks,
+  askers: Askers,
+) {
+  var rig = Rig(even_layout(3)), owed = List<Boat>()
+  for name in ["0", "1"] { rig.request(name, :up) }
+  rig.run_for(tick_interval * head_start * 3)
+  rig.restart_server()
+
+  // Boats ask before and after the controllers are back, often under a name that's inside.
+  largest = rig.control.staircase().largest_hull()
+  var pending = copy askers, ticks = 0
+  while not pending.is_empty() or not owed.is_empty() {
+    rig.events.clear()
+    while pending.last() is some((pick, heading, is_deep, delay)) and delay <= ticks {
+      boat = Boat { name: "{pick % 3}", heading, draft: if is_deep { largest.draft } else { 800 } }
+      _ = pending.pop()
+      rig.control.request(boat.name, heading, Hull { ..largest, draft: boat.draft }) catch _ {
+        continue
+      }
+
+      owed.push(boat)
+    }
+
+    rig.repair()
+    rig.tick()
+    ticks += 1
+    expect ticks < 10_000
+    ended = rig.events_of("done") + rig.events_of("canceled")
+    owed.retain(boat => not ended.has(boat.name))
+    for boat in owed {
+      expect rig.control.turns.waiting.any(ticket => ticket.boat == boat)
+        or rig.control.passages.any(passage => passage.boat == boat)
+    }
+  }
+}
+
 test "a name that two chambers report stays with the first" {
   var rig = Rig(even_layout(2)), readings = kate_at_open_gate(0)
   readings[1].boat = kate
