@@ -26,6 +26,7 @@
 - A waiting boat loses its place when its boater disconnects. One that has been waved in is guided through regardless.
 - At most 1,000 boats wait, or fewer if the server has too few file descriptors to keep some free for controllers and lockkeepers.
 - Nothing is saved. After a restart the queue is empty, the boats inside are taken over from the readings, and nothing moves until every controller has reported once.
+- If a boat is found inside under the name of one that's waiting, they count as the same boat when their heading and draft match. Otherwise the waiting one is `canceled`, and has to ask again.
 - A boat that vanishes from its chamber is reported `lost`, and that halts the staircase.
 - A client that falls 256 KB behind is disconnected, and so is one with no role that's idle for a minute. Until its connection ends, what it sends takes effect at once, whether or not it's reading.
 - While fewer than 32 connections are free, a client with no role gets `error full` after its reply to `limits` or a refusal. At any time, it's dropped if a reply has to wait 5 seconds for it to read.

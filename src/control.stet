@@ -239,11 +239,7 @@ fn Control.note_wave(edit self, boat: Boat, gate: Int) {
 fn Control.note_arrivals(edit self, now: MonotonicTime) {
   for chamber in 0..@staircase().size() {
     boat = @interlock.picture.confirmed(chamber, now)?.boat else continue
-    if @passage_of(boat.name) is none {
-      @turns.edit_value(queue => queue.leave(boat.name))
-      @passages.push(Passage { boat })
-    }
-
+    if @passage_of(boat.name) is none { @take_over(boat) }
     at = @passages.find_where(passage => passage.boat.name == boat.name)
       else panic("it was just added")
     was = @passages[at].chamber
@@ -253,6 +249,18 @@ fn Control.note_arrivals(edit self, now: MonotonicTime) {
     @passages[at] = Passage { boat, chamber }
     if was != chamber { @announce(:arrived(boat.name, chamber)) }
   }
+}
+
+// A waiting boat with the same name is either this one, whose boater has asked again, or a namesake
+// that can't be told apart from it in any message, and so loses its place.
+fn Control.take_over(edit self, boat: Boat) {
+  if @turns.waiting.any(ticket => ticket.boat == boat) {
+    @turns.edit_value(queue => queue.leave(boat.name))
+  } else {
+    _ = @cancel(boat.name)
+  }
+
+  @passages.push(Passage { boat })
 }
 
 // A boat that goes missing means that a sensor is wrong or someone has moved it, so that halts the
