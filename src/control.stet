@@ -177,6 +177,9 @@ pub fn Control.record(edit self, chamber: Int, report: Report) -> Bool {
 pub fn Control.tick(edit self, now: MonotonicTime) {
   claim has_stops(@outputs, old @interlock, now)
 
+  // A reading will be dated from now, and so can't seem fresher than it is.
+  claim before Interlock.poll(_, _, at) { at == now }
+
   // Each new order is one that the interlock has just issued, at this time.
   claim every output in @outputs {
     if is_order(output) and not (old @outputs).has(output) {

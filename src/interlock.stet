@@ -240,7 +240,7 @@ pub fn Interlock.stop_for(self, gate: Int, now: MonotonicTime) -> Dispatch? {
 }
 
 // Work at a gate goes on while this chamber keeps reporting, its other end stays as it was, and no
-// paddle overruns its cutoffs.
+// paddle takes its water past a safe level.
 fn Interlock.may_go_on(self, chamber: Int, gate: Int, now: MonotonicTime) -> Bool {
   reading = @picture.fresh(chamber, now) else return false
   (near, far, is_level_safe) = if chamber == gate {

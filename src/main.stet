@@ -7,6 +7,7 @@ import server/config
 import server/listener
 import /share/layout { Layout, Survey }
 import ./control { tick_interval }
+import ./interlock
 import ./picture
 import ./sessions { Shared }
 import ./talk
@@ -23,6 +24,9 @@ claim never uses sessions.State.open_keeper except [talk.handle_connection]
 claim never uses sessions.State.instruct except [talk.handle_connection]
 claim never uses sessions.State.open_controller except [talk.handle_connection]
 claim never uses sessions.State.record except [talk.handle_connection]
+
+// Nothing but a lockkeeper's instruction can end a halt.
+claim never uses interlock.Interlock.resume except [sessions.State.instruct]
 
 // No reading is made up, and no order skips the tick that's proved to clear it with the interlock.
 claim never uses picture.Picture.record except [sessions.State.record]

@@ -85,6 +85,10 @@ fn State.tell(edit self, edit tx: Tx, id: SessionId, text: Str) {
 
 // Gives up what the session holds.
 fn State.release(edit self, id: SessionId, now: MonotonicTime) {
+  claim if (old @sessions).get(id)?.role is some(:controller(chamber)) {
+    Control.disconnect(_, chamber, now) called
+  }
+
   match @sessions.at_to_edit(id).role.take() else return {
     :keeper => {}
     :controller(chamber) => {
@@ -151,6 +155,9 @@ fn Role.hears(self, event: Event) -> Bool {
 }
 
 pub fn State.tick(edit self, edit tx: Tx, now: MonotonicTime) {
+  claim Control.tick called
+  claim before Control.tick(_, at) { at == now }
+
   for chamber, id in copy @controllers {
     poll = @control.interlock.picture.posts[chamber].awaited else continue
     if now - poll.sent_at > max_silence { @dismiss(edit tx, id, "error silent\n", now) }
@@ -174,6 +181,11 @@ pub fn State.open_controller(edit self, chamber: Int) -> SessionId? {
 }
 
 pub fn State.record(edit self, edit tx: Tx, id: SessionId, report: Report, now: MonotonicTime) {
+  // A report only ever counts for its sender's own chamber.
+  claim before Control.record(_, reported, given) {
+    (old @sessions).get(id)?.role == Role.controller(reported) and given == report
+  }
+
   // A controller that has been dismissed no longer speaks for its chamber.
   some(:controller(chamber)) = @sessions.at(id).role else return
   if not @control.record(chamber, report) { @dismiss(edit tx, id, "error not-polled\n", now) }

@@ -35,6 +35,11 @@ fn Site.catch_up(edit self) -> MonotonicTime {
 }
 
 pub fn Site.obey(edit self, chamber: Int, command: Command) -> Report? {
+  // An order's age is judged by the clock as it arrives.
+  claim before Controller.obey(_, _, given, at) {
+    given == command and any Clock.monotonic() returned time { time == at }
+  }
+
   now = @catch_up()
   @controllers[chamber].obey(edit @canal, command, now)
 }
