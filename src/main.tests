@@ -70,7 +70,7 @@ test "the server doesn't start with a token that no line could carry" with scena
 }
 
 test "any token that the server starts with can be used to sign in" (middle: Char) with scenarios {
-  (odd, size) = (each(middle, ' ', '\t'), each(20, 498, 499, 506))
+  (odd, size) = (each(middle, ' ', '\t', '\u{7f}'), each(20, 498, 499, 506))
   if Int(odd) == 0 { return }  // No variable can hold it.
   token = "a{odd}" + "z".repeat(size - 1 - odd.utf8_size())
   (keeper, controller, opening, reply) = each(
@@ -80,7 +80,7 @@ test "any token that the server starts with can be used to sign in" (middle: Cha
 
   with_tokens(keeper, controller, server => {
     if server.wait_for_exit(1s) == 2 {
-      expect size > 498 or Int(odd) <= 32
+      expect size > 498 or Int(odd) <= 32 or Int(odd) == 127
     } else {
       expect send("client", "{opening} {token}\n").starts_with(reply)
     }
