@@ -4,6 +4,7 @@
 - **Does "halt everything" stop a boat that's already moving through a gate?** Here it doesn't. Paddles drop and gates stop where they are, but that boat finishes its move, since a gateway is the worst place to hold one.
 - **May a transfer rely on being cut off?** Here it does. Chambers of different sizes can't be worked by only letting levels equalize, so each paddle order carries a floor and a ceiling, and the controller drops the paddle at either, or when it loses the server. A paddle that jams open is outside the model.
 - **How far does "around its chamber" reach?** Here it's the two gates and two paddles of that chamber, and a neighbor's as well if an order at their shared gate is unaccounted for. Boats elsewhere carry on, but no new boat is let in until every controller is back.
+- **What if a boat that's waved in never comes?** A simulated boat always does. With any other controller, the server waves it again for ever, and everyone else waits. It can't be canceled and `status` doesn't list it, so only a restart clears it. The alternative is an instruction with which a lockkeeper strikes it off.
 - **Can anyone on the network be trusted not to attack the server?** Here they are, since boaters don't sign in. Clients can't keep the spare connections, but an attacker who keeps opening new ones, and sends bad lines on them, can take each as it's freed. Lockkeepers and controllers who are connected stay so, but no other could sign in. An attacker can also fill the queue. The alternative is tokens for boaters, and a second port behind a firewall for the other two roles.
 
 ## Rules that must always hold

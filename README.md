@@ -86,7 +86,7 @@ A controller must ignore an order unless SERIAL is that of its latest reading on
 
 ## What's proved
 
-**Orders.** Every order that the server decides to send has passed the interlock (src/interlock.stet). These hold of the readings that it has, which only come from controllers' reports.
+**Orders.** Every order that the server decides to send has passed the interlock (src/interlock.stet). These hold of the readings that it has, each of which comes from a report by that chamber's own controller.
 
 - An order is made only if each chamber beside its gate has a connected controller, which answered a poll sent in the last second and after the last work there was over. The two have to agree on the gate, the paddle and both levels. Only the controller that works a gate can report that work as over.
 - A gate is ordered open only if the levels on both sides are equal, and all the gates and paddles of those chambers are shut. It's ordered shut only if no boat is in the gateway.
@@ -96,7 +96,7 @@ A controller must ignore an order unless SERIAL is that of its latest reading on
 - No order is made while the staircase is halted, and only a lockkeeper's `resume` ends a halt.
 - The interlock refuses no order that keeps these rules, as src/promises.stet spells them out, unless the gate's controller has a poll to answer first.
 
-**Stops.** Each tick puts out a stop for every gate with unfinished work, if the staircase is halted, a chamber beside it has no fresh reading, its paddle has taken the water past a safe level, or a reading shows something moving there or at the far end of those chambers that wasn't ordered. A halt and a lost controller put out their stops at once.
+**Stops.** Each tick puts out a stop for every gate with unfinished work, if the staircase is halted, a chamber beside it has no fresh reading, its paddle has taken the water past a safe level, or a reading shows something moving there or at the far end of those chambers that wasn't ordered. A halt, and the end of a controller's session, put out their stops at once.
 
 **Boats and roles.** A boat joins the back of the queue exactly if it fits every chamber, its name is free and fewer than 1,000 are waiting, provided that there's a connection for its boater. The queue lets at most three later boats pass any boat, and none of its own heading. A connection acts as a lockkeeper or a controller only after that role's token has been accepted.
 
@@ -107,8 +107,10 @@ The proofs stop at the messages that the server has decided to send, and take th
 ## What's only tested
 
 - That these rules add up to a safe canal, with no flood, grounding or opposing boats inside. Generated runs cut, delay and restart the connections, and the simulated water judges the result.
-- That the planner gets boats through at all, and after any repair. It's tried on chambers that differ up to 30 times in area.
-- That boats are waved in as the queue calls them, and are rightly reported as arrived, done or lost.
+- That the planner gets boats through at all, and after any repair. It's tried on chambers that differ up to 30 times in area. Water is moved a chamberful at a time, so one very small chamber among large ones can make a passage take thousands of transfers.
+- That boats are waved in as the queue calls them, and are rightly reported as arrived, done or lost. That no waiting boat is dropped without its boater being told.
+- That a controller's session ends when it hangs up or falls silent.
+- That a halt is heard from a lockkeeper who is behind with reading, and that clients without a token can't keep the connections that lockkeepers and controllers need.
 - That orders and stops reach the right controller, and that nothing is kept for one that reconnects.
 - That a simulated controller hangs up when its connection ends or is silent for 2 seconds, and that paddles drop at their cutoffs.
 - That the tokens aren't logged, and that nothing an outsider hears depends on them.
@@ -116,4 +118,4 @@ The proofs stop at the messages that the server has decided to send, and take th
 
 ## What's checked at run time
 
-The ranges of dimensions, levels and drafts, and the form of names, are checked as they're read. Indexes and arithmetic have guards. If one failed in a tick, it would end the server, and every controller would then stop.
+The ranges of dimensions, levels and drafts, the form of names, and that the two tokens differ, are checked as they're read. Indexes and arithmetic have guards. If one failed in a tick, it would end the server, and every controller would then stop.
