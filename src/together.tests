@@ -82,6 +82,19 @@ test "a transfer waits for a controller whose line is cut, and the boater is tol
   })
 }
 
+test "a boat that's absent stays outside until it's present again" with scenarios {
+  with_server(2, () => {
+    simulation = start_simulator()
+    simulation.type_text("absent Kate\n")
+    resume("keeper")
+    _ = expect_reply("Kate", "request Kate up 17000 2100 800\n", "proceed Kate gate 0")
+    wait(3s)
+    expect not chamber_line(0).contains("boat=")
+    simulation.type_text("present Kate\n")
+    _ = expect_reply("Kate", "", "done Kate")
+  })
+}
+
 test "a halt stops a transfer until the lockkeeper resumes" with scenarios {
   with_server(2, () => {
     _ = start_transfer()

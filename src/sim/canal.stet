@@ -1,7 +1,7 @@
 // The simulated water, gates, paddles and boats. It does whatever it's told, however dangerous, and
 // notes the first mishap. It shares no rule with the server, so that it can be the judge of it.
 import /share/layout { Layout, Level }
-import /share/wire { Boat, Cutoffs, End, Gate, Order, Reading }
+import /share/wire { Boat, Cutoffs, End, Gate, Name, Order, Reading }
 
 const swing_time = 20s
 const crossing_time = 40s
@@ -51,6 +51,7 @@ pub type Canal {
   staircase: Layout,
   levels: List<F64>,
   works: List<Works>,
+  absent: Set<Name> = Set(),
   pub readonly boats: List<Boat?>,
   pub readonly mishap: Mishap? = none,
 }
@@ -117,8 +118,14 @@ fn route(gate: Int, boat: Boat) -> (Int, Int) {
   if boat.heading is :up { (gate - 1, gate) } else { (gate, gate - 1) }
 }
 
+// An absent boat ignores being waved in. One that's already inside still goes on.
+pub fn Canal.set_absent(edit self, name: Name, is_absent: Bool) {
+  if is_absent { @absent.add(name) } else { @absent.swap_remove(name) }
+}
+
 fn Canal.start_crossing(edit self, gate: Int, boat: Boat) {
   (source, _) = route(gate, boat)
+  if @is_pound(source) and @absent.has(boat.name) { return }
   if @works[gate].gate() is not :open { @note(:boat_hit_gate(gate)) }
   if not @is_pound(source) and @boats[source] != boat { @note(:no_such_boat(gate)) }
   @works[gate].crossing = Crossing { boat, time_left: crossing_time }

@@ -117,3 +117,19 @@ test "boats are opposed from when they start through the gates, before either is
   canal.carry_out(Order { gate: 2, action: :wave(dave) })
   expect canal.mishap == :opposed_boats
 }
+
+test "an absent boat ignores being waved in, but goes on once it's inside" {
+  var canal = Canal(even_layout(1))
+  canal.set_absent("Kate", true)
+  canal.work([(0, :open_gate), (0, :wave(kate))])
+  expect canal.boats[0] is none
+
+  canal.set_absent("Kate", false)
+  canal.set_absent("Dave", true)
+  canal.work([(0, :wave(kate))])
+  expect canal.boats[0] == kate
+
+  canal.set_absent("Kate", true)
+  canal.work([(0, :shut_gate), (1, uncut), (1, :open_gate), (1, :wave(kate))])
+  expect canal.boats[0] is none and canal.mishap is none
+}

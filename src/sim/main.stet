@@ -8,7 +8,7 @@ import settings
 import tasks
 import server/listener
 import /share/layout { Layout, Survey }
-import /share/wire { Order, max_line_size }
+import /share/wire { Name, Order, max_line_size }
 import ./controller { patience }
 import ./site { Site, Speed, World }
 
@@ -17,9 +17,9 @@ const retry_interval = 500ms
 // Simulates a staircase's water and controllers. Set CONTROLLER_TOKEN as for the server.
 data Options is cli.Cli {
   server: settings.Peer,  // where the server listens
-  layout: cli.File,       // the same file of dimensions that the server has
-  speed: Speed = 30,      // how many times faster than life the water, gates and boats move
-  console: Bool,          // read `cut CHAMBER` and `restore CHAMBER` from standard input
+  layout: cli.File,  // the same file of dimensions that the server has
+  speed: Speed = 30,  // how many times faster than life the water, gates and boats move
+  console: Bool,  // read `cut|restore CHAMBER` and `absent|present NAME` from standard input
 }
 
 // It runs until it's stopped, or exits with 1 after a mishap or a refusal that won't go away.
@@ -107,8 +107,12 @@ fn read_console(staircase: Layout) {
         and number.to_int() is some(chamber)
         and 0 <= chamber < staircase.size() {
       World.set_cut(chamber, verb == "cut")
+    } else if words is [verb, word]
+        and verb is "absent" | "present"
+        and Name.of(word) is some(name) {
+      World.set_absent(name, verb == "absent")
     } else {
-      Log.line("type `cut CHAMBER` or `restore CHAMBER`")
+      Log.line("type `cut CHAMBER`, `restore CHAMBER`, `absent NAME` or `present NAME`")
     }
   })
 }

@@ -1,12 +1,12 @@
 // The simulated canal with its controllers, as the simulator's connections share it.
 import /share/layout { Layout }
-import /share/wire { Command, Report }
+import /share/wire { Command, Name, Report }
 import ./canal { Canal, Mishap }
 import ./controller { Controller }
 
 pub type Speed = Int where 1 <= it <= 10_000
 
-pub shared port World = Site { obey, hang_up, set_cut, is_cut, mishap }
+pub shared port World = Site { obey, hang_up, set_cut, is_cut, set_absent, mishap }
 
 pub type Site {
   canal: Canal,
@@ -57,5 +57,9 @@ pub fn Site.hang_up(edit self, chamber: Int) {
 pub fn Site.set_cut(edit self, chamber: Int, is_cut: Bool) { @cut[chamber] = is_cut }
 
 pub fn Site.is_cut(self, chamber: Int) -> Bool { @cut[chamber] }
+
+pub fn Site.set_absent(edit self, name: Name, is_absent: Bool) {
+  @canal.set_absent(name, is_absent)
+}
 
 pub fn Site.mishap(self) -> Mishap? { @canal.mishap }
