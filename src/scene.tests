@@ -1,6 +1,6 @@
 // Sets up the tests that run the real programs on a simulated network and clock.
 import json
-import server/scenarios
+import server/scenarios { HostProcess, host, write_bytes_until }
 import /share/layout { Survey }
 import /share/samples { usual }
 import ./main as server
@@ -14,8 +14,9 @@ pub fn survey_file(size: Size) -> Text {
 }
 
 // Starts the server on a staircase of equal chambers, and runs `scenario` against it.
-pub fn with_server(size: Size, scenario: fn()) {
-  survey = survey_file(size)
+pub fn with_server(size: Size, scenario: fn()) { with_survey(survey_file(size), scenario) }
+
+pub fn with_survey(survey: Str, scenario: fn()) {
   scenarios.run(
     server.main,
     settings: [
@@ -30,4 +31,17 @@ pub fn with_server(size: Size, scenario: fn()) {
     other_programs: _ => simulator.main(),
     scenario,
   )
+}
+
+pub fn start_canal(survey: Str, token: Str = controller_token) -> HostProcess {
+  host("canal").write_file("staircase.json", survey)
+  arguments = "--server server:8090 --layout staircase.json --speed 50 --console"
+  host("canal").start_command("CONTROLLER_TOKEN={token} {arguments}", program: "sim")
+}
+
+// Sends text, and returns what arrives up to the expected words.
+pub fn expect_reply(connection: Str, text: Str, expected: Str) -> Text {
+  reply = write_bytes_until(connection, text, 2m, so_far => so_far.contains(expected))
+  expect reply.contains(expected)
+  reply.bytes().utf8_lossy()
 }

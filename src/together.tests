@@ -3,19 +3,12 @@ import server/scenarios {
   HostProcess, becomes_true, checkpoint, close, heal_network, host, kill, partition, start, wait,
   write_bytes_until,
 }
-import ./scene { controller_token, keeper_token, survey_file, with_server }
-
-fn start_simulator(size: Size = 2, token: Str = controller_token) -> HostProcess {
-  host("canal").write_file("staircase.json", survey_file(size))
-  arguments = "--server server:8090 --layout staircase.json --speed 50 --console"
-  host("canal").start_command("CONTROLLER_TOKEN={token} {arguments}", program: "sim")
+import ./scene {
+  controller_token, expect_reply, keeper_token, start_canal, survey_file, with_server,
 }
 
-// Sends text, and returns what arrives up to the expected words.
-fn expect_reply(connection: Str, text: Str, expected: Str) -> Text {
-  reply = write_bytes_until(connection, text, 2m, so_far => so_far.contains(expected))
-  expect reply.contains(expected)
-  reply.bytes().utf8_lossy()
+fn start_simulator(size: Size = 2, token: Str = controller_token) -> HostProcess {
+  start_canal(survey_file(size), token)
 }
 
 fn resume(connection: Str) {

@@ -1,0 +1,37 @@
+// Boats that are waved in and don't come. These tests run the real server and the real simulator on
+// the sample staircase.
+import server/scenarios { HostProcess, wait }
+import ./scene { expect_reply, keeper_token, start_canal, with_survey }
+
+const sample_file: [u8] = embed "../staircase.json"
+const sample: Text = sample_file.utf8_lossy()
+
+// Gives `scenario` the simulator, once every controller is connected and the lockkeeper has
+// resumed. Ghost is absent.
+fn with_sample(scenario: fn(HostProcess)) {
+  with_survey(sample, () => {
+    simulation = start_canal(sample)
+    simulation.type_text("absent Ghost\n")
+    wait(1s)
+    _ = expect_reply("keeper", "keeper {keeper_token}\nresume\n", "resumed")
+    scenario(simulation)
+    expect simulation.exit_code() is none
+  })
+}
+
+// Each boater's connection has the name of its boat.
+fn request(name: Str, heading: Str) -> Text {
+  expect_reply(name, "request {name} {heading} 17000 2100 800\n", "queued {name}")
+}
+
+// Returns all that has arrived on the connection by now.
+fn heard(connection: Str) -> Text { expect_reply(connection, "", "") }
+
+test "a boat that doesn't come is waved three times in 12 seconds" with scenarios {
+  with_sample(_ => {
+    _ = request("Ghost", "up")
+    first = expect_reply("Ghost", "", "proceed")
+    wait(12s)
+    expect first + heard("Ghost") == "proceed Ghost gate 0\n".repeat(3)
+  })
+}
