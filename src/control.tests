@@ -151,6 +151,8 @@ type Ticks = Int where 0 <= it <= 60
 
 type Step =
   | request(Heading)
+  | absent(Pick)
+  | present(Pick)
   | cut(Pick)
   | abandon(Pick)
   | stall(Pick, Stall)
@@ -168,14 +170,17 @@ test "whatever fails, there's no mishap, and every boat gets through once it's r
 ) {
   size = lengths.size
   var rig = Rig(layout_of(lengths.map(n => Dimensions { ..usual, length_mm: 15_000 + 2_000 * n })))
-  var expected: List<Text> = ["First"]
+  var names: List<Name> = ["First"], expected: List<Text> = ["First"]
   rig.request("First", :up)
   for at, (step, ticks) in story {
     match step {
       :request(heading) => {
         rig.request("Boat{at}", heading)
+        names.push("Boat{at}")
         expected.push("Boat{at}")
       }
+      :absent(pick) => rig.canal.set_absent(names[pick % names.size], true)
+      :present(pick) => rig.canal.set_absent(names[pick % names.size], false)
       :cut(pick) => rig.cut(pick % size)
       :abandon(pick) => rig.abandon(pick % size)
       :stall(pick, stall) => rig.stall(pick % size, stall)
@@ -193,6 +198,7 @@ test "whatever fails, there's no mishap, and every boat gets through once it's r
     rig.run_for(tick_interval * ticks)
   }
 
+  for name in names { rig.canal.set_absent(name, false) }
   rig.repair()
   rig.run_until_empty()
   expect rig.events_of("lost").is_empty()

@@ -1,8 +1,10 @@
 // The real Control and the simulated controllers and water, joined by a network that a test can
-// hold up or cut. Every tick checks that the water has seen no mishap.
+// hold up or cut. Every tick checks that the water has seen no mishap, and that no wave is repeated
+// within 5 seconds.
 import /share/layout { Hull, Layout }
-import /share/wire { Command, Heading, Report }
+import /share/wire { Command, Heading, Name, Report }
 import ./control { Control, tick_interval }
+import ./events { Event }
 import ./sim/canal { Canal }
 import ./sim/controller { Controller }
 
@@ -26,6 +28,7 @@ pub data Rig {
   lines: List<Line?>,
   now: MonotonicTime,
   events: List<Text> = [],
+  waved_at: Map<(Name, Int), MonotonicTime> = Map(),  // by boat and gate
 }
 
 // A running staircase with every controller connected.
@@ -82,6 +85,7 @@ pub fn Rig.restart_server(edit self) {
   for chamber in 0..@lines.size { @abandon(chamber) }
   @deliver()
   @control = Control(@control.staircase())
+  @waved_at.clear()
 }
 
 pub fn Rig.repair(edit self) {
@@ -97,11 +101,23 @@ pub fn Rig.repair(edit self) {
 pub fn Rig.deliver(edit self) {
   for output in @control.take_outputs() {
     match output {
-      :event(event) => @events.push(event.line())
+      :event(event) => @hear(event)
       :command(sent) => if edit @lines[sent.chamber] is some(line) and not line.is_abandoned {
         line.to_controller.push(sent.command)
       }
     }
+  }
+}
+
+fn Rig.hear(edit self, event: Event) {
+  @events.push(event.line())
+  match event {
+    :queued(boat, _) => @waved_at.retain((key, _) => key.0 != boat.name)  // It's a new passage.
+    :ordered(order) => if order.action is :wave(boat) {
+      if @waved_at.get((boat.name, order.gate)) is some(last) { expect @now - last >= 5s }
+      @waved_at[(boat.name, order.gate)] = @now
+    }
+    else => {}
   }
 }
 
