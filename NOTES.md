@@ -23,6 +23,7 @@
 - Work resumes by itself once a lost controller's state is confirmed. It doesn't need the lockkeeper.
 - A gate or paddle that moves without an order is told to stop, even during other work at that gate, and so is any work at the other end of its chambers. A paddle that takes the water past a safe level is told to stop too.
 - Boats go in the order that they asked, except that a boat may pass opposing ones to follow boats of its own heading that are inside. No boat is passed more than three times.
+- A boat that doesn't act on a wave, at any gate, is waved again once 5 seconds have passed, and no sooner.
 - A boat's draft may be at most the least `depth_mm`, less 120 mm.
 - A waiting boat loses its place when its boater disconnects. One that has been waved in is guided through regardless.
 - At most 1,000 boats wait, or fewer if the server has too few file descriptors to keep some free for controllers and lockkeepers.

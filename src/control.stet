@@ -12,6 +12,9 @@ import ./turns { Ticket, Turns }
 pub const tick_interval = 100ms
 const max_waiting = 1_000
 
+// How long a boat has to act on a wave, before it's repeated.
+const wave_interval = 5s
+
 pub type Output = command(Dispatch) | event(Event)
 
 pub type Refusal =
@@ -26,8 +29,17 @@ pub type Refusal =
 pub fn Refusal.line(self) -> Text { "refused {@name.replace("_", "-")}\n" }
 
 // A boat that has been let in. `chamber` is where it was last confirmed, which is none until it's
-// first seen inside, and `is_waved` is whether it has been told to move on from there.
-pub data Passage { boat: Boat, chamber: Int? = none, is_waved: Bool = false }
+// first seen inside.
+pub data Passage {
+  boat: Boat,
+  chamber: Int? = none,
+  waved_at: MonotonicTime? = none,  // when it was last told to move on from there
+  is_waved: Bool = false,           // whether that still stands
+}
+
+fn Passage.was_just_waved(self, now: MonotonicTime) -> Bool {
+  @waved_at is some(at) and now - at < wave_interval
+}
 
 // The queue is Frozen because the server copies a Control for each change, and few of them edit it.
 pub type Control {
@@ -209,10 +221,14 @@ fn Control.send_orders(edit self, now: MonotonicTime) {
   readings = @interlock.picture.last_readings() else return
   arrival = @arrival(now)
   for order in planner.propose(@staircase(), readings, arrival) {
+    if order.action is :wave(boat) and @passage_of(boat.name)?.was_just_waved(now) == true {
+      continue
+    }
+
     dispatch = @interlock.issue(order, now) else continue
     @outputs.push(:command(dispatch))
     @announce(:ordered(order))
-    if order.action is :wave(boat) { @note_wave(boat, order.gate) }
+    if order.action is :wave(boat) { @note_wave(boat, order.gate, now) }
   }
 }
 
@@ -226,13 +242,14 @@ fn Control.arrival(self, now: MonotonicTime) -> Boat? {
   if @interlock.may_admit(boat.heading, now) { boat } else { none }
 }
 
-fn Control.note_wave(edit self, boat: Boat, gate: Int) {
+fn Control.note_wave(edit self, boat: Boat, gate: Int, now: MonotonicTime) {
   if edit @passages.first_where(passage => passage.boat.name == boat.name) is some(passage) {
+    passage.waved_at = now
     passage.is_waved = true
   } else {
     inside = @heading_inside()
     @turns.edit_value(queue => queue.call_next(inside))
-    @passages.push(Passage { boat, is_waved: true })
+    @passages.push(Passage { boat, waved_at: now, is_waved: true })
   }
 
   @announce(:proceed(boat.name, gate))
@@ -249,8 +266,14 @@ fn Control.note_arrivals(edit self, now: MonotonicTime) {
 
     // If two chambers report the same name, the passage stays with the first.
     if was is some(other) and other != chamber and @holds(other, boat, now) == true { continue }
-    @passages[at] = Passage { boat, chamber }
-    if was != chamber { @announce(:arrived(boat.name, chamber)) }
+    if was == chamber {
+      // It hasn't moved yet. Except in a halt, it may still act on its wave until the next is due.
+      is_waved = @passages[at].was_just_waved(now) and not @interlock.is_halted
+      @passages[at] = Passage { ..@passages[at], boat, is_waved }
+    } else {
+      @passages[at] = Passage { boat, chamber }
+      @announce(:arrived(boat.name, chamber))
+    }
   }
 }
 

@@ -327,7 +327,8 @@ fn kate_at_open_gate(chamber: Int) -> List<Reading> {
 test "a boat that's waved into a chamber and never arrives is lost, and isn't done" {
   var rig = Rig(even_layout(2)), readings = kate_at_open_gate(0)
   rig.show(readings)
-  expect rig.control.passages == [Passage { boat: kate, chamber: 0, is_waved: true }]
+  waved_at = rig.waved_at.get(("Kate", 1)) else panic("she wasn't waved")
+  expect rig.control.passages == [Passage { boat: kate, chamber: 0, waved_at, is_waved: true }]
   readings[0].boat = none
   rig.show(readings)
   expect rig.events_of("lost") == ["Kate"] and rig.events_of("done").is_empty()
@@ -357,6 +358,33 @@ test "a boat that stayed put after a wave is lost if it then vanishes" {
   readings[1].boat = none
   rig.show(readings)
   expect rig.events_of("lost") == ["Kate"] and rig.events_of("done").is_empty()
+}
+
+test "a boat that's slow to leave is done, and isn't lost, whenever it goes between two waves" {
+  var rig = Rig(even_layout(2)), readings = kate_at_open_gate(1)
+  rig.show(readings)
+  if each(false, true) {
+    rig.control.halt(rig.now)
+    rig.show(readings)
+    rig.control.resume()
+  }
+
+  for _ in 0..each(1..15) { rig.show(readings) }
+  readings[1].boat = none
+  rig.show(readings)
+  expect rig.events_of("done") == ["Kate"] and rig.events_of("lost").is_empty()
+}
+
+test "a wave is repeated after 5 seconds, and the gate is kept open meanwhile" {
+  var rig = Rig(even_layout(2))
+  rig.canal.set_absent("Kate", true)
+  rig.request("Kate", :up)
+  rig.run_until_event("proceed Kate")
+  rig.events.clear()
+  rig.run_for(4_900ms)
+  expect rig.events.is_empty()
+  rig.tick()
+  expect rig.events == ["ordered wave 0 Kate up 1380", "proceed Kate gate 0"]
 }
 
 test "a boat that asks again after a restart, and is then found inside, goes through once" {

@@ -112,7 +112,9 @@ test "a boater may follow a boat that's entering, if there's room, and hears las
   follower = change((state, _, _) => state.open_follower("Kate"))
   expect take_outbox(follower) == Outbox { text: "following Kate entering\n" }
 
-  // She's waved again first, since the last reading showed that she hadn't moved.
+  // She's waved again first, since she hasn't moved in 5 seconds.
+  _ = tasks.sleep(5s)
+  show(controller, reading)
   show(controller, Reading { ..reading, boat: kate })
   show(controller, reading)
   expect take_outbox(follower)
