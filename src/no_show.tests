@@ -35,3 +35,23 @@ test "a boat that doesn't come is waved three times in 12 seconds" with scenario
     expect first + heard("Ghost") == "proceed Ghost gate 0\n".repeat(3)
   })
 }
+
+fn status() -> Text { expect_reply("keeper", "status\n", "end\n") }
+
+// Runs until Ghost has been waved in, with Heron and Wren behind it.
+fn queue_behind_ghost() {
+  for (name, heading) in [("Ghost", "up"), ("Heron", "down"), ("Wren", "up")] {
+    _ = request(name, heading)
+  }
+
+  _ = expect_reply("keeper", "", "proceed Ghost gate 0\n")
+}
+
+test "the status lists a boat that's entering, between the chambers and the queue" with scenarios {
+  with_sample(_ => {
+    queue_behind_ghost()
+    lines = status().lines().map(line => Text(line)).last_items(5)
+    expect lines[0].starts_with("chamber 2 ")
+    expect lines[1..] == ["entering Ghost up", "waiting Heron down", "waiting Wren up", "end"]
+  })
+}
