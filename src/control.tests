@@ -196,6 +196,7 @@ test "whatever fails, there's no mishap, and every boat gets through once it's r
     }
 
     rig.run_for(tick_interval * ticks)
+    rig.expect_full_status()
   }
 
   for name in names { rig.canal.set_absent(name, false) }

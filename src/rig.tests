@@ -7,6 +7,7 @@ import ./control { Control, tick_interval }
 import ./events { Event }
 import ./sim/canal { Canal }
 import ./sim/controller { Controller }
+import ./status
 
 // The water runs this much faster than the network.
 const speed = 50
@@ -29,6 +30,7 @@ pub data Rig {
   now: MonotonicTime,
   events: List<Text> = [],
   waved_at: Map<(Name, Int), MonotonicTime> = Map(),  // by boat and gate
+  outside: Map<Name, Text> = Map(),  // the status line that's due to each boat that isn't in yet
 }
 
 // A running staircase with every controller connected.
@@ -86,6 +88,7 @@ pub fn Rig.restart_server(edit self) {
   @deliver()
   @control = Control(@control.staircase())
   @waved_at.clear()
+  @outside.clear()
 }
 
 pub fn Rig.repair(edit self) {
@@ -112,13 +115,28 @@ pub fn Rig.deliver(edit self) {
 fn Rig.hear(edit self, event: Event) {
   @events.push(event.line())
   match event {
-    :queued(boat, _) => @waved_at.retain((key, _) => key.0 != boat.name)  // It's a new passage.
+    :queued(boat, _) => {
+      @waved_at.retain((key, _) => key.0 != boat.name)  // It's a new passage.
+      @outside[boat.name] = "waiting {boat.name} {boat.heading.name}"
+    }
+    :proceed(name, _) => if edit @outside.get(name) is some(line) {
+      line = line.replace("waiting ", "entering ")
+    }
+    :arrived(name, _) | :canceled(name) => @outside.retain((other, _) => other != name)
     :ordered(order) => if order.action is :wave(boat) {
       if @waved_at.get((boat.name, order.gate)) is some(last) { expect @now - last >= 5s }
       @waved_at[(boat.name, order.gate)] = @now
     }
     else => {}
   }
+}
+
+// After the chambers, the status has every boat that the events have left outside, and no other.
+pub fn Rig.expect_full_status(edit self) {
+  @deliver()
+  text = status.describe(@control, @now)
+  due = @outside.values().sorted_by(line => line.starts_with("waiting"))
+  expect text.lines()[1 + @lines.size..].join("\n") == (due + ["end"]).join("\n")
 }
 
 pub fn Rig.tick(edit self) {
