@@ -66,7 +66,7 @@ Send `keeper TOKEN`, and then any of `status`, `halt` and `resume`. A lockkeeper
     waiting Heron down
     end
 
-Pairs give the lower end first. A chamber is `confirmed`, `unsettled` while there's work at one of its gates, `stale` or `offline`. The last two show its last known state.
+Pairs give the lower end first. A chamber is `confirmed`, `unsettled` while there's work at one of its gates, `stale` or `offline`. The last two show its last known state. A boat is *entering* from when it's first waved in until it's seen inside, and is listed as `entering NAME HEADING`, before the waiting boats.
 
 ### Controllers
 

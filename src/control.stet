@@ -102,6 +102,12 @@ pub fn Control.passage_of(self, name: Str) -> read Passage? {
   @passages.first_where(passage => passage.boat.name == name)
 }
 
+// The boat that has been waved in, and hasn't yet been seen inside. The next one waits until it
+// has.
+pub fn Control.entering(self) -> read Passage? {
+  @passages.first_where(passage => passage.chamber is none)
+}
+
 pub fn Control.request(edit self, name: Name, heading: Heading, hull: Hull) fails Refusal {
   // A boat is queued, behind all the others, exactly if it fits every chamber, its name is free and
   // there's room.
@@ -236,7 +242,7 @@ fn Control.heading_inside(self) -> Heading? { @passages.first()?.boat.heading }
 
 // The boat to make the entrance ready for. One that was waved in but never came is tried again.
 fn Control.arrival(self, now: MonotonicTime) -> Boat? {
-  entering: Boat? = @passages.first_where(passage => passage.chamber is none)?.boat
+  entering: Boat? = @entering()?.boat
   next: Boat? = @turns.next(@heading_inside())
   boat = try (entering else next)
   if @interlock.may_admit(boat.heading, now) { boat } else { none }

@@ -13,6 +13,10 @@ pub fn describe(staircase: Control, now: MonotonicTime) -> Text {
     text.add("chamber {chamber} {trust(seen, chamber, now)}{details}\n")
   }
 
+  if staircase.entering() is some(passage) {
+    text.add("entering {passage.boat.name} {passage.boat.heading.name}\n")
+  }
+
   for ticket in staircase.turns.waiting {
     text.add("waiting {ticket.boat.name} {ticket.boat.heading.name}\n")
   }
