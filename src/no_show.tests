@@ -1,6 +1,6 @@
 // Boats that are waved in and don't come. These tests run the real server and the real simulator on
 // the sample staircase.
-import server/scenarios { HostProcess, wait }
+import server/scenarios { HostProcess, close, wait, write_bytes_until }
 import ./scene { expect_reply, keeper_token, start_canal, with_survey }
 
 const sample_file: [u8] = embed "../staircase.json"
@@ -53,5 +53,34 @@ test "the status lists a boat that's entering, between the chambers and the queu
     lines = status().lines().map(line => Text(line)).last_items(5)
     expect lines[0].starts_with("chamber 2 ")
     expect lines[1..] == ["entering Ghost up", "waiting Heron down", "waiting Wren up", "end"]
+  })
+}
+
+// Returns the rest of what a boater hears, up to the end of its connection.
+fn last_words(name: Str) -> Text {
+  reply = write_bytes_until(name, "", 2m, so_far => so_far.is_closed())
+  expect reply.is_closed()
+  close(name)
+  reply.bytes().utf8_lossy()
+}
+
+// Ghost has been struck, and the lockkeeper has heard `so_far` since `striking`.
+fn expect_queue_goes_on_without_ghost(so_far: Str) {
+  events = so_far + expect_reply("keeper", "", "done Wren\n")
+  expect events.starts_with("ordered shut-gate 0\ncanceled Ghost\n")
+  expect events.lines().filter(line => line.starts_with("done")) == ["done Heron", "done Wren"]
+  expect not events.contains("proceed Ghost")
+  expect last_words("Ghost").ends_with("canceled Ghost\n")
+  expect request("Ghost", "up") == "queued Ghost up 1\n"
+}
+
+test "a boat that never comes is struck off, and the others go through" with scenarios {
+  with_sample(_ => {
+    queue_behind_ghost()
+    wait(12s)
+    _ = heard("keeper")
+    reply = expect_reply("keeper", "strike Ghost\n", "\n")
+    expect reply.starts_with("striking Ghost\n")
+    expect_queue_goes_on_without_ghost(reply.trim_prefix("striking Ghost\n"))
   })
 }
