@@ -1,13 +1,13 @@
-// Boats that are waved in and don't come. These tests run the real server and the real simulator on
-// the sample staircase.
+// Boats that are waved in and don't come. These tests run the real server and the real simulator.
 import server/scenarios { HostProcess, close, wait, write_bytes_until }
-import ./scene { expect_reply, keeper_token, start_canal, with_survey }
+import /share/wire { Heading }
+import ./scene { expect_reply, keeper_token, start_canal, survey_file, with_server, with_survey }
 
 const sample_file: [u8] = embed "../staircase.json"
 const sample: Text = sample_file.utf8_lossy()
 
-// Gives `scenario` the simulator, once every controller is connected and the lockkeeper has
-// resumed. Ghost is absent.
+// Runs the sample staircase. It gives `scenario` the simulator, once every controller is connected
+// and the lockkeeper has resumed. Ghost is absent.
 fn with_sample(scenario: fn(HostProcess)) {
   with_survey(sample, () => {
     simulation = start_canal(sample)
@@ -82,5 +82,42 @@ test "a boat that never comes is struck off, and the others go through" with sce
     reply = expect_reply("keeper", "strike Ghost\n", "\n")
     expect reply.starts_with("striking Ghost\n")
     expect_queue_goes_on_without_ghost(reply.trim_prefix("striking Ghost\n"))
+  })
+}
+
+type Conduct = comes | stays_away | stays_away_and_hangs_up
+type Fleet = List<(Heading, Conduct)> where 1 <= it.size <= 4
+
+test "whichever boats stay away, a lockkeeper can get all the others through" (fleet: Fleet)
+    with scenarios {
+  set_time_limit(120s)
+  with_server(2, () => {
+    simulation = start_canal(survey_file(2))
+    _ = expect_reply("keeper", "keeper {keeper_token}\n", "end\n")
+    var conducts = Map<Text, Conduct>()
+    for number, (heading, conduct) in fleet {
+      conducts["Boat{number}"] = conduct
+      if conduct is not :comes { simulation.type_text("absent Boat{number}\n") }
+      _ = request("Boat{number}", heading.name)
+    }
+
+    var orders = "resume\n"
+    while not conducts.is_empty() {
+      for event in expect_reply("keeper", replace(edit orders, ""), "\n").lines() {
+        match event.words().list() {
+          ["proceed", name, ..] if conducts.get(name) != :comes => {
+            if conducts.get(name) == :stays_away_and_hangs_up { close(name) }
+            orders.add("strike {name}\n")
+          }
+          ["done", name] => expect conducts.swap_remove(name) == :comes
+          ["canceled", name] =>
+            expect conducts.swap_remove(name) is some(:stays_away | :stays_away_and_hangs_up)
+          [kind, ..] => expect kind is not "error" | "refused" | "lost"
+          [] => {}
+        }
+      }
+    }
+
+    expect simulation.exit_code() is none
   })
 }
