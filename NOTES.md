@@ -4,7 +4,7 @@
 - **Does "halt everything" stop a boat that's already moving through a gate?** Here it doesn't. Paddles drop and gates stop where they are, but that boat finishes its move, since a gateway is the worst place to hold one.
 - **May a transfer rely on being cut off?** Here it does. Chambers of different sizes can't be worked by only letting levels equalize, so each paddle order carries a floor and a ceiling, and the controller drops the paddle at either, or when it loses the server. A paddle that jams open is outside the model.
 - **How far does "around its chamber" reach?** Here it's the two gates and two paddles of that chamber, and a neighbor's as well if an order at their shared gate is unaccounted for. Boats elsewhere carry on, but no new boat is let in until every controller is back.
-- **What if a boat that's waved in never comes?** A simulated boat always does. With any other controller, the server waves it again for ever, and everyone else waits. It can't be canceled and `status` doesn't list it, so only a restart clears it. The alternative is an instruction with which a lockkeeper strikes it off.
+- **Does a strike stay pending in a halt if the entrance is already shut?** Here it does, though canceling the boat would move nothing. So no entering boat is ever canceled during a halt. The alternative is to cancel it as soon as the chamber is confirmed.
 - **Can anyone on the network be trusted not to attack the server?** Here they are, since boaters don't sign in. Clients can't keep the spare connections, but an attacker who keeps opening new ones, and sends bad lines on them, can take each as it's freed. Lockkeepers and controllers who are connected stay so, but no other could sign in. An attacker can also fill the queue. The alternative is tokens for boaters, and a second port behind a firewall for the other two roles.
 
 ## Rules that must always hold
@@ -14,7 +14,9 @@
 4. When a controller is lost, work around its chamber stops, and resumes only after its actual state is confirmed.
 5. A stale command is never carried out or replayed.
 6. When the lockkeeper halts the staircase, nothing starts until a lockkeeper resumes it.
-7. Every boat gets its turn, however many come the other way.
+7. Every boat gets its turn, however many come the other way. So does every other boat once one is struck off.
+8. A strike never makes the server forget a boat that's inside or on its way in, however late the boat or the readings are.
+9. Only a lockkeeper can strike a boat, and a strike moves nothing during a halt.
 
 ## Other rules
 - Levels are equal when they read the same to the millimeter. A reading is fresh for 1 second from when it was asked for.
@@ -25,7 +27,9 @@
 - Boats go in the order that they asked, except that a boat may pass opposing ones to follow boats of its own heading that are inside. No boat is passed more than three times.
 - A boat that doesn't act on a wave, at any gate, is waved again once 5 seconds have passed, and no sooner.
 - A boat's draft may be at most the least `depth_mm`, less 120 mm.
-- A waiting boat loses its place when its boater disconnects. One that has been waved in is guided through regardless.
+- A waiting boat loses its place when its boater disconnects. One that has been waved in keeps its turn regardless, unless a lockkeeper strikes it off.
+- A boater isn't told of a pending strike, and striking the boat again only repeats `striking NAME`. A strike of a word that can't be a name gets `error bad-line`.
+- A boat is `arrived`, and no longer entering, when its chamber is confirmed. But while any chamber's last reading has its name, a strike doesn't cancel it as an entering boat, and never gets `refused no-such-boat`.
 - At most 1,000 boats wait, or fewer if the server has too few file descriptors to keep some free for controllers and lockkeepers.
 - Nothing is saved. After a restart the queue is empty, the boats inside are taken over from the readings, and nothing moves until every controller has reported once.
 - If a boat is found inside under the name of one that's waiting, they count as the same boat when their heading and draft match. Otherwise the waiting one is `canceled`, and has to ask again.

@@ -57,7 +57,7 @@ A name is 1 to 32 ASCII letters, digits, `-` or `_`. The boater then hears `proc
 
 ### Lockkeepers
 
-Send `keeper TOKEN`, and then any of `status`, `halt` and `resume`. A lockkeeper hears every event above, and each order as `ordered …`. The status is also sent on signing in:
+Send `keeper TOKEN`, and then any of `status`, `halt`, `resume` and `strike NAME`. A lockkeeper hears every event above, and each order as `ordered …`. The status is also sent on signing in:
 
     status running
     chamber 0 unsettled level=1412 gates=shut,shut paddles=shut,open boat=Kingfisher,up
@@ -66,7 +66,16 @@ Send `keeper TOKEN`, and then any of `status`, `halt` and `resume`. A lockkeeper
     waiting Heron down
     end
 
-Pairs give the lower end first. A chamber is `confirmed`, `unsettled` while there's work at one of its gates, `stale` or `offline`. The last two show its last known state. A boat is *entering* from when it's first waved in until it's seen inside, and is listed as `entering NAME HEADING`, before the waiting boats.
+Pairs give the lower end first. A chamber is `confirmed`, `unsettled` while there's work at one of its gates, `stale` or `offline`. The last two show its last known state. A boat is *entering* from when it's first waved in until it's seen inside or canceled. It's listed as `entering NAME HEADING` before the waiting boats, with ` struck` at the end while a strike is pending.
+
+`strike NAME` takes a boat off the list, such as one that's waved in and never comes. It may be sent during a halt. The server never strikes a boat by itself.
+
+| The boat | What happens |
+|-|-|
+| is waiting | It's `canceled` at once. |
+| is entering | Every lockkeeper hears `striking NAME`. The boat is waved no more, and its entrance gate is shut. It's `canceled` when that chamber is confirmed with the gate shut and without the boat, and no other boat is let in before then. The strike stays pending during a halt, or while that chamber's controller is lost. If the boat is seen inside first, the strike lapses, and it's guided through as usual. |
+| is inside | The lockkeeper who asked gets `refused inside`. |
+| is none of those | The lockkeeper who asked gets `refused no-such-boat`. |
 
 ### Controllers
 

@@ -25,6 +25,8 @@ pub type Refusal =
   | queue_full
   | not_waiting
   | not_inside
+  | inside
+  | no_such_boat
 
 pub fn Refusal.line(self) -> Text { "refused {@name.replace("_", "-")}\n" }
 
@@ -35,6 +37,7 @@ pub data Passage {
   chamber: Int? = none,
   waved_at: MonotonicTime? = none,  // when it was last told to move on from there
   is_waved: Bool = false,           // whether that still stands
+  is_struck: Bool = false,          // whether it's to be canceled, unless it's seen inside first
 }
 
 fn Passage.was_just_waved(self, now: MonotonicTime) -> Bool {
@@ -148,6 +151,16 @@ pub fn Control.cancel(edit self, name: Name) -> Bool {
   true
 }
 
+// A boat that's entering may be on its way, so it's only marked, and `settle_strike` cancels it.
+pub fn Control.strike(edit self, name: Name) fails Refusal {
+  if @cancel(name) { return }
+  at = @passages.find_where(passage => passage.boat.name == name)
+    else fail if @interlock.picture.shows(name) { Refusal.inside } else { Refusal.no_such_boat }
+  if @passages[at].chamber is not none { fail Refusal.inside }
+  @passages[at].is_struck = true
+  @announce(:striking(name))
+}
+
 pub fn Control.halt(edit self, now: MonotonicTime) {
   spec seen = old @interlock.picture
   claim @interlock.is_halted
@@ -209,6 +222,7 @@ pub fn Control.tick(edit self, now: MonotonicTime) {
   @send_stops(now)
   @note_departures(now)
   @note_arrivals(now)
+  @settle_strike(now)
   @send_orders(now)
   for chamber in 0..@staircase().size() {
     if @interlock.poll(chamber, now) is some(poll) { @outputs.push(:command(poll)) }
@@ -241,7 +255,9 @@ fn Control.send_orders(edit self, now: MonotonicTime) {
 fn Control.heading_inside(self) -> Heading? { @passages.first()?.boat.heading }
 
 // The boat to make the entrance ready for. One that was waved in but never came is tried again.
+// There's none while a strike is pending, so the planner shuts the entrance.
 fn Control.arrival(self, now: MonotonicTime) -> Boat? {
+  if @entering()?.is_struck == true { return none }
   entering: Boat? = @entering()?.boat
   next: Boat? = @turns.next(@heading_inside())
   boat = try (entering else next)
@@ -281,6 +297,21 @@ fn Control.note_arrivals(edit self, now: MonotonicTime) {
       @announce(:arrived(boat.name, chamber))
     }
   }
+}
+
+// Cancels a struck boat once its entrance is confirmed shut with the boat outside. Until then it
+// could still come in, however long ago it was waved.
+fn Control.settle_strike(edit self, now: MonotonicTime) {
+  passage = @entering() else return
+  (boat, seen) = (passage.boat, @interlock.picture)
+  if not passage.is_struck or @interlock.is_halted or seen.shows(boat.name) { return }
+  chamber = @staircase().operator(boat.heading.entrance(@staircase()))
+  reading = seen.confirmed(chamber, now) else return
+  entrance = if boat.heading is :up { reading.below } else { reading.above }
+  if entrance.gate is not :shut { return }
+
+  @passages.retain(other => other.boat.name != boat.name)
+  @announce(:canceled(boat.name))
 }
 
 // A waiting boat with the same name is either this one, whose boater has asked again, or a namesake

@@ -8,6 +8,7 @@ pub type Event =
   | offline(chamber: Int)
   | ordered(Order)
   | queued(boat: Boat, place: Int)
+  | striking(Name)
   | canceled(Name)
   | proceed(name: Name, gate: Int)
   | arrived(name: Name, chamber: Int)
@@ -22,6 +23,7 @@ pub fn Event.line(self) -> Text {
     :offline(chamber) => "offline {chamber}"
     :ordered(order) => "ordered {order.line()}"
     :queued(boat, place) => "queued {boat.name} {boat.heading.name} {place}"
+    :striking(name) => "striking {name}"
     :canceled(name) => "canceled {name}"
     :proceed(name, gate) => "proceed {name} gate {gate}"
     :arrived(name, chamber) => "arrived {name} chamber {chamber}"

@@ -230,6 +230,11 @@ fn Activity.settled_before(self, poll: Poll) -> Bool {
   @motion is :settled and @after < poll.serial
 }
 
+// Whether any chamber's last reading, however old, has a boat of this name.
+pub fn Picture.shows(self, name: Str) -> Bool {
+  @posts.any(post => post.reading?.boat?.name == name)
+}
+
 // The last reading from each chamber, however old, or none until every chamber has sent one.
 pub fn Picture.last_readings(self) -> List<Reading>? {
   readings = @posts.filter_map(post => post.reading)

@@ -146,7 +146,7 @@ fn Role.hears(self, event: Event) -> Bool {
     :controller(_) => false
     :boater(own) => match event {
       :halted | :resumed | :online(_) | :offline(_) => true
-      :ordered(_) => false
+      :ordered(_) | :striking(_) => false
       :queued(boat, _) => boat.name == own
       :canceled(name) | :proceed(name, _) | :arrived(name, _) | :done(name) | :lost(name) =>
         name == own
@@ -195,7 +195,7 @@ pub fn State.open_keeper(edit self, now: MonotonicTime) -> SessionId {
   @open(:keeper, status.describe(@control, now))
 }
 
-pub type Instruction = status | halt | resume
+pub type Instruction = status | halt | resume | strike(Name)
 
 pub fn State.instruct(
   edit self,
@@ -205,7 +205,7 @@ pub fn State.instruct(
   now: MonotonicTime,
 ) {
   claim @control.interlock.is_halted == match instruction {
-    :status => old @control.interlock.is_halted
+    :status | :strike(_) => old @control.interlock.is_halted
     :halt => true
     :resume => false
   }
@@ -214,6 +214,7 @@ pub fn State.instruct(
     :status => @tell(edit tx, id, status.describe(@control, now))
     :halt => @control.halt(now)
     :resume => @control.resume()
+    :strike(name) => @control.strike(name) catch refusal { @tell(edit tx, id, refusal.line()) }
   }
 }
 

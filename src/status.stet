@@ -14,7 +14,8 @@ pub fn describe(staircase: Control, now: MonotonicTime) -> Text {
   }
 
   if staircase.entering() is some(passage) {
-    text.add("entering {passage.boat.name} {passage.boat.heading.name}\n")
+    mark = if passage.is_struck { " struck" } else { "" }
+    text.add("entering {passage.boat.name} {passage.boat.heading.name}{mark}\n")
   }
 
   for ticket in staircase.turns.waiting {

@@ -61,6 +61,16 @@ fn parse_opening(line: [u8]) -> Opening? {
   }
 }
 
+fn parse_instruction(line: [u8]) -> Instruction? {
+  match (try line.utf8()).words().list() {
+    ["status"] => :status
+    ["halt"] => :halt
+    ["resume"] => :resume
+    ["strike", name] => :strike(try Name.of(name))
+    else => none
+  }
+}
+
 pub fn handle_connection(edit connection: listener.Connection, staircase: Layout, access: Access) {
   // A connection only acts in a role once it has given that role's token.
   claim before sessions.State.open_keeper(_, _) {
@@ -174,7 +184,7 @@ fn serve_boater(edit connection: listener.Connection, take session: Session) {
 fn serve_keeper(edit connection: listener.Connection) {
   session = Session { id: sessions.change((state, _, now) => state.open_keeper(now)) }
   converse(edit connection, session, line => {
-    instruction = Instruction.from_name(line.utf8_lossy().trim()) else return false
+    instruction = parse_instruction(line) else return false
     sessions.change((state, tx, now) => state.instruct(edit tx, session.id, instruction, now))
     true
   })
