@@ -1,5 +1,5 @@
 // Boats that are waved in and don't come. These tests run the real server and the real simulator.
-import server/scenarios { HostProcess, close, wait, write_bytes_until }
+import server/scenarios { HostProcess, close, wait, write_bytes, write_bytes_until }
 import /share/wire { Heading }
 import ./scene { expect_reply, keeper_token, start_canal, survey_file, with_server, with_survey }
 
@@ -25,7 +25,7 @@ fn request(name: Str, heading: Str) -> Text {
 }
 
 // Returns all that has arrived on the connection by now.
-fn heard(connection: Str) -> Text { expect_reply(connection, "", "") }
+fn heard(connection: Str) -> Text { write_bytes(connection, "", 100ms).bytes().utf8_lossy() }
 
 test "a boat that doesn't come is waved three times in 12 seconds" with scenarios {
   with_sample(_ => {
@@ -82,6 +82,85 @@ test "a boat that never comes is struck off, and the others go through" with sce
     reply = expect_reply("keeper", "strike Ghost\n", "\n")
     expect reply.starts_with("striking Ghost\n")
     expect_queue_goes_on_without_ghost(reply.trim_prefix("striking Ghost\n"))
+  })
+}
+
+test "a strike stays pending through a halt, and only lockkeepers hear of it" with scenarios {
+  with_sample(_ => {
+    _ = request("Ghost", "down")
+    _ = expect_reply("keeper", "", "proceed Ghost gate 3\n")
+    _ = expect_reply("relief", "keeper {keeper_token}\n", "end\n")
+    events = "halted\nstriking Ghost\nstriking Ghost\n"
+    expect expect_reply("keeper", "halt\nstrike Ghost\nstrike Ghost\n", "striking") == events
+    wait(5s)
+    expect heard("keeper") == "" and heard("relief") == events
+    expect status()
+      .ends_with("gates=shut,open paddles=shut,shut\nentering Ghost down struck\nend\n")
+    expect expect_reply("Ghost", "cancel\n", "refused")
+      == "proceed Ghost gate 3\nhalted\nrefused not-waiting\n"
+
+    expect expect_reply("keeper", "resume\n", "canceled")
+      == "resumed\nordered shut-gate 3\ncanceled Ghost\n"
+    expect last_words("Ghost") == "resumed\ncanceled Ghost\n"
+  })
+}
+
+test "a strike stays pending while the entrance's controller is lost" with scenarios {
+  with_sample(simulation => {
+    queue_behind_ghost()
+    simulation.type_text("cut 0\n")
+    _ = expect_reply("keeper", "", "offline 0\n")
+    expect expect_reply("keeper", "strike Ghost\n", "\n") == "striking Ghost\n"
+    wait(1m)
+    expect heard("keeper") == ""
+
+    simulation.type_text("restore 0\n")
+    reply = expect_reply("keeper", "", "\n")
+    expect reply.starts_with("online 0\n")
+    expect_queue_goes_on_without_ghost(reply.trim_prefix("online 0\n"))
+  })
+}
+
+test "a boat that's struck as it crosses the entrance is guided through" with scenarios {
+  with_sample(_ => {
+    _ = request("Slow", "up")
+    _ = request("Heron", "down")
+    _ = expect_reply("keeper", "", "proceed Slow gate 0\n")
+    expect status().contains("gates=crossing,shut")
+    events = expect_reply("keeper", "strike Slow\n", "proceed Heron")
+    expect events.starts_with("striking Slow\n")
+    expect not events.cut_text("arrived Slow chamber 0\n").0.contains("shut-gate")
+    expect events.cut_text("proceed Heron").0.contains("done Slow\n")
+
+    told = last_words("Slow")
+    expect told.contains("arrived Slow chamber 0\n") and told.ends_with("done Slow\n")
+    expect not told.contains("canceled")
+  })
+}
+
+test "a waiting boat is struck off at once, even in a halt" with scenarios {
+  with_sample(_ => {
+    _ = expect_reply("keeper", "halt\n", "halted")
+    for name in ["Ash", "Birch", "Cedar"] { _ = request(name, "up") }
+    _ = heard("keeper")
+    expect expect_reply("keeper", "strike Birch\n", "\n") == "canceled Birch\n"
+    expect last_words("Birch") == "canceled Birch\n"
+    expect status().ends_with("shut\nwaiting Ash up\nwaiting Cedar up\nend\n")
+  })
+}
+
+test "a strike of a boat that's inside or unknown is refused, and nobody else hears"
+    with scenarios {
+  with_sample(_ => {
+    _ = expect_reply("relief", "keeper {keeper_token}\n", "end\n")
+    _ = request("Ash", "up")
+    _ = expect_reply("keeper", "", "arrived Ash chamber 1\n")
+    expect expect_reply("keeper", "strike Ash\nstrike Nobody\nstatus\n", "end\n")
+      .contains("refused inside\nrefused no-such-boat\nstatus running\n")
+    for connection in ["Ash", "relief"] {
+      events = expect_reply(connection, "", "done Ash\n")
+      expect not events.contains("refused") and not events.contains("striking")
+    }
   })
 }
 
