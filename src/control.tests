@@ -208,6 +208,160 @@ test "whatever fails, there's no mishap, and every boat gets through once it's r
   }
 }
 
+type Mischance =
+  | strike_entering
+  | strike(Pick)
+  | come_late
+  | cut(Pick)
+  | abandon(Pick)
+  | stall(Pick, Stall)
+  | halt
+  | repair
+
+type Fleet = List<(Heading, Bool)> where 2 <= it.size <= 5
+type Mischances = List<(Mischance, Ticks)> where it.size <= 25
+
+test "whatever fails around a strike, no boat that comes is forgotten, and the others get through" (
+  size_pick: Pick,
+  fleet: Fleet,
+  story: Mischances,
+) {
+  size = size_pick % 4 + 1
+  var rig = Rig(even_layout(size)), struck = Set<Text>(), absent = Set<Text>()
+  for number, (heading, is_absent) in fleet {
+    rig.request("{number}", heading)
+    rig.canal.set_absent("{number}", is_absent)
+    if is_absent { absent.add("{number}") }
+  }
+
+  rig.run_until_event("proceed")
+  for (step, ticks) in story {
+    match step {
+      :strike_entering => if rig.control.entering()?.boat.name is some(name) {
+        struck.add(name)
+        rig.control.strike(name)
+      }
+      :strike(pick) => {
+        name: Name = "{pick % fleet.size}"
+        struck.add(name)
+        rig.control.strike(name) catch _ {}
+      }
+      :come_late => rig.come_late()
+      :cut(pick) => rig.cut(pick % size)
+      :abandon(pick) => rig.abandon(pick % size)
+      :stall(pick, stall) => rig.stall(pick % size, stall)
+      :halt => rig.control.halt(rig.now)
+      :repair => rig.repair()
+    }
+
+    rig.run_for(tick_interval * ticks)
+    rig.expect_full_status()
+  }
+
+  // The lockkeeper then strikes each absent boat that's still to come, once.
+  rig.repair()
+  deadline = rig.now + 1h
+  while not rig.control.turns.waiting.is_empty() or not rig.control.passages.is_empty() {
+    expect rig.now < deadline
+    if rig.control.entering() is some(passage)
+        and not passage.is_struck
+        and absent.has(passage.boat.name) {
+      struck.add(passage.boat.name)
+      rig.control.strike(passage.boat.name)
+    }
+
+    rig.tick()
+  }
+
+  rig.run_for(10s)
+  (done, canceled) = (rig.events_of("done"), rig.events_of("canceled"))
+  expect (done + canceled).sorted() == List.filled_by(fleet.size, number => "{number}")
+  expect struck.has_all(Set.of(canceled)) and rig.canal.boats.all(boat => boat is none)
+  expect rig.events_of("lost").is_empty()
+}
+
+// Runs until Kate, who stays away, has been waved in. Dave is waiting to go the other way.
+fn without_kate(heading: Heading) -> Rig {
+  var rig = Rig(even_layout(each(1, 3)))
+  rig.canal.set_absent("Kate", true)
+  rig.request("Kate", heading)
+  rig.request("Dave", if heading is :up { :down } else { :up })
+  rig.run_until_event("proceed Kate")
+  rig
+}
+
+test "a boat that doesn't come is never struck off by the server itself" {
+  var rig = without_kate(:up)
+  rig.run_for(1h)
+  expect rig.control.entering()?.boat.name == "Kate" and rig.control.turns.has("Dave")
+}
+
+test "a struck boat that slips in unseen is guided through, before any opposing boat" {
+  var rig = without_kate(each(Heading.all))
+  rig.run_for(tick_interval * each(0..5))
+  rig.control.strike("Kate")
+  rig.come_late()
+  rig.run_for(each(0s, 1m))
+  rig.repair()
+  rig.run_until_empty()
+  expect rig.events_of("done") == ["Kate", "Dave"] and rig.events_of("canceled").is_empty()
+}
+
+test "a struck boat whose wave was held up on the network is guided through if it comes" {
+  var rig = Rig(even_layout(2))
+  rig.request("Kate", :up)
+  rig.request("Dave", :down)
+  while rig.control.entering() is none {
+    rig.tick_canal()
+    rig.tick_server()
+  }
+
+  rig.stall(0, :commands)
+  rig.control.strike("Kate")
+  delay = each(0ms, 500ms, 2s)
+  rig.run_for(delay)
+  rig.repair()
+  rig.run_until_empty()
+  expect rig.events_of("done") + rig.events_of("canceled")
+    == if delay < 1s { ["Kate", "Dave"] } else { ["Dave", "Kate"] }
+}
+
+test "a strike stays pending wherever a halt catches the gate, even if it's shut" {
+  var rig = without_kate(each(Heading.all))
+  rig.control.strike("Kate")
+  rig.run_until_event("ordered shut-gate")
+  rig.run_for(tick_interval * each(0..=5))
+  rig.control.halt(rig.now)
+  rig.run_for(1m)
+  expect rig.events_of("canceled").is_empty()
+  rig.control.resume()
+  rig.run_until_empty()
+  expect rig.events_of("canceled") == ["Kate"] and rig.events_of("done") == ["Dave"]
+}
+
+test "a boat inside carries on while a strike is pending behind it" {
+  var rig = Rig(even_layout(4))
+  rig.canal.set_absent("Eric", true)
+  for name in ["Dave", "Eric"] { rig.request(name, :down) }
+  rig.run_until_event("proceed Eric")
+  rig.cut(3)
+  rig.control.strike("Eric")
+  rig.run_until_event("done Dave")
+  expect rig.events_of("canceled").is_empty()
+  rig.repair()
+  rig.run_until_event("canceled Eric")
+}
+
+test "after a restart, a boat that's reported but not yet confirmed counts as inside" {
+  var rig = mid_transfer()
+  rig.restart_server()
+  rig.connect(0)
+  rig.run_for(1s)
+  expect rig.control.passages.is_empty()
+  expect rig.control.strike("Kate") fails :inside
+  expect rig.control.strike("Dave") fails :no_such_boat
+}
+
 type Sightings = List<(Pick, Level, Boat?, Gate)> where it.size <= 12
 
 // A panic in a tick would end the server. Neighbors are made to agree, so that orders get through.

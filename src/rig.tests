@@ -1,8 +1,8 @@
 // The real Control and the simulated controllers and water, joined by a network that a test can
-// hold up or cut. Every tick checks that the water has seen no mishap, and that no wave is repeated
-// within 5 seconds.
+// hold up or cut. Every tick checks that the water has seen no mishap, that no wave is repeated
+// within 5 seconds, and that nobody is waved in while a strike is pending.
 import /share/layout { Hull, Layout }
-import /share/wire { Command, Heading, Name, Report }
+import /share/wire { Command, Heading, Name, Order, Report }
 import ./control { Control, tick_interval }
 import ./events { Event }
 import ./sim/canal { Canal }
@@ -83,6 +83,20 @@ pub fn Rig.drop_stops(edit self, chamber: Int) {
   }
 }
 
+// If the entrance is open, the entering boat comes in without a new wave, just as that chamber's
+// controller is lost. So the server gets no sign of it.
+pub fn Rig.come_late(edit self) {
+  boat = @control.entering()?.boat else return
+  gate = boat.heading.entrance(@control.staircase())
+  chamber = @control.staircase().operator(gate)
+  @cut(chamber)
+  reading = @canal.sense(chamber)
+  entrance = if gate == 0 { reading.below } else { reading.above }
+  if entrance.gate is not :open or reading.boat is not none { return }
+  @canal.set_absent(boat.name, false)
+  @canal.carry_out(Order { gate, action: :wave(boat) })
+}
+
 pub fn Rig.restart_server(edit self) {
   for chamber in 0..@lines.size { @abandon(chamber) }
   @deliver()
@@ -119,9 +133,11 @@ fn Rig.hear(edit self, event: Event) {
       @waved_at.retain((key, _) => key.0 != boat.name)  // It's a new passage.
       @outside[boat.name] = "waiting {boat.name} {boat.heading.name}"
     }
-    :proceed(name, _) => if edit @outside.get(name) is some(line) {
-      line = line.replace("waiting ", "entering ")
+    :proceed(name, _) => if @outside.has(name) {
+      expect not @outside.any((_, line) => line.ends_with(" struck"))
+      @outside[name] = @outside[name].replace("waiting ", "entering ")
     }
+    :striking(name) => @outside[name] = "{@outside[name].trim_suffix(" struck")} struck"
     :arrived(name, _) | :canceled(name) => @outside.retain((other, _) => other != name)
     :ordered(order) => if order.action is :wave(boat) {
       if @waved_at.get((boat.name, order.gate)) is some(last) { expect @now - last >= 5s }
