@@ -67,6 +67,31 @@ pub type Control {
     every output in @outputs { not is_order(output) or (old @outputs).has(output) }
   }
 
+  // Each name has one passage at most.
+  claim every at, passage in @passages {
+    every other in 0..at { @passages[other].boat.name != passage.boat.name }
+  }
+
+  // Nothing but a strike marks a boat as struck.
+  claim every method except [strike] {
+    every passage in @passages {
+      not passage.is_struck or is_struck(old @passages, passage.boat.name)
+    }
+  }
+
+  // Only a tick ends a passage.
+  claim every method except [tick, note_departures, settle_strike] {
+    every passage in old @passages { is_tracked(@passages, passage.boat.name) }
+  }
+
+spec fn is_tracked(passages: [Passage], name: Name) -> Bool {
+  any passage in passages { passage.boat.name == name }
+}
+
+spec fn is_struck(passages: [Passage], name: Name) -> Bool {
+  any passage in passages { passage.boat.name == name and passage.is_struck }
+}
+
 // These outputs include a stop for the controller that works the gate.
 spec fn has_stop(outputs: [Output], seen: Picture, gate: Int) -> Bool {
   any output in outputs {
@@ -153,6 +178,26 @@ pub fn Control.cancel(edit self, name: Name) -> Bool {
 
 // A boat that's entering may be on its way, so it's only marked, and `settle_strike` cancels it.
 pub fn Control.strike(edit self, name: Name) fails Refusal {
+  // It sends nothing to any controller, and leaves every boat where it was.
+  claim identical(@interlock, old @interlock)
+  claim every output in @outputs { output is :event(_) or (old @outputs).has(output) }
+  claim @passages.size == old @passages.size
+  claim every at, was in old @passages {
+    @passages[at] == was
+      or (was.boat.name == name
+        and was.chamber is none
+        and @passages[at] == Passage { ..was, is_struck: true })
+  }
+
+  // Every other waiting boat keeps its place.
+  claim @turns.waiting == (old @turns.waiting).filter(ticket => ticket.boat.name != name)
+
+  // It's refused exactly if the boat is neither waiting nor entering, and then nothing changes.
+  claim succeeds
+    == ((old @turns.waiting).any(ticket => ticket.boat.name == name)
+      or (old @passages).any(passage => passage.boat.name == name and passage.chamber is none))
+  claim if fails { identical(self, old self) }
+
   if @cancel(name) { return }
   at = @passages.find_where(passage => passage.boat.name == name)
     else fail if @interlock.picture.shows(name) { Refusal.inside } else { Refusal.no_such_boat }
@@ -219,6 +264,15 @@ pub fn Control.tick(edit self, now: MonotonicTime) {
     }
   }
 
+  // A boat on its way in is only forgotten if it was struck and can no longer come in.
+  claim every passage in old @passages {
+    if passage.chamber is none and not is_tracked(@passages, passage.boat.name) {
+      passage.is_struck
+        and not old @interlock.is_halted
+        and promises.is_shut_out(old @interlock.picture, passage.boat, now)
+    }
+  }
+
   @send_stops(now)
   @note_departures(now)
   @note_arrivals(now)
@@ -279,6 +333,9 @@ fn Control.note_wave(edit self, boat: Boat, gate: Int, now: MonotonicTime) {
 
 // A boat that this server didn't let in, as after a restart, is taken over where it's found.
 fn Control.note_arrivals(edit self, now: MonotonicTime) {
+  claim identical(@interlock, old @interlock)
+  claim every passage in @passages { passage.chamber is not none or (old @passages).has(passage) }
+
   for chamber in 0..@staircase().size() {
     boat = @interlock.picture.confirmed(chamber, now)?.boat else continue
     if @passage_of(boat.name) is none { @take_over(boat) }
@@ -302,6 +359,17 @@ fn Control.note_arrivals(edit self, now: MonotonicTime) {
 // Cancels a struck boat once its entrance is confirmed shut with the boat outside. Until then it
 // could still come in, however long ago it was waved.
 fn Control.settle_strike(edit self, now: MonotonicTime) {
+  spec first = (old @passages).first_where(passage => passage.chamber is none)
+  claim if first is some(passage)
+      and passage.is_struck
+      and not @interlock.is_halted
+      and promises.is_shut_out(@interlock.picture, passage.boat, now) {
+    @passages == (old @passages).filter(other => other.boat.name != passage.boat.name)
+      and @outputs == old @outputs + [:event(:canceled(passage.boat.name))]
+  } else {
+    identical(self, old self)
+  }
+
   passage = @entering() else return
   (boat, seen) = (passage.boat, @interlock.picture)
   if not passage.is_struck or @interlock.is_halted or seen.shows(boat.name) { return }
@@ -317,6 +385,8 @@ fn Control.settle_strike(edit self, now: MonotonicTime) {
 // A waiting boat with the same name is either this one, whose boater has asked again, or a namesake
 // that can't be told apart from it in any message, and so loses its place.
 fn Control.take_over(edit self, boat: Boat) {
+  require @passage_of(boat.name) is none
+
   if @turns.waiting.any(ticket => ticket.boat == boat) {
     @turns.edit_value(queue => queue.leave(boat.name))
   } else {
@@ -329,6 +399,9 @@ fn Control.take_over(edit self, boat: Boat) {
 // A boat that goes missing means that a sensor is wrong or someone has moved it, so that halts the
 // staircase until a lockkeeper has looked.
 fn Control.note_departures(edit self, now: MonotonicTime) {
+  claim identical(@interlock.picture, old @interlock.picture)
+  claim every passage in old @passages { passage.chamber is not none or @passages.has(passage) }
+
   for passage in copy @passages {
     (boat, chamber) = (passage.boat, passage.chamber else continue)
     if @holds(chamber, boat, now) != false { continue }

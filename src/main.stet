@@ -28,6 +28,9 @@ claim never uses sessions.State.record except [talk.handle_connection]
 // Nothing but a lockkeeper's instruction can end a halt.
 claim never uses interlock.Interlock.resume except [sessions.State.instruct]
 
+// Nor can anything else strike a boat.
+claim never uses control.Control.strike except [sessions.State.instruct]
+
 // No reading is made up, and no order skips the tick that's proved to clear it with the interlock.
 claim never uses picture.Picture.record except [sessions.State.record]
 claim never uses control.Control.send_orders except [control.Control.tick]

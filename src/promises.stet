@@ -188,3 +188,14 @@ pub spec fn is_unopposed(seen: Picture, heading: Heading, now: MonotonicTime) ->
       and if seen.posts[chamber].reading?.boat is some(boat) { boat.heading == heading }
   }
 }
+
+// The boat's entrance is known to be shut, and no chamber was last seen to hold a boat of its name.
+pub spec fn is_shut_out(seen: Picture, boat: Boat, now: MonotonicTime) -> Bool {
+  top = seen.posts.size - 1
+  (every post in seen.posts { post.reading?.boat?.name != boat.name })
+    and if boat.heading is :up {
+      is_known(seen, 0, now) and seen.posts[0].reading?.below.gate == :shut
+    } else {
+      is_known(seen, top, now) and seen.posts[top].reading?.above.gate == :shut
+    }
+}
