@@ -109,6 +109,8 @@ A controller must ignore an order unless SERIAL is that of its latest reading on
 
 **Boats and roles.** A boat joins the back of the queue exactly if it fits every chamber, its name is free and fewer than 1,000 are waiting, provided that there's a connection for its boater. The queue lets at most three later boats pass any boat, and none of its own heading. A connection acts as a lockkeeper or a controller only after that role's token has been accepted.
 
+**Strikes.** A boat is struck only when a lockkeeper's instruction names it. The strike itself sends nothing to any controller, leaves every other boat in its place, and is refused, with no change, exactly if the boat is neither waiting nor entering. While a boat is entering, no other is waved in, and once it's struck, nor is that one. The server forgets an entering boat only if it's struck, there's no halt, its chamber is confirmed with the entrance shut, and no chamber's last reading shows it.
+
 **The simulated controller** carries out an order exactly if it relies on its latest reading, once, and within a second. A stop or a hang-up drops its paddles and stills its gates.
 
 The proofs stop at the messages that the server has decided to send, and take the readings, the clock and the library's check of a token on trust. They're about calls that return, and don't rule out a panic.

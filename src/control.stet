@@ -292,6 +292,15 @@ fn Control.send_stops(edit self, now: MonotonicTime) {
 }
 
 fn Control.send_orders(edit self, now: MonotonicTime) {
+  // While a boat is entering, no other is waved in, and once it's struck, nor is that one.
+  claim before Interlock.issue(_, order, _) {
+    if order.action is :wave(boat)
+        and promises.enters(old @interlock.picture, order.gate, boat)
+        and (old @passages).first_where(passage => passage.chamber is none) is some(entering) {
+      boat == entering.boat and not entering.is_struck
+    }
+  }
+
   readings = @interlock.picture.last_readings() else return
   arrival = @arrival(now)
   for order in planner.propose(@staircase(), readings, arrival) {

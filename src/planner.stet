@@ -15,12 +15,25 @@ type Scene { staircase: Layout, readings: List<Reading> }
 // A boat, and the gate in front of it.
 data Approach { boat: Boat, gate: Int }
 
+spec fn is_way_in(gate: Int, boat: Boat, top: Int) -> Bool {
+  gate == if boat.heading is :up { 0 } else { top }
+}
+
+spec fn admits_only(arrival: Boat?, order: Order, top: Int) -> Bool {
+  if order.action is :wave(boat) and is_way_in(order.gate, boat, top) { boat == arrival }
+}
+
 // Returns the orders that would help now, most urgent first. `arrival` is a boat that's to be let
 // in from its pound.
 pub fn propose(staircase: Layout, readings: [Reading], arrival: Boat?) -> List<Order> {
+  // No boat but `arrival` is waved in.
+  claim every order in result { admits_only(arrival, order, readings.size) }
+
   scene = Scene { staircase, readings: copy readings }
   var orders = List<Order>(), reserved = Set<Int>()
   for approach in scene.approaches(arrival) {
+    invariant every order in orders { admits_only(arrival, order, readings.size) }
+
     order = scene.next_order(approach) else continue
 
     // A boat leaves alone the chambers that one ahead of it needs, even while that one is waiting.
@@ -46,6 +59,10 @@ pub fn propose(staircase: Layout, readings: [Reading], arrival: Boat?) -> List<O
 
 // The boats inside with the leader first, and then the arrival.
 fn Scene.approaches(self, arrival: Boat?) -> List<Approach> {
+  claim every approach in result {
+    if is_way_in(approach.gate, approach.boat, @readings.size) { approach.boat == arrival }
+  }
+
   var approaches = List<Approach>()
   for chamber, reading in @readings {
     boat = reading.boat else continue
@@ -69,6 +86,10 @@ fn Scene.gate(self, gate: Int) -> Gate {
 
 // Returns none while another boat is in the chamber ahead.
 fn Scene.next_order(self, approach: Approach) -> Order? {
+  claim if result is some(order) and order.action is :wave(waved) {
+    waved == approach.boat and order.gate == approach.gate
+  }
+
   Approach { boat, gate } = approach
   ahead = if boat.heading is :up { gate } else { gate - 1 }
   if @readings.get(ahead)?.boat is not none { return none }

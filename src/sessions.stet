@@ -210,6 +210,8 @@ pub fn State.instruct(
     :resume => false
   }
 
+  claim before Control.strike(_, name) { instruction == :strike(name) }
+
   match instruction {
     :status => @tell(edit tx, id, status.describe(@control, now))
     :halt => @control.halt(now)
