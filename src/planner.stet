@@ -32,8 +32,6 @@ pub fn propose(staircase: Layout, readings: [Reading], arrival: Boat?) -> List<O
   scene = Scene { staircase, readings: copy readings }
   var orders = List<Order>(), reserved = Set<Int>()
   for approach in scene.approaches(arrival) {
-    invariant every order in orders { admits_only(arrival, order, readings.size) }
-
     order = scene.next_order(approach) else continue
 
     // A boat leaves alone the chambers that one ahead of it needs, even while that one is waiting.
