@@ -62,7 +62,10 @@ def staircase(lengths, max_files=None):
         assert server.stdout.readline().startswith(b"listening")
         keeper = Client(f"keeper {TOKENS['KEEPER_TOKEN']}")
         keeper.until("end")
-        simulator = start(f"{os.environ['BIN']}/sim", "--server", address, "--speed", "1000")
+        simulator = start(
+            f"{os.environ['BIN']}/sim", "--server", address, "--speed", "1000", "--console",
+            stdin=subprocess.PIPE, bufsize=0,
+        )
         for _ in lengths:
             keeper.until("online")
 
@@ -119,6 +122,29 @@ def the_largest_staircase_and_queue_keep_moving():
         print(f"the last of 1000 boaters heard the halt in {time.monotonic() - asked_at:.3f} s")
 
 
+def the_largest_queue_goes_on_after_strikes():
+    with staircase([20000] * 100) as (simulator, keeper):
+        names = [f"{number:032}" for number in range(1000)]
+        simulator.stdin.write(f"absent {names[0]}\n".encode())
+        boaters = []
+        for name in names:
+            boaters.append(Client(f"request {name} down 17000 2100 800"))
+            boaters[-1].until("queued")
+        keeper.send("resume")
+        keeper.until(f"proceed {names[0]}")
+        keeper.send("status")
+        assert keeper.until("end")[-1001] == f"entering {names[0]} down"
+
+        # All but the last boat are struck, and the entering one after the others.
+        asked_at = time.monotonic()
+        keeper.send("\n".join(f"strike {name}" for name in reversed(names[:-1])))
+        events = keeper.until(f"arrived {names[-1]}")
+        print(f"999 boats were struck off, and the next came in, in {time.monotonic() - asked_at:.3f} s")
+        assert sum(event.startswith("canceled") for event in events) == 999
+        for name, boater in zip(names[:-1], boaters):
+            assert boater.lines.read().endswith(f"canceled {name}\n")
+
+
 def a_crowd_of_boaters_leaves_room_for_a_lockkeeper():
     with staircase([20000], max_files=512) as (_, keeper):
         boaters = []
@@ -156,4 +182,5 @@ resource.setrlimit(resource.RLIMIT_NOFILE, (min(most_files, 8192), most_files))
 passages_outlast_frozen_controllers()
 a_halt_counts_though_its_sender_has_hung_up()
 the_largest_staircase_and_queue_keep_moving()
+the_largest_queue_goes_on_after_strikes()
 a_crowd_of_boaters_leaves_room_for_a_lockkeeper()
