@@ -197,6 +197,7 @@ pub fn Control.strike(edit self, name: Name) fails Refusal {
     == ((old @turns.waiting).any(ticket => ticket.boat.name == name)
       or (old @passages).any(passage => passage.boat.name == name and passage.chamber is none))
   claim if fails { identical(self, old self) }
+  claim if succeeds and not (old @turns).has(name) { is_struck(@passages, name) }
 
   if @cancel(name) { return }
   at = @passages.find_where(passage => passage.boat.name == name)
