@@ -1,11 +1,7 @@
 # Notes
 
 ## Open questions about the spec
-- **Does "halt everything" stop a boat that's already moving through a gate?** Here it doesn't. Paddles drop and gates stop where they are, but that boat finishes its move, since a gateway is the worst place to hold one.
-- **May a transfer rely on being cut off?** Here it does. Chambers of different sizes can't be worked by only letting levels equalize, so each paddle order carries a floor and a ceiling, and the controller drops the paddle at either, or when it loses the server. A paddle that jams open is outside the model.
-- **How far does "around its chamber" reach?** Here it's the two gates and two paddles of that chamber, and a neighbor's as well if an order at their shared gate is unaccounted for. Boats elsewhere carry on, but no new boat is let in until every controller is back.
 - **Does a strike stay pending in a halt if the entrance is already shut?** Here it does, though canceling the boat would move nothing. So no entering boat is ever canceled during a halt. The alternative is to cancel it as soon as the chamber is confirmed.
-- **Can anyone on the network be trusted not to attack the server?** Here they are, since boaters don't sign in. Clients can't keep the spare connections, but an attacker who keeps opening new ones, and sends bad lines on them, can take each as it's freed. Lockkeepers and controllers who are connected stay so, but no other could sign in. An attacker can also fill the queue. The alternative is tokens for boaters, and a second port behind a firewall for the other two roles.
 
 ## Rules that must always hold
 1. A gate opens only when fresh readings show equal levels on both sides, and no open paddle could disturb them.
@@ -19,6 +15,10 @@
 9. Only a lockkeeper can strike a boat, and a strike moves nothing during a halt.
 
 ## Other rules
+- In a halt, paddles drop and gates stop where they are, but a boat in a gateway finishes its move.
+- A transfer may rely on its cutoffs. Each paddle order carries a floor and a ceiling, and the controller drops the paddle at either, or when it loses the server. A paddle that jams open is outside the model.
+- A lost controller stops work at the two gates and two paddles of its chamber, and at a neighbor's as well if an order at their shared gate is unaccounted for. Boats elsewhere carry on, but no new boat is let in until every controller is back.
+- The network is trusted. There's no second port, and boaters have no tokens. So an attacker can fill the queue, or take each spare connection as it's freed by reconnecting and sending bad lines. Lockkeepers and controllers who are connected stay so, but no other could then sign in.
 - Levels are equal when they read the same to the millimeter. A reading is fresh for 1 second from when it was asked for.
 - Nothing is ordered at a gate while the two controllers beside it disagree about it or about their levels.
 - A controller that leaves a poll unanswered for 3 seconds, or answers the wrong one, is disconnected. A second controller for a chamber gets `error chamber-taken`.
@@ -28,6 +28,7 @@
 - A boat that doesn't act on a wave, at any gate, is waved again once 5 seconds have passed, and no sooner.
 - A boat's draft may be at most the least `depth_mm`, less 120 mm.
 - A waiting boat loses its place when its boater disconnects. One that has been waved in keeps its turn regardless, unless a lockkeeper strikes it off.
+- A gate is ordered shut on a reading that's up to a second old. If a late boat starts into the gateway within that second, the gate is only told to stop once a reading shows the boat there.
 - A boater isn't told of a pending strike, and striking the boat again only repeats `striking NAME`. A strike of a word that can't be a name gets `error bad-line`.
 - A boat is `arrived`, and no longer entering, when its chamber is confirmed. But while any chamber's last reading has its name, a strike doesn't cancel it as an entering boat, and never gets `refused no-such-boat`.
 - At most 1,000 boats wait, or fewer if the server has too few file descriptors to keep some free for controllers and lockkeepers.

@@ -53,7 +53,7 @@ Each message is a line of words, of at most 512 bytes. A line that isn't underst
 | `follow NAME`, to pick up a boat that's inside | `following NAME chamber N`, `following NAME entering`, or `refused` with `not-inside`, `name-in-use` or `queue-full` |
 | `cancel`, once queued | `canceled NAME`, or `refused not-waiting` if the boat has been waved in |
 
-A name is 1 to 32 ASCII letters, digits, `-` or `_`. The boater then hears `proceed NAME gate N` and `arrived NAME chamber N` as the simulated boat moves. The connection closes after `done NAME`, `canceled NAME` or `lost NAME`. Boaters also hear `halted`, `resumed`, `offline N` and `online N`, and those that are in force come before `queued` or `following`.
+A name is 1 to 32 ASCII letters, digits, `-` or `_`. The boater then hears `proceed NAME gate N` and `arrived NAME chamber N` as the simulated boat moves. If it doesn't move, `proceed` is repeated, at most once every 5 seconds. The connection closes after `done NAME`, `canceled NAME` or `lost NAME`. Boaters also hear `halted`, `resumed`, `offline N` and `online N`, and those that are in force come before `queued` or `following`.
 
 ### Lockkeepers
 
@@ -68,7 +68,7 @@ Send `keeper TOKEN`, and then any of `status`, `halt`, `resume` and `strike NAME
 
 Pairs give the lower end first. A chamber is `confirmed`, `unsettled` while there's work at one of its gates, `stale` or `offline`. The last two show its last known state. A boat is *entering* from when it's first waved in until it's seen inside or canceled. It's listed as `entering NAME HEADING` before the waiting boats, with ` struck` at the end while a strike is pending.
 
-`strike NAME` takes a boat off the list, such as one that's waved in and never comes. It may be sent during a halt. The server never strikes a boat by itself.
+`strike NAME` strikes off a boat, such as one that's waved in and never comes. It may be sent during a halt. The server never strikes a boat by itself.
 
 | The boat | What happens |
 |-|-|
@@ -120,6 +120,8 @@ The proofs stop at the messages that the server has decided to send, and take th
 - That these rules add up to a safe canal, with no flood, grounding or opposing boats inside. Generated runs cut, delay and restart the connections, and the simulated water judges the result.
 - That the planner gets boats through at all, and after any repair. It's tried on chambers that differ up to 30 times in area. Water is moved a chamberful at a time, so one very small chamber among large ones can make a passage take thousands of transfers.
 - That boats are waved in as the queue calls them, and are rightly reported as arrived, done or lost. That no waiting boat is dropped without its boater being told.
+- That a struck boat's entrance does get shut, so that it's canceled and every other boat gets its turn. Generated runs strike boats amid halts, lost controllers and boats that come late.
+- That the same wave is repeated at most once every 5 seconds, and that the status lists every boat that's waiting or entering.
 - That a controller's session ends when it hangs up or falls silent.
 - That a halt is heard from a lockkeeper who is behind with reading, and that clients without a token can't keep the connections that lockkeepers and controllers need.
 - That orders and stops reach the right controller, and that nothing is kept for one that reconnects.
