@@ -17,9 +17,9 @@ const retry_interval = 500ms
 // Simulates a staircase's water and controllers. Set CONTROLLER_TOKEN as for the server.
 data Options is cli.Cli {
   server: settings.Peer,  // where the server listens
-  layout: cli.File,  // the same file of dimensions that the server has
-  speed: Speed = 30,  // how many times faster than life the water, gates and boats move
-  console: Bool,  // read `cut|restore CHAMBER` and `absent|present NAME` from standard input
+  layout: cli.File,       // the same file of dimensions that the server has
+  speed: Speed = 30,      // how many times faster than life the water, gates and boats move
+  console: Bool,          // read `cut`, `restore`, `absent` and `present` lines from standard input
 }
 
 // It runs until it's stopped, or exits with 1 after a mishap or a refusal that won't go away.
