@@ -1,18 +1,20 @@
 # Notes
 
 ## Open questions about the spec
-- **Does a strike stay pending in a halt if the entrance is already shut?** Here it does, though canceling the boat would move nothing. So no entering boat is ever canceled during a halt. The alternative is to cancel it as soon as the chamber is confirmed.
+- **Does the first boat still wait if a controller is lost after its partner has been waved in?** Here it does, with the entrance open, since the partner may be on its way. A lost controller only sends a boat on by itself before `sharing`. The alternative is to shut the entrance, and let the partner in later as a boat by itself.
 
 ## Rules that must always hold
 1. A gate opens only when fresh readings show equal levels on both sides, and no open paddle could disturb them.
-2. A paddle opens only when the affected chambers' gates are shut, and the transfer won't flood a chamber or ground a boat.
-3. Boats heading opposite ways are never inside together.
+2. A paddle opens only when the affected chambers' gates are shut, and the transfer won't flood a chamber or ground a boat, including either of a pair.
+3. Boats heading opposite ways are never inside together, so none is let in against a pair until both are out.
 4. When a controller is lost, work around its chamber stops, and resumes only after its actual state is confirmed.
 5. A stale command is never carried out or replayed.
 6. When the lockkeeper halts the staircase, nothing starts until a lockkeeper resumes it.
 7. Every boat gets its turn, however many come the other way. So does every other boat once one is struck off.
 8. A strike never makes the server forget a boat that's inside or on its way in, however late the boat or the readings are.
 9. Only a lockkeeper can strike a boat, and a strike moves nothing during a halt.
+10. A boat is never waved into an occupied chamber unless that holds just one boat, of its own heading, and the two fit. A boat that asked to go alone never shares.
+11. No boat is passed more than three times, partners included.
 
 ## Other rules
 - In a halt, paddles drop and gates stop where they are, but a boat in a gateway finishes its move.
@@ -24,17 +26,25 @@
 - A controller that leaves a poll unanswered for 3 seconds, or answers the wrong one, is disconnected. A second controller for a chamber gets `error chamber-taken`.
 - Work resumes by itself once a lost controller's state is confirmed. It doesn't need the lockkeeper.
 - A gate or paddle that moves without an order is told to stop, even during other work at that gate, and so is any work at the other end of its chambers. A paddle that takes the water past a safe level is told to stop too.
-- Boats go in the order that they asked, except that a boat may pass opposing ones to follow boats of its own heading that are inside. No boat is passed more than three times.
+- Boats go in the order that they asked, except that a boat may pass opposing ones to follow boats of its own heading that are inside, and a partner may pass boats of either heading. A boat gets no partner that would be the fourth to pass another.
+- A controller whose reading is stale keeps a partner out, just as a lost one does.
+- A boat that asks after the first has arrived, as in a halt, still becomes its partner if the entrance is standing open.
+- A gate is held open for a partner even if a boat further on needs water through those chambers. So a partner that never comes can hold that boat up too, until it's struck off.
+- If a gate leaves its open position without an order while it's between the boats of a pair, it's shut, and each goes on by itself.
+- If one boat of a pair is lost, the other goes on after `resume`. It may get a new partner if its entrance is still open.
 - A boat that doesn't act on a wave, at any gate, is waved again once 5 seconds have passed, and no sooner.
 - A boat's draft may be at most the least `depth_mm`, less 120 mm.
 - A waiting boat loses its place when its boater disconnects. One that has been waved in keeps its turn regardless, unless a lockkeeper strikes it off.
 - A gate is ordered shut on a reading that's up to a second old. If a late boat starts into the gateway within that second, the gate is only told to stop once a reading shows the boat there.
+- A strike stays pending throughout a halt, even if the entrance is already shut.
 - A boater isn't told of a pending strike, and striking the boat again only repeats `striking NAME`. A strike of a word that can't be a name gets `error bad-line`.
 - A boat is `arrived`, and no longer entering, when its chamber is confirmed. But while any chamber's last reading has its name, a strike doesn't cancel it as an entering boat, and never gets `refused no-such-boat`.
 - At most 1,000 boats wait, or fewer if the server has too few file descriptors to keep some free for controllers and lockkeepers.
 - Nothing is saved. After a restart the queue is empty, the boats inside are taken over from the readings, and nothing moves until every controller has reported once.
-- If a boat is found inside under the name of one that's waiting, they count as the same boat when their heading and draft match. Otherwise the waiting one is `canceled`, and has to ask again.
+- Two boats that are taken over count as a pair if they may share, and are in one chamber or have an open gate between them. Two in one chamber that don't fit within `limits` go on one at a time.
+- If a boat is found inside under the name of one that's waiting, they count as the same boat when their heading, length, beam and draft match. Otherwise the waiting one is `canceled`, and has to ask again. Asking again with `alone` doesn't part a pair that's already inside.
 - A boat that vanishes from its chamber is reported `lost`, and that halts the staircase.
+- The simulator judges whether two boats fit with the same 100 mm and 500 mm, but by the size of the chamber that they're in, and not by `limits`.
 - A client that falls 256 KB behind is disconnected, and so is one with no role that's idle for a minute. Until its connection ends, what it sends takes effect at once, whether or not it's reading.
 - While fewer than 32 connections are free, a client with no role gets `error full` after its reply to `limits` or a refusal. At any time, it's dropped if a reply has to wait 5 seconds for it to read.
 - When the server has no connection to spare, a newcomer gets `error full`, unless a client with no role has been idle for 5 seconds, which is then dropped to make room.
