@@ -83,10 +83,10 @@ Send `controller CHAMBER TOKEN`, and get `welcome CHAMBERS LENGTH WIDTH BED LOW 
 
 | The server sends | The controller |
 |-|-|
-| `poll SERIAL`, ten times a second | answers `reading SERIAL LEVEL END END`, and adds `NAME HEADING DRAFT` if there's a boat |
+| `poll SERIAL`, ten times a second | answers `reading SERIAL LEVEL END END`, and adds `NAME HEADING LENGTH BEAM DRAFT` if there's a boat |
 | `order SERIAL open-gate N` or `shut-gate N` | swings the gate |
 | `order SERIAL open-paddle N FLOOR CEILING` | lets water down until the upper side falls to FLOOR, the lower rises to CEILING, or they're level |
-| `order SERIAL wave N NAME HEADING DRAFT` | signals the boat through the gate |
+| `order SERIAL wave N NAME HEADING LENGTH BEAM DRAFT` | signals the boat through the gate |
 | `stop` | drops its paddles and stills its gates |
 
 An END is the gate (`shut`, `swinging`, `ajar`, `open` or `crossing`), the paddle (`shut` or `open`), and the level beyond the gate. The lower end comes first.

@@ -17,8 +17,8 @@ pub fn layout_of(chambers: [Dimensions]) -> Layout {
 // A staircase of equal chambers, whose gates open at 0, 3000, 6000 and so on.
 pub fn even_layout(size: Size) -> Layout { layout_of(List.filled(size, usual)) }
 
-pub const kate = Boat { name: "Kate", heading: :up, draft: 800 }
-pub const dave = Boat { name: "Dave", heading: :down, draft: 800 }
+pub const kate = Boat { name: "Kate", heading: :up, length: 17_000, beam: 2_100, draft: 800 }
+pub const dave = Boat { name: "Dave", heading: :down, length: 17_000, beam: 2_100, draft: 800 }
 
 // The readings of an empty staircase with everything shut. `levels` has the lower pound, each
 // chamber, and then the upper pound.

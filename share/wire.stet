@@ -1,5 +1,5 @@
 // The messages between the server and a chamber's controller. Each is one line of words.
-import ./layout { Layout, Level }
+import ./layout { Layout, Length, Level, Width }
 
 pub const max_line_size = 512
 
@@ -22,7 +22,7 @@ fn is_name(text: Str) -> Bool {
 
 // A controller senses all of this about the boat in its chamber, so a server that restarts can take
 // over the boats that are inside.
-pub data Boat { name: Name, heading: Heading, draft: Draft }
+pub data Boat { name: Name, heading: Heading, length: Length, beam: Width, draft: Draft }
 
 // A gate is `ajar` if it was stopped partway, and `crossing` while a boat moves through it.
 pub type Gate = shut | swinging | ajar | open | crossing
@@ -55,7 +55,7 @@ pub fn welcome(staircase: Layout, chamber: Int) -> Text {
   "welcome {staircase.size()} {shape.length} {shape.width} {levels}"
 }
 
-pub fn Boat.line(self) -> Text { "{@name} {@heading.name} {@draft}" }
+pub fn Boat.line(self) -> Text { "{@name} {@heading.name} {@length} {@beam} {@draft}" }
 
 fn End.line(self) -> Text { "{@gate.name} {@paddle.name} {@beyond}" }
 
@@ -84,10 +84,12 @@ pub fn Command.line(self) -> Text {
 fn parse_level(word: Str) -> Level? { Level.of(try word.to_int()) }
 
 pub fn parse_boat(words: [Str]) -> Boat? {
-  [name, heading, draft] = words else return none
+  [name, heading, length, beam, draft] = words else return none
   Boat {
     name: try Name.of(name),
     heading: try Heading.from_name(heading),
+    length: try Length.of(try length.to_int()),
+    beam: try Width.of(try beam.to_int()),
     draft: try Draft.of(try draft.to_int()),
   }
 }

@@ -1,17 +1,18 @@
-import ./samples { even_layout }
+import ./samples { even_layout, kate }
 
 expect welcome(even_layout(3), 1) == "welcome 3 20000 4000 1500 3000 6000 6500"
 
 test "a reading gives the level, each end and any boat" {
-  expect parse_report("reading 7 3000 shut open 0 ajar shut 6000 Kate up 800") == Report {
-    serial: 7,
-    reading: Reading {
-      level: 3_000,
-      below: End { gate: :shut, paddle: :open, beyond: 0 },
-      above: End { gate: :ajar, paddle: :shut, beyond: 6_000 },
-      boat: Boat { name: "Kate", heading: :up, draft: 800 },
-    },
-  }
+  expect parse_report("reading 7 3000 shut open 0 ajar shut 6000 Kate up 17000 2100 800")
+    == Report {
+      serial: 7,
+      reading: Reading {
+        level: 3_000,
+        below: End { gate: :shut, paddle: :open, beyond: 0 },
+        above: End { gate: :ajar, paddle: :shut, beyond: 6_000 },
+        boat: Boat { name: "Kate", heading: :up, length: 17_000, beam: 2_100, draft: 800 },
+      },
+    }
 }
 
 test "a paddle order gives its floor and then its ceiling" {
@@ -25,8 +26,11 @@ test "a damaged reading is refused, and is never taken for an empty chamber" {
       "",
       "reading 7 3000 shut shut 0 shut shut",
       "reading 7 3000 shut shut 0 shut shut 6000 Kate up",
-      "reading 7 3000 shut shut 0 shut shut 6000 Kate up 0",
-      "reading 7 3000 shut shut 0 shut shut 6000 Ka\u{1b}te up 800",
+      "reading 7 3000 shut shut 0 shut shut 6000 Kate up 800",
+      "reading 7 3000 shut shut 0 shut shut 6000 Kate up 0 2100 800",
+      "reading 7 3000 shut shut 0 shut shut 6000 Kate up 17000 0 800",
+      "reading 7 3000 shut shut 0 shut shut 6000 Kate up 17000 2100 0",
+      "reading 7 3000 shut shut 0 shut shut 6000 Ka\u{1b}te up 17000 2100 800",
       "reading 7 3000 shut ajar 0 shut shut 6000",
       "reading 7 10000001 shut shut 0 shut shut 6000",
     )
@@ -36,6 +40,12 @@ test "a damaged reading is refused, and is never taken for an empty chamber" {
 test "a damaged command is refused" {
   expect parse_command(each("order", "order 7", "order 7 open-paddle 2 5980", "order 7 wave 0"))
     is none
+}
+
+test "a wave gives the boat's length, beam and draft, and is refused with only a draft" {
+  expect parse_command("order 7 wave 0 Kate up 17000 2100 800")
+    == Command.order(7, Order { gate: 0, action: :wave(kate) })
+  expect parse_command("order 7 wave 0 Kate up 800") is none
 }
 
 test "a report reads back as it was written" (report: Report) {

@@ -150,8 +150,8 @@ pub fn Control.request(edit self, name: Name, heading: Heading, hull: Hull) fail
       and old @turns.waiting.size < 1_000)
 
   claim if succeeds {
-    @turns.waiting
-      == old @turns.waiting + [Ticket { boat: Boat { name, heading, draft: hull.draft } }]
+    asked = Boat { name, heading, length: hull.length, beam: hull.beam, draft: hull.draft }
+    @turns.waiting == old @turns.waiting + [Ticket { boat: asked }]
   } else {
     identical(self, old self)
   }
@@ -163,7 +163,7 @@ pub fn Control.request(edit self, name: Name, heading: Heading, hull: Hull) fail
   if @turns.has(name) or @passage_of(name) is not none { fail Refusal.name_in_use }
   if @turns.waiting.size >= max_waiting { fail Refusal.queue_full }
 
-  boat = Boat { name, heading, draft: hull.draft }
+  boat = Boat { name, heading, length: hull.length, beam: hull.beam, draft: hull.draft }
   @turns.edit_value(queue => queue.join(boat))
   @announce(:queued(boat, @turns.waiting.size))
 }

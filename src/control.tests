@@ -539,7 +539,7 @@ test "a wave is repeated after 5 seconds, and the gate is kept open meanwhile" {
   rig.run_for(4_900ms)
   expect rig.events.is_empty()
   rig.tick()
-  expect rig.events == ["ordered wave 0 Kate up 1380", "proceed Kate gate 0"]
+  expect rig.events == ["ordered wave 0 Kate up 20000 4000 1380", "proceed Kate gate 0"]
 }
 
 test "a boat that asks again after a restart, and is then found inside, goes through once" {
@@ -562,6 +562,17 @@ test "a boater whose name turns out to be that of another boat inside is told it
     == ["queued Kate down 1", "canceled Kate", "arrived Kate chamber 0"]
 }
 
+test "a waiting namesake of another length or beam isn't the boat inside" {
+  var rig = mid_transfer()
+  rig.restart_server()
+  hull: Hull = rig.control.staircase().largest_hull()
+  other = each(Hull { ..hull, length: hull.length - 1 }, Hull { ..hull, beam: hull.beam - 1 })
+  rig.control.request("Kate", :up, other)
+  rig.repair()
+  rig.run_until_event("arrived Kate")
+  expect rig.events_of("canceled") == ["Kate"]
+}
+
 type Askers = List<(Pick, Heading, Bool, Pick)> where it.size <= 6
 
 test "a boat that was queued is waiting or being guided, until its boater hears otherwise" (
@@ -579,7 +590,8 @@ test "a boat that was queued is waiting or being guided, until its boater hears 
   while not pending.is_empty() or not owed.is_empty() {
     rig.events.clear()
     while pending.last() is some((pick, heading, is_deep, delay)) and delay <= ticks {
-      boat = Boat { name: "{pick % 3}", heading, draft: if is_deep { largest.draft } else { 800 } }
+      draft = if is_deep { largest.draft } else { 800 }
+      boat = Boat { name: "{pick % 3}", heading, length: largest.length, beam: largest.beam, draft }
       _ = pending.pop()
       rig.control.request(boat.name, heading, Hull { ..largest, draft: boat.draft }) catch _ {
         continue

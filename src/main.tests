@@ -137,8 +137,8 @@ test "a controller is polled, and is dropped when it falls silent" with scenario
   with_server(1, () => {
     expect until_poll("c", "controller 0 {controller_token}\n")
       == "welcome 1 20000 4000 -1500 0 3000 3500\nstop\nstop\npoll 1\n"
-    _ = until_poll("c", "reading 1 1200 shut shut 0 shut shut 3000 Kate up 800\n")
-    _ = until_poll("c", "reading 2 1200 shut shut 0 shut shut 3000 Kate up 800\n")
+    _ = until_poll("c", "reading 1 1200 shut shut 0 shut shut 3000 Kate up 17000 2100 800\n")
+    _ = until_poll("c", "reading 2 1200 shut shut 0 shut shut 3000 Kate up 17000 2100 800\n")
     details = "level=1200 gates=shut,shut paddles=shut,shut boat=Kate,up"
     expect sign_in_keeper() == "status halted\nchamber 0 confirmed {details}\nend\n"
 

@@ -26,16 +26,16 @@ test "a boat goes up two empty chambers, with water fetched from the top" {
   var canal = Canal(staircase)
   expect passage(edit canal, staircase, kate) == [
     "open-gate 0",
-    "wave 0 Kate up 800",
+    "wave 0 Kate up 17000 2100 800",
     "shut-gate 0",
     "open-paddle 2 6000 6000",
     "open-paddle 1 2980 3020",
     "open-gate 1",
-    "wave 1 Kate up 800",
+    "wave 1 Kate up 17000 2100 800",
     "shut-gate 1",
     "open-paddle 2 6000 6000",
     "open-gate 2",
-    "wave 2 Kate up 800",
+    "wave 2 Kate up 17000 2100 800",
     "shut-gate 2",
   ]
 }

@@ -1,10 +1,12 @@
+import /share/samples { kate }
+
 // Queues a boat for each letter, U for up and D for down, and returns the order in which they go if
 // each is called while the one before is still inside.
 fn calling_order(letters: Str) -> Text {
   var turns = Turns(), inside: Heading? = none, names = List<Text>()
   for at, letter in letters.bytes {
     heading: Heading = if letter == 'U' { :up } else { :down }
-    turns.join(Boat { name: "{Char(letter)}{at}", heading, draft: 800 })
+    turns.join(Boat { ..kate, name: "{Char(letter)}{at}", heading })
   }
 
   while turns.next(inside) is some(next) {
