@@ -25,7 +25,7 @@ Then, in bash, start them and take a boat up, which takes about 40 seconds:
 
 **The server always starts halted,** and nothing moves until a lockkeeper sends `resume`. Any line-based client, such as `nc`, will do. Each token is one word of at most 498 bytes, and the two have to differ. There's no encryption and boaters don't sign in, so run it on a network that you trust.
 
-The simulator runs 30 times faster than life, which `--speed` changes. With `--console`, typing `cut 1` disconnects chamber 1's controller, and `restore 1` brings it back. After `absent Kingfisher` that boat ignores being waved in, until `present Kingfisher`. The simulated canal does whatever it's told, and exits with 1 if that leads to a mishap, such as a flood or a gate opened against water.
+The simulator runs 30 times faster than life, which `--speed` changes. With `--console`, typing `cut 1` disconnects chamber 1's controller, and `restore 1` brings it back. After `absent Kingfisher` that boat ignores being waved in, until `present Kingfisher`. The simulated canal does whatever it's told, and exits with 1 if that leads to a mishap, such as a flood, a gate opened against water, a third boat in a chamber or two that don't fit it.
 
 ## The staircase
 
@@ -83,7 +83,7 @@ Send `controller CHAMBER TOKEN`, and get `welcome CHAMBERS LENGTH WIDTH BED LOW 
 
 | The server sends | The controller |
 |-|-|
-| `poll SERIAL`, ten times a second | answers `reading SERIAL LEVEL END END`, and adds `NAME HEADING LENGTH BEAM DRAFT` if there's a boat |
+| `poll SERIAL`, ten times a second | answers `reading SERIAL LEVEL END END`, and adds `NAME HEADING LENGTH BEAM DRAFT` for each of up to two boats, in the order that they came in |
 | `order SERIAL open-gate N` or `shut-gate N` | swings the gate |
 | `order SERIAL open-paddle N FLOOR CEILING` | lets water down until the upper side falls to FLOOR, the lower rises to CEILING, or they're level |
 | `order SERIAL wave N NAME HEADING LENGTH BEAM DRAFT` | signals the boat through the gate |

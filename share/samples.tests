@@ -20,6 +20,10 @@ pub fn even_layout(size: Size) -> Layout { layout_of(List.filled(size, usual)) }
 pub const kate = Boat { name: "Kate", heading: :up, length: 17_000, beam: 2_100, draft: 800 }
 pub const dave = Boat { name: "Dave", heading: :down, length: 17_000, beam: 2_100, draft: 800 }
 
+// These two just fit abreast in a usual chamber.
+pub const ash = Boat { ..kate, name: "Ash", beam: 1_950 }
+pub const birch = Boat { ..ash, name: "Birch" }
+
 // The readings of an empty staircase with everything shut. `levels` has the lower pound, each
 // chamber, and then the upper pound.
 pub fn readings_at(levels: [Level]) -> List<Reading> {

@@ -20,8 +20,8 @@ fn is_name(text: Str) -> Bool {
   1 <= text.size <= 32 and text.bytes.all(b => b is 'a'..='z' | 'A'..='Z' | '0'..='9' | '-' | '_')
 }
 
-// A controller senses all of this about the boat in its chamber, so a server that restarts can take
-// over the boats that are inside.
+// A controller senses all of this about each boat in its chamber, so a server that restarts can
+// take over the boats that are inside.
 pub data Boat { name: Name, heading: Heading, length: Length, beam: Width, draft: Draft }
 
 // A gate is `ajar` if it was stopped partway, and `crossing` while a boat moves through it.
@@ -33,8 +33,13 @@ pub data End { gate: Gate, paddle: Paddle, beyond: Level }
 
 pub fn End.is_still(self) -> Bool { @paddle is :shut and @gate is :shut | :ajar | :open }
 
+// The boats in one chamber, in the order that they came in.
+pub type Boats = List<Boat> where it.size <= 2
+
 // A boat that's crossing a gate is reported in the chamber that it's leaving.
-pub data Reading { level: Level, below: End, above: End, boat: Boat? = none }
+pub data Reading { level: Level, below: End, above: End, boats: Boats = [] }
+
+pub fn Reading.shows(self, name: Str) -> Bool { @boats.any(boat => boat.name == name) }
 
 // A paddle drops by itself when the water above it falls to `floor`, the water below it rises to
 // `ceiling`, or the two are level.
@@ -60,8 +65,8 @@ pub fn Boat.line(self) -> Text { "{@name} {@heading.name} {@length} {@beam} {@dr
 fn End.line(self) -> Text { "{@gate.name} {@paddle.name} {@beyond}" }
 
 pub fn Report.line(self) -> Text {
-  boat = if @reading.boat is some(inside) { " {inside.line()}" } else { "" }
-  "reading {@serial} {@reading.level} {@reading.below.line()} {@reading.above.line()}{boat}"
+  boats = @reading.boats.map(boat => " {boat.line()}").join("")
+  "reading {@serial} {@reading.level} {@reading.below.line()} {@reading.above.line()}{boats}"
 }
 
 pub fn Order.line(self) -> Text {
@@ -112,7 +117,9 @@ pub fn parse_report(line: [u8]) -> Report? {
     above: try parse_end(words[6..9]),
   }
 
-  if words.size > 9 { reading.boat = try parse_boat(words[9..]) }
+  var boats = List<Boat>()
+  for boat_words in words[9..].chunks(5) { boats.push(try parse_boat(boat_words)) }
+  reading.boats = try Boats.of(boats)
   Report { serial: try words[1].to_int(), reading }
 }
 

@@ -1,4 +1,4 @@
-import ./samples { even_layout, kate }
+import ./samples { ash, birch, even_layout, kate }
 
 expect welcome(even_layout(3), 1) == "welcome 3 20000 4000 1500 3000 6000 6500"
 
@@ -10,9 +10,16 @@ test "a reading gives the level, each end and any boat" {
         level: 3_000,
         below: End { gate: :shut, paddle: :open, beyond: 0 },
         above: End { gate: :ajar, paddle: :shut, beyond: 6_000 },
-        boat: Boat { name: "Kate", heading: :up, length: 17_000, beam: 2_100, draft: 800 },
+        boats: [Boat { name: "Kate", heading: :up, length: 17_000, beam: 2_100, draft: 800 }],
       },
     }
+}
+
+test "a reading has up to two boats, in the order that they came in" {
+  line = "reading 7 3000 shut shut 0 shut shut 6000 Birch up 17000 1950 800 Ash up 17000 1950 800"
+  expect parse_report(line)?.reading.boats == [birch, ash]
+  expect parse_report(line.trim_suffix(" 800")) is none
+  expect parse_report("{line} Kate up 17000 2100 800") is none
 }
 
 test "a paddle order gives its floor and then its ceiling" {

@@ -341,28 +341,35 @@ fn Control.note_wave(edit self, boat: Boat, gate: Int, now: MonotonicTime) {
   @announce(:proceed(boat.name, gate))
 }
 
-// A boat that this server didn't let in, as after a restart, is taken over where it's found.
 fn Control.note_arrivals(edit self, now: MonotonicTime) {
   claim identical(@interlock, old @interlock)
   claim every passage in @passages { passage.chamber is not none or (old @passages).has(passage) }
 
   for chamber in 0..@staircase().size() {
-    boat = @interlock.picture.confirmed(chamber, now)?.boat else continue
-    if @passage_of(boat.name) is none { @take_over(boat) }
-    at = @passages.find_where(passage => passage.boat.name == boat.name)
-      else panic("it was just added")
-    was = @passages[at].chamber
+    reading = @interlock.picture.confirmed(chamber, now) else continue
+    for boat in copy reading.boats { @note_boat(boat, chamber, now) }
+  }
+}
 
-    // If two chambers report the same name, the passage stays with the first.
-    if was is some(other) and other != chamber and @holds(other, boat, now) == true { continue }
-    if was == chamber {
-      // It hasn't moved yet. Except in a halt, it may still act on its wave until the next is due.
-      is_waved = @passages[at].was_just_waved(now) and not @interlock.is_halted
-      @passages[at] = Passage { ..@passages[at], boat, is_waved }
-    } else {
-      @passages[at] = Passage { boat, chamber }
-      @announce(:arrived(boat.name, chamber))
-    }
+// A boat that this server didn't let in, as after a restart, is taken over where it's found.
+fn Control.note_boat(edit self, boat: Boat, chamber: Int, now: MonotonicTime) {
+  claim identical(@interlock, old @interlock)
+  claim every passage in @passages { passage.chamber is not none or (old @passages).has(passage) }
+
+  if @passage_of(boat.name) is none { @take_over(boat) }
+  at = @passages.find_where(passage => passage.boat.name == boat.name)
+    else panic("it was just added")
+  was = @passages[at].chamber
+
+  // If two chambers report the same name, the passage stays with the first.
+  if was is some(other) and other != chamber and @holds(other, boat, now) == true { return }
+  if was == chamber {
+    // It hasn't moved yet. Except in a halt, it may still act on its wave until the next is due.
+    is_waved = @passages[at].was_just_waved(now) and not @interlock.is_halted
+    @passages[at] = Passage { ..@passages[at], boat, is_waved }
+  } else {
+    @passages[at] = Passage { boat, chamber }
+    @announce(:arrived(boat.name, chamber))
   }
 }
 
@@ -431,5 +438,5 @@ fn Control.note_departures(edit self, now: MonotonicTime) {
 
 // Whether the boat is in the chamber, or none if the chamber isn't confirmed.
 fn Control.holds(self, chamber: Int, boat: Boat, now: MonotonicTime) -> Bool? {
-  (try @interlock.picture.confirmed(chamber, now)).boat?.name == boat.name
+  (try @interlock.picture.confirmed(chamber, now)).shows(boat.name)
 }

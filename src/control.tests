@@ -1,6 +1,6 @@
 import /share/layout { Dimensions, Level }
 import /share/samples { even_layout, kate, layout_of, readings_at, usual }
-import /share/wire { Gate, Order, Reading }
+import /share/wire { Boats, Gate, Order, Reading }
 import ./rig { Rig, Stall }
 import ./sim/canal { Canal }
 
@@ -28,7 +28,7 @@ test "boats of one heading share the staircase, and then the other side has its 
   rig.request("U1", :up)
   rig.request("D1", :down)
   for number in 2..=5 { rig.request("U{number}", :up) }
-  rig.run_until(now => now.canal.boats.count(boat => boat is not none) == 2)
+  rig.run_until(now => now.canal.boats.count(inside => not inside.is_empty()) == 2)
   rig.run_until_empty()
   expect rig.events_of("done") == ["U1", "U2", "U3", "U4", "D1", "U5"]
 }
@@ -276,7 +276,7 @@ test "whatever fails around a strike, no boat that comes is forgotten, and the o
   rig.run_for(10s)
   (done, canceled) = (rig.events_of("done"), rig.events_of("canceled"))
   expect (done + canceled).sorted() == List.filled_by(fleet.size, number => "{number}")
-  expect struck.has_all(Set.of(canceled)) and rig.canal.boats.all(boat => boat is none)
+  expect struck.has_all(Set.of(canceled)) and rig.canal.boats.all(inside => inside.is_empty())
   expect rig.events_of("lost").is_empty()
 }
 
@@ -362,26 +362,26 @@ test "after a restart, a boat that's reported but not yet confirmed counts as in
   expect rig.control.strike("Dave") fails :no_such_boat
 }
 
-type Sightings = List<(Pick, Level, Boat?, Gate)> where it.size <= 12
+type Sightings = List<(Pick, Level, Boats, Gate)> where it.size <= 12
 
 // A panic in a tick would end the server. Neighbors are made to agree, so that orders get through.
 test "no readings make a tick panic, even on the largest chambers" (sightings: Sightings) {
   largest = Dimensions { ..usual, length_mm: 1_000_000, width_mm: 100_000, rise_mm: 50_000 }
   var rig = Rig(layout_of([largest, largest, largest]))
   var levels: List<Level> = [0, 0, 50_000, 100_000, 150_000]
-  var boats: List<Boat?> = [none, none, none]
+  var boats: List<Boats> = [[], [], []]
   var gates: List<Gate> = List.filled(4, :shut)
   rig.request("Kate", :up)
-  for (pick, level, boat, gate) in sightings {
+  for (pick, level, inside, gate) in sightings {
     levels[pick % 5] = level
-    boats[pick % 3] = boat
+    boats[pick % 3] = inside
     gates[pick % 4] = gate
     rig.control.resume()
     for _ in 0..4 {
       rig.control.tick(rig.now)
       var readings = readings_at(levels)
       for chamber, edit reading in readings {
-        reading.boat = boats[chamber]
+        reading.boats = boats[chamber]
         reading.below.gate = gates[chamber]
         reading.above.gate = gates[chamber + 1]
         poll = rig.control.interlock.picture.posts[chamber].awaited else panic("it wasn't polled")
@@ -451,7 +451,7 @@ test "a boat that was waved in but never got the signal keeps its turn, and keep
 
   rig.cut(0)
   rig.run_for(5s)
-  expect rig.canal.boats[0] is none
+  expect rig.canal.boats[0].is_empty()
   rig.repair()
   rig.run_until_empty()
   expect rig.events_of("proceed")[..2] == ["Kate gate 0", "Kate gate 0"]
@@ -473,7 +473,7 @@ fn Rig.show(edit self, readings: [Reading]) {
 fn kate_at_open_gate(chamber: Int) -> List<Reading> {
   level = 3_000 * (chamber + 1)
   var readings = readings_at([0, 3_000, level, 6_000])
-  readings[chamber].boat = kate
+  readings[chamber].boats = [kate]
   readings[chamber].above.gate = :open
   if chamber == 0 { readings[1].below.gate = :open }
   readings
@@ -484,7 +484,7 @@ test "a boat that's waved into a chamber and never arrives is lost, and isn't do
   rig.show(readings)
   waved_at = rig.waved_at.get(("Kate", 1)) else panic("she wasn't waved")
   expect rig.control.passages == [Passage { boat: kate, chamber: 0, waved_at, is_waved: true }]
-  readings[0].boat = none
+  readings[0].boats = []
   rig.show(readings)
   expect rig.events_of("lost") == ["Kate"] and rig.events_of("done").is_empty()
   expect rig.control.interlock.is_halted
@@ -495,8 +495,8 @@ test "a boat isn't lost while the chamber ahead of it can't be seen" {
   rig.control.halt(rig.now)
   rig.show(readings)
   rig.cut(1)
-  readings[0].boat = none
-  readings[1].boat = kate
+  readings[0].boats = []
+  readings[1].boats = [kate]
   rig.show(readings)
   rig.connect(1)
   rig.show(readings)
@@ -510,7 +510,7 @@ test "a boat that stayed put after a wave is lost if it then vanishes" {
   expect rig.events_of("proceed").has("Kate gate 2")
   rig.control.halt(rig.now)
   rig.show(readings)
-  readings[1].boat = none
+  readings[1].boats = []
   rig.show(readings)
   expect rig.events_of("lost") == ["Kate"] and rig.events_of("done").is_empty()
 }
@@ -525,7 +525,7 @@ test "a boat that's slow to leave is done, and isn't lost, whenever it goes betw
   }
 
   for _ in 0..each(1..15) { rig.show(readings) }
-  readings[1].boat = none
+  readings[1].boats = []
   rig.show(readings)
   expect rig.events_of("done") == ["Kate"] and rig.events_of("lost").is_empty()
 }
@@ -615,7 +615,7 @@ test "a boat that was queued is waiting or being guided, until its boater hears 
 
 test "a name that two chambers report stays with the first" {
   var rig = Rig(even_layout(2)), readings = kate_at_open_gate(0)
-  readings[1].boat = kate
+  readings[1].boats = [kate]
   rig.show(readings)
   expect rig.events_of("arrived") == ["Kate chamber 0"]
 }

@@ -179,20 +179,23 @@ fn Interlock.suits(self, chamber: Int, reading: Reading, order: Order) -> Bool {
     :shut_gate => near.gate is :open | :ajar
     :open_paddle(cutoffs) => is_sealed
       and if is_upper {
-        near.beyond < reading.level and cutoffs.floor >= @least_level(chamber, reading.boat)
+        near.beyond < reading.level and cutoffs.floor >= @least_level(chamber, reading.boats)
       } else {
         reading.level < near.beyond and cutoffs.ceiling <= @greatest_level(chamber)
       }
     :wave(boat) => {
       is_source = is_upper == (boat.heading is :down)
-      has_room = reading.boat is none and reading.level >= @least_level(chamber, boat)
-      near.gate is :open and is_level and if is_source { reading.boat == boat } else { has_room }
+      has_room = reading.boats.is_empty() and reading.level >= @least_level(chamber, [boat])
+      near.gate is :open
+        and is_level
+        and if is_source { reading.boats.first() == boat } else { has_room }
     }
   }
 }
 
-fn Interlock.least_level(self, chamber: Int, boat: Boat?) -> Int {
-  @picture.staircase.chambers[chamber].bed + keel_clearance + (boat?.draft else 0)
+fn Interlock.least_level(self, chamber: Int, boats: [Boat]) -> Int {
+  deepest = boats.max_by(boat => boat.draft)
+  @picture.staircase.chambers[chamber].bed + keel_clearance + (deepest?.draft else 0)
 }
 
 fn Interlock.greatest_level(self, chamber: Int) -> Int {
@@ -213,7 +216,7 @@ pub fn Interlock.may_admit(self, heading: Heading, now: MonotonicTime) -> Bool {
 
   for chamber in 0..@picture.staircase.size() {
     reading = @picture.fresh(chamber, now) else return false
-    if reading.boat is some(boat) and boat.heading != heading { return false }
+    if reading.boats.any(boat => boat.heading != heading) { return false }
     if @traffic != heading and @picture.confirmed(chamber, now) is none { return false }
   }
 
@@ -244,7 +247,7 @@ pub fn Interlock.stop_for(self, gate: Int, now: MonotonicTime) -> Dispatch? {
 fn Interlock.may_go_on(self, chamber: Int, gate: Int, now: MonotonicTime) -> Bool {
   reading = @picture.fresh(chamber, now) else return false
   (near, far, is_level_safe) = if chamber == gate {
-    (reading.below, reading.above, reading.level >= @least_level(chamber, reading.boat))
+    (reading.below, reading.above, reading.level >= @least_level(chamber, reading.boats))
   } else {
     (reading.above, reading.below, reading.level <= @greatest_level(chamber))
   }

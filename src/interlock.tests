@@ -1,4 +1,4 @@
-import /share/samples { dave, even_layout, kate, readings_at }
+import /share/samples { ash, birch, dave, even_layout, kate, readings_at }
 import /share/wire { Action, Gate, Paddle }
 
 fn Interlock.hear(edit self, readings: [Reading]) {
@@ -57,11 +57,19 @@ test "a gate stays shut once a paddle of either chamber has been ordered open" {
 
 test "a paddle keeps 50 mm of wall above the water, and 100 mm of water under a boat" {
   var readings = four_chambers()
-  readings[2].boat = kate
+  readings[2].boats = [kate]
   interlock = showing(readings)
   expect interlock.allows(2, paddle(5_400, 6_450))
   expect not interlock.allows(2, paddle(5_399, 6_450))
   expect not interlock.allows(2, paddle(5_400, 6_451))
+}
+
+test "a paddle keeps 100 mm of water under the deeper of two boats" {
+  var readings = four_chambers()
+  deep = Boat { ..birch, draft: 1_200 }
+  readings[2].boats = if each(true, false) { [ash, deep] } else { [deep, ash] }
+  expect showing(readings).allows(2, paddle(5_800, 6_450))
+  expect not showing(readings).allows(2, paddle(5_799, 6_450))
 }
 
 test "a paddle stays shut while any gate of its chambers isn't" {
@@ -76,17 +84,17 @@ test "a paddle stays shut while any gate of its chambers isn't" {
 test "a boat isn't let in against another, into a full chamber, or past a lost controller" {
   var readings = readings_at([0, 0, 3_000, 6_000, 9_000])
   readings[0].below.gate = :open
-  readings[2].boat = Boat { ..kate, name: "Leader" }
+  readings[2].boats = [Boat { ..kate, name: "Leader" }]
   var interlock = showing(readings)
   expect interlock.allows(0, :wave(kate))
   expect not interlock.allows(0, :wave(Boat { ..kate, draft: 1_401 }))
   interlock.disconnect(2)
   expect not interlock.allows(0, :wave(kate))
 
-  readings[2].boat = dave
+  readings[2].boats = [dave]
   expect not showing(readings).allows(0, :wave(kate))
-  readings[2].boat = none
-  readings[0].boat = Boat { ..kate, name: "Leader" }
+  readings[2].boats = []
+  readings[0].boats = [Boat { ..kate, name: "Leader" }]
   expect not showing(readings).allows(0, :wave(kate))
 }
 
@@ -160,7 +168,7 @@ test "nothing is ordered at a gate that its two controllers see differently" {
 
 test "a paddle that overruns its floor is stopped before the boat above it grounds" {
   var readings = four_chambers()
-  readings[2].boat = kate
+  readings[2].boats = [kate]
   var interlock = showing(readings)
   order = Order { gate: 2, action: paddle(6_000, 6_000) }
   expect interlock.issue(order, Clock.monotonic()) is not none

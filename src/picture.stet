@@ -112,7 +112,7 @@ pub fn Picture.connect(edit self, chamber: Int) -> Bool {
   }
 
   if @posts[chamber].is_online { return false }
-  @posts[chamber] = Post { is_online: true, reading: @posts[chamber].reading }
+  @posts[chamber] = Post { is_online: true, reading: copy @posts[chamber].reading }
   true
 }
 
@@ -120,7 +120,7 @@ pub fn Picture.disconnect(edit self, chamber: Int) {
   claim not @posts[chamber].is_online
   claim @gates == old @gates  // An order that's unaccounted for stays so.
 
-  @posts[chamber] = Post { reading: @posts[chamber].reading }
+  @posts[chamber] = Post { reading: copy @posts[chamber].reading }
 }
 
 // Returns the serial number of a new poll, unless the controller is away or still owes an answer.
@@ -232,7 +232,7 @@ fn Activity.settled_before(self, poll: Poll) -> Bool {
 
 // Whether any chamber's last reading, however old, has a boat of this name.
 pub fn Picture.shows(self, name: Str) -> Bool {
-  @posts.any(post => post.reading?.boat?.name == name)
+  @posts.any(post => post.reading is some(reading) and reading.shows(name))
 }
 
 // The last reading from each chamber, however old, or none until every chamber has sent one.

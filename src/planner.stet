@@ -55,7 +55,7 @@ pub fn propose(staircase: Layout, readings: [Reading], arrival: Boat?) -> List<O
   closings + orders
 }
 
-// The boats inside with the leader first, and then the arrival.
+// The first boat in each chamber, starting with the leader, and then the arrival.
 fn Scene.approaches(self, arrival: Boat?) -> List<Approach> {
   claim every approach in result {
     if is_way_in(approach.gate, approach.boat, @readings.size) { approach.boat == arrival }
@@ -63,7 +63,7 @@ fn Scene.approaches(self, arrival: Boat?) -> List<Approach> {
 
   var approaches = List<Approach>()
   for chamber, reading in @readings {
-    boat = reading.boat else continue
+    boat = reading.boats.first() else continue
     approaches.push(Approach {
       boat,
       gate: if boat.heading is :up { chamber + 1 } else { chamber },
@@ -90,7 +90,7 @@ fn Scene.next_order(self, approach: Approach) -> Order? {
 
   Approach { boat, gate } = approach
   ahead = if boat.heading is :up { gate } else { gate - 1 }
-  if @readings.get(ahead)?.boat is not none { return none }
+  if @readings.get(ahead)?.boats.is_empty() == false { return none }
   if @gate(gate) is :open { return Order { gate, action: :wave(boat) } }
 
   if gate == 0 {

@@ -17,7 +17,7 @@ fn passage(edit canal: Canal, staircase: Layout, boat: Boat) -> List<Text> {
     expect lines.size < 10_000
   }
 
-  expect arrival is none and canal.boats.all(inside => inside is none)
+  expect arrival is none and canal.boats.all(inside => inside.is_empty())
   lines
 }
 
@@ -43,22 +43,22 @@ test "a boat goes up two empty chambers, with water fetched from the top" {
 test "water that a small chamber has no room for is spilled through it" {
   staircase = layout_of([usual, Dimensions { ..usual, length_mm: 25_000 }])
   var readings = readings_at([0, 0, 6_000, 6_000])
-  readings[1].boat = dave
+  readings[1].boats = [dave]
   expect propose(staircase, readings, none).map(Order.line) == ["open-paddle 1 3000 3000"]
 
   readings = readings_at([0, 3_000, 3_600, 6_000])
-  readings[1].boat = dave
+  readings[1].boats = [dave]
   expect propose(staircase, readings, none).map(Order.line) == ["open-paddle 0 2250 0"]
 }
 
 test "a follower keeps off the chambers that the leader needs, and works behind them" {
   follower = Boat { ..kate, name: "Follower" }
   var readings = readings_at([0, 0, 6_000, 9_000, 9_000])
-  readings[1].boat = kate
+  readings[1].boats = [kate]
   expect propose(even_layout(3), readings, follower).map(order => order.gate) == [1]
 
   readings = readings_at([0, 3_000, 3_000, 9_000, 9_000])
-  readings[1].boat = kate
+  readings[1].boats = [kate]
   expect propose(even_layout(3), readings, follower).map(order => order.gate) == [2, 0]
 }
 

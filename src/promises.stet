@@ -148,11 +148,11 @@ pub spec fn paddle_may_open(seen: Picture, gate: Int, cutoffs: Cutoffs) -> Bool 
     and holds_water(seen, gate, cutoffs.floor)
 }
 
-// At this level there are 100 mm of water over the chamber's bed, and under any boat that's in it.
+// At this level there are 100 mm of water over the chamber's bed, and under each boat that's in it.
 spec fn holds_water(seen: Picture, chamber: Int, water: Int) -> Bool {
   (if seen.staircase.chambers.get(chamber) is some(shape) { water - shape.bed >= 100 })
-    and (if seen.posts.get(chamber)?.reading?.boat is some(boat) {
-      floats(seen, chamber, boat, water)
+    and (if seen.posts.get(chamber)?.reading is some(reading) {
+      every boat in reading.boats { floats(seen, chamber, boat, water) }
     })
 }
 
@@ -160,8 +160,8 @@ spec fn floats(seen: Picture, chamber: Int, boat: Boat, water: Int) -> Bool {
   if seen.staircase.chambers.get(chamber) is some(shape) { water - boat.draft - shape.bed >= 100 }
 }
 
-// The gate is open, no water is running, the boat is behind it, and the chamber ahead is free and
-// deep enough.
+// The gate is open, no water is running, the boat is the first behind it, and the chamber ahead is
+// free and deep enough.
 pub spec fn boat_may_cross(seen: Picture, gate: Int, boat: Boat) -> Bool {
   (behind, ahead) = if boat.heading is :up { (gate - 1, gate) } else { (gate, gate - 1) }
   is_level(seen, gate)
@@ -169,10 +169,12 @@ pub spec fn boat_may_cross(seen: Picture, gate: Int, boat: Boat) -> Bool {
     and is_calm(seen, gate)
     and (if seen.posts.get(gate - 1) is some(post) { post.reading?.above.gate == :open })
     and (if seen.posts.get(gate) is some(post) { post.reading?.below.gate == :open })
-    and (if seen.posts.get(behind) is some(post) { post.reading?.boat == boat })
+    and (if seen.posts.get(behind) is some(post) {
+      post.reading is some(reading) and reading.boats.first() == boat
+    })
     and (if seen.posts.get(ahead) is some(post) {
       post.reading is some(reading)
-        and reading.boat is none
+        and reading.boats.is_empty()
         and floats(seen, ahead, boat, reading.level)
     })
 }
@@ -185,14 +187,19 @@ pub spec fn enters(seen: Picture, gate: Int, boat: Boat) -> Bool {
 pub spec fn is_unopposed(seen: Picture, heading: Heading, now: MonotonicTime) -> Bool {
   every chamber in 0..seen.posts.size {
     is_fresh(seen, chamber, now)
-      and if seen.posts[chamber].reading?.boat is some(boat) { boat.heading == heading }
+      and seen.posts[chamber].reading is some(reading)
+      and every boat in reading.boats { boat.heading == heading }
   }
 }
 
 // The boat's entrance is known to be shut, and no chamber was last seen to hold a boat of its name.
 pub spec fn is_shut_out(seen: Picture, boat: Boat, now: MonotonicTime) -> Bool {
   top = seen.posts.size - 1
-  (every post in seen.posts { post.reading?.boat?.name != boat.name })
+  (every post in seen.posts {
+    if post.reading is some(reading) {
+      every other in reading.boats { other.name != boat.name }
+    }
+  })
     and if boat.heading is :up {
       is_known(seen, 0, now) and seen.posts[0].reading?.below.gate == :shut
     } else {

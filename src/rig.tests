@@ -92,7 +92,7 @@ pub fn Rig.come_late(edit self) {
   @cut(chamber)
   reading = @canal.sense(chamber)
   entrance = if gate == 0 { reading.below } else { reading.above }
-  if entrance.gate is not :open or reading.boat is not none { return }
+  if entrance.gate is not :open or reading.shows(boat.name) { return }
   @canal.set_absent(boat.name, false)
   @canal.carry_out(Order { gate, action: :wave(boat) })
 }
@@ -205,7 +205,7 @@ pub fn Rig.run_until_empty(edit self) {
   @run_until(
     rig => rig.control.turns.waiting.is_empty()
       and rig.control.passages.is_empty()
-      and rig.canal.boats.all(boat => boat is none)
+      and rig.canal.boats.all(inside => inside.is_empty())
   )
 }
 

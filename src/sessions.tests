@@ -115,7 +115,7 @@ test "a boater may follow a boat that's entering, if there's room, and hears las
   // She's waved again first, since she hasn't moved in 5 seconds.
   _ = tasks.sleep(5s)
   show(controller, reading)
-  show(controller, Reading { ..reading, boat: kate })
+  show(controller, Reading { ..reading, boats: [kate] })
   show(controller, reading)
   expect take_outbox(follower)
     == Outbox { text: "proceed Kate gate 0\narrived Kate chamber 0\nlost Kate\n", is_last: true }

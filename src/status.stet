@@ -32,9 +32,9 @@ fn trust(seen: Picture, chamber: Int, now: MonotonicTime) -> Str {
 }
 
 fn describe_reading(reading: Reading) -> Text {
-  boat = if reading.boat is some(inside) { " boat={inside.name},{inside.heading.name}" } else { "" }
+  boats = reading.boats.map(boat => " boat={boat.name},{boat.heading.name}").join("")
   " level={reading.level} gates={reading.below.gate.name},{reading.above.gate.name}"
-    + " paddles={reading.below.paddle.name},{reading.above.paddle.name}{boat}"
+    + " paddles={reading.below.paddle.name},{reading.above.paddle.name}{boats}"
 }
 
 // What a boater who has just connected has missed, and may be held up by.

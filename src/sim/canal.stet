@@ -1,10 +1,14 @@
 // The simulated water, gates, paddles and boats. It does whatever it's told, however dangerous, and
 // notes the first mishap. It shares no rule with the server, so that it can be the judge of it.
 import /share/layout { Layout, Level }
-import /share/wire { Boat, Cutoffs, End, Gate, Name, Order, Reading }
+import /share/wire { Boat, Boats, Cutoffs, End, Gate, Name, Order, Reading }
 
 const swing_time = 20s
 const crossing_time = 40s
+
+// The room that two boats need between them, in millimeters.
+const side_gap = 100
+const end_gap = 500
 
 // A paddle is an orifice with a hundredth of the area of the smaller chamber beside it.
 const paddle_share = 0.01
@@ -18,7 +22,7 @@ pub type Mishap =
   | grounded(chamber: Int)
   | boat_hit_gate(gate: Int)
   | no_such_boat(gate: Int)
-  | collision(chamber: Int)
+  | collision(chamber: Int)  // a third boat, or two that don't fit
   | opposed_boats
 
 type Swing = still | opening | closing
@@ -52,7 +56,7 @@ pub type Canal {
   levels: List<F64>,
   works: List<Works>,
   absent: Set<Name> = Set(),
-  pub readonly boats: List<Boat?>,
+  pub readonly boats: List<Boats>,
   pub readonly mishap: Mishap? = none,
 }
 
@@ -62,7 +66,7 @@ pub fn Canal.new(staircase: Layout) -> Canal {
     staircase,
     levels: staircase.chambers.map(chamber => F64(chamber.low)),
     works: List.filled(staircase.size() + 1, Works {}),
-    boats: List.filled(staircase.size(), none),
+    boats: List.filled(staircase.size(), []),
   }
 }
 
@@ -91,7 +95,7 @@ pub fn Canal.sense(self, chamber: Int) -> Reading {
     level: gauge(@levels[chamber]),
     below: @works[chamber].end(@level(chamber - 1)),
     above: @works[chamber + 1].end(@level(chamber + 1)),
-    boat: @boats[chamber],
+    boats: @boats[chamber],
   }
 }
 
@@ -127,7 +131,7 @@ fn Canal.start_crossing(edit self, gate: Int, boat: Boat) {
   (source, _) = route(gate, boat)
   if @is_pound(source) and @absent.has(boat.name) { return }
   if @works[gate].gate() is not :open { @note(:boat_hit_gate(gate)) }
-  if not @is_pound(source) and @boats[source] != boat { @note(:no_such_boat(gate)) }
+  if not @is_pound(source) and not @boats[source].has(boat) { @note(:no_such_boat(gate)) }
   @works[gate].crossing = Crossing { boat, time_left: crossing_time }
 }
 
@@ -213,10 +217,19 @@ fn Canal.cross(edit self, gate: Int, time: Duration) {
   }
 
   (source, target) = route(gate, boat)
-  if not @is_pound(source) { @boats[source] = none }
+  if not @is_pound(source) { @boats[source].retain(other => other != boat) }
   if @is_pound(target) { return }
-  if @boats[target] is not none { @note(:collision(target)) }
-  @boats[target] = boat
+  if @has_room(target, boat) { @boats[target].push(boat) } else { @note(:collision(target)) }
+}
+
+fn Canal.has_room(self, chamber: Int, boat: Boat) -> Bool {
+  shape = @staircase.chambers[chamber]
+  match @boats[chamber] {
+    [] => true
+    [other] if other != boat => shape.width - other.beam - boat.beam >= side_gap
+      or shape.length - other.length - boat.length >= end_gap
+    else => false
+  }
 }
 
 fn Canal.inspect(edit self) {
@@ -224,7 +237,7 @@ fn Canal.inspect(edit self) {
     if @mishap_in(chamber) is some(mishap) { @note(mishap) }
   }
 
-  afloat = @boats.filter_map(boat => boat?.heading)
+  afloat = @boats.flat_map(boats => boats.map(boat => boat.heading))
     + @works.filter_map(works => works.crossing?.boat.heading)
   if afloat.has(:up) and afloat.has(:down) { @note(:opposed_boats) }
 }
@@ -237,7 +250,7 @@ fn Canal.mishap_in(self, chamber: Int) -> Mishap? {
   }
 
   if @levels[chamber] >= F64(shape.wall) { return :flooded(chamber) }
-  if @boats[chamber] is some(boat) and @levels[chamber] <= F64(shape.bed + boat.draft) {
+  if @boats[chamber].any(boat => @levels[chamber] <= F64(shape.bed + boat.draft)) {
     return :grounded(chamber)
   }
 

@@ -1,5 +1,5 @@
 import /share/layout { Dimensions }
-import /share/samples { dave, even_layout, kate, layout_of, usual }
+import /share/samples { ash, birch, dave, even_layout, kate, layout_of, usual }
 import /share/wire { Action }
 
 const uncut: Action = :open_paddle(Cutoffs { floor: -99_000, ceiling: 99_000 })
@@ -48,7 +48,7 @@ test "a stop holds the water and the gate, and lets a boat finish its move" {
   for chamber in 0..3 { canal.stop(chamber) }
   canal.advance(1h)
   expect canal.gauges() == levels
-  expect canal.sense(0).boat == kate
+  expect canal.sense(0).boats == [kate]
 
   canal.carry_out(Order { gate: 0, action: :shut_gate })
   canal.advance(10s)
@@ -122,14 +122,42 @@ test "an absent boat ignores being waved in, but goes on once it's inside" {
   var canal = Canal(even_layout(1))
   canal.set_absent("Kate", true)
   canal.work([(0, :open_gate), (0, :wave(kate))])
-  expect canal.boats[0] is none
+  expect canal.boats[0].is_empty()
 
   canal.set_absent("Kate", false)
   canal.set_absent("Dave", true)
   canal.work([(0, :wave(kate))])
-  expect canal.boats[0] == kate
+  expect canal.boats[0] == [kate]
 
   canal.set_absent("Kate", true)
   canal.work([(0, :shut_gate), (1, uncut), (1, :open_gate), (1, :wave(kate))])
-  expect canal.boats[0] is none and canal.mishap is none
+  expect canal.boats[0].is_empty() and canal.mishap is none
+}
+
+test "two boats are carried in the order that they came in, and leave one at a time" {
+  var canal = Canal(even_layout(1))
+  canal.work([(0, :open_gate), (0, :wave(birch)), (0, :wave(ash))])
+  expect canal.sense(0).boats == [birch, ash]
+  canal.work([(0, :shut_gate), (1, uncut), (1, :open_gate), (1, :wave(birch))])
+  expect canal.sense(0).boats == [ash] and canal.mishap is none
+}
+
+test "a third boat, two that don't fit their chamber, or either one grounding is a mishap" {
+  barge = Boat { ..kate, length: 9_750, beam: 4_000 }
+  cases: List<(List<Boat>, Mishap?)> = [
+    ([ash, birch], none),
+    ([ash, ash], :collision(0)),
+    ([ash, Boat { ..birch, beam: 1_951 }], :collision(0)),
+    ([barge, Boat { ..birch, length: 9_750 }], none),
+    ([barge, Boat { ..birch, length: 9_751 }], :collision(0)),
+    ([ash, birch, Boat { ..kate, length: 1, beam: 1 }], :collision(0)),
+    ([ash, Boat { ..birch, draft: 1_500 }], :grounded(0)),
+    ([Boat { ..ash, draft: 1_500 }, birch], :grounded(0)),
+  ]
+
+  (boats, mishap) = cases[each(0..cases.size)]
+  var canal = Canal(layout_of([usual, Dimensions { ..usual, length_mm: 18_000, width_mm: 3_000 }]))
+  canal.work([(0, :open_gate)])
+  for boat in boats { canal.work([(0, :wave(boat))]) }
+  expect canal.mishap == mishap
 }
