@@ -1,9 +1,20 @@
 // The safety rules. Everything that's sent to a controller is a Dispatch, and only this module can
 // make one, so a mistake in the planner can hold boats up but can't get past these rules.
-import /share/layout { Layout, keel_clearance, wall_clearance }
+import /share/layout { Hull, Layout, keel_clearance, wall_clearance }
 import /share/wire { Boat, Command, Cutoffs, End, Heading, Order, Reading, Report }
 import ./picture { Picture, Poll }
 import ./promises
+
+// The room that's left between two boats that lie abreast, or in line.
+const side_clearance = 100
+const end_clearance = 500
+
+// Whether two boats may be in one chamber. `limits` is the largest boat that fits every chamber.
+pub fn may_share(first: Boat, second: Boat, limits: Hull) -> Bool {
+  first.heading == second.heading
+    and (first.beam + second.beam + side_clearance <= limits.beam
+      or first.length + second.length + end_clearance <= limits.length)
+}
 
 // A command for one chamber's controller.
 pub type Dispatch { pub readonly chamber: Int, pub readonly command: Command }
@@ -185,11 +196,21 @@ fn Interlock.suits(self, chamber: Int, reading: Reading, order: Order) -> Bool {
       }
     :wave(boat) => {
       is_source = is_upper == (boat.heading is :down)
-      has_room = reading.boats.is_empty() and reading.level >= @least_level(chamber, [boat])
+      may_enter = @has_room(reading.boats, boat) and reading.level >= @least_level(chamber, [boat])
       near.gate is :open
         and is_level
-        and if is_source { reading.boats.first() == boat } else { has_room }
+        and if is_source { reading.boats.first() == boat } else { may_enter }
     }
+  }
+}
+
+fn Interlock.has_room(self, inside: [Boat], boat: Boat) -> Bool {
+  claim result == promises.has_room(@picture, inside, boat)
+
+  match inside {
+    [] => true
+    [first] => may_share(first, boat, @picture.staircase.largest_hull())
+    else => false
   }
 }
 

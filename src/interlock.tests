@@ -98,6 +98,36 @@ test "a boat isn't let in against another, into a full chamber, or past a lost c
   expect not showing(readings).allows(0, :wave(kate))
 }
 
+test "a boat only joins one other, of its own heading, that it fits abreast or in line with" {
+  barge = Boat { ..kate, length: 9_750, beam: 4_000 }
+  cases: List<(List<Boat>, Boat, Bool)> = [
+    ([ash], birch, true),
+    ([ash], Boat { ..birch, beam: 1_951 }, false),
+    ([barge], Boat { ..birch, length: 9_750 }, true),
+    ([barge], Boat { ..birch, length: 9_751 }, false),
+    ([ash], Boat { ..birch, draft: 1_401 }, false),
+    ([Boat { ..ash, heading: :down }], birch, false),
+    ([ash, birch], Boat { ..kate, length: 1, beam: 1 }, false),
+  ]
+
+  (inside, boat, is_allowed) = cases[each(0..cases.size)]
+  expect across_open_gate([boat], inside).allows(1, :wave(boat)) == is_allowed
+}
+
+test "of two boats in a chamber, the one that came in first leaves first" {
+  expect across_open_gate([ash, birch], []).allows(1, :wave(ash))
+  expect not across_open_gate([ash, birch], []).allows(1, :wave(birch))
+}
+
+fn across_open_gate(lower: [Boat], upper: [Boat]) -> Interlock {
+  var readings = readings_at([0, 3_000, 3_000, 6_000])
+  readings[0].above.gate = :open
+  readings[1].below.gate = :open
+  readings[0].boats = copy lower
+  readings[1].boats = copy upper
+  showing(readings)
+}
+
 test "a boat that no reading shows yet keeps out one that's heading the other way" {
   var readings = readings_at([0, 0, 3_000, 9_000, 9_000])
   readings[0].below.gate = :open

@@ -160,8 +160,8 @@ spec fn floats(seen: Picture, chamber: Int, boat: Boat, water: Int) -> Bool {
   if seen.staircase.chambers.get(chamber) is some(shape) { water - boat.draft - shape.bed >= 100 }
 }
 
-// The gate is open, no water is running, the boat is the first behind it, and the chamber ahead is
-// free and deep enough.
+// The gate is open, no water is running, the boat is the first behind it, and the chamber ahead
+// has room and is deep enough.
 pub spec fn boat_may_cross(seen: Picture, gate: Int, boat: Boat) -> Bool {
   (behind, ahead) = if boat.heading is :up { (gate - 1, gate) } else { (gate, gate - 1) }
   is_level(seen, gate)
@@ -174,9 +174,20 @@ pub spec fn boat_may_cross(seen: Picture, gate: Int, boat: Boat) -> Bool {
     })
     and (if seen.posts.get(ahead) is some(post) {
       post.reading is some(reading)
-        and reading.boats.is_empty()
+        and has_room(seen, reading.boats, boat)
         and floats(seen, ahead, boat, reading.level)
     })
+}
+
+// A chamber is empty, or has just one boat of this heading, and the two fit every chamber abreast
+// or else every chamber in line.
+pub spec fn has_room(seen: Picture, inside: [Boat], boat: Boat) -> Bool {
+  shapes = seen.staircase.chambers
+  inside.size == 0
+    or (inside.size == 1
+      and inside[0].heading == boat.heading
+      and ((every shape in shapes { inside[0].beam + boat.beam + 100 <= shape.width })
+        or (every shape in shapes { inside[0].length + boat.length + 500 <= shape.length })))
 }
 
 pub spec fn enters(seen: Picture, gate: Int, boat: Boat) -> Bool {
