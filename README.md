@@ -49,7 +49,7 @@ Each message is a line of words, of at most 512 bytes. A line that isn't underst
 | Send | Reply |
 |-|-|
 | `limits` | `limits LENGTH BEAM DRAFT`, the largest boat that fits, in millimeters |
-| `request NAME up\|down LENGTH BEAM DRAFT` | `queued NAME HEADING PLACE`, or `refused` with `too-long`, `too-wide`, `too-deep`, `name-in-use` or `queue-full` |
+| `request NAME up\|down LENGTH BEAM DRAFT`, which may end in `alone` | `queued NAME HEADING PLACE`, or `refused` with `too-long`, `too-wide`, `too-deep`, `name-in-use` or `queue-full` |
 | `follow NAME`, to pick up a boat that's inside | `following NAME chamber N`, `following NAME entering`, or `refused` with `not-inside`, `name-in-use` or `queue-full` |
 | `cancel`, once queued | `canceled NAME`, or `refused not-waiting` if the boat has been waved in |
 

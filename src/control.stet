@@ -136,7 +136,8 @@ pub fn Control.entering(self) -> read Passage? {
   @passages.first_where(passage => passage.chamber is none)
 }
 
-pub fn Control.request(edit self, name: Name, heading: Heading, hull: Hull) fails Refusal {
+pub fn Control.request(edit self, name: Name, heading: Heading, hull: Hull, is_alone: Bool = false)
+    fails Refusal {
   // A boat is queued, behind all the others, exactly if it fits every chamber, its name is free and
   // there's room.
   claim succeeds
@@ -151,7 +152,7 @@ pub fn Control.request(edit self, name: Name, heading: Heading, hull: Hull) fail
 
   claim if succeeds {
     asked = Boat { name, heading, length: hull.length, beam: hull.beam, draft: hull.draft }
-    @turns.waiting == old @turns.waiting + [Ticket { boat: asked }]
+    @turns.waiting == old @turns.waiting + [Ticket { boat: asked, is_alone }]
   } else {
     identical(self, old self)
   }
@@ -164,7 +165,7 @@ pub fn Control.request(edit self, name: Name, heading: Heading, hull: Hull) fail
   if @turns.waiting.size >= max_waiting { fail Refusal.queue_full }
 
   boat = Boat { name, heading, length: hull.length, beam: hull.beam, draft: hull.draft }
-  @turns.edit_value(queue => queue.join(boat))
+  @turns.edit_value(queue => queue.join(boat, is_alone))
   @announce(:queued(boat, @turns.waiting.size))
 }
 

@@ -191,6 +191,15 @@ test "a boater is told its place and what's holding it up, and may try again if 
   })
 }
 
+test "a request may end in `alone`, which the status shows, and in nothing else" with scenarios {
+  with_server(1, () => {
+    expect send("Skiff", "request Skiff up 17000 2100 800 alone\n").ends_with("queued Skiff up 1\n")
+    ending = each("solo", "alone alone", "alone please")
+    expect send("Punt", "request Punt up 17000 2100 800 {ending}\n") == "error bad-line\n"
+    expect sign_in_keeper().ends_with("offline\nwaiting Skiff up alone\nend\n")
+  })
+}
+
 test "a waiting boat loses its place when its boater cancels or disconnects" with scenarios {
   with_server(1, () => {
     for name in ["Kate", "Lena", "Mary"] { _ = request(name, "up") }

@@ -234,10 +234,15 @@ fn State.has_room_for_boater(self) -> Bool {
   @sessions.count((_, session) => session.role is some(:boater(_))) < max_boaters
 }
 
-pub fn State.open_boater(edit self, name: Name, heading: Heading, hull: Hull) -> SessionId
-    fails Refusal {
+pub fn State.open_boater(
+  edit self,
+  name: Name,
+  heading: Heading,
+  hull: Hull,
+  is_alone: Bool = false,
+) -> SessionId fails Refusal {
   if not @has_room_for_boater() { fail Refusal.queue_full }
-  @control.request(name, heading, hull)
+  @control.request(name, heading, hull, is_alone)
   @open(:boater(name), status.holdups(@control))
 }
 

@@ -19,7 +19,8 @@ pub fn describe(staircase: Control, now: MonotonicTime) -> Text {
   }
 
   for ticket in staircase.turns.waiting {
-    text.add("waiting {ticket.boat.name} {ticket.boat.heading.name}\n")
+    mark = if ticket.is_alone { " alone" } else { "" }
+    text.add("waiting {ticket.boat.name} {ticket.boat.heading.name}{mark}\n")
   }
 
   text + "end\n"

@@ -33,7 +33,7 @@ pub data Access { keepers: config.Tokens, controllers: config.Tokens }
 
 type Opening =
   | limits
-  | request(Name, Heading, Hull)
+  | request(name: Name, heading: Heading, hull: Hull, is_alone: Bool)
   | follow(Name)
   | keeper(token: Text)
   | controller(chamber: Int, token: Text)
@@ -43,16 +43,23 @@ fn parse_size(word: Str) -> Int? {
 }
 
 fn parse_opening(line: [u8]) -> Opening? {
-  match (try line.utf8()).words().list() {
+  words = (try line.utf8()).words().list()
+  match words {
     ["limits"] => :limits
-    ["request", name, heading, length, beam, draft] => {
+    ["request", name, heading, length, beam, draft, ..] => {
+      is_alone = match words[6..] {
+        [] => false
+        ["alone"] => true
+        else => return none
+      }
+
       hull = Hull {
         length: try parse_size(length),
         beam: try parse_size(beam),
         draft: try parse_size(draft),
       }
 
-      :request(try Name.of(name), try Heading.from_name(heading), hull)
+      :request(try Name.of(name), try Heading.from_name(heading), hull, is_alone)
     }
     ["follow", name] => :follow(try Name.of(name))
     ["keeper", token] => :keeper(token)
@@ -113,9 +120,9 @@ pub fn handle_connection(edit connection: listener.Connection, staircase: Layout
         hull = staircase.largest_hull()
         connection.send("limits {hull.length} {hull.beam} {hull.draft}\n")
       }
-      :request(name, heading, hull) => {
+      :request(name, heading, hull, is_alone) => {
         id = sessions.change(
-          (state, _, _) => state.open_boater(name, heading, hull)
+          (state, _, _) => state.open_boater(name, heading, hull, is_alone)
         ) catch refusal {
           connection.send(refusal.line())
           continue

@@ -4,8 +4,9 @@ import /share/wire { Boat, Heading }
 
 const max_overtakes = 3
 
-// `overtaken` counts the boats that asked later and were let in first.
-pub data Ticket { boat: Boat, overtaken: Int = 0 }
+// `overtaken` counts the boats that asked later and were let in first. `is_alone` is set if the
+// boat asked never to share a chamber.
+pub data Ticket { boat: Boat, is_alone: Bool, overtaken: Int = 0 }
 
 pub type Turns { pub readonly waiting: List<Ticket> = [] }
   claim every ticket in @waiting { ticket.overtaken <= 3 }
@@ -14,10 +15,10 @@ pub fn Turns.new() -> Turns { Turns {} }
 
 pub fn Turns.has(self, name: Str) -> Bool { @waiting.any(ticket => ticket.boat.name == name) }
 
-pub fn Turns.join(edit self, boat: Boat) {
-  claim @waiting == old @waiting + [Ticket { boat }]
+pub fn Turns.join(edit self, boat: Boat, is_alone: Bool) {
+  claim @waiting == old @waiting + [Ticket { boat, is_alone }]
 
-  @waiting.push(Ticket { boat })
+  @waiting.push(Ticket { boat, is_alone })
 }
 
 pub fn Turns.leave(edit self, name: Str) {

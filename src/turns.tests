@@ -6,7 +6,7 @@ fn calling_order(letters: Str) -> Text {
   var turns = Turns(), inside: Heading? = none, names = List<Text>()
   for at, letter in letters.bytes {
     heading: Heading = if letter == 'U' { :up } else { :down }
-    turns.join(Boat { ..kate, name: "{Char(letter)}{at}", heading })
+    turns.join(Boat { ..kate, name: "{Char(letter)}{at}", heading }, is_alone: false)
   }
 
   while turns.next(inside) is some(next) {
