@@ -1,11 +1,11 @@
 // Sequences the passages. It takes requests, readings and the time, and leaves what's to be sent in
 // `outputs`, so the server and the tests drive it in the same way.
 import /share/layout { Hull, Layout }
-import /share/wire { Boat, Heading, Name, Report }
+import /share/wire { Boat, Heading, Name, Reading, Report }
 import ./events { Event }
-import ./interlock { Dispatch, Interlock }
+import ./interlock { Dispatch, Interlock, may_share }
 import ./picture { Picture }
-import ./planner
+import ./planner { Approach }
 import ./promises
 import ./turns { Ticket, Turns }
 
@@ -30,10 +30,16 @@ pub type Refusal =
 
 pub fn Refusal.line(self) -> Text { "refused {@name.replace("_", "-")}\n" }
 
+// How a boat came to be inside, which decides whom it may share with.
+pub type Company =
+  | alone
+  | taken_over  // It keeps a partner that it was found with, and gets no new one.
+
 // A boat that has been let in. `chamber` is where it was last confirmed, which is none until it's
 // first seen inside.
 pub data Passage {
   boat: Boat,
+  company: Company,
   chamber: Int? = none,
   waved_at: MonotonicTime? = none,  // when it was last told to move on from there
   is_waved: Bool = false,           // whether that still stands
@@ -304,8 +310,8 @@ fn Control.send_orders(edit self, now: MonotonicTime) {
   }
 
   readings = @interlock.picture.last_readings() else return
-  arrival = @arrival(now)
-  for order in planner.propose(@staircase(), readings, arrival) {
+  (arrival, partners) = (@arrival(now), @partners(readings))
+  for order in planner.propose(@staircase(), readings, arrival, partners) {
     if order.action is :wave(boat) and @passage_of(boat.name)?.was_just_waved(now) == true {
       continue
     }
@@ -329,6 +335,28 @@ fn Control.arrival(self, now: MonotonicTime) -> Boat? {
   if @interlock.may_admit(boat.heading, now) { boat } else { none }
 }
 
+// Each boat that's to join another, and the gate that's between them.
+fn Control.partners(self, readings: [Reading]) -> List<Approach> {
+  var partners = List<Approach>()
+  for chamber, reading in readings {
+    [first] = reading.boats else continue
+    behind = readings.get(chamber - first.heading.step) else continue
+    boat = behind.boats.first() else continue
+    gate = if first.heading is :up { chamber } else { chamber + 1 }
+    if @is_pair(first, boat) { partners.push(Approach { boat, gate }) }
+  }
+
+  partners
+}
+
+// Any two that were taken over count, since only a pair can have an open gate between them.
+fn Control.is_pair(self, first: Boat, second: Boat) -> Bool {
+  @passage_of(first.name)?.company == :taken_over
+    and @passage_of(second.name)?.company == :taken_over
+    and first.name != second.name
+    and may_share(first, second, @staircase().largest_hull())
+}
+
 fn Control.note_wave(edit self, boat: Boat, gate: Int, now: MonotonicTime) {
   if edit @passages.first_where(passage => passage.boat.name == boat.name) is some(passage) {
     passage.waved_at = now
@@ -336,7 +364,7 @@ fn Control.note_wave(edit self, boat: Boat, gate: Int, now: MonotonicTime) {
   } else {
     inside = @heading_inside()
     @turns.edit_value(queue => queue.call_next(inside))
-    @passages.push(Passage { boat, waved_at: now, is_waved: true })
+    @passages.push(Passage { boat, company: :alone, waved_at: now, is_waved: true })
   }
 
   @announce(:proceed(boat.name, gate))
@@ -369,7 +397,7 @@ fn Control.note_boat(edit self, boat: Boat, chamber: Int, now: MonotonicTime) {
     is_waved = @passages[at].was_just_waved(now) and not @interlock.is_halted
     @passages[at] = Passage { ..@passages[at], boat, is_waved }
   } else {
-    @passages[at] = Passage { boat, chamber }
+    @passages[at] = Passage { boat, company: @passages[at].company, chamber }
     @announce(:arrived(boat.name, chamber))
   }
 }
@@ -411,7 +439,7 @@ fn Control.take_over(edit self, boat: Boat) {
     _ = @cancel(boat.name)
   }
 
-  @passages.push(Passage { boat })
+  @passages.push(Passage { boat, company: :taken_over })
 }
 
 // A boat that goes missing means that a sensor is wrong or someone has moved it, so that halts the

@@ -483,7 +483,8 @@ test "a boat that's waved into a chamber and never arrives is lost, and isn't do
   var rig = Rig(even_layout(2)), readings = kate_at_open_gate(0)
   rig.show(readings)
   waved_at = rig.waved_at.get(("Kate", 1)) else panic("she wasn't waved")
-  expect rig.control.passages == [Passage { boat: kate, chamber: 0, waved_at, is_waved: true }]
+  expect rig.control.passages
+    == [Passage { boat: kate, company: :taken_over, chamber: 0, waved_at, is_waved: true }]
   readings[0].boats = []
   rig.show(readings)
   expect rig.events_of("lost") == ["Kate"] and rig.events_of("done").is_empty()

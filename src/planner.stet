@@ -13,7 +13,7 @@ const tolerance = 10
 type Scene { staircase: Layout, readings: List<Reading> }
 
 // A boat, and the gate in front of it.
-data Approach { boat: Boat, gate: Int }
+pub data Approach { boat: Boat, gate: Int }
 
 spec fn is_way_in(gate: Int, boat: Boat, top: Int) -> Bool {
   gate == if boat.heading is :up { 0 } else { top }
@@ -24,13 +24,30 @@ spec fn admits_only(arrival: Boat?, order: Order, top: Int) -> Bool {
 }
 
 // Returns the orders that would help now, most urgent first. `arrival` is a boat that's to be let
-// in from its pound.
-pub fn propose(staircase: Layout, readings: [Reading], arrival: Boat?) -> List<Order> {
-  // No boat but `arrival` is waved in.
-  claim every order in result { admits_only(arrival, order, readings.size) }
+// in from its pound, and each of `partners` is to join the boat beyond its gate.
+pub fn propose(
+  staircase: Layout,
+  readings: [Reading],
+  arrival: Boat?,
+  partners: [Approach] = [],
+) -> List<Order> {
+  // Apart from partners, no boat but `arrival` is waved in, and none into an occupied chamber.
+  claim every order in result {
+    if order.action is :wave(boat) and not partners.has(Approach { boat, gate: order.gate }) {
+      admits_only(arrival, order, readings.size) and boat_ahead(readings, order.gate, boat) is none
+    }
+  }
 
   scene = Scene { staircase, readings: copy readings }
   var orders = List<Order>(), reserved = Set<Int>()
+
+  // A gate is never opened for a partner, but it's kept open, whoever else needs those chambers.
+  for partner in partners {
+    if scene.gate(partner.gate) is :open {
+      orders.push(Order { gate: partner.gate, action: :wave(partner.boat) })
+    }
+  }
+
   for approach in scene.approaches(arrival) {
     order = scene.next_order(approach) else continue
 
@@ -82,15 +99,22 @@ fn Scene.gate(self, gate: Int) -> Gate {
   if gate < @readings.size { @readings[gate].below.gate } else { @readings[gate - 1].above.gate }
 }
 
+// The first boat in the chamber that `boat` would enter by this gate.
+pub fn boat_ahead(readings: [Reading], gate: Int, boat: Boat) -> Boat? {
+  ahead = if boat.heading is :up { gate } else { gate - 1 }
+  (try readings.get(ahead)).boats.first()
+}
+
 // Returns none while another boat is in the chamber ahead.
 fn Scene.next_order(self, approach: Approach) -> Order? {
   claim if result is some(order) and order.action is :wave(waved) {
-    waved == approach.boat and order.gate == approach.gate
+    waved == approach.boat
+      and order.gate == approach.gate
+      and boat_ahead(@readings, order.gate, waved) is none
   }
 
   Approach { boat, gate } = approach
-  ahead = if boat.heading is :up { gate } else { gate - 1 }
-  if @readings.get(ahead)?.boats.is_empty() == false { return none }
+  if boat_ahead(@readings, gate, boat) is not none { return none }
   if @gate(gate) is :open { return Order { gate, action: :wave(boat) } }
 
   if gate == 0 {
