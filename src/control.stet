@@ -363,7 +363,7 @@ fn Control.note_wave(edit self, boat: Boat, gate: Int, now: MonotonicTime) {
     passage.is_waved = true
   } else {
     inside = @heading_inside()
-    @turns.edit_value(queue => queue.call_next(inside))
+    _ = @turns.edit_value(queue => queue.call_next(inside))
     @passages.push(Passage { boat, company: :alone, waved_at: now, is_waved: true })
   }
 

@@ -1,6 +1,9 @@
 // The queue of waiting boats. They go in the order that they asked, except that a boat may follow
-// others of its heading that are already inside, which saves resetting every chamber.
+// others of its heading that are already inside, which saves resetting every chamber, or be called
+// as a partner.
+import /share/layout { Hull }
 import /share/wire { Boat, Heading }
+import ./interlock { may_share }
 
 const max_overtakes = 3
 
@@ -55,18 +58,66 @@ fn Turns.next_place(self, inside: Heading?) -> Int {
 }
 
 // Takes the boat that `next` returns out of the queue.
-pub fn Turns.call_next(edit self, inside: Heading?) {
+pub fn Turns.call_next(edit self, inside: Heading?) -> Ticket {
   require not @waiting.is_empty()
-  spec was = old @waiting
   spec called = (old self).next_place(inside)
+  claim result == (old @waiting)[called] and is_called(old @waiting, called, @waiting)
 
-  // Everyone else keeps their order, and each boat that's passed has it counted.
-  claim @waiting.size == was.size - 1 and @waiting[called..] == was[called + 1..]
-  claim every place in 0..called {
-    @waiting[place] == Ticket { ..was[place], overtaken: was[place].overtaken + 1 }
+  @call(@next_place(inside))
+}
+
+// The boat that's to share with `first`.
+pub fn Turns.partner(self, first: Boat, limits: Hull) -> read Boat? {
+  @waiting[try @partner_place(first, limits)].boat
+}
+
+fn Turns.partner_place(self, first: Boat, limits: Hull) -> Int? {
+  // It's the earliest that may share, and there's none if that would be the fourth to pass a boat.
+  claim if result is some(place) { 0 <= place < @waiting.size }
+  claim every place, ticket in @waiting {
+    (result == place)
+      == (ticket.suits(first, limits) and every earlier in 0..place {
+        not @waiting[earlier].suits(first, limits) and @waiting[earlier].overtaken < 3
+      })
   }
 
-  chosen = @next_place(inside)
+  for place, ticket in @waiting {
+    if ticket.suits(first, limits) { return place }
+    if ticket.overtaken >= max_overtakes { break }
+  }
+
+  none
+}
+
+fn Ticket.suits(self, first: Boat, limits: Hull) -> Bool {
+  not @is_alone and may_share(first, @boat, limits)
+}
+
+// Takes the boat that `partner` returns out of the queue.
+pub fn Turns.call_partner(edit self, first: Boat, limits: Hull) {
+  claim (old self).partner_place(first, limits) is some(called)
+    and is_called(old @waiting, called, @waiting)
+
+  _ = @call(@partner_place(first, limits) else panic("only a boat that has a partner calls it"))
+}
+
+// Everyone else keeps their order, and each boat that's passed has it counted.
+spec fn is_called(was: [Ticket], called: Int, left: [Ticket]) -> Bool {
+  0 <= called < was.size
+    and left.size == was.size - 1
+    and left[called..] == was[called + 1..]
+    and every place in 0..called {
+      left[place].boat == was[place].boat
+        and left[place].is_alone == was[place].is_alone
+        and left[place].overtaken == was[place].overtaken + 1
+    }
+}
+
+fn Turns.call(edit self, chosen: Int) -> Ticket {
+  proved require 0 <= chosen < @waiting.size
+  proved require every place in 0..chosen { @waiting[place].overtaken < 3 }
+  claim result == (old @waiting)[chosen] and is_called(old @waiting, chosen, @waiting)
+
   for place in 0..chosen { @waiting[place].overtaken += 1 }
-  _ = @waiting.remove(chosen)
+  @waiting.remove(chosen)
 }

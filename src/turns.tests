@@ -1,4 +1,4 @@
-import /share/samples { kate }
+import /share/samples { ash, birch, even_layout, kate }
 
 // Queues a boat for each letter, U for up and D for down, and returns the order in which they go if
 // each is called while the one before is still inside.
@@ -11,7 +11,7 @@ fn calling_order(letters: Str) -> Text {
 
   while turns.next(inside) is some(next) {
     boat = copy next
-    turns.call_next(inside)
+    expect turns.call_next(inside).boat == boat
     expect not turns.has(boat.name)
     names.push(boat.name)
     inside = boat.heading
@@ -28,4 +28,37 @@ test "boats follow each other, until one that's waiting has been passed three ti
 test "with nobody inside, the boat that asked first goes first" {
   expect calling_order("DUU") == "D0 U1 U2"
   expect calling_order("") == ""
+}
+
+const limits: Hull = even_layout(1).largest_hull()
+
+test "the partner is the earliest boat that may share, and each that it passes has that counted" {
+  var turns = Turns()
+  turns.join(kate, is_alone: false)
+  turns.join(Boat { ..birch, name: "Heron", heading: :down }, is_alone: false)
+  turns.join(Boat { ..birch, name: "Skiff" }, is_alone: true)
+  expect turns.partner(ash, limits) is none
+
+  for number in 1..=4 {
+    turns.join(Boat { ..birch, name: "{number}" }, is_alone: false)
+  }
+
+  for number in 1..=3 {
+    expect turns.partner(ash, limits)?.name == "{number}"
+    turns.call_partner(ash, limits)
+  }
+
+  expect turns.waiting.map(ticket => ticket.overtaken) == [3, 3, 3, 0]
+  expect turns.partner(ash, limits) is none
+}
+
+test "a boat that has been passed three times can still be a partner itself" {
+  var turns = Turns()
+  turns.join(kate, is_alone: false)
+  for _ in 0..3 {
+    turns.join(birch, is_alone: false)
+    turns.call_partner(ash, limits)
+  }
+
+  expect turns.partner(Boat { ..ash, beam: 1_800 }, limits) == kate
 }
