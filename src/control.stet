@@ -32,8 +32,10 @@ pub fn Refusal.line(self) -> Text { "refused {@name.replace("_", "-")}\n" }
 
 // How a boat came to be inside, which decides whom it may share with.
 pub type Company =
-  | alone
-  | taken_over  // It keeps a partner that it was found with, and gets no new one.
+  | alone             // It asked never to share.
+  | willing           // It came in by itself, and may be given a partner.
+  | partner_of(Name)  // It was waved in to join that boat.
+  | taken_over        // It keeps a partner that it was found with, and gets no new one.
 
 // A boat that has been let in. `chamber` is where it was last confirmed, which is none until it's
 // first seen inside.
@@ -310,7 +312,7 @@ fn Control.send_orders(edit self, now: MonotonicTime) {
   }
 
   readings = @interlock.picture.last_readings() else return
-  (arrival, partners) = (@arrival(now), @partners(readings))
+  (arrival, partners) = (@arrival(now), @partners(readings, now))
   for order in planner.propose(@staircase(), readings, arrival, partners) {
     if order.action is :wave(boat) and @passage_of(boat.name)?.was_just_waved(now) == true {
       continue
@@ -319,7 +321,9 @@ fn Control.send_orders(edit self, now: MonotonicTime) {
     dispatch = @interlock.issue(order, now) else continue
     @outputs.push(:command(dispatch))
     @announce(:ordered(order))
-    if order.action is :wave(boat) { @note_wave(boat, order.gate, now) }
+    if order.action is :wave(boat) {
+      @note_wave(boat, order.gate, planner.boat_ahead(readings, order.gate, boat), now)
+    }
   }
 }
 
@@ -336,38 +340,74 @@ fn Control.arrival(self, now: MonotonicTime) -> Boat? {
 }
 
 // Each boat that's to join another, and the gate that's between them.
-fn Control.partners(self, readings: [Reading]) -> List<Approach> {
+fn Control.partners(self, readings: [Reading], now: MonotonicTime) -> List<Approach> {
   var partners = List<Approach>()
   for chamber, reading in readings {
     [first] = reading.boats else continue
-    behind = readings.get(chamber - first.heading.step) else continue
-    boat = behind.boats.first() else continue
     gate = if first.heading is :up { chamber } else { chamber + 1 }
-    if @is_pair(first, boat) { partners.push(Approach { boat, gate }) }
+    if readings.get(chamber - first.heading.step) is some(behind) {
+      boat = behind.boats.first() else continue
+      if @is_pair(first, boat) { partners.push(Approach { boat, gate }) }
+    } else if @partner_outside(first, now) is some(boat) {
+      partners.push(Approach { boat, gate })
+    }
   }
 
   partners
 }
 
-// Any two that were taken over count, since only a pair can have an open gate between them.
-fn Control.is_pair(self, first: Boat, second: Boat) -> Bool {
-  @passage_of(first.name)?.company == :taken_over
-    and @passage_of(second.name)?.company == :taken_over
-    and first.name != second.name
-    and may_share(first, second, @staircase().largest_hull())
+// The boat that's to join `first` from the pound. Once that has been waved in, `first` waits for it
+// until it's struck, even if a controller is lost.
+fn Control.partner_outside(self, first: Boat, now: MonotonicTime) -> Boat? {
+  if @entering() is some(passage) {
+    return if not passage.is_struck and @is_pair(first, passage.boat) { passage.boat } else { none }
+  }
+
+  if not @takes_partner(first) or not @interlock.may_admit(first.heading, now) { return none }
+  @turns.partner(first, @staircase().largest_hull())
 }
 
-fn Control.note_wave(edit self, boat: Boat, gate: Int, now: MonotonicTime) {
+// A partner is only by itself at an open entrance if it has been parted from its own first boat.
+fn Control.takes_partner(self, boat: Boat) -> Bool {
+  @passage_of(boat.name)?.company is some(:willing | :partner_of(_))
+}
+
+// Any two that were taken over count, since only a pair can have an open gate between them.
+fn Control.is_pair(self, first: Boat, second: Boat) -> Bool {
+  belongs = match @passage_of(second.name)?.company else return false {
+    :alone | :willing => false
+    :partner_of(name) => name == first.name and @takes_partner(first)
+    :taken_over => first.name != second.name and @passage_of(first.name)?.company == :taken_over
+  }
+
+  belongs and may_share(first, second, @staircase().largest_hull())
+}
+
+// `first` is the boat that it's to join beyond the gate.
+fn Control.note_wave(edit self, boat: Boat, gate: Int, first: Boat?, now: MonotonicTime) {
   if edit @passages.first_where(passage => passage.boat.name == boat.name) is some(passage) {
     passage.waved_at = now
     passage.is_waved = true
   } else {
-    inside = @heading_inside()
-    _ = @turns.edit_value(queue => queue.call_next(inside))
-    @passages.push(Passage { boat, company: :alone, waved_at: now, is_waved: true })
+    company = @call_in(boat, first)
+    @passages.push(Passage { boat, company, waved_at: now, is_waved: true })
   }
 
   @announce(:proceed(boat.name, gate))
+}
+
+// Takes a boat out of the queue as it's first waved in.
+fn Control.call_in(edit self, boat: Boat, first: Boat?) -> Company {
+  if first is some(other) {
+    limits = @staircase().largest_hull()
+    @turns.edit_value(queue => queue.call_partner(other, limits))
+    @announce(:sharing(other.name, boat.name))
+    return :partner_of(other.name)
+  }
+
+  inside = @heading_inside()
+  ticket = @turns.edit_value(queue => queue.call_next(inside))
+  if ticket.is_alone { :alone } else { :willing }
 }
 
 fn Control.note_arrivals(edit self, now: MonotonicTime) {

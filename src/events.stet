@@ -10,6 +10,7 @@ pub type Event =
   | queued(boat: Boat, place: Int)
   | striking(Name)
   | canceled(Name)
+  | sharing(first: Name, partner: Name)
   | proceed(name: Name, gate: Int)
   | arrived(name: Name, chamber: Int)
   | done(Name)
@@ -25,6 +26,7 @@ pub fn Event.line(self) -> Text {
     :queued(boat, place) => "queued {boat.name} {boat.heading.name} {place}"
     :striking(name) => "striking {name}"
     :canceled(name) => "canceled {name}"
+    :sharing(first, partner) => "sharing {first} {partner}"
     :proceed(name, gate) => "proceed {name} gate {gate}"
     :arrived(name, chamber) => "arrived {name} chamber {chamber}"
     :done(name) => "done {name}"

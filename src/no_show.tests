@@ -1,23 +1,7 @@
 // Boats that are waved in and don't come. These tests run the real server and the real simulator.
-import server/scenarios { HostProcess, close, wait, write_bytes, write_bytes_until }
+import server/scenarios { close, wait, write_bytes, write_bytes_until }
 import /share/wire { Heading }
-import ./scene { expect_reply, keeper_token, start_canal, survey_file, with_server, with_survey }
-
-const sample_file: [u8] = embed "../staircase.json"
-const sample: Text = sample_file.utf8_lossy()
-
-// Runs the sample staircase. It gives `scenario` the simulator, once every controller is connected
-// and the lockkeeper has resumed. Ghost is absent.
-fn with_sample(scenario: fn(HostProcess)) {
-  with_survey(sample, () => {
-    simulation = start_canal(sample)
-    simulation.type_text("absent Ghost\n")
-    wait(1s)
-    _ = expect_reply("keeper", "keeper {keeper_token}\nresume\n", "resumed")
-    scenario(simulation)
-    expect simulation.exit_code() is none
-  })
-}
+import ./scene { expect_reply, keeper_token, start_canal, survey_file, with_sample, with_server }
 
 // Each boater's connection has the name of its boat.
 fn request(name: Str, heading: Str) -> Text {

@@ -1,6 +1,6 @@
 // Sets up the tests that run the real programs on a simulated network and clock.
 import json
-import server/scenarios { HostProcess, host, write_bytes_until }
+import server/scenarios { HostProcess, host, wait, write_bytes_until }
 import /share/layout { Survey }
 import /share/samples { usual }
 import ./main as server
@@ -44,4 +44,20 @@ pub fn expect_reply(connection: Str, text: Str, expected: Str) -> Text {
   reply = write_bytes_until(connection, text, 2m, so_far => so_far.contains(expected))
   expect reply.contains(expected)
   reply.bytes().utf8_lossy()
+}
+
+const sample_file: [u8] = embed "../staircase.json"
+const sample: Text = sample_file.utf8_lossy()
+
+// Runs the sample staircase. It gives `scenario` the simulator, once every controller is connected
+// and the lockkeeper has resumed. Ghost is absent.
+pub fn with_sample(scenario: fn(HostProcess)) {
+  with_survey(sample, () => {
+    simulation = start_canal(sample)
+    simulation.type_text("absent Ghost\n")
+    wait(1s)
+    _ = expect_reply("keeper", "keeper {keeper_token}\nresume\n", "resumed")
+    scenario(simulation)
+    expect simulation.exit_code() is none
+  })
 }

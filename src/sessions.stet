@@ -148,6 +148,7 @@ fn Role.hears(self, event: Event) -> Bool {
       :halted | :resumed | :online(_) | :offline(_) => true
       :ordered(_) | :striking(_) => false
       :queued(boat, _) => boat.name == own
+      :sharing(first, partner) => first == own or partner == own
       :canceled(name) | :proceed(name, _) | :arrived(name, _) | :done(name) | :lost(name) =>
         name == own
     }
