@@ -1,5 +1,5 @@
 // Boats that share the sample staircase. These tests run the real server and the real simulator.
-import server/scenarios { HostProcess }
+import server/scenarios { HostProcess, close, kill, start, wait }
 import ./scene { expect_reply, keeper_token, with_sample }
 
 const up = "up 17000 2100 800"
@@ -75,5 +75,116 @@ test "six boats go as three pairs, and no other boater hears of a pair" with sce
   with_queue(List.filled_by(6, number => "B{number} {hull}"), _ => {
     expect lines_of(keeper("resume\n", "done B5"), "sharing") == ["B0 B1", "B2 B3", "B4 B5"]
     expect lines_of(expect_reply("B2", "", "done"), "sharing") == ["B2 B3"]
+  })
+}
+
+test "boats share if they fit abreast or in line, to the millimeter" with scenarios {
+  (ash, birch, pairs) = each(
+    ("17000 2150", "17000 2150", 1),
+    ("17000 2150", "17000 2151", 0),
+    ("9250 4000", "9250 4000", 1),
+    ("9250 4000", "9251 4000", 0),
+  )
+
+  with_queue(["Ash up {ash} 800", "Birch up {birch} 800"], _ => {
+    events = keeper("resume\n", "done Birch\n")
+    expect lines_of(events, "sharing").size == pairs
+    expect lines_of(events, "done") == ["Ash", "Birch"]
+  })
+}
+
+// The boats in the order that they were first waved.
+fn waved_in(events: Str) -> Text {
+  var names = List<Text>()
+  for line in lines_of(events, "proceed") { names.push_unique(line.cut(' ').0) }
+  names.join(" ")
+}
+
+test "a partner passes a boat that doesn't fit, and one that goes alone" with scenarios {
+  with_queue(["Ash {up}", "Barge up 18000 4000 800", "Skiff {up} alone", "Birch {up}"], _ => {
+    expect lines_of(status(), "waiting") == ["Ash up", "Barge up", "Skiff up alone", "Birch up"]
+    events = keeper("resume\n", "done Skiff\n")
+    expect waved_in(events) == "Ash Birch Barge Skiff"
+    expect lines_of(events, "sharing") == ["Ash Birch"]
+  })
+}
+
+test "a partner is never the fourth to pass a boat" with scenarios {
+  others = ["Birch", "Cedar", "Dove", "Elm"].map(name => "{name} {up}")
+  with_queue(["Ash {up} alone", "Heron {down}"] + others, _ => {
+    events = keeper("resume\n", "done Elm\n")
+    expect waved_in(events) == "Ash Birch Cedar Dove Heron Elm"
+    expect lines_of(events, "sharing") == ["Birch Cedar"]
+  })
+}
+
+test "a boat waits for its partner until that's struck off, and gets no other" with scenarios {
+  with_queue(["Ash {up}", "Ghost {up}", "Wren {up}"], _ => {
+    var before = keeper("resume\n", "sharing Ash Ghost\n")
+    wait(12s)
+    before += status()
+    expect lines_of(before, "sharing") == ["Ash Ghost"] and not before.contains("shut-gate")
+    expect lines_of(before, "chamber 0")[0].contains("gates=open,shut")
+    expect before.ends_with("entering Ghost up\nwaiting Wren up\nend\n")
+
+    events = keeper("strike Ghost\n", "done Wren\n")
+    expect events.starts_with("striking Ghost\nordered shut-gate 0\ncanceled Ghost\n")
+    expect lines_of(events, "done") == ["Ash", "Wren"] and not events.contains("sharing")
+  })
+}
+
+test "neither boat of a pair is grounded, and an opposing boat waits for both" with scenarios {
+  (ash, birch) = each((600, 1_280), (1_280, 600))
+  with_queue(["Ash down 17000 2100 {ash}", "Birch down 17000 2100 {birch}", "Heron {up}"], _ => {
+    events = keeper("resume\n", "proceed Heron")
+    expect lines_of(events, "sharing") == ["Ash Birch"]
+    expect events.cut_text("proceed Heron").0.contains("done Birch\n")
+    for chamber, bed in [-1_500, 1_600, 4_100] {
+      since = events.cut_text("arrived Ash chamber {chamber}").1 else panic("Ash never came")
+      orders =
+        lines_of(since.cut_text("proceed Birch gate {chamber}").0, "ordered open-paddle {chamber}")
+      expect not orders.is_empty()
+      for cutoffs in orders {
+        expect cutoffs.cut(' ').0.to_int() is some(floor) and floor >= bed + 1_380
+      }
+    }
+  })
+}
+
+// Halts as Ash crosses the gate, and restarts the server once Ash is through.
+fn restart_behind_ash(gate: Int) {
+  _ = keeper("resume\n", "proceed Ash gate {gate}\n")
+  expect status().contains("crossing")
+  _ = keeper("halt\n", "arrived Ash chamber {gate}\n")
+  kill()
+  start([])
+  for connection in ["keeper", "Ash"] { close(connection) }
+  wait(2s)
+  expect keeper("keeper {keeper_token}\n", "end\n").count("confirmed") == 3
+}
+
+test "a pair that a restart finds on both sides of a gate finishes as a pair" with scenarios {
+  with_queue(["Ash {up}", "Birch {up}"], _ => {
+    restart_behind_ash(1)
+    close("Birch")
+    expect expect_reply("Ash", "follow Ash\n", "chamber") == "halted\nfollowing Ash chamber 1\n"
+    expect expect_reply("Birch", "follow Birch\n", "chamber")
+      == "halted\nfollowing Birch chamber 0\n"
+
+    events = keeper("resume\n", "done Birch\n")
+    expect events.cut_text("shut-gate 1").0.contains("arrived Birch chamber 1\n")
+    expect lines_of(events, "proceed")
+      == ["Birch gate 1", "Ash gate 2", "Birch gate 2", "Ash gate 3", "Birch gate 3"]
+  })
+}
+
+test "a boat that's taken over gets no new partner" with scenarios {
+  with_queue(["Ash {up}"], _ => {
+    restart_behind_ash(0)
+    request("Birch {up}")
+    events = keeper("resume\n", "done Birch\n")
+    expect events.cut_text("proceed Birch").0.contains("shut-gate 0\n")
+    expect events.cut_text("proceed Birch").0.contains("arrived Ash chamber 1\n")
+    expect lines_of(events, "done") == ["Ash", "Birch"] and not events.contains("sharing")
   })
 }
