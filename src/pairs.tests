@@ -1,9 +1,10 @@
 // Two boats that share the chambers. These tests run Control against the simulated canal.
-import /share/layout { Dimensions }
+import /share/layout { Dimensions, Hull }
 import /share/samples { ash, birch, even_layout, layout_of, usual }
-import /share/wire { Action, Boat, Order }
+import /share/wire { Action, Boat, Cutoffs, Heading, Order }
 import ./control { tick_interval }
 import ./rig { Rig }
+import ./sim/canal { Canal }
 
 // Puts boats in chamber 0 before the server has had a reading.
 fn Rig.put_inside(edit self, boats: [Boat]) {
@@ -32,4 +33,120 @@ test "two boats that are found in a chamber, and don't fit the next, go on one a
   rig.put_inside([ash, birch])
   rig.run_until_empty()
   expect rig.events_of("proceed") == ["Ash gate 1", "Ash gate 2", "Birch gate 1", "Birch gate 2"]
+}
+
+const narrow = Hull { length: 15_000, beam: 1_950, draft: 800 }
+
+// Ash and Birch are waiting, and may share.
+fn two_waiting(size: Size = 3, heading: Heading = :up) -> Rig {
+  var rig = Rig(even_layout(size))
+  for name in ["Ash", "Birch"] { rig.control.request(name, heading, narrow) }
+  rig
+}
+
+test "a boat goes on by itself if a lost or silent controller keeps its partner out" {
+  var rig = two_waiting()
+  rig.run_until_event("proceed Ash")
+  if each(true, false) {
+    rig.cut(2)
+  } else {
+    rig.stall(2, :reports)
+    rig.control.halt(rig.now)
+    rig.run_for(2s)
+    rig.control.resume()
+  }
+
+  rig.run_until_event("ordered shut-gate 0")
+  rig.repair()
+  rig.run_until_empty()
+  expect rig.events_of("sharing").is_empty() and rig.events_of("done") == ["Ash", "Birch"]
+}
+
+test "a partner that has been waved in is waited for, whichever controller is lost" {
+  var rig = two_waiting()
+  rig.canal.set_absent("Birch", true)
+  rig.run_until_event("sharing")
+  rig.cut(each(0..3))
+  rig.run_for(1m)
+  expect rig.events_of("ordered shut-gate").is_empty()
+
+  rig.canal.set_absent("Birch", false)
+  rig.repair()
+  rig.run_until_empty()
+  expect rig.events_of("sharing") == ["Ash Birch"]
+  expect rig.events_of("ordered open-gate") == ["0", "1", "2", "3"]
+}
+
+test "a boat that asks in a halt becomes a partner, unless the entrance has begun to shut" {
+  is_shutting = each(false, true)
+  var rig = Rig(even_layout(2))
+  rig.control.request("Ash", :up, narrow)
+  rig.run_until_event(if is_shutting { "ordered shut-gate 0" } else { "proceed Ash" })
+  rig.control.halt(rig.now)
+  rig.run_for(5s)
+  rig.control.request("Birch", :up, narrow)
+  rig.control.resume()
+  rig.run_until_empty()
+  expect rig.events_of("sharing").is_empty() == is_shutting
+}
+
+test "a partner whose strike lapses goes through with the first boat" {
+  size = each(1, 3)
+  var rig = two_waiting(size, each(Heading.all))
+  is_unseen = each(false, true)
+  rig.canal.set_absent("Birch", is_unseen)
+  rig.run_until_event("sharing")
+  rig.control.strike("Birch")
+  if is_unseen { rig.come_late() }
+  rig.repair()
+  rig.run_until_empty()
+  expect rig.events_of("done") == ["Ash", "Birch"]
+  expect rig.events_of("ordered open-gate").size == size + 1
+}
+
+test "if either boat of a pair vanishes, only that one is lost" {
+  (gone, left) = each((ash, birch), (birch, ash))
+  var rig = Rig(even_layout(each(1, 2)))
+  rig.put_inside([ash, birch])
+  rig.run_until_event("arrived Birch")
+  for chamber in 0..rig.lines.size { rig.cut(chamber) }
+  rig.canal = Canal(rig.control.staircase())
+  rig.put_inside([left])
+  rig.repair()
+  rig.run_until_event("halted")
+  rig.control.resume()
+  rig.run_until_empty()
+  expect rig.events_of("lost") == [gone.name] and rig.events_of("done") == [left.name]
+}
+
+test "a gate that's opened by hand between two boats doesn't make them a pair" {
+  var rig = Rig(even_layout(3))
+  (is_ash_alone, is_birch_alone) = (each(false, true), each(false, true))
+  rig.control.request("Ash", :up, narrow, is_ash_alone)
+  rig.run_until_event("arrived Ash chamber 1")
+  rig.control.request("Birch", :up, narrow, is_birch_alone)
+
+  // Ash is held where she is, by an order that keeps being lost, until Birch is in behind her.
+  while not rig.events.has("arrived Birch chamber 0") {
+    rig.tick_server()
+    rig.drop_orders(2)
+    rig.tick_canal()
+  }
+
+  for chamber in 0..3 { rig.cut(chamber) }
+  level = Action.open_paddle(Cutoffs { floor: 3_000, ceiling: 9_000 })
+  for (gate, action) in [
+    (0, Action.shut_gate),
+    (3, level),
+    (2, level),
+    (1, level),
+    (1, Action.open_gate),
+  ] {
+    rig.canal.carry_out(Order { gate, action })
+    rig.canal.advance(1h)
+  }
+
+  rig.repair()
+  rig.run_until_event("proceed Birch gate 1")
+  expect rig.canal.boats[1].is_empty()
 }

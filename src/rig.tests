@@ -83,6 +83,12 @@ pub fn Rig.drop_stops(edit self, chamber: Int) {
   }
 }
 
+pub fn Rig.drop_orders(edit self, chamber: Int) {
+  if edit @lines[chamber] is some(line) {
+    line.to_controller.retain(command => command is not :order(_, _))
+  }
+}
+
 // If the entrance is open, the entering boat comes in without a new wave, just as that chamber's
 // controller is lost. So the server gets no sign of it.
 pub fn Rig.come_late(edit self) {
