@@ -3,7 +3,7 @@ import /share/layout { Dimensions, Hull }
 import /share/samples { ash, birch, even_layout, layout_of, usual }
 import /share/wire { Action, Boat, Cutoffs, Heading, Order }
 import ./control { tick_interval }
-import ./rig { Rig }
+import ./rig { Rig, Stall }
 import ./sim/canal { Canal }
 
 // Puts boats in chamber 0 before the server has had a reading.
@@ -149,4 +149,100 @@ test "a gate that's opened by hand between two boats doesn't make them a pair" {
   rig.repair()
   rig.run_until_event("proceed Birch gate 1")
   expect rig.canal.boats[1].is_empty()
+}
+
+// Narrowboats share abreast, and tugs in line. A barge never can, and a loner won't.
+table Kind   | length: Int | beam: Int {
+  narrowboat | 15_000      | 1_950
+  tug        | 7_250       | 4_000
+  barge      | 15_000      | 4_000
+  loner      | 7_250       | 1_950
+}
+
+type Pick = Int where 0 <= it <= 11
+type Ticks = Int where 0 <= it <= 40
+type Lengths = List<Pick> where 1 <= it.size <= 4
+type Fleet = List<(Kind, Heading)> where it.size <= 7
+
+type Step = absent(Pick) | strike | cut(Pick) | abandon(Pick) | stall(Pick, Stall) | halt | restart
+
+// After each step, the staircase runs for a while, is repaired, and runs again.
+type Story = List<(Step, Ticks, Ticks)> where it.size <= 15
+
+// Runs a tick, and checks that no gate has parted a pair. `pairs` has all that have ever shared.
+fn Rig.tick_with_pairs(edit self, edit pairs: List<(Boat, Boat)>) {
+  @tick()
+  for chamber, inside in @canal.boats {
+    if inside is [first, partner] { pairs.push_unique((first, partner)) }
+    if inside is [boat] and pairs.any(pair => pair.1 == boat) {
+      reading = @canal.sense(chamber)
+      ahead = if boat.heading is :up { reading.above } else { reading.below }
+      expect ahead.gate is :open | :crossing
+    }
+  }
+}
+
+fn number_of(name: Str) -> Int { name.to_int() else panic("names are numbers") }
+
+test "whatever fails, only boats that may share do, they stay together, and turns are fair" (
+  lengths: Lengths,
+  heading: Heading,
+  others: Fleet,
+  story: Story,
+) {
+  set_time_limit(120s)
+  size = lengths.size
+  var rig = Rig(layout_of(lengths.map(n => Dimensions { ..usual, length_mm: 15_000 + 600 * n })))
+  fleet = List.filled(3, (Kind.narrowboat, heading)) + others
+  for number, (kind, way) in fleet {
+    hull = Hull { length: kind.length, beam: kind.beam, draft: 1_380 - number % 3 * 400 }
+    rig.control.request("{number}", way, hull, kind is :loner)
+  }
+
+  var pairs = List<(Boat, Boat)>()
+  for (step, broken, repaired) in story {
+    match step {
+      :absent(pick) => rig.canal.set_absent("{pick}", true)
+      :strike => if rig.control.entering()?.boat.name is some(name) { rig.control.strike(name) }
+      :cut(pick) => rig.cut(pick % size)
+      :abandon(pick) => rig.abandon(pick % size)
+      :stall(pick, stall) => rig.stall(pick % size, stall)
+      :halt => rig.control.halt(rig.now)
+      :restart => rig.restart_server()
+    }
+
+    for _ in 0..broken { rig.tick_with_pairs(edit pairs) }
+    rig.repair()
+    for _ in 0..repaired { rig.tick_with_pairs(edit pairs) }
+  }
+
+  for number in 0..fleet.size { rig.canal.set_absent("{number}", false) }
+  deadline = rig.now + 1h
+  while not rig.is_empty() {
+    expect rig.now < deadline
+    rig.tick_with_pairs(edit pairs)
+  }
+
+  expect rig.events_of("lost").is_empty()
+  if not story.any(part => part.0 is :restart) {
+    ended = (rig.events_of("done") + rig.events_of("canceled")).map(name => number_of(name))
+    expect ended.sorted() == List.filled_by(fleet.size, number => number)
+  }
+
+  announced = rig.events_of("sharing")
+  for (first, partner) in pairs {
+    expect announced.count(line => line == "{first.name} {partner.name}") == 1
+    asked = fleet[number_of(first.name)]
+    expect asked == fleet[number_of(partner.name)] and asked.0 is :narrowboat | :tug
+  }
+
+  var waved = List<Int>()
+  for line in rig.events_of("proceed") { waved.push_unique(number_of(line.cut(' ').0)) }
+  for place, number in waved {
+    passers = waved[..place].filter(other => other > number)
+    expect passers.size <= 3
+    for other in passers {
+      expect fleet[other].1 != fleet[number].1 or announced.any(line => line.ends_with(" {other}"))
+    }
+  }
 }

@@ -207,13 +207,13 @@ pub fn Rig.run_until_event(edit self, line: Str) {
   @run_until(rig => rig.events[since..].any(event => event.starts_with(line)))
 }
 
-pub fn Rig.run_until_empty(edit self) {
-  @run_until(
-    rig => rig.control.turns.waiting.is_empty()
-      and rig.control.passages.is_empty()
-      and rig.canal.boats.all(inside => inside.is_empty())
-  )
+pub fn Rig.is_empty(self) -> Bool {
+  @control.turns.waiting.is_empty()
+    and @control.passages.is_empty()
+    and @canal.boats.all(inside => inside.is_empty())
 }
+
+pub fn Rig.run_until_empty(edit self) { @run_until(rig => rig.is_empty()) }
 
 pub fn Rig.events_of(self, kind: Str) -> List<Text> {
   @events.filter_map(event => event.strip_prefix("{kind} ").map(rest => Text(rest)))
