@@ -311,6 +311,14 @@ fn Control.send_orders(edit self, now: MonotonicTime) {
     }
   }
 
+  // A boat is only waved in beside another if neither is known to have asked to go alone.
+  claim before Interlock.issue(_, order, _) {
+    if order.action is :wave(boat)
+        and promises.occupant(old @interlock.picture, order.gate, boat) is some(first) {
+      (old self).will_share(first) and (old self).will_share(boat)
+    }
+  }
+
   readings = @interlock.picture.last_readings() else return
   (arrival, partners) = (@arrival(now), @partners(readings, now))
   for order in planner.propose(@staircase(), readings, arrival, partners) {
@@ -339,8 +347,27 @@ fn Control.arrival(self, now: MonotonicTime) -> Boat? {
   if @interlock.may_admit(boat.heading, now) { boat } else { none }
 }
 
+// The boat is inside or waiting, and isn't down as going alone.
+spec fn Control.will_share(self, boat: Boat) -> Bool {
+  (any passage in @passages {
+    passage.boat.name == boat.name and passage.company is not :alone
+  }) or (any ticket in @turns.waiting { ticket.boat == boat and not ticket.is_alone })
+}
+
+spec fn Control.may_join(self, partner: Approach, readings: [Reading]) -> Bool {
+  way_in = if partner.boat.heading is :up { 0 } else { readings.size }
+  planner.boat_ahead(readings, partner.gate, partner.boat) is some(first)
+    and @will_share(first)
+    and @will_share(partner.boat)
+    and if partner.gate == way_in and @entering() is some(entering) {
+      partner.boat == entering.boat and not entering.is_struck
+    }
+}
+
 // Each boat that's to join another, and the gate that's between them.
 fn Control.partners(self, readings: [Reading], now: MonotonicTime) -> List<Approach> {
+  claim every partner in result { @may_join(partner, readings) }
+
   var partners = List<Approach>()
   for chamber, reading in readings {
     [first] = reading.boats else continue
@@ -359,6 +386,13 @@ fn Control.partners(self, readings: [Reading], now: MonotonicTime) -> List<Appro
 // The boat that's to join `first` from the pound. Once that has been waved in, `first` waits for it
 // until it's struck, even if a controller is lost.
 fn Control.partner_outside(self, first: Boat, now: MonotonicTime) -> Boat? {
+  claim if result is some(boat) {
+    boat.heading == first.heading
+      and @will_share(first)
+      and @will_share(boat)
+      and if @entering() is some(entering) { boat == entering.boat and not entering.is_struck }
+  }
+
   if @entering() is some(passage) {
     return if not passage.is_struck and @is_pair(first, passage.boat) { passage.boat } else { none }
   }
@@ -374,6 +408,10 @@ fn Control.takes_partner(self, boat: Boat) -> Bool {
 
 // Any two that were taken over count, since only a pair can have an open gate between them.
 fn Control.is_pair(self, first: Boat, second: Boat) -> Bool {
+  claim if result {
+    first.heading == second.heading and @will_share(first) and @will_share(second)
+  }
+
   belongs = match @passage_of(second.name)?.company else return false {
     :alone | :willing => false
     :partner_of(name) => name == first.name and @takes_partner(first)

@@ -237,6 +237,10 @@ pub fn Picture.shows(self, name: Str) -> Bool {
 
 // The last reading from each chamber, however old, or none until every chamber has sent one.
 pub fn Picture.last_readings(self) -> List<Reading>? {
+  claim if result is some(all) {
+    all.size == @posts.size and every chamber, post in @posts { post.reading == all[chamber] }
+  }
+
   readings = @posts.filter_map(post => post.reading)
   if readings.size == @posts.size { readings } else { none }
 }

@@ -190,6 +190,12 @@ pub spec fn has_room(seen: Picture, inside: [Boat], boat: Boat) -> Bool {
         or (every shape in shapes { inside[0].length + boat.length + 500 <= shape.length })))
 }
 
+// The first boat in the chamber that `boat` would enter by this gate.
+pub spec fn occupant(seen: Picture, gate: Int, boat: Boat) -> Boat? {
+  ahead = if boat.heading is :up { gate } else { gate - 1 }
+  if seen.posts.get(ahead)?.reading is some(reading) { reading.boats.first() } else { none }
+}
+
 pub spec fn enters(seen: Picture, gate: Int, boat: Boat) -> Bool {
   if boat.heading is :up { gate == 0 } else { gate == seen.posts.size }
 }

@@ -68,6 +68,12 @@ pub fn Turns.call_next(edit self, inside: Heading?) -> Ticket {
 
 // The boat that's to share with `first`.
 pub fn Turns.partner(self, first: Boat, limits: Hull) -> read Boat? {
+  claim if @partner_place(first, limits) is some(place) {
+    result == @waiting[place].boat and not @waiting[place].is_alone
+  } else {
+    result is none
+  }
+
   @waiting[try @partner_place(first, limits)].boat
 }
 
