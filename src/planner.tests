@@ -1,5 +1,5 @@
 import /share/layout { Dimensions }
-import /share/samples { dave, even_layout, kate, layout_of, readings_at, usual }
+import /share/samples { ash, birch, dave, even_layout, kate, layout_of, readings_at, usual }
 import /share/wire { Heading }
 import ./sim/canal { Canal }
 
@@ -60,6 +60,15 @@ test "a follower keeps off the chambers that the leader needs, and works behind 
   readings = readings_at([0, 3_000, 3_000, 9_000, 9_000])
   readings[1].boats = [kate]
   expect propose(even_layout(3), readings, follower).map(order => order.gate) == [2, 0]
+}
+
+test "a gate is kept open for a partner, though the leader needs to spill through its chambers" {
+  var readings = readings_at([0, 3_000, 3_000, 9_000, 12_000, 15_000, 15_000])
+  readings[0].above.gate = :open
+  readings[1].below.gate = :open
+  for (chamber, boat) in [(0, birch), (1, ash), (3, kate)] { readings[chamber].boats = [boat] }
+  orders = propose(even_layout(5), readings, none, [Approach { boat: birch, gate: 1 }])
+  expect orders.map(Order.line) == ["wave 1 Birch up 17000 1950 800", "open-paddle 2 6000 6000"]
 }
 
 // These are kept within a factor of 30 in area, since the number of transfers grows with it.

@@ -145,6 +145,21 @@ def the_largest_queue_goes_on_after_strikes():
             assert boater.lines.read().endswith(f"canceled {name}\n")
 
 
+def the_last_of_the_largest_queue_is_found_as_a_partner():
+    with staircase([20000] * 100) as (_, keeper):
+        names = [f"{number:032}" for number in range(1000)]
+        first, last = names[0], names[-1]
+        boaters = []
+        for name in names:
+            ending = "" if name in (first, last) else " alone"
+            boaters.append(Client(f"request {name} down 17000 2100 800{ending}"))
+            boaters[-1].until("queued")
+        keeper.send("resume")
+        assert f"sharing {first} {last}" in boaters[-1].until(f"arrived {last} chamber 98")
+        keeper.send("status")
+        assert sum(line.endswith(" down alone") for line in keeper.until("end")) == 998
+
+
 def a_crowd_of_boaters_leaves_room_for_a_lockkeeper():
     with staircase([20000], max_files=512) as (_, keeper):
         boaters = []
@@ -183,4 +198,5 @@ passages_outlast_frozen_controllers()
 a_halt_counts_though_its_sender_has_hung_up()
 the_largest_staircase_and_queue_keep_moving()
 the_largest_queue_goes_on_after_strikes()
+the_last_of_the_largest_queue_is_found_as_a_partner()
 a_crowd_of_boaters_leaves_room_for_a_lockkeeper()
