@@ -38,7 +38,15 @@ The simulator runs 30 times faster than life, which `--speed` changes. With `--c
 | `depth_mm` | from its bed to its low level | 200 mm to 50 m |
 | `freeboard_mm` | from its high level to the top of its wall | 100 mm to 50 m |
 
-Chambers and gates are numbered from 0 at the bottom, so chamber 1 lies between gates 1 and 2. A paddle has its gate's number. Levels are millimeters above the lower pound, the canal at the foot. A chamber holds one boat, and boats of one heading follow each other through. Water that one chamber lacks is fetched from above, and any surplus is spilled below.
+Chambers and gates are numbered from 0 at the bottom, so chamber 1 lies between gates 1 and 2. A paddle has its gate's number. Levels are millimeters above the lower pound, the canal at the foot. A chamber holds one boat or a pair, and boats of one heading follow each other through. Water that one chamber lacks is fetched from above, and any surplus is spilled below.
+
+### Sharing
+
+Two boats of one heading share the chambers if they fit within `limits`, either abreast with 100 mm between them or in line with 500 mm. A boat whose request ends in `alone` never shares.
+
+When a boat has arrived by itself in its first chamber, the earliest waiting boat that may share with it is waved in as its *partner*, before the entrance is shut. Only a partner may pass boats of its own heading, and no boat is passed more than three times. If there's no such partner, or a lost controller keeps it out, the boat goes on by itself. The server never waits for a request, or reopens a gate, to make a pair. Once a partner has been waved in, the first boat waits until it arrives or is struck off.
+
+At each later gate, the first boat is waved first, and the gate stays open until its partner has followed. After a restart, pairs are taken over from the readings. A boat that's taken over gets no new partner.
 
 ## Protocol
 
@@ -53,7 +61,7 @@ Each message is a line of words, of at most 512 bytes. A line that isn't underst
 | `follow NAME`, to pick up a boat that's inside | `following NAME chamber N`, `following NAME entering`, or `refused` with `not-inside`, `name-in-use` or `queue-full` |
 | `cancel`, once queued | `canceled NAME`, or `refused not-waiting` if the boat has been waved in |
 
-A name is 1 to 32 ASCII letters, digits, `-` or `_`. The boater then hears `proceed NAME gate N` and `arrived NAME chamber N` as the simulated boat moves. If it doesn't move, `proceed` is repeated, at most once every 5 seconds. The connection closes after `done NAME`, `canceled NAME` or `lost NAME`. Boaters also hear `halted`, `resumed`, `offline N` and `online N`, and those that are in force come before `queued` or `following`.
+A name is 1 to 32 ASCII letters, digits, `-` or `_`. The boater then hears `proceed NAME gate N` and `arrived NAME chamber N` as the simulated boat moves. If it doesn't move, `proceed` is repeated, at most once every 5 seconds. Both boaters of a pair hear `sharing FIRST PARTNER` once, before the partner's first `proceed`. The connection closes after `done NAME`, `canceled NAME` or `lost NAME`. Boaters also hear `halted`, `resumed`, `offline N` and `online N`, and those that are in force come before `queued` or `following`.
 
 ### Lockkeepers
 
@@ -66,7 +74,7 @@ Send `keeper TOKEN`, and then any of `status`, `halt`, `resume` and `strike NAME
     waiting Heron down
     end
 
-Pairs give the lower end first. A chamber is `confirmed`, `unsettled` while there's work at one of its gates, `stale` or `offline`. The last two show its last known state. A boat is *entering* from when it's first waved in until it's seen inside or canceled. It's listed as `entering NAME HEADING` before the waiting boats, with ` struck` at the end while a strike is pending.
+Gates and paddles give the lower end first. There's a `boat=` for each boat, in the order that they came in, and a `waiting` line ends in ` alone` if the request did. A chamber is `confirmed`, `unsettled` while there's work at one of its gates, `stale` or `offline`. The last two show its last known state. A boat is *entering* from when it's first waved in until it's seen inside or canceled. It's listed as `entering NAME HEADING` before the waiting boats, with ` struck` at the end while a strike is pending.
 
 `strike NAME` strikes off a boat, such as one that's waved in and never comes. It may be sent during a halt. The server never strikes a boat by itself.
 
@@ -99,15 +107,17 @@ A controller must ignore an order unless SERIAL is that of its latest reading on
 
 - An order is made only if each chamber beside its gate has a connected controller, which answered a poll sent in the last second and after the last work there was over. The two have to agree on the gate, the paddle and both levels. Only the controller that works a gate can report that work as over.
 - A gate is ordered open only if the levels on both sides are equal, and all the gates and paddles of those chambers are shut. It's ordered shut only if no boat is in the gateway.
-- A paddle is ordered open only if those gates are shut, its ceiling is at least 50 mm below the lower chamber's wall, and its floor leaves 100 mm over the upper chamber's bed and under any boat there. Each bed and wall is where the user's dimensions put it.
-- A boat is only waved through an open gate, in still water, into a free chamber where it floats.
+- A paddle is ordered open only if those gates are shut, its ceiling is at least 50 mm below the lower chamber's wall, and its floor leaves 100 mm over the upper chamber's bed and under each boat there. Each bed and wall is where the user's dimensions put it.
+- A boat is only waved through an open gate, in still water, into a chamber where it floats. That chamber is empty, or holds just one boat, of the same heading, and the two fit within `limits`. Of two boats in a chamber, only the first is waved on.
 - A boat is waved in only if every chamber has a fresh reading and none shows an opposing boat. Unless the last boat to be waved had the same heading, every chamber also has to be confirmed at rest.
 - No order is made while the staircase is halted, and only a lockkeeper's `resume` ends a halt.
 - The interlock refuses no order that keeps these rules, as src/promises.stet spells them out, unless the gate's controller has a poll to answer first.
 
 **Stops.** Each tick puts out a stop for every gate with unfinished work, if the staircase is halted, a chamber beside it has no fresh reading, its paddle has taken the water past a safe level, or a reading shows something moving there or at the far end of those chambers that wasn't ordered. A halt, and the end of a controller's session, put out their stops at once.
 
-**Boats and roles.** A boat joins the back of the queue exactly if it fits every chamber, its name is free and fewer than 1,000 are waiting, provided that there's a connection for its boater. The queue lets at most three later boats pass any boat, and none of its own heading. A connection acts as a lockkeeper or a controller only after that role's token has been accepted.
+**Boats and roles.** A boat joins the back of the queue exactly if it fits every chamber, its name is free and fewer than 1,000 are waiting, provided that there's a connection for its boater. The queue lets at most three later boats pass any boat, partners included, and none of its own heading but a partner. A connection acts as a lockkeeper or a controller only after that role's token has been accepted.
+
+**Sharing.** The queue offers as a partner the earliest boat that may share, and none if that would be the fourth to pass a boat. No boat is waved in beside another if the server has either down as going alone. That it keeps that mark from the request to the last gate is only tested.
 
 **Strikes.** A boat is struck only when a lockkeeper's instruction names it. The strike itself sends nothing to any controller, leaves every other boat in its place, and is refused, with no change, exactly if the boat is neither waiting nor entering. While a boat is entering, no other is waved in, and once it's struck, nor is that one. The server forgets an entering boat only if it's struck, there's no halt, its chamber is confirmed with the entrance shut, and no chamber's last reading shows it.
 
@@ -120,6 +130,7 @@ The proofs stop at the messages that the server has decided to send, and take th
 - That these rules add up to a safe canal, with no flood, grounding or opposing boats inside. Generated runs cut, delay and restart the connections, and the simulated water judges the result.
 - That the planner gets boats through at all, and after any repair. It's tried on chambers that differ up to 30 times in area. Water is moved a chamberful at a time, so one very small chamber among large ones can make a passage take thousands of transfers.
 - That boats are waved in as the queue calls them, and are rightly reported as arrived, done or lost. That no waiting boat is dropped without its boater being told.
+- That a partner does get waved in, is announced once and is waited for, that no gate is shut between a pair, and that a boat that's taken over gets no new partner. Generated runs take mixed fleets through halts, strikes, lost controllers and restarts.
 - That a struck boat's entrance does get shut, so that it's canceled and every other boat gets its turn. Generated runs strike boats amid halts, lost controllers and boats that come late.
 - That the same wave is repeated at most once every 5 seconds, and that the status lists every boat that's waiting or entering.
 - That a controller's session ends when it hangs up or falls silent.
