@@ -1,7 +1,7 @@
 # Notes
 
 ## Open questions about the spec
-- **Does the first boat still wait if a controller is lost after its partner has been waved in?** Here it does, with the entrance open, since the partner may be on its way. A lost controller only sends a boat on by itself before `sharing`. The alternative is to shut the entrance, and let the partner in later as a boat by itself.
+- **May a promoted boat be the fourth to pass another?** The ticket says that it's the next to be waved in, but doesn't lift rule 11, so here it may not. The promotion is accepted, and the boats that it would pass a fourth time go just before it. The alternative is to exempt promotions from rule 11, and then a run of them could keep a boat waiting for ever, against rule 7.
 
 ## Rules that must always hold
 1. A gate opens only when fresh readings show equal levels on both sides, and no open paddle could disturb them.
@@ -14,7 +14,9 @@
 8. A strike never makes the server forget a boat that's inside or on its way in, however late the boat or the readings are.
 9. Only a lockkeeper can strike a boat, and a strike moves nothing during a halt.
 10. A boat is never waved into an occupied chamber unless that holds just one boat, of its own heading, and the two fit. A boat that asked to go alone never shares.
-11. No boat is passed more than three times, partners included.
+11. No boat is passed more than three times, partners and promoted boats included.
+12. Only a lockkeeper can promote a boat, and a promotion moves no gate or water during a halt.
+13. A promotion drops no boat from the queue, and the other waiting boats keep their order among themselves.
 
 ## Other rules
 - In a halt, paddles drop and gates stop where they are, but a boat in a gateway finishes its move.
@@ -26,9 +28,13 @@
 - A controller that leaves a poll unanswered for 3 seconds, or answers the wrong one, is disconnected. A second controller for a chamber gets `error chamber-taken`.
 - Work resumes by itself once a lost controller's state is confirmed. It doesn't need the lockkeeper.
 - A gate or paddle that moves without an order is told to stop, even during other work at that gate, and so is any work at the other end of its chambers. A paddle that takes the water past a safe level is told to stop too.
-- Boats go in the order that they asked, except that a boat may pass opposing ones to follow boats of its own heading that are inside, and a partner may pass boats of either heading. A boat gets no partner that would be the fourth to pass another.
+- Boats go in the order that they asked, except that a boat may pass opposing ones to follow boats of its own heading that are inside, and a partner or a promoted boat may pass boats of either heading. A boat gets no partner that would be the fourth to pass another.
+- A boat is passed when one that asked later is waved in before it, even if it's promoted itself. So a promotion that ends in a cancel or a strike has passed nobody.
+- Promoted boats go first, in the order that they were first promoted, as far as rule 11 allows. `status` lists them where they'll really go, so one may come after boats that it would be the fourth to pass. It moves up again if a boat ahead of it drops out and that leaves a pass to spare.
+- While a promoted boat is waiting, only the boat at the front of the queue may come in, whether by itself or as a partner. So a promoted boat gets no partner from behind another that's promoted.
+- Once a partner has been waved in, the first boat waits for it with the entrance open, even if a controller is then lost. A lost controller only sends a boat on by itself before `sharing`.
 - A controller whose reading is stale keeps a partner out, just as a lost one does.
-- A boat that asks after the first has arrived, as in a halt, still becomes its partner if the entrance is standing open.
+- A boat that asks after the first has arrived, as in a halt, can still become its partner if the entrance is standing open.
 - A gate is held open for a partner even if a boat further on needs water through those chambers. So a partner that never comes can hold that boat up too, until it's struck off.
 - If a gate leaves its open position without an order while it's between the boats of a pair, it's shut, and each goes on by itself.
 - If one boat of a pair is lost, the other goes on after `resume`. It may get a new partner if its entrance is still open.
