@@ -1,6 +1,6 @@
 // The queue of waiting boats. They go in the order that they asked, except that a boat may follow
-// others of its heading that are already inside, which saves resetting every chamber, or be called
-// as a partner.
+// others of its heading that are already inside, which saves resetting every chamber, be called as
+// a partner, or be promoted.
 import /share/layout { Hull }
 import /share/wire { Boat, Heading }
 import ./interlock { may_share }
@@ -8,10 +8,12 @@ import ./interlock { may_share }
 const max_overtakes = 3
 
 // `overtaken` counts the boats that asked later and were let in first. `is_alone` is set if the
-// boat asked never to share a chamber.
-pub data Ticket { boat: Boat, is_alone: Bool, overtaken: Int = 0 }
+// boat asked never to share a chamber. Promotions are numbered in the order that they were made.
+pub data Ticket { boat: Boat, is_alone: Bool, overtaken: Int = 0, promotion: Int? = none }
 
-pub type Turns { pub readonly waiting: List<Ticket> = [] }
+// `waiting` stays in the order that the boats asked, even if some are promoted, since that's what
+// decides who has passed whom.
+pub type Turns { pub readonly waiting: List<Ticket> = [], last_promotion: Int = 0 }
   claim every ticket in @waiting { ticket.overtaken <= 3 }
 
 pub fn Turns.new() -> Turns { Turns {} }
@@ -30,6 +32,46 @@ pub fn Turns.leave(edit self, name: Str) {
   @waiting.retain(ticket => ticket.boat.name != name)
 }
 
+// Returns false unless the boat is waiting. One that's already promoted keeps its place.
+pub fn Turns.promote(edit self, name: Str) -> Bool {
+  at = @waiting.find_where(ticket => ticket.boat.name == name) else return false
+  if @waiting[at].promotion is none {
+    @last_promotion += 1
+    @waiting[at].promotion = @last_promotion
+  }
+
+  true
+}
+
+// The place of the boat that was promoted first.
+fn Turns.promoted_place(self) -> Int? {
+  var first: Int? = none, earliest = 0
+  for place, ticket in @waiting {
+    number = ticket.promotion else continue
+    if first is none or number < earliest {
+      first = place
+      earliest = number
+    }
+  }
+
+  first
+}
+
+// While a promoted boat is waiting, only the boat at this place may come in. That's the promoted
+// one, unless it would be the fourth to pass another, which then goes first.
+fn Turns.reserved_place(self) -> Int? {
+  promoted = try @promoted_place()
+  @waiting[..promoted].find_where(ticket => ticket.overtaken >= max_overtakes) else promoted
+}
+
+// The queue from front to back. That's the order in which the boats would go, if none followed
+// boats inside or came in as a partner.
+pub fn Turns.lineup(self) -> List<Ticket> {
+  var front = List<Ticket>(), rest = copy self
+  while rest.reserved_place() is some(place) { front.push(rest.call(place)) }
+  front + rest.waiting
+}
+
 // The boat whose turn it is. `inside` is the heading of the boats in the staircase.
 pub fn Turns.next(self, inside: Heading?) -> read Boat? {
   claim if @waiting.is_empty() {
@@ -42,13 +84,17 @@ pub fn Turns.next(self, inside: Heading?) -> read Boat? {
 }
 
 fn Turns.next_place(self, inside: Heading?) -> Int {
-  // No boat is passed by one that's going its own way, or when the staircase is empty.
-  claim every place in 0..result {
-    @waiting[place].boat.heading != @waiting[result].boat.heading
+  // Unless one is promoted, no boat is passed by one that's going its own way, or when the
+  // staircase is empty.
+  claim if @reserved_place() is some(reserved) {
+    result == reserved
+  } else {
+    (inside is not none or result == 0) and every place in 0..result {
+      @waiting[place].boat.heading != @waiting[result].boat.heading
+    }
   }
 
-  claim if inside is none { result == 0 }
-
+  if @reserved_place() is some(place) { return place }
   for place, ticket in @waiting {
     if ticket.boat.heading == inside { return place }
     if ticket.overtaken >= max_overtakes { break }
@@ -79,12 +125,22 @@ pub fn Turns.partner(self, first: Boat, limits: Hull) -> read Boat? {
 
 fn Turns.partner_place(self, first: Boat, limits: Hull) -> Int? {
   // It's the earliest that may share, and there's none if that would be the fourth to pass a boat.
+  // While a promoted boat is waiting, it can only be the one that's to come in next.
   claim if result is some(place) { 0 <= place < @waiting.size }
   claim every place, ticket in @waiting {
     (result == place)
-      == (ticket.suits(first, limits) and every earlier in 0..place {
-        not @waiting[earlier].suits(first, limits) and @waiting[earlier].overtaken < 3
-      })
+      == (ticket.suits(first, limits)
+        and if @reserved_place() is some(reserved) {
+          place == reserved
+        } else {
+          every earlier in 0..place {
+            not @waiting[earlier].suits(first, limits) and @waiting[earlier].overtaken < 3
+          }
+        })
+  }
+
+  if @reserved_place() is some(place) {
+    return if @waiting[place].suits(first, limits) { place } else { none }
   }
 
   for place, ticket in @waiting {
@@ -115,6 +171,7 @@ spec fn is_called(was: [Ticket], called: Int, left: [Ticket]) -> Bool {
     and every place in 0..called {
       left[place].boat == was[place].boat
         and left[place].is_alone == was[place].is_alone
+        and left[place].promotion == was[place].promotion
         and left[place].overtaken == was[place].overtaken + 1
     }
 }

@@ -62,3 +62,58 @@ test "a boat that has been passed three times can still be a partner itself" {
 
   expect turns.partner(Boat { ..ash, beam: 1_800 }, limits) == kate
 }
+
+// Queues a boat for each letter of `asked`, and promotes those of `promoted` in turn. Any two of
+// them may share, except that H is going down.
+fn queue_of(asked: Str, promoted: Str) -> Turns {
+  var turns = Turns()
+  for letter in asked.chars {
+    heading: Heading = if letter == 'H' { :down } else { :up }
+    turns.join(Boat { ..birch, name: "{letter}", heading }, is_alone: false)
+  }
+
+  for letter in promoted.chars { expect turns.promote("{letter}") }
+  turns
+}
+
+fn Turns.letters(self) -> Text { @lineup().map(ticket => ticket.boat.name).join("") }
+
+test "promoted boats go first, in the order that they were first promoted" {
+  (promoted, order) =
+    each(("", "ABCH"), ("A", "ABCH"), ("C", "CABH"), ("CBC", "CBAH"), ("HB", "HBAC"))
+  var turns = queue_of("ABCH", promoted)
+  expect not turns.promote("Nobody") and turns.letters() == order
+  for letter in order.chars { expect turns.call_next(:up).boat.name == "{letter}" }
+}
+
+test "no boat gets in before a promoted one as a partner, even if it's promoted too" {
+  expect queue_of("ABH", "B").partner(ash, limits)?.name == "B"
+  expect queue_of("ABH", "H").partner(ash, limits) is none
+  expect queue_of("ABH", "HB").partner(ash, limits) is none
+}
+
+test "a boat that has been passed three times goes before a promoted one that asked later" {
+  (promoted, order) = each(("CDEF", "CDEABF"), ("FEDCBA", "FEDABC"), ("DEFBC", "DEFABC"))
+  var turns = queue_of("ABCDEF", promoted)
+  expect turns.letters() == order
+  for letter in order.chars {
+    expect turns.partner(ash, limits)?.name == "{letter}"
+    expect turns.call_next(each(Heading.up, Heading.down)).boat.name == "{letter}"
+  }
+}
+
+test "passes by followers, partners and promoted boats all count toward the same three" {
+  var turns = queue_of("HABCD", "")
+  _ = turns.call_next(:up)
+  turns.call_partner(ash, limits)
+  expect turns.promote("D") and turns.promote("C")
+  expect turns.letters() == "DHC"
+}
+
+test "a promoted boat that leaves the queue has passed nobody, and is promoted no more" {
+  var turns = queue_of("ABCDE", "BCDE")
+  expect turns.letters() == "BCDAE"
+  turns.leave("B")
+  turns.join(Boat { ..birch, name: "B" }, is_alone: false)
+  expect turns.letters() == "CDEAB"
+}
