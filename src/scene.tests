@@ -61,3 +61,37 @@ pub fn with_sample(scenario: fn(HostProcess)) {
     expect simulation.exit_code() is none
   })
 }
+
+pub const up = "up 17000 2100 800"
+pub const down = "down 17000 2100 800"
+
+// Each boater's connection has the name of its boat.
+pub fn request(boat: Str) {
+  _ = expect_reply(boat.cut(' ').0, "request {boat}\n", "queued")
+}
+
+// Halts the staircase, and has these boats ask in turn.
+pub fn with_queue(boats: [Text], scenario: fn(HostProcess)) {
+  with_sample(simulation => {
+    _ = keeper("halt\n", "halted")
+    for boat in boats { request(boat) }
+    _ = status()
+    scenario(simulation)
+  })
+}
+
+pub fn keeper(text: Str, expected: Str) -> Text { expect_reply("keeper", text, expected) }
+
+pub fn status() -> Text { keeper("status\n", "end\n") }
+
+// The rest of each line that begins with these words.
+pub fn lines_of(events: Str, kind: Str) -> List<Text> {
+  events.lines().filter_map(line => line.strip_prefix("{kind} ").map(rest => Text(rest)))
+}
+
+// The boats in the order that they were first waved.
+pub fn waved_in(events: Str) -> Text {
+  var names = List<Text>()
+  for line in lines_of(events, "proceed") { names.push_unique(line.cut(' ').0) }
+  names.join(" ")
+}

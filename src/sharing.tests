@@ -1,32 +1,7 @@
 // Boats that share the sample staircase. These tests run the real server and the real simulator.
-import server/scenarios { HostProcess, close, kill, start, wait }
-import ./scene { expect_reply, keeper_token, with_sample }
-
-const up = "up 17000 2100 800"
-const down = "down 17000 2100 800"
-
-// Each boater's connection has the name of its boat.
-fn request(boat: Str) {
-  _ = expect_reply(boat.cut(' ').0, "request {boat}\n", "queued")
-}
-
-// Halts the staircase, and has these boats ask in turn.
-fn with_queue(boats: [Text], scenario: fn(HostProcess)) {
-  with_sample(simulation => {
-    _ = keeper("halt\n", "halted")
-    for boat in boats { request(boat) }
-    _ = status()
-    scenario(simulation)
-  })
-}
-
-fn keeper(text: Str, expected: Str) -> Text { expect_reply("keeper", text, expected) }
-
-fn status() -> Text { keeper("status\n", "end\n") }
-
-// The rest of each line that begins with these words.
-fn lines_of(events: Str, kind: Str) -> List<Text> {
-  events.lines().filter_map(line => line.strip_prefix("{kind} ").map(rest => Text(rest)))
+import server/scenarios { close, kill, start, wait }
+import ./scene {
+  down, expect_reply, keeper, keeper_token, lines_of, request, status, up, waved_in, with_queue,
 }
 
 test "two boats go through as a pair, and each gate is opened once" with scenarios {
@@ -91,13 +66,6 @@ test "boats share if they fit abreast or in line, to the millimeter" with scenar
     expect lines_of(events, "sharing").size == pairs
     expect lines_of(events, "done") == ["Ash", "Birch"]
   })
-}
-
-// The boats in the order that they were first waved.
-fn waved_in(events: Str) -> Text {
-  var names = List<Text>()
-  for line in lines_of(events, "proceed") { names.push_unique(line.cut(' ').0) }
-  names.join(" ")
 }
 
 test "a partner passes a boat that doesn't fit, and one that goes alone" with scenarios {
