@@ -185,6 +185,11 @@ pub fn Control.cancel(edit self, name: Name) -> Bool {
   true
 }
 
+pub fn Control.promote(edit self, name: Name) fails Refusal {
+  if not @turns.edit_value(queue => queue.promote(name)) { fail Refusal.not_waiting }
+  @announce(:promoted(name))
+}
+
 // A boat that's entering may be on its way, so it's only marked, and `settle_strike` cancels it.
 pub fn Control.strike(edit self, name: Name) fails Refusal {
   // It sends nothing to any controller, and leaves every boat where it was.

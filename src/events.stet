@@ -8,6 +8,7 @@ pub type Event =
   | offline(chamber: Int)
   | ordered(Order)
   | queued(boat: Boat, place: Int)
+  | promoted(Name)
   | striking(Name)
   | canceled(Name)
   | sharing(first: Name, partner: Name)
@@ -24,6 +25,7 @@ pub fn Event.line(self) -> Text {
     :offline(chamber) => "offline {chamber}"
     :ordered(order) => "ordered {order.line()}"
     :queued(boat, place) => "queued {boat.name} {boat.heading.name} {place}"
+    :promoted(name) => "promoted {name}"
     :striking(name) => "striking {name}"
     :canceled(name) => "canceled {name}"
     :sharing(first, partner) => "sharing {first} {partner}"

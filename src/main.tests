@@ -228,12 +228,13 @@ test "a boater or a controller can't give a lockkeeper's instruction" with scena
   })
 }
 
-test "only a lockkeeper can strike a boat" with scenarios {
+test "only a lockkeeper can strike or promote a boat" with scenarios {
   opening = each("limits", "request Kate up 17000 2100 800", "controller 0 {controller_token}")
+  line = each("strike Ash\n", "promote Ash\n")
   with_server(1, () => {
     _ = request("Ash", "up")
     _ = write_bytes_until("client", "{opening}\n", 1s, reply => reply.contains("\n"))
-    reply = write_bytes_until("client", "strike Ash\n", 1s, so_far => so_far.is_closed())
+    reply = write_bytes_until("client", line, 1s, so_far => so_far.is_closed())
     expect reply.bytes().ends_with("error bad-line\n") and reply.is_closed()
     expect sign_in_keeper() == "status halted\nchamber 0 offline\nwaiting Ash up\nend\n"
   })
@@ -260,6 +261,48 @@ test "a boat that two lockkeepers strike as its boater cancels is canceled once"
     expect replies[..2].all(reply => reply == refused or reply == "canceled Ash\n")
     expect replies[2] == "canceled Ash\n"
     expect sign_in_keeper() == "status halted\nchamber 0 offline\nwaiting Birch up\nend\n"
+  })
+}
+
+test "a promotion that's refused or isn't understood changes nothing" with scenarios {
+  (client, line, refusal) = each(
+    ("keeper", "promote Nobody", "refused not-waiting"),
+    ("keeper", "promote", "error bad-line"),
+    ("keeper", "promote a.b", "error bad-line"),
+    ("keeper", "promote Ash now", "error bad-line"),
+    ("stranger", "promote Ash", "error bad-line"),
+  )
+
+  with_server(1, () => {
+    _ = request("Ash", "up")
+    _ = sign_in_keeper()
+    _ = send("relief", "keeper {keeper_token}\n")
+    expect send(client, "{line}\n") == "{refusal}\n"
+    expect receive("Ash") == ""
+    expect send("relief", "status\n") == "status halted\nchamber 0 offline\nwaiting Ash up\nend\n"
+  })
+}
+
+test "boats that lockkeepers promote at once, as one cancels, are listed as they were announced"
+    with scenarios {
+  with_server(1, () => {
+    for name in ["Ash", "Birch", "Cedar", "Dove"] { _ = request(name, "up") }
+    for keeper in ["first", "second", "relief"] { _ = send(keeper, "keeper {keeper_token}\n") }
+    lines = [
+      ("first", "promote Cedar\n"),
+      ("second", "promote Dove\npromote Birch\n"),
+      ("Dove", "cancel\n"),
+    ]
+
+    replies = simulate(only: [], () => tasks.map(lines, ((client, line)) => send(client, line)))
+    events = receive("relief")
+    expect replies[1].contains("refused not-waiting\n") != events.contains("promoted Dove\n")
+    expect replies[2] == events.lines().filter(line => line.ends_with("Dove")).join("\n") + "\n"
+
+    promoted = events.lines().filter(line => not line.ends_with("Dove"))
+    expect promoted.sorted() == ["promoted Birch", "promoted Cedar"]
+    front = promoted.map(line => "waiting {line.trim_prefix("promoted ")} up promoted\n").join("")
+    expect sign_in_keeper() == "status halted\nchamber 0 offline\n{front}waiting Ash up\nend\n"
   })
 }
 

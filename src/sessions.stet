@@ -148,6 +148,7 @@ fn Role.hears(self, event: Event) -> Bool {
       :halted | :resumed | :online(_) | :offline(_) => true
       :ordered(_) | :striking(_) => false
       :queued(boat, _) => boat.name == own
+      :promoted(name) => name == own
       :sharing(first, partner) => first == own or partner == own
       :canceled(name) | :proceed(name, _) | :arrived(name, _) | :done(name) | :lost(name) =>
         name == own
@@ -196,7 +197,7 @@ pub fn State.open_keeper(edit self, now: MonotonicTime) -> SessionId {
   @open(:keeper, status.describe(@control, now))
 }
 
-pub type Instruction = status | halt | resume | strike(Name)
+pub type Instruction = status | halt | resume | strike(Name) | promote(Name)
 
 pub fn State.instruct(
   edit self,
@@ -206,7 +207,7 @@ pub fn State.instruct(
   now: MonotonicTime,
 ) {
   claim @control.interlock.is_halted == match instruction {
-    :status | :strike(_) => old @control.interlock.is_halted
+    :status | :strike(_) | :promote(_) => old @control.interlock.is_halted
     :halt => true
     :resume => false
   }
@@ -218,6 +219,7 @@ pub fn State.instruct(
     :halt => @control.halt(now)
     :resume => @control.resume()
     :strike(name) => @control.strike(name) catch refusal { @tell(edit tx, id, refusal.line()) }
+    :promote(name) => @control.promote(name) catch refusal { @tell(edit tx, id, refusal.line()) }
   }
 }
 

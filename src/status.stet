@@ -18,9 +18,10 @@ pub fn describe(staircase: Control, now: MonotonicTime) -> Text {
     text.add("entering {passage.boat.name} {passage.boat.heading.name}{mark}\n")
   }
 
-  for ticket in staircase.turns.waiting {
-    mark = if ticket.is_alone { " alone" } else { "" }
-    text.add("waiting {ticket.boat.name} {ticket.boat.heading.name}{mark}\n")
+  for ticket in staircase.turns.lineup() {
+    alone = if ticket.is_alone { " alone" } else { "" }
+    promoted = if ticket.promotion is none { "" } else { " promoted" }
+    text.add("waiting {ticket.boat.name} {ticket.boat.heading.name}{alone}{promoted}\n")
   }
 
   text + "end\n"

@@ -74,6 +74,7 @@ fn parse_instruction(line: [u8]) -> Instruction? {
     ["halt"] => :halt
     ["resume"] => :resume
     ["strike", name] => :strike(try Name.of(name))
+    ["promote", name] => :promote(try Name.of(name))
     else => none
   }
 }
