@@ -1,6 +1,8 @@
 // Boats that a lockkeeper promotes. These tests run the real server and the real simulator.
-import server/scenarios { close, wait }
-import ./scene { expect_reply, keeper, keeper_token, lines_of, status, up, waved_in, with_queue }
+import server/scenarios { HostProcess, close, wait }
+import ./scene {
+  down, expect_reply, keeper, keeper_token, lines_of, request, status, up, waved_in, with_queue,
+}
 
 fn promote(name: Str) {
   expect keeper("promote {name}\n", "\n") == "promoted {name}\n"
@@ -47,5 +49,89 @@ test "a promotion ends when the boat leaves the queue" with scenarios {
       == "halted\nqueued Birch up 2\n"
     expect lines_of(status(), "waiting") == ["Ash up alone", "Birch up alone"]
     expect waved_in(keeper("resume\n", "done Birch\n")) == "Ash Birch"
+  })
+}
+
+// Both lines were heard, and in this order.
+fn expect_in_order(events: Str, earlier: Str, later: Str) {
+  expect events.contains(later) and events.cut_text(later).0.contains(earlier)
+}
+
+test "a promoted boat goes ahead of a pair that's heading the other way" with scenarios {
+  with_queue(["Ash {up}", "Birch {up}", "Heron {down}"], _ => {
+    promote("Heron")
+    events = keeper("resume\n", "done Birch\n")
+    expect waved_in(events) == "Heron Ash Birch"
+    expect_in_order(events, "done Heron\n", "proceed Ash")
+    expect lines_of(events, "sharing") == ["Ash Birch"]
+  })
+}
+
+test "a promoted boat is given a partner" with scenarios {
+  with_queue(["Ash {up}", "Birch {up}", "Cedar {up}"], _ => {
+    promote("Cedar")
+    events = keeper("resume\n", "done Birch\n")
+    expect waved_in(events) == "Cedar Ash Birch"
+    expect lines_of(events, "sharing") == ["Cedar Ash"]
+  })
+}
+
+// Promotes the third boat while Ash is entering, and returns the events up to `done Birch`.
+fn promote_behind_ash(simulation: HostProcess, name: Str) -> Text {
+  simulation.type_text("absent Ash\n")
+  before = keeper("resume\n", "proceed Ash gate 0\n")
+  expect keeper("promote Ash\n", "\n") == "refused not-waiting\n"
+  promote(name)
+  simulation.type_text("present Ash\n")
+  before + keeper("", "done Birch\n")
+}
+
+test "a boat that's entering carries on, and none joins or follows it past a promoted boat"
+    with scenarios {
+  with_queue(["Ash {up}", "Birch {up}", "Heron {down}"], simulation => {
+    events = promote_behind_ash(simulation, "Heron")
+    expect not events.contains("sharing")
+    expect_in_order(events, "done Ash\n", "proceed Heron")
+    expect_in_order(events, "done Heron\n", "proceed Birch")
+  })
+}
+
+test "a promoted boat is the partner of one that has just come in" with scenarios {
+  with_queue(["Ash {up}", "Birch {up}", "Cedar {up}"], simulation => {
+    events = promote_behind_ash(simulation, "Cedar")
+    expect waved_in(events) == "Ash Cedar Birch"
+    expect lines_of(events, "sharing") == ["Ash Cedar"]
+  })
+}
+
+test "a promotion can't call back a boat that's inside" with scenarios {
+  with_queue(["Ash {up}"], _ => {
+    _ = keeper("resume\n", "arrived Ash chamber 1\n")
+    expect lines_of(keeper("promote Ash\n", "done Ash\n"), "refused") == ["not-waiting"]
+  })
+}
+
+test "a fourth promoted boat is listed behind the boat that the others pass, and waits for it"
+    with scenarios {
+  with_queue(alone(["Ash", "Birch", "Cedar", "Dove", "Elm"]), _ => {
+    for name in ["Birch", "Cedar", "Dove", "Elm"] { promote(name) }
+    expect lines_of(status(), "waiting")[2..]
+      == ["Dove up alone promoted", "Ash up alone", "Elm up alone promoted"]
+    expect waved_in(keeper("resume\n", "done Elm\n")) == "Birch Cedar Dove Ash Elm"
+  })
+}
+
+test "a boat gets its turn, though each newcomer is promoted past it" with scenarios {
+  with_queue(["Heron {down}"], _ => {
+    var events = ""
+    for number in 1..=4 {
+      request("B{number} {up} alone")
+      next = if number < 4 { "B{number} gate 0" } else { Text("Heron") }
+      events += keeper("promote B{number}\nresume\n", "proceed {next}")
+      events += keeper("halt\n", "halted")
+    }
+
+    events += keeper("resume\n", "done B4\n")
+    expect waved_in(events) == "B1 B2 B3 Heron B4"
   })
 }
