@@ -164,7 +164,15 @@ type Ticks = Int where 0 <= it <= 40
 type Lengths = List<Pick> where 1 <= it.size <= 4
 type Fleet = List<(Kind, Heading)> where it.size <= 7
 
-type Step = absent(Pick) | strike | cut(Pick) | abandon(Pick) | stall(Pick, Stall) | halt | restart
+type Step =
+  | absent(Pick)
+  | strike
+  | promote(Pick)
+  | cut(Pick)
+  | abandon(Pick)
+  | stall(Pick, Stall)
+  | halt
+  | restart
 
 // After each step, the staircase runs for a while, is repaired, and runs again.
 type Story = List<(Step, Ticks, Ticks)> where it.size <= 15
@@ -183,6 +191,26 @@ fn Rig.tick_with_pairs(edit self, edit pairs: List<(Boat, Boat)>) {
 }
 
 fn number_of(name: Str) -> Int { name.to_int() else panic("names are numbers") }
+
+// The boats in the order that they were first waved. It checks that none got in before the first
+// promoted boat, unless it had asked earlier and been passed three times.
+fn Rig.waved_in(self) -> List<Int> {
+  var waved = List<Int>(), promoted = List<Int>()
+  for event in @events {
+    [kind, name, ..] = event.words().list() else continue
+    if kind == "promoted" { promoted.push_unique(number_of(name)) }
+    if kind != "proceed" or waved.has(number_of(name)) { continue }
+    number = number_of(name)
+    if promoted.first() is some(next) and next != number {
+      expect number < next and waved.count(other => other > number) == 3
+    }
+
+    promoted.retain(other => other != number)
+    waved.push(number)
+  }
+
+  waved
+}
 
 test "whatever fails, only boats that may share do, they stay together, and turns are fair" (
   lengths: Lengths,
@@ -204,6 +232,7 @@ test "whatever fails, only boats that may share do, they stay together, and turn
     match step {
       :absent(pick) => rig.canal.set_absent("{pick}", true)
       :strike => if rig.control.entering()?.boat.name is some(name) { rig.control.strike(name) }
+      :promote(pick) => rig.control.promote("{pick % fleet.size}") catch _ {}
       :cut(pick) => rig.cut(pick % size)
       :abandon(pick) => rig.abandon(pick % size)
       :stall(pick, stall) => rig.stall(pick % size, stall)
@@ -236,13 +265,14 @@ test "whatever fails, only boats that may share do, they stay together, and turn
     expect asked == fleet[number_of(partner.name)] and asked.0 is :narrowboat | :tug
   }
 
-  var waved = List<Int>()
-  for line in rig.events_of("proceed") { waved.push_unique(number_of(line.cut(' ').0)) }
+  waved = rig.waved_in()
   for place, number in waved {
     passers = waved[..place].filter(other => other > number)
     expect passers.size <= 3
     for other in passers {
-      expect fleet[other].1 != fleet[number].1 or announced.any(line => line.ends_with(" {other}"))
+      expect fleet[other].1 != fleet[number].1
+        or announced.any(line => line.ends_with(" {other}"))
+        or rig.events.has("promoted {other}")
     }
   }
 }

@@ -65,7 +65,7 @@ fn Turns.reserved_place(self) -> Int? {
 }
 
 // The queue from front to back. That's the order in which the boats would go, if none followed
-// boats inside or came in as a partner.
+// boats inside or came in as a partner. Here `overtaken` includes the passes that are to come.
 pub fn Turns.lineup(self) -> List<Ticket> {
   var front = List<Ticket>(), rest = copy self
   while rest.reserved_place() is some(place) { front.push(rest.call(place)) }

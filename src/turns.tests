@@ -117,3 +117,102 @@ test "a promoted boat that leaves the queue has passed nobody, and is promoted n
   turns.join(Boat { ..birch, name: "B" }, is_alone: false)
   expect turns.letters() == "CDEAB"
 }
+
+// A slow model of the queue. `line` is in the ticket's order, with promoted boats moved to the
+// front. Each boat has the number that it asked as, and `gone` has those that were let in.
+data Entry { number: Int, heading: Heading, is_alone: Bool, is_promoted: Bool = false }
+data Model { line: List<Entry> = [], gone: List<Int> = [] }
+
+fn Model.may_go(self, entry: Entry) -> Bool {
+  @line.all(other => {
+    other.number >= entry.number or @gone.count(number => number > other.number) < 3
+  })
+}
+
+// The first boat that's wanted and may go. While any is promoted, there's only one to choose from.
+fn Model.choose(self, is_wanted: fn(Entry) -> Bool) -> Entry? {
+  front = try @line.first()
+  if not front.is_promoted {
+    return @line.first_where(entry => is_wanted(entry) and @may_go(entry))
+  }
+
+  next = if @may_go(front) { front } else { try @line.min_by(entry => entry.number) }
+  if is_wanted(next) { next } else { none }
+}
+
+fn Model.let_in(edit self, entry: Entry) {
+  @line.retain(other => other.number != entry.number)
+  @gone.push(entry.number)
+}
+
+fn Model.promote(edit self, number: Int) -> Bool {
+  at = @line.find_where(entry => entry.number == number) else return false
+  if not @line[at].is_promoted {
+    entry = @line.remove(at)
+    @line.insert(@line.count(other => other.is_promoted), Entry { ..entry, is_promoted: true })
+  }
+
+  true
+}
+
+fn Model.lineup(self) -> List<Text> {
+  var rest = copy self, lines = List<Text>()
+  while rest.choose(_ => true) is some(entry) {
+    lines.push("{entry.number} {entry.is_promoted}")
+    rest.let_in(entry)
+  }
+
+  lines
+}
+
+fn Turns.all_but(self, name: Str) -> List<Boat> {
+  @lineup().map(ticket => ticket.boat).filter(boat => boat.name != name)
+}
+
+type Pick = Int where 0 <= it <= 11
+type Step = join(Heading, Bool) | promote(Pick) | leave(Pick) | call(Heading?) | partner(Heading)
+
+test "the queue agrees with a model, and a promotion leaves the others in their order" (
+  steps: List<Step>,
+) {
+  var turns = Turns(), model = Model {}, asked = 0
+  start = List.filled_by(8, at => Step.join(if at % 3 == 0 { :down } else { :up }, false))
+  for step in start + steps {
+    match step {
+      :join(heading, is_alone) => {
+        turns.join(Boat { ..birch, name: "{asked}", heading }, is_alone)
+        model.line.push(Entry { number: asked, heading, is_alone })
+        asked += 1
+      }
+      :promote(pick) => {
+        number = asked - 1 - pick
+        others = turns.all_but("{number}")
+        expect turns.promote("{number}") == model.promote(number)
+        expect turns.all_but("{number}") == others
+      }
+      :leave(pick) => {
+        turns.leave("{asked - 1 - pick}")
+        model.line.retain(entry => entry.number != asked - 1 - pick)
+      }
+      :call(inside) => {
+        entry = (model.choose(other => other.heading == inside) else model.choose(_ => true))
+          else continue
+        expect turns.call_next(inside).boat.name == "{entry.number}"
+        model.let_in(entry)
+      }
+      :partner(heading) => {
+        first = Boat { ..ash, heading }
+        if model.choose(other => other.heading == heading and not other.is_alone) is some(entry) {
+          expect turns.partner(first, limits)?.name == "{entry.number}"
+          turns.call_partner(first, limits)
+          model.let_in(entry)
+        } else {
+          expect turns.partner(first, limits) is none
+        }
+      }
+    }
+
+    listed = turns.lineup().map(ticket => "{ticket.boat.name} {ticket.promotion is not none}")
+    expect listed == model.lineup()
+  }
+}
