@@ -160,6 +160,31 @@ def the_last_of_the_largest_queue_is_found_as_a_partner():
         assert sum(line.endswith(" down alone") for line in keeper.until("end")) == 998
 
 
+def all_of_the_largest_queue_is_promoted():
+    with staircase([20000] * 100) as (_, keeper):
+        names = [f"{number:032}" for number in range(1000)]
+        boaters = []
+        for name in names:
+            boaters.append(Client(f"request {name} down 17000 2100 800"))
+            boaters[-1].until("queued")
+
+        asked_at = time.monotonic()
+        keeper.send("\n".join(f"promote {name}" for name in reversed(names)))
+        keeper.until(f"promoted {names[0]}")
+        promoted_at = time.monotonic()
+        keeper.send("status")
+        lines = keeper.until("end")
+        print(f"1000 boats were promoted in {promoted_at - asked_at:.3f} s,", end=" ")
+        print(f"and listed in {time.monotonic() - promoted_at:.3f} s")
+
+        # The last three pass all the others, which can then be passed no more.
+        order = names[:-4:-1] + names[:-3]
+        assert lines[-1001:-1] == [f"waiting {name} down promoted" for name in order]
+        keeper.send("resume")
+        events = keeper.until(f"sharing {order[2]} {order[3]}")
+        assert f"sharing {order[0]} {order[1]}" in events
+
+
 def a_crowd_of_boaters_leaves_room_for_a_lockkeeper():
     with staircase([20000], max_files=512) as (_, keeper):
         boaters = []
@@ -199,4 +224,5 @@ a_halt_counts_though_its_sender_has_hung_up()
 the_largest_staircase_and_queue_keep_moving()
 the_largest_queue_goes_on_after_strikes()
 the_last_of_the_largest_queue_is_found_as_a_partner()
+all_of_the_largest_queue_is_promoted()
 a_crowd_of_boaters_leaves_room_for_a_lockkeeper()
