@@ -7,7 +7,7 @@ import ./interlock { Dispatch, Interlock, may_share }
 import ./picture { Picture }
 import ./planner { Approach }
 import ./promises
-import ./turns { Ticket, Turns }
+import ./turns { Ticket, Turns, is_promoted }
 
 pub const tick_interval = 100ms
 const max_waiting = 1_000
@@ -84,6 +84,15 @@ pub type Control {
   claim every method except [strike] {
     every passage in @passages {
       not passage.is_struck or is_struck(old @passages, passage.boat.name)
+    }
+  }
+
+  // Nothing but a promotion marks a boat as promoted.
+  claim every method except [promote] {
+    every ticket in @turns.waiting {
+      ticket.promotion is none or any was in old @turns.waiting {
+        was.boat == ticket.boat and was.promotion == ticket.promotion
+      }
     }
   }
 
@@ -186,6 +195,17 @@ pub fn Control.cancel(edit self, name: Name) -> Bool {
 }
 
 pub fn Control.promote(edit self, name: Name) fails Refusal {
+  // It's refused exactly if the boat isn't waiting, and then nothing changes.
+  claim succeeds == (old @turns.waiting).any(ticket => ticket.boat.name == name)
+  claim if fails { identical(self, old self) }
+
+  // It sends nothing to any controller, and leaves alone the boats that have been waved in.
+  claim identical(@interlock, old @interlock) and @passages == old @passages
+  claim if succeeds {
+    is_promoted(old @turns.waiting, name, @turns.waiting)
+      and @outputs == old @outputs + [:event(:promoted(name))]
+  }
+
   if not @turns.edit_value(queue => queue.promote(name)) { fail Refusal.not_waiting }
   @announce(:promoted(name))
 }

@@ -45,6 +45,9 @@ pub type State {
     if old @control.interlock.is_halted { @control.interlock.is_halted }
   }
 
+  // Nor does anything else promote a boat.
+  claim every method except [instruct] { Control.promote never called }
+
 fn State.visit_tables(edit self, edit visitor: Visitor) { @sessions.visit(edit visitor) }
 
 pub fn new(staircase: Layout, max_connections: Int) -> SharedState<State> {
@@ -213,6 +216,7 @@ pub fn State.instruct(
   }
 
   claim before Control.strike(_, name) { instruction == :strike(name) }
+  claim before Control.promote(_, name) { instruction == :promote(name) }
 
   match instruction {
     :status => @tell(edit tx, id, status.describe(@control, now))

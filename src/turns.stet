@@ -15,6 +15,9 @@ pub data Ticket { boat: Boat, is_alone: Bool, overtaken: Int = 0, promotion: Int
 // decides who has passed whom.
 pub type Turns { pub readonly waiting: List<Ticket> = [], last_promotion: Int = 0 }
   claim every ticket in @waiting { ticket.overtaken <= 3 }
+  claim every ticket in @waiting {
+    if ticket.promotion is some(number) { number <= @last_promotion }
+  }
 
 pub fn Turns.new() -> Turns { Turns {} }
 
@@ -34,6 +37,9 @@ pub fn Turns.leave(edit self, name: Str) {
 
 // Returns false unless the boat is waiting. One that's already promoted keeps its place.
 pub fn Turns.promote(edit self, name: Str) -> Bool {
+  claim result == (old @waiting).any(ticket => ticket.boat.name == name)
+  claim if result { is_promoted(old @waiting, name, @waiting) } else { identical(self, old self) }
+
   at = @waiting.find_where(ticket => ticket.boat.name == name) else return false
   if @waiting[at].promotion is none {
     @last_promotion += 1
@@ -43,10 +49,40 @@ pub fn Turns.promote(edit self, name: Str) -> Bool {
   true
 }
 
+// The boat is now promoted, after any that were before. No boat is dropped or moved, and nothing
+// else about any of them changes.
+pub spec fn is_promoted(was: [Ticket], name: Str, now: [Ticket]) -> Bool {
+  now.size == was.size
+    and (any ticket in now { ticket.boat.name == name and ticket.promotion is not none })
+    and every place, ticket in was {
+      now[place] == ticket
+        or (ticket.boat.name == name
+          and ticket.promotion is none
+          and now[place].promotion is some(number)
+          and now[place] == Ticket { ..ticket, promotion: number }
+          and every other in was {
+            if other.promotion is some(earlier) { earlier < number }
+          })
+    }
+}
+
 // The place of the boat that was promoted first.
 fn Turns.promoted_place(self) -> Int? {
+  claim if result is some(place) {
+    0 <= place < @waiting.size
+      and @waiting[place].promotion is some(number)
+      and every ticket in @waiting { number <= (ticket.promotion else number) }
+  } else {
+    every ticket in @waiting { ticket.promotion is none }
+  }
+
   var first: Int? = none, earliest = 0
   for place, ticket in @waiting {
+    invariant if first is some(at) { 0 <= at < place and @waiting[at].promotion == earliest }
+    invariant every seen in @waiting[..place] {
+      if seen.promotion is some(other) { first is not none and earliest <= other }
+    }
+
     number = ticket.promotion else continue
     if first is none or number < earliest {
       first = place
@@ -60,6 +96,15 @@ fn Turns.promoted_place(self) -> Int? {
 // While a promoted boat is waiting, only the boat at this place may come in. That's the promoted
 // one, unless it would be the fourth to pass another, which then goes first.
 fn Turns.reserved_place(self) -> Int? {
+  claim if @promoted_place() is some(promoted) {
+    result is some(place)
+      and 0 <= place <= promoted
+      and (place == promoted or @waiting[place].overtaken == 3)
+      and every earlier in 0..place { @waiting[earlier].overtaken < 3 }
+  } else {
+    result is none
+  }
+
   promoted = try @promoted_place()
   @waiting[..promoted].find_where(ticket => ticket.overtaken >= max_overtakes) else promoted
 }
