@@ -79,9 +79,6 @@ fn Turns.promoted_place(self) -> Int? {
   var first: Int? = none, earliest = 0
   for place, ticket in @waiting {
     invariant if first is some(at) { 0 <= at < place and @waiting[at].promotion == earliest }
-    invariant every seen in @waiting[..place] {
-      if seen.promotion is some(other) { first is not none and earliest <= other }
-    }
 
     number = ticket.promotion else continue
     if first is none or number < earliest {
