@@ -44,7 +44,7 @@ Chambers and gates are numbered from 0 at the bottom, so chamber 1 lies between 
 
 Two boats of one heading share the chambers if they fit within `limits`, either abreast with 100 mm between them or in line with 500 mm. A boat whose request ends in `alone` never shares.
 
-When a boat has arrived by itself in its first chamber, the earliest waiting boat that may share with it is waved in as its *partner*, before the entrance is shut. Only a partner may pass boats of its own heading, and no boat is passed more than three times. If there's no such partner, or a lost controller keeps it out, the boat goes on by itself. The server never waits for a request, or reopens a gate, to make a pair. Once a partner has been waved in, the first boat waits until it arrives or is struck off.
+When a boat has arrived by itself in its first chamber, the earliest waiting boat that may share with it is waved in as its *partner*, before the entrance is shut. Only a partner or a promoted boat may pass boats of its own heading, and no boat is passed more than three times. If there's no such partner, or a lost controller or a promoted boat keeps it out, the boat goes on by itself. The server never waits for a request, or reopens a gate, to make a pair. Once a partner has been waved in, the first boat waits until it arrives or is struck off.
 
 At each later gate, the first boat is waved first, and the gate stays open until its partner has followed. After a restart, pairs are taken over from the readings. A boat that's taken over gets no new partner.
 
@@ -61,11 +61,11 @@ Each message is a line of words, of at most 512 bytes. A line that isn't underst
 | `follow NAME`, to pick up a boat that's inside | `following NAME chamber N`, `following NAME entering`, or `refused` with `not-inside`, `name-in-use` or `queue-full` |
 | `cancel`, once queued | `canceled NAME`, or `refused not-waiting` if the boat has been waved in |
 
-A name is 1 to 32 ASCII letters, digits, `-` or `_`. The boater then hears `proceed NAME gate N` and `arrived NAME chamber N` as the simulated boat moves. If it doesn't move, `proceed` is repeated, at most once every 5 seconds. Both boaters of a pair hear `sharing FIRST PARTNER` once, before the partner's first `proceed`. The connection closes after `done NAME`, `canceled NAME` or `lost NAME`. Boaters also hear `halted`, `resumed`, `offline N` and `online N`, and those that are in force come before `queued` or `following`.
+A name is 1 to 32 ASCII letters, digits, `-` or `_`. The boater then hears `proceed NAME gate N` and `arrived NAME chamber N` as the simulated boat moves. If it doesn't move, `proceed` is repeated, at most once every 5 seconds. It hears `promoted NAME` if a lockkeeper promotes the boat. Both boaters of a pair hear `sharing FIRST PARTNER` once, before the partner's first `proceed`. The connection closes after `done NAME`, `canceled NAME` or `lost NAME`. Boaters also hear `halted`, `resumed`, `offline N` and `online N`, and those that are in force come before `queued` or `following`.
 
 ### Lockkeepers
 
-Send `keeper TOKEN`, and then any of `status`, `halt`, `resume` and `strike NAME`. A lockkeeper hears every event above, and each order as `ordered …`. The status is also sent on signing in:
+Send `keeper TOKEN`, and then any of `status`, `halt`, `resume`, `strike NAME` and `promote NAME`. A lockkeeper hears every event above, and each order as `ordered …`. The status is also sent on signing in:
 
     status running
     chamber 0 unsettled level=1412 gates=shut,shut paddles=shut,open boat=Kingfisher,up
@@ -74,7 +74,7 @@ Send `keeper TOKEN`, and then any of `status`, `halt`, `resume` and `strike NAME
     waiting Heron down
     end
 
-Gates and paddles give the lower end first. There's a `boat=` for each boat, in the order that they came in, and a `waiting` line ends in ` alone` if the request did. A chamber is `confirmed`, `unsettled` while there's work at one of its gates, `stale` or `offline`. The last two show its last known state. A boat is *entering* from when it's first waved in until it's seen inside or canceled. It's listed as `entering NAME HEADING` before the waiting boats, with ` struck` at the end while a strike is pending.
+Gates and paddles give the lower end first. There's a `boat=` for each boat, in the order that they came in, and a `waiting` line has ` alone` if the request did, and then ` promoted` if the boat is. Waiting boats are listed from the front of the queue. A chamber is `confirmed`, `unsettled` while there's work at one of its gates, `stale` or `offline`. The last two show its last known state. A boat is *entering* from when it's first waved in until it's seen inside or canceled. It's listed as `entering NAME HEADING` before the waiting boats, with ` struck` at the end while a strike is pending.
 
 `strike NAME` strikes off a boat, such as one that's waved in and never comes. It may be sent during a halt. The server never strikes a boat by itself.
 
@@ -84,6 +84,10 @@ Gates and paddles give the lower end first. There's a `boat=` for each boat, in 
 | is entering | Every lockkeeper hears `striking NAME`. The boat is waved no more, and its entrance gate is shut. It's `canceled` when that chamber is confirmed with the gate shut and without the boat, and no other boat is let in before then. The strike stays pending during a halt, or while that chamber's controller is lost. If the boat is seen inside first, the strike lapses, and it's guided through as usual. |
 | is inside | The lockkeeper who asked gets `refused inside`. |
 | is none of those | The lockkeeper who asked gets `refused no-such-boat`. |
+
+`promote NAME` sends a waiting boat to the front of the queue, behind any that were promoted before it. It may be sent during a halt. Its boater and every lockkeeper hear `promoted NAME`, and promoting it again only repeats that. If the boat isn't waiting, the lockkeeper who asked gets `refused not-waiting`.
+
+A promoted boat is the next to be waved in, so no boat behind it follows others in or becomes a partner first. Boats that are inside or entering carry on. It may be given a partner or be one, and the promotion ends when it leaves the queue. **It's still never the fourth to pass a boat.** Boats that it would pass a fourth time go just before it, and the status lists them there.
 
 ### Controllers
 
@@ -115,11 +119,13 @@ A controller must ignore an order unless SERIAL is that of its latest reading on
 
 **Stops.** Each tick puts out a stop for every gate with unfinished work, if the staircase is halted, a chamber beside it has no fresh reading, its paddle has taken the water past a safe level, or a reading shows something moving there or at the far end of those chambers that wasn't ordered. A halt, and the end of a controller's session, put out their stops at once.
 
-**Boats and roles.** A boat joins the back of the queue exactly if it fits every chamber, its name is free and fewer than 1,000 are waiting, provided that there's a connection for its boater. The queue lets at most three later boats pass any boat, partners included, and none of its own heading but a partner. A connection acts as a lockkeeper or a controller only after that role's token has been accepted.
+**Boats and roles.** A boat joins the back of the queue exactly if it fits every chamber, its name is free and fewer than 1,000 are waiting, provided that there's a connection for its boater. The queue lets at most three later boats pass any boat, partners and promoted boats included. While no boat is promoted, it lets none of that boat's own heading pass but a partner. A connection acts as a lockkeeper or a controller only after that role's token has been accepted.
 
-**Sharing.** The queue offers as a partner the earliest boat that may share, and none if that would be the fourth to pass a boat. No boat is waved in beside another if the server has either down as going alone. That it keeps that mark from the request to the last gate is only tested.
+**Sharing.** While no boat is promoted, the queue offers as a partner the earliest boat that may share, and none if that would be the fourth to pass a boat. No boat is waved in beside another if the server has either down as going alone. That it keeps that mark from the request to the last gate is only tested.
 
 **Strikes.** A boat is struck only when a lockkeeper's instruction names it. The strike itself sends nothing to any controller, leaves every other boat in its place, and is refused, with no change, exactly if the boat is neither waiting nor entering. While a boat is entering, no other is waved in, and once it's struck, nor is that one. The server forgets an entering boat only if it's struck, there's no halt, its chamber is confirmed with the entrance shut, and no chamber's last reading shows it.
+
+**Promotions.** A boat is promoted only when a lockkeeper's instruction names it. The promotion itself sends nothing to any controller, drops no boat and changes nothing about any other, and is refused, with no change, exactly if the boat isn't waiting. While promoted boats are waiting, the queue offers the one that was promoted first, and no other boat, whether by itself or as a partner. The exception is when a boat that asked before that one has been passed three times, and then it offers the earliest such boat.
 
 **The simulated controller** carries out an order exactly if it relies on its latest reading, once, and within a second. A stop or a hang-up drops its paddles and stills its gates.
 
@@ -132,6 +138,7 @@ The proofs stop at the messages that the server has decided to send, and take th
 - That boats are waved in as the queue calls them, and are rightly reported as arrived, done or lost. That no waiting boat is dropped without its boater being told.
 - That a partner does get waved in, is announced once and is waited for, that no gate is shut between a pair, and that a boat that's taken over gets no new partner. Generated runs take mixed fleets through halts, strikes, lost controllers and restarts.
 - That a struck boat's entrance does get shut, so that it's canceled and every other boat gets its turn. Generated runs strike boats amid halts, lost controllers and boats that come late.
+- That the status lists promoted boats where they'll go, with the others in the same order as before, and that the right clients hear of a promotion. The queue is compared with a plain model, and generated runs promote boats amid halts, strikes, lost controllers and restarts.
 - That the same wave is repeated at most once every 5 seconds, and that the status lists every boat that's waiting or entering.
 - That a controller's session ends when it hangs up or falls silent.
 - That a halt is heard from a lockkeeper who is behind with reading, and that clients without a token can't keep the connections that lockkeepers and controllers need.
