@@ -119,15 +119,24 @@ A controller must ignore an order unless SERIAL is that of its latest reading on
 
 **Stops.** Each tick puts out a stop for every gate with unfinished work, if the staircase is halted, a chamber beside it has no fresh reading, its paddle has taken the water past a safe level, or a reading shows something moving there or at the far end of those chambers that wasn't ordered. A halt, and the end of a controller's session, put out their stops at once.
 
-**Boats and roles.** A boat joins the back of the queue exactly if it fits every chamber, its name is free and fewer than 1,000 are waiting, provided that there's a connection for its boater. The queue lets at most three later boats pass any boat, partners and promoted boats included. While no boat is promoted, it lets none of that boat's own heading pass but a partner. A connection acts as a lockkeeper or a controller only after that role's token has been accepted.
+**Roles.** A connection acts as a lockkeeper or a controller only after that role's token has been accepted.
 
-**Sharing.** While no boat is promoted, the queue offers as a partner the earliest boat that may share, and none if that would be the fourth to pass a boat. No boat is waved in beside another if the server has either down as going alone. That it keeps that mark from the request to the last gate is only tested.
+**Turns.** The queue picks which waiting boat comes in next. What's proved here is its pick. That the boat it picks is the one that's waved in is only tested.
 
-**Strikes.** A boat is struck only when a lockkeeper's instruction names it. The strike itself sends nothing to any controller, leaves every other boat in its place, and is refused, with no change, exactly if the boat is neither waiting nor entering. While a boat is entering, no other is waved in, and once it's struck, nor is that one. The server forgets an entering boat only if it's struck, there's no halt, its chamber is confirmed with the entrance shut, and no chamber's last reading shows it.
+- A boat joins the back of the queue exactly if it fits every chamber, no boat that's waiting or being guided has its name, and fewer than 1,000 are waiting, provided that there's a connection for its boater.
+- At most three later boats are picked before any boat, partners and promoted boats included.
+- While no boat is promoted, only a partner is picked before an earlier boat of its own heading.
+- While promoted boats are waiting, the one that was promoted first is picked, and no other boat, even as a partner. But any boats that asked before it and have been passed three times are picked first, in the order that they asked.
 
-**Promotions.** A boat is promoted only when a lockkeeper's instruction names it. The promotion itself sends nothing to any controller, drops no boat and changes nothing about any other, and is refused, with no change, exactly if the boat isn't waiting. While promoted boats are waiting, the queue offers the one that was promoted first, and no other boat, whether by itself or as a partner. The exception is when a boat that asked before that one has been passed three times, and then it offers the earliest such boat.
+**Sharing.** While no boat is promoted, the queue picks as a partner the earliest boat that it finds suitable, and none if that would be the fourth to pass a boat. That it finds every boat suitable that may share is only tested. No boat is waved in beside another if the server has either down as going alone.
+
+**Strikes.** A boat is struck only when a lockkeeper's instruction names it. The strike itself sends nothing to any controller, leaves every other boat in its place, and is refused, with no change, exactly if the boat is neither waiting nor entering. While the server has a boat down as entering, no other is waved in, and while it's down as struck, nor is that one. The server forgets an entering boat only if it's struck, there's no halt, its chamber is confirmed with the entrance shut, and no chamber's last reading shows it.
+
+**Promotions.** A boat is promoted only when a lockkeeper's instruction names it. The promotion itself sends nothing to any controller, drops no boat and changes nothing about any other, and is refused, with no change, exactly if the boat isn't waiting.
 
 **The simulated controller** carries out an order exactly if it relies on its latest reading, once, and within a second. A stop or a hang-up drops its paddles and stills its gates.
+
+Those rules go by what the server has down about each boat. It's only tested that a boat is down as entering from its first wave until it's seen inside, that a pending strike isn't forgotten, and that `alone` is kept from the request to the last gate.
 
 The proofs stop at the messages that the server has decided to send, and take the readings, the clock and the library's check of a token on trust. They're about calls that return, and don't rule out a panic.
 
@@ -135,7 +144,7 @@ The proofs stop at the messages that the server has decided to send, and take th
 
 - That these rules add up to a safe canal, with no flood, grounding or opposing boats inside. Generated runs cut, delay and restart the connections, and the simulated water judges the result.
 - That the planner gets boats through at all, and after any repair. It's tried on chambers that differ up to 30 times in area. Water is moved a chamberful at a time, so one very small chamber among large ones can make a passage take thousands of transfers.
-- That boats are waved in as the queue calls them, and are rightly reported as arrived, done or lost. That no waiting boat is dropped without its boater being told.
+- That boats are waved in as the queue picks them, and are rightly reported as arrived, done or lost. That no waiting boat is dropped without its boater being told.
 - That a partner does get waved in, is announced once and is waited for, that no gate is shut between a pair, and that a boat that's taken over gets no new partner. Generated runs take mixed fleets through halts, strikes, lost controllers and restarts.
 - That a struck boat's entrance does get shut, so that it's canceled and every other boat gets its turn. Generated runs strike boats amid halts, lost controllers and boats that come late.
 - That the status lists promoted boats where they'll go, with the others in the same order as before, and that the right clients hear of a promotion. The queue is compared with a plain model, and generated runs promote boats amid halts, strikes, lost controllers and restarts.
