@@ -1,7 +1,7 @@
 # Notes
 
 ## Open questions about the spec
-- **May a promoted boat be the fourth to pass another?** The ticket says that it's the next to be waved in, but doesn't lift rule 11, so here it may not. The promotion is accepted, and the boats that it would pass a fourth time go just before it. The alternative is to exempt promotions from rule 11, and then a run of them could keep a boat waiting for ever, against rule 7.
+None.
 
 ## Rules that must always hold
 1. A gate opens only when fresh readings show equal levels on both sides, and no open paddle could disturb them.
