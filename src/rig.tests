@@ -1,24 +1,23 @@
 // The real Control and the simulated controllers and water, joined by a network that a test can
-// hold up or cut. Every tick checks that the water has seen no mishap, that no wave is repeated
-// within 5 seconds, and that nobody is waved in while a strike is pending.
-import /share/layout { Hull, Layout }
-import /share/wire { Command, Heading, Name, Order, Report }
+// delay, hold up or cut. Every tick checks that the water has seen no mishap, that no wave is
+// repeated within 5 seconds, and that nobody is waved in while a strike is pending.
+import json
+import /share/layout { Hull, Layout, Survey }
+import /share/wire { Command, Gate, Heading, Name, Order, Report }
 import ./control { Control, tick_interval }
 import ./events { Event }
 import ./sim/canal { Canal }
 import ./sim/controller { Controller }
 import ./status
 
-// The water runs this much faster than the network.
-const speed = 50
-
 // Which messages are being held up on a line.
 pub type Stall = nothing | commands | reports
 
+// Each message has the time at which it's due to arrive.
 data Line {
   controller: Controller,
-  to_controller: List<Command> = [],
-  to_server: List<Report> = [],
+  to_controller: List<(MonotonicTime, Command)> = [],
+  to_server: List<(MonotonicTime, Report)> = [],
   stall: Stall = :nothing,
   is_abandoned: Bool = false,  // The server has hung up, and the controller doesn't know yet.
 }
@@ -27,7 +26,11 @@ pub data Rig {
   control: Control,
   canal: Canal,
   lines: List<Line?>,
+  round_trips: List<Duration>,
   now: MonotonicTime,
+  speed: Int = 50,  // how much faster the water runs than the network
+  start_delay: Duration = 0s,  // how long a boat takes to act on a wave
+  starts: Map<Name, (MonotonicTime, Order)> = Map(),  // the waves that boats have yet to act on
   events: List<Text> = [],
   waved_at: Map<(Name, Int), MonotonicTime> = Map(),  // by boat and gate
   outside: Map<Name, Text> = Map(),  // the status line that's due to each boat that isn't in yet
@@ -39,12 +42,22 @@ pub fn Rig.new(staircase: Layout) -> Rig {
     control: Control(staircase),
     canal: Canal(staircase),
     lines: List.filled(staircase.size(), none),
+    round_trips: List.filled(staircase.size(), 0s),
     now: Clock.monotonic(),
   }
 
   rig.repair()
   rig
 }
+
+const sample_file: [u8] = embed "../staircase.json"
+
+// The staircase of staircase.json, where a boat takes 1.5 seconds to cross a gate.
+pub fn Rig.sample() -> Rig {
+  Rig { ..Rig(Layout.new(json.decode<Survey>(sample_file))), speed: 27 }
+}
+
+pub const narrowboat = Hull { length: 17_000, beam: 2_100, draft: 800 }
 
 // Asks for the largest boat that fits.
 pub fn Rig.request(edit self, name: Str, heading: Heading) {
@@ -76,16 +89,20 @@ pub fn Rig.stall(edit self, chamber: Int, stall: Stall) {
   if edit @lines[chamber] is some(line) { line.stall = stall }
 }
 
+pub fn Rig.set_round_trips(edit self, time: Duration) {
+  @round_trips = List.filled(@lines.size, time)
+}
+
 // Loses the stops that are on their way, so that they can't hide what came before them.
 pub fn Rig.drop_stops(edit self, chamber: Int) {
   if edit @lines[chamber] is some(line) {
-    line.to_controller.retain(command => command is not :stop)
+    line.to_controller.retain(((_, command)) => command is not :stop)
   }
 }
 
 pub fn Rig.drop_orders(edit self, chamber: Int) {
   if edit @lines[chamber] is some(line) {
-    line.to_controller.retain(command => command is not :order(_, _))
+    line.to_controller.retain(((_, command)) => command is not :order(_, _))
   }
 }
 
@@ -126,7 +143,7 @@ pub fn Rig.deliver(edit self) {
     match output {
       :event(event) => @hear(event)
       :command(sent) => if edit @lines[sent.chamber] is some(line) and not line.is_abandoned {
-        line.to_controller.push(sent.command)
+        line.to_controller.push((@now + @round_trips[sent.chamber] / 2, sent.command))
       }
     }
   }
@@ -172,23 +189,68 @@ pub fn Rig.tick_server(edit self) {
   @deliver()
 }
 
+// Does all that's due before the server's next tick.
 pub fn Rig.tick_canal(edit self) {
+  for name, (due, wave) in copy @starts {
+    if due >= @now + tick_interval { continue }
+    @starts.swap_remove(name)
+    @canal.carry_out(wave)
+  }
+
   for chamber in 0..@lines.size {
-    edit line = @lines[chamber] else continue
-    if line.stall is not :commands {
-      for command in replace(edit line.to_controller, []) {
-        line.to_server.push(line.controller.obey(edit @canal, command, @now) else continue)
-      }
+    var line = @lines[chamber].take() else continue
+    while line.stall is not :commands
+        and next_due(edit line.to_controller, @now) is some((at, command)) {
+      report = @obey(edit line.controller, command, at) else continue
+      line.to_server.push((at + @round_trips[chamber] / 2, report))
     }
 
     if line.stall is not :reports and not line.is_abandoned {
-      for report in replace(edit line.to_server, []) { expect @control.record(chamber, report) }
+      while next_due(edit line.to_server, @now) is some((_, report)) {
+        expect @control.record(chamber, report)
+      }
     }
+
+    @lines[chamber] = line
   }
 
-  @canal.advance(tick_interval * speed)
+  @canal.advance(tick_interval * @speed)
   expect @canal.mishap is none
 }
+
+// Takes the first message, if it arrives in the tick that begins now.
+fn next_due<T>(edit messages: List<(MonotonicTime, T)>, now: MonotonicTime) -> (MonotonicTime, T)? {
+  if (try messages.first()).0 >= now + tick_interval { return none }
+  (due, message) = messages.remove(0)
+  (max(due, now), message)
+}
+
+// The simulator's boats start at once. So a wave for one that takes its time is tried on a copy of
+// the canal, and is kept for later if it would have set the boat moving.
+fn Rig.obey(
+  edit self,
+  edit controller: Controller,
+  command: Command,
+  at: MonotonicTime,
+) -> Report? {
+  if @start_delay > 0s and command is :order(_, order) and order.action is :wave(boat) {
+    var trial = copy @canal
+    _ = controller.obey(edit trial, command, at)
+    if @gate(order.gate) is not :crossing and gate_of(trial, order.gate) is :crossing {
+      _ = @starts.get_or_insert(boat.name, (at + @start_delay, order))
+    }
+
+    return none
+  }
+
+  controller.obey(edit @canal, command, at)
+}
+
+fn gate_of(canal: Canal, gate: Int) -> Gate {
+  if gate == 0 { canal.sense(0).below.gate } else { canal.sense(gate - 1).above.gate }
+}
+
+pub fn Rig.gate(self, gate: Int) -> Gate { gate_of(@canal, gate) }
 
 pub fn Rig.run_for(edit self, time: Duration) {
   for _ in 0..time / tick_interval { @tick() }
