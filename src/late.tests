@@ -1,4 +1,6 @@
 // Boats that take time to act on a wave. These tests run Control against the simulated canal.
+import /share/layout { Dimensions, Length }
+import /share/samples { layout_of, usual }
 import ./rig { Rig, narrowboat }
 
 // Runs the sample staircase until Ash, who is going up, has been waved through this gate.
@@ -17,4 +19,46 @@ test "a boat that starts 3 seconds after each wave reaches it is waved once at e
   expect rig.now - waved_at == 3_200ms
   rig.run_until_event("done Ash")
   expect rig.events_of("proceed") == ["Ash gate 0", "Ash gate 1", "Ash gate 2", "Ash gate 3"]
+}
+
+test "a gate isn't shut on a boat when a distant controller is lost, or the boat is struck" {
+  var rig = ash_waved(0, 120ms, each(1_100ms, 4s))
+  rig.run_for(1s)
+  if each(true, false) { rig.cut(2) } else { rig.control.strike("Ash") }
+  rig.run_until_event("ordered shut-gate 0")
+  expect rig.canal.sense(0).shows("Ash")
+  rig.repair()
+  rig.run_until_empty()
+  expect rig.events_of("done") == ["Ash"] and rig.events_of("canceled").is_empty()
+}
+
+test "a struck boat that never comes is waved no more, and is shut out once its wave has run out" {
+  var rig = Rig.sample()
+  rig.set_round_trips(120ms)
+  rig.canal.set_absent("Ash", true)
+  rig.control.request("Ash", :up, narrowboat)
+  rig.run_until_event("proceed Ash")
+  waved_at = rig.now
+  rig.run_for(1s)
+  rig.events.clear()
+  rig.control.strike("Ash")
+  rig.run_until_event("ordered shut-gate 0")
+  expect 5s < rig.now - waved_at < 6s
+  rig.run_until_empty()
+  expect rig.events == ["striking Ash", "ordered shut-gate 0", "canceled Ash"]
+}
+
+test "a boat that needs water waits for a wave behind it to run out, and no longer" {
+  lengths: List<Length> = [24_000, 19_000, 19_000, 19_000]
+  var rig =
+    Rig(layout_of(lengths.map(length_mm => Dimensions { ..usual, length_mm, width_mm: 4_400 })))
+  rig.speed = 30
+  rig.canal.set_absent("Birch", true)
+  for name in ["Ash", "Birch"] { rig.control.request(name, :down, narrowboat, is_alone: true) }
+  rig.run_until_event("proceed Birch gate 4")
+  rig.run_until_event("ordered shut-gate 4")
+  expect rig.now - rig.waved_at[("Birch", 4)] > 5s
+  rig.run_until_event("done Ash")
+  rig.canal.set_absent("Birch", false)
+  rig.run_until_event("done Birch")
 }
