@@ -19,21 +19,31 @@ pub fn may_share(first: Boat, second: Boat, limits: Hull) -> Bool {
 // A command for one chamber's controller.
 pub type Dispatch { pub readonly chamber: Int, pub readonly command: Command }
 
+// A boat was told to go through a gate.
+data Wave { gate: Int, boat: Boat, at: MonotonicTime }
+
 // It starts halted, since an earlier run of the server may have been halted for a reason.
-// `traffic` is the heading of the last boat that was waved through a gate.
+// `traffic` is the heading of the last boat that was waved through a gate, and `waves` has every
+// wave that a boat may yet act on.
 pub type Interlock {
   pub readonly picture: Picture,
   pub readonly is_halted: Bool = true,
   traffic: Heading? = none,
+  waves: List<Wave> = [],
 }
   claim every method { @picture.staircase == old @picture.staircase }
   claim every method except [resume] {
     if old @is_halted { @is_halted }
   }
 
-  // Only an order changes the traffic, and only a report or an order changes what a gate is doing.
-  claim every method except [issue] { @traffic == old @traffic }
+  // Only an order changes the traffic or the waves, and only a report or an order changes what a
+  // gate is doing.
+  claim every method except [issue] { @traffic == old @traffic and @waves == old @waves }
   claim every method except [issue, record] { @picture.gates == old @picture.gates }
+
+spec fn are_spent(waves: [Wave], seen: Picture, gate: Int) -> Bool {
+  every wave in waves { wave.gate != gate or promises.is_spent(seen, gate, wave.boat, wave.at) }
+}
 
 pub fn Interlock.new(staircase: Layout) -> Interlock {
   claim result.is_halted and result.picture.staircase == staircase
@@ -127,10 +137,27 @@ pub fn Interlock.issue(edit self, order: Order, now: MonotonicTime) -> Dispatch?
       and if old @traffic != boat.heading { promises.is_all_known(seen, now) }
   }
 
+  // No gate is shut while a boat may still act on a wave there.
+  claim if result is not none and order.action is :shut_gate { are_spent(old @waves, seen, gate) }
+
+  // Each wave is kept until confirmed readings show that it's spent, and none is made up.
+  claim if result is not none and order.action is :wave(boat) {
+    @waves.has(Wave { gate, boat, at: now })
+  }
+
+  claim every wave in old @waves {
+    @waves.has(wave) or (wave.gate == gate and promises.is_spent(seen, gate, wave.boat, wave.at))
+  }
+
+  claim every wave in @waves {
+    (old @waves).has(wave)
+      or (order == Order { gate: wave.gate, action: :wave(wave.boat) } and wave.at == now)
+  }
+
   // An order that keeps those rules is never refused.
   claim if not old @is_halted and promises.is_ready(seen, gate, now) and match order.action {
     :open_gate => promises.gate_may_open(seen, gate)
-    :shut_gate => promises.gate_may_shut(seen, gate)
+    :shut_gate => promises.gate_may_shut(seen, gate) and are_spent(old @waves, seen, gate)
     :open_paddle(cutoffs) => promises.paddle_may_open(seen, gate, cutoffs)
     :wave(boat) => promises.boat_may_cross(seen, gate, boat)
       and (not promises.enters(seen, gate, boat) or (old self).may_admit(boat.heading, now))
@@ -147,7 +174,11 @@ pub fn Interlock.issue(edit self, order: Order, now: MonotonicTime) -> Dispatch?
     :wave(_) => :crossing
   })
 
-  if order.action is :wave(boat) { @traffic = boat.heading }
+  if order.action is :wave(boat) {
+    @traffic = boat.heading
+    @waves.push(Wave { gate: order.gate, boat, at: now })
+  }
+
   Dispatch { chamber, command: :order(basis.serial, order) }
 }
 

@@ -1,6 +1,8 @@
 // Boats that take time to act on a wave. These tests run Control against the simulated canal.
 import /share/layout { Dimensions, Length }
 import /share/samples { layout_of, usual }
+import /share/wire { Heading }
+import ./control { tick_interval }
 import ./rig { Rig, narrowboat }
 
 // Runs the sample staircase until Ash, who is going up, has been waved through this gate.
@@ -61,4 +63,58 @@ test "a boat that needs water waits for a wave behind it to run out, and no long
   rig.run_until_event("done Ash")
   rig.canal.set_absent("Birch", false)
   rig.run_until_event("done Birch")
+}
+
+type Pick = Int where 0 <= it <= 11
+type Tenths = Int where 0 <= it <= 50
+type Lengths = List<Pick> where 1 <= it.size <= 4
+type Fleet = List<(Heading, Bool)> where 2 <= it.size <= 4
+type Upset = nothing | strike | cut(Pick) | halt
+
+// For each wave, how late the boat starts, what goes wrong, and how long after the wave that is.
+type Story = List<(Tenths, Upset, Tenths)> where it.size <= 12
+
+// The canal has a mishap if a gate is shut on a boat, or a boat starts at one that's shutting.
+test "whatever follows a wave, a boat that starts within 5 seconds gets through the gate" (
+  lengths: Lengths,
+  round_trip: Tenths,
+  fleet: Fleet,
+  story: Story,
+) {
+  set_time_limit(120s)
+  var rig = Rig(layout_of(lengths.map(n => {
+    Dimensions { ..usual, length_mm: 17_000 + 1_000 * n, width_mm: 4_400 }
+  })))
+
+  rig.speed = 27
+  rig.set_round_trips(9ms * round_trip)
+  for number, (heading, is_alone) in fleet {
+    rig.control.request("{number}", heading, narrowboat, is_alone)
+  }
+
+  for (lateness, upset, wait) in story {
+    rig.start_delay = 100ms * lateness
+    since = rig.events.size
+    rig.run_until(
+      now => now.is_empty() or now.events[since..].any(line => line.starts_with("proceed"))
+    )
+    rig.run_for(tick_interval * wait)
+    match upset {
+      :nothing => {}
+      :strike => if rig.control.entering()?.boat.name is some(name) { rig.control.strike(name) }
+      :cut(pick) => rig.cut(pick % lengths.size)
+      :halt => rig.control.halt(rig.now)
+    }
+
+    rig.run_for(2s)
+    rig.repair()
+  }
+
+  rig.start_delay = 0s
+  deadline = rig.now + 1h
+  while not rig.is_empty() {
+    expect rig.now < deadline
+    rig.repair()
+    rig.tick()
+  }
 }

@@ -135,6 +135,28 @@ pub spec fn gate_may_shut(seen: Picture, gate: Int) -> Bool {
     and (if seen.posts.get(gate) is some(post) { post.reading?.below.gate is some(:open | :ajar) })
 }
 
+// A wave is spent once the readings on both sides of its gate show that the boat has gone through,
+// or were asked for more than 5 seconds after it.
+pub spec fn is_spent(seen: Picture, gate: Int, boat: Boat, waved_at: MonotonicTime) -> Bool {
+  (behind, ahead) = if boat.heading is :up { (gate - 1, gate) } else { (gate, gate - 1) }
+  (reports(seen, behind, boat, false) and reports(seen, ahead, boat, true))
+    or (outlasts_wave(seen, behind, waved_at) and outlasts_wave(seen, ahead, waved_at))
+}
+
+// The chamber's reading has the boat's name exactly if `is_inside` is set. A pound has no reading.
+spec fn reports(seen: Picture, chamber: Int, boat: Boat, is_inside: Bool) -> Bool {
+  if seen.posts.get(chamber) is some(post) {
+    post.reading is some(reading)
+      and is_inside == any other in reading.boats { other.name == boat.name }
+  }
+}
+
+spec fn outlasts_wave(seen: Picture, chamber: Int, waved_at: MonotonicTime) -> Bool {
+  if seen.posts.get(chamber) is some(post) {
+    post.answered is some(poll) and poll.sent_at - waved_at > 5s
+  }
+}
+
 // Water only runs down, so the upper chamber can't flood and a boat in the lower one can't ground.
 pub spec fn paddle_may_open(seen: Picture, gate: Int, cutoffs: Cutoffs) -> Bool {
   is_closed_up(seen, gate - 1)
