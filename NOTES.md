@@ -17,6 +17,7 @@ None.
 11. No boat is passed more than three times, partners and promoted boats included.
 12. Only a lockkeeper can promote a boat, and a promotion moves no gate or water during a halt.
 13. A promotion drops no boat from the queue, and the other waiting boats keep their order among themselves.
+14. Short of a restart, a boat that starts within 5 seconds of its `proceed` never has that gate ordered shut on it.
 
 ## Other rules
 - In a halt, paddles drop and gates stop where they are, but a boat in a gateway finishes its move.
@@ -38,10 +39,11 @@ None.
 - A gate is held open for a partner even if a boat further on needs water through those chambers. So a partner that never comes can hold that boat up too, until it's struck off.
 - If a gate leaves its open position without an order while it's between the boats of a pair, it's shut, and each goes on by itself.
 - If one boat of a pair is lost, the other goes on after `resume`. It may get a new partner if its entrance is still open.
-- A boat that doesn't act on a wave, at any gate, is waved again once 5 seconds have passed, and no sooner.
+- A boat that doesn't act on a wave, at any gate, is waved again once 5 seconds have passed, and no sooner. It isn't while that gate is waiting to be shut, but the waves go on if the need to shut it passes first, as when a lost controller comes back.
 - A boat's draft may be at most the least `depth_mm`, less 120 mm.
 - A waiting boat loses its place when its boater disconnects. One that has been waved in keeps its turn regardless, unless a lockkeeper strikes it off.
-- A gate is ordered shut on a reading that's up to a second old. If a late boat starts into the gateway within that second, the gate is only told to stop once a reading shows the boat there.
+- A wave keeps its gate from being ordered shut even if the gate has since moved and is only ajar.
+- A gate is ordered shut on a reading that's up to a second old. If a boat whose wave has run out starts into the gateway within that second, the gate is only told to stop once a reading shows the boat there.
 - A strike stays pending throughout a halt, even if the entrance is already shut.
 - A boater isn't told of a pending strike, and striking the boat again only repeats `striking NAME`. A strike of a word that can't be a name gets `error bad-line`.
 - A boat is `arrived`, and no longer entering, when its chamber is confirmed. But while any chamber's last reading has its name, a strike doesn't cancel it as an entering boat, and never gets `refused no-such-boat`.

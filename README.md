@@ -63,6 +63,8 @@ Each message is a line of words, of at most 512 bytes. A line that isn't underst
 
 A name is 1 to 32 ASCII letters, digits, `-` or `_`. The boater then hears `proceed NAME gate N` and `arrived NAME chamber N` as the simulated boat moves. If it doesn't move, `proceed` is repeated, at most once every 5 seconds. It hears `promoted NAME` if a lockkeeper promotes the boat. Both boaters of a pair hear `sharing FIRST PARTNER` once, before the partner's first `proceed`. The connection closes after `done NAME`, `canceled NAME` or `lost NAME`. Boaters also hear `halted`, `resumed`, `offline N` and `online N`, and those that are in force come before `queued` or `following`.
 
+**A `proceed` is good for 5 seconds,** at every gate. Until the boat has gone through, that gate is ordered shut only on readings that were asked for more than 5 seconds after its latest `proceed`, and a gate that's waiting to be shut gets no further one. Halts and stops still act at once. A boat that starts later than that isn't protected, and nor is one whose `proceed` came before a restart of the server.
+
 ### Lockkeepers
 
 Send `keeper TOKEN`, and then any of `status`, `halt`, `resume`, `strike NAME` and `promote NAME`. A lockkeeper hears every event above, and each order as `ordered …`. The status is also sent on signing in:
@@ -81,7 +83,7 @@ Gates and paddles give the lower end first. There's a `boat=` for each boat, in 
 | The boat | What happens |
 |-|-|
 | is waiting | It's `canceled` at once. |
-| is entering | Every lockkeeper hears `striking NAME`. The boat is waved no more, and its entrance gate is shut. It's `canceled` when that chamber is confirmed with the gate shut and without the boat, and no other boat is let in before then. The strike stays pending during a halt, or while that chamber's controller is lost. If the boat is seen inside first, the strike lapses, and it's guided through as usual. |
+| is entering | Every lockkeeper hears `striking NAME`. The boat is waved no more, and its entrance gate is shut once its last `proceed` has run out. It's `canceled` when that chamber is confirmed with the gate shut and without the boat, and no other boat is let in before then. The strike stays pending during a halt, or while that chamber's controller is lost. If the boat is seen inside first, the strike lapses, and it's guided through as usual. |
 | is inside | The lockkeeper who asked gets `refused inside`. |
 | is none of those | The lockkeeper who asked gets `refused no-such-boat`. |
 
@@ -110,7 +112,7 @@ A controller must ignore an order unless SERIAL is that of its latest reading on
 **Orders.** Every order that the server decides to send has passed the interlock (src/interlock.stet). These hold of the readings that it has, each of which comes from a report by that chamber's own controller.
 
 - An order is made only if each chamber beside its gate has a connected controller, which answered a poll sent in the last second and after the last work there was over. The two have to agree on the gate, the paddle and both levels. Only the controller that works a gate can report that work as over.
-- A gate is ordered open only if the levels on both sides are equal, and all the gates and paddles of those chambers are shut. It's ordered shut only if no boat is in the gateway.
+- A gate is ordered open only if the levels on both sides are equal, and all the gates and paddles of those chambers are shut. It's ordered shut only if no boat is in the gateway, and for each wave there since the server started, readings on both sides have shown the boat through, or were asked for more than 5 seconds after it.
 - A paddle is ordered open only if those gates are shut, its ceiling is at least 50 mm below the lower chamber's wall, and its floor leaves 100 mm over the upper chamber's bed and under each boat there. Each bed and wall is where the user's dimensions put it.
 - A boat is only waved through an open gate, in still water, into a chamber where it floats. That chamber is empty, or holds just one boat, of the same heading, and the two fit within `limits`. Of two boats in a chamber, only the first is waved on.
 - A boat is waved in only if every chamber has a fresh reading and none shows an opposing boat. Unless the last boat to be waved had the same heading, every chamber also has to be confirmed at rest.
@@ -143,6 +145,7 @@ The proofs stop at the messages that the server has decided to send, and take th
 ## What's only tested
 
 - That these rules add up to a safe canal, with no flood, grounding or opposing boats inside. Generated runs cut, delay and restart the connections, and the simulated water judges the result.
+- That they keep a gate from being shut on a boat that starts within 5 seconds, and that a gate that's waiting to be shut gets no further wave. Generated runs start boats late amid strikes, halts and lost controllers.
 - That the planner gets boats through at all, and after any repair. It's tried on chambers that differ up to 30 times in area. Water is moved a chamberful at a time, so one very small chamber among large ones can make a passage take thousands of transfers.
 - That boats are waved in as the queue picks them, and are rightly reported as arrived, done or lost. That no waiting boat is dropped without its boater being told.
 - That a partner does get waved in, is announced once and is waited for, that no gate is shut between a pair, and that a boat that's taken over gets no new partner. Generated runs take mixed fleets through halts, strikes, lost controllers and restarts.

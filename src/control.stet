@@ -3,7 +3,7 @@
 import /share/layout { Hull, Layout }
 import /share/wire { Boat, Heading, Name, Reading, Report }
 import ./events { Event }
-import ./interlock { Dispatch, Interlock, may_share }
+import ./interlock { Dispatch, Interlock, may_share, wave_lifetime }
 import ./picture { Picture }
 import ./planner { Approach }
 import ./promises
@@ -11,9 +11,6 @@ import ./turns { Ticket, Turns, is_promoted }
 
 pub const tick_interval = 100ms
 const max_waiting = 1_000
-
-// How long a boat has to act on a wave, before it's repeated.
-const wave_interval = 5s
 
 pub type Output = command(Dispatch) | event(Event)
 
@@ -49,7 +46,7 @@ pub data Passage {
 }
 
 fn Passage.was_just_waved(self, now: MonotonicTime) -> Bool {
-  @waved_at is some(at) and now - at < wave_interval
+  @waved_at is some(at) and now - at < wave_lifetime
 }
 
 // The queue is Frozen because the server copies a Control for each change, and few of them edit it.

@@ -9,6 +9,9 @@ import ./promises
 const side_clearance = 100
 const end_clearance = 500
 
+// How long a boat has to act on a wave.
+pub const wave_lifetime = 5s
+
 // Whether two boats may be in one chamber. `limits` is the largest boat that fits every chamber.
 pub fn may_share(first: Boat, second: Boat, limits: Hull) -> Bool {
   first.heading == second.heading
@@ -42,7 +45,9 @@ pub type Interlock {
   claim every method except [issue, record] { @picture.gates == old @picture.gates }
 
 spec fn are_spent(waves: [Wave], seen: Picture, gate: Int) -> Bool {
-  every wave in waves { wave.gate != gate or promises.is_spent(seen, gate, wave.boat, wave.at) }
+  every wave in waves {
+    wave.gate != gate or promises.is_spent(seen, gate, wave.boat, wave.at)
+  }
 }
 
 pub fn Interlock.new(staircase: Layout) -> Interlock {
@@ -168,6 +173,7 @@ pub fn Interlock.issue(edit self, order: Order, now: MonotonicTime) -> Dispatch?
   if not @permits(order, now) { return none }
   chamber = @picture.staircase.operator(order.gate)
   basis = @picture.posts[chamber].answered else panic("a confirmed chamber has answered a poll")
+  @waves = @waves.filter(wave => wave.gate != order.gate or not @is_spent(wave))
   @picture.note_order(order.gate, match order.action {
     :open_gate | :shut_gate => :swing
     :open_paddle(_) => :transfer
@@ -193,9 +199,23 @@ fn Interlock.permits(self, order: Order, now: MonotonicTime) -> Bool {
   upper = if gate < top { @picture.confirmed(gate, now) } else { none }
   if lower is some(below) and upper is some(above) and not agree(below, above) { return false }
   if order.action is :wave(boat) and not @may_travel(gate, boat.heading, now) { return false }
+  if order.action is :shut_gate and @waves.any(wave => wave.gate == gate and not @is_spent(wave)) {
+    return false
+  }
 
   (gate == 0 or (lower is some(reading) and @suits(gate - 1, reading, order)))
     and (gate == top or (upper is some(reading) and @suits(gate, reading, order)))
+}
+
+// Whether the boat has gone through, or has let its time run out. That goes by when the readings
+// were asked for and not by the clock, since an older one could miss a boat that has just started.
+fn Interlock.is_spent(self, wave: Wave) -> Bool {
+  sides = @picture.staircase.beside(wave.gate)
+  ahead = if wave.boat.heading is :up { wave.gate } else { wave.gate - 1 }
+  sides.all(side => @picture.posts[side].reading?.shows(wave.boat.name) == (side == ahead))
+    or sides.all(side => {
+      @picture.posts[side].answered is some(poll) and poll.sent_at - wave.at > wave_lifetime
+    })
 }
 
 // Whether two neighbors tell the same story about their levels and the gate between them.

@@ -128,6 +128,27 @@ fn across_open_gate(lower: [Boat], upper: [Boat]) -> Interlock {
   showing(readings)
 }
 
+test "a gate is only shut after a wave once both sides were polled over 5 seconds later" {
+  var readings = readings_at([0, 3_000, 3_000, 6_000])
+  readings[0].boats = [kate]
+  readings[0].above.gate = each(:open, :ajar)
+  readings[1].below.gate = readings[0].above.gate
+  var interlock = across_open_gate([kate], [])
+  start = Clock.monotonic()
+  expect interlock.issue(Order { gate: 1, action: :wave(kate) }, start) is not none
+  interlock.hear(readings)
+
+  waits = [each(5s, 5_001ms), each(5s, 5_001ms)]
+  for chamber, reading in readings {
+    some(:poll(serial)) =
+      interlock.poll(chamber, start + waits[chamber])?.command else panic("no poll was sent")
+    expect interlock.record(chamber, Report { serial, reading })
+  }
+
+  expect interlock.permits(Order { gate: 1, action: :shut_gate }, start + 5_500ms)
+    == waits.all(wait => wait > 5s)
+}
+
 test "a boat that no reading shows yet keeps out one that's heading the other way" {
   var readings = readings_at([0, 0, 3_000, 9_000, 9_000])
   readings[0].below.gate = :open

@@ -29,7 +29,7 @@ pub data Rig {
   round_trips: List<Duration>,
   now: MonotonicTime,
   speed: Int = 50,  // how much faster the water runs than the network
-  start_delay: Duration = 0s,  // how long a boat takes to act on a wave
+  start_delay: Duration? = none,  // for boats that take time to act on a wave
   starts: Map<Name, (MonotonicTime, Order)> = Map(),  // the waves that boats have yet to act on
   events: List<Text> = [],
   waved_at: Map<(Name, Int), MonotonicTime> = Map(),  // by boat and gate
@@ -233,11 +233,11 @@ fn Rig.obey(
   command: Command,
   at: MonotonicTime,
 ) -> Report? {
-  if @start_delay > 0s and command is :order(_, order) and order.action is :wave(boat) {
+  if @start_delay is some(delay) and command is :order(_, order) and order.action is :wave(boat) {
     var trial = copy @canal
     _ = controller.obey(edit trial, command, at)
     if @gate(order.gate) is not :crossing and gate_of(trial, order.gate) is :crossing {
-      _ = @starts.get_or_insert(boat.name, (at + @start_delay, order))
+      _ = @starts.get_or_insert(boat.name, (at + delay, order))
     }
 
     return none
