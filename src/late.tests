@@ -65,6 +65,21 @@ test "a boat that needs water waits for a wave behind it to run out, and no long
   rig.run_until_event("done Birch")
 }
 
+test "a boat that leaves just as its wave is due to be repeated is done" {
+  var rig = ash_waved(3, 250ms, 4_500ms + 100ms * each(0..=5))
+  rig.run_until_empty()
+  expect rig.events_of("done") == ["Ash"] and rig.events_of("lost").is_empty()
+  expect not rig.events.has("halted")
+}
+
+test "a boat that leaves just after a halt is done during the halt" {
+  var rig = ash_waved(3, 0s, 1_500ms)
+  rig.run_for(1s)
+  rig.control.halt(rig.now)
+  rig.run_until_empty()
+  expect rig.events.last_items(2) == ["halted", "done Ash"]
+}
+
 type Pick = Int where 0 <= it <= 11
 type Tenths = Int where 0 <= it <= 50
 type Lengths = List<Pick> where 1 <= it.size <= 4
