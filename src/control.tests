@@ -531,6 +531,44 @@ test "a boat that's slow to leave is done, and isn't lost, whenever it goes betw
   expect rig.events_of("done") == ["Kate"] and rig.events_of("lost").is_empty()
 }
 
+type Interlude = wait(Ticks) | halt | resume | outage | start_out | move_gate(Pick)
+type Interludes = List<Interlude> where it.size <= 10
+
+test "whatever comes between its wave and its going, a boat is done if its exit stayed open" (
+  story: Interludes,
+) {
+  var rig = Rig(even_layout(2)), readings = kate_at_open_gate(1), moved_at = rig.now
+  rig.show(readings)
+  for step in story {
+    var other = copy readings
+    match step {
+      :wait(ticks) => for _ in 0..ticks { rig.show(readings) }
+      :halt => rig.control.halt(rig.now)
+      :resume => rig.control.resume()
+      :outage => {
+        rig.cut(1)
+        rig.show(readings)
+        rig.connect(1)
+      }
+      :start_out => {
+        other[1].above.gate = :crossing
+        rig.show(other)
+      }
+      :move_gate(pick) => {
+        other[1].above.gate = [Gate.shut, :swinging, :ajar][pick % 3]
+        for _ in 0..13 { rig.show(other) }
+        moved_at = rig.now
+        rig.show(readings)
+      }
+    }
+  }
+
+  readings[1].boats = []
+  for _ in 0..2 { rig.show(readings) }
+  endings = rig.events.filter(event => event is "done Kate" | "lost Kate")
+  expect endings == [if rig.waved_at[("Kate", 2)] > moved_at { "done Kate" } else { "lost Kate" }]
+}
+
 test "a wave is repeated after 5 seconds, and the gate is kept open meanwhile" {
   var rig = Rig(even_layout(2))
   rig.canal.set_absent("Kate", true)

@@ -90,7 +90,7 @@ type Upset = nothing | strike | cut(Pick) | halt
 type Story = List<(Tenths, Upset, Tenths)> where it.size <= 12
 
 // The canal has a mishap if a gate is shut on a boat, or a boat starts at one that's shutting.
-test "whatever follows a wave, a boat that starts within 5 seconds gets through the gate" (
+test "whatever follows a wave, a boat that starts within 5 seconds gets through, and is done" (
   lengths: Lengths,
   round_trip: Tenths,
   fleet: Fleet,
@@ -125,11 +125,7 @@ test "whatever follows a wave, a boat that starts within 5 seconds gets through 
     rig.repair()
   }
 
-  rig.start_delay = 0s
-  deadline = rig.now + 1h
-  while not rig.is_empty() {
-    expect rig.now < deadline
-    rig.repair()
-    rig.tick()
-  }
+  rig.run_until_empty()
+  expect (rig.events_of("done") + rig.events_of("canceled")).sorted()
+    == List.filled_by(fleet.size, number => "{number}")
 }
