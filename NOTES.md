@@ -18,6 +18,7 @@ None.
 12. Only a lockkeeper can promote a boat, and a promotion moves no gate or water during a halt.
 13. A promotion drops no boat from the queue, and the other waiting boats keep their order among themselves.
 14. Short of a restart, a boat that starts within 5 seconds of its `proceed` never has that gate ordered shut on it.
+15. A boat that leaves by the open gate that it was waved through is reported `done`, once, and never `lost`.
 
 ## Other rules
 - In a halt, paddles drop and gates stop where they are, but a boat in a gateway finishes its move.
@@ -51,7 +52,7 @@ None.
 - Nothing is saved. After a restart the queue is empty, the boats inside are taken over from the readings, and nothing moves until every controller has reported once.
 - Two boats that are taken over count as a pair if they may share, and are in one chamber or have an open gate between them. Two in one chamber that don't fit within `limits` go on one at a time.
 - If a boat is found inside under the name of one that's waiting, they count as the same boat when their heading, length, beam and draft match. Otherwise the waiting one is `canceled`, and has to ask again. Asking again with `alone` doesn't part a pair that's already inside.
-- A boat that vanishes from its chamber is reported `lost`, and that halts the staircase.
+- A boat that was waved out is also `done` if it's found gone with its exit no longer open, since the gate may have been moved behind it. It's `lost` if it was last confirmed inside during a halt, with that gate shut, or 5 seconds or more after its latest wave, and the gate hasn't been seen crossing since.
 - The simulator judges whether two boats fit with the same 100 mm and 500 mm, but by the size of the chamber that they're in, and not by `limits`.
 - A client that falls 256 KB behind is disconnected, and so is one with no role that's idle for a minute. Until its connection ends, what it sends takes effect at once, whether or not it's reading.
 - While fewer than 32 connections are free, a client with no role gets `error full` after its reply to `limits` or a refusal. At any time, it's dropped if a reply has to wait 5 seconds for it to read.

@@ -65,6 +65,8 @@ A name is 1 to 32 ASCII letters, digits, `-` or `_`. The boater then hears `proc
 
 **A `proceed` is good for 5 seconds,** at every gate. Until the boat has gone through, that gate is ordered shut only on readings that were asked for more than 5 seconds after its latest `proceed`, and a gate that's waiting to be shut gets no further one. Halts and stops still act at once. A boat that starts later than that isn't protected, and nor is one whose `proceed` came before a restart of the server.
 
+A boat that has been waved out, and is gone while that gate has stayed open or crossing, is `done`, however late, even in a halt. A boat that vanishes from its chamber is `lost`, and that halts the staircase.
+
 ### Lockkeepers
 
 Send `keeper TOKEN`, and then any of `status`, `halt`, `resume`, `strike NAME` and `promote NAME`. A lockkeeper hears every event above, and each order as `ordered …`. The status is also sent on signing in:

@@ -13,6 +13,9 @@ pub fn Heading.entrance(self, staircase: Layout) -> Int {
   if self is :up { 0 } else { staircase.size() }
 }
 
+// The gate by which it leaves.
+pub fn Heading.exit(self, staircase: Layout) -> Int { staircase.size() - @entrance(staircase) }
+
 pub type Name = Text where is_name(it)
 pub type Draft = Int where 1 <= it <= 1_000_000
 
@@ -40,6 +43,11 @@ pub type Boats = List<Boat> where it.size <= 2
 pub data Reading { level: Level, below: End, above: End, boats: Boats = [] }
 
 pub fn Reading.shows(self, name: Str) -> Bool { @boats.any(boat => boat.name == name) }
+
+// The gate in front of a boat with this heading.
+pub fn Reading.gate_ahead(self, heading: Heading) -> Gate {
+  if heading is :up { @above.gate } else { @below.gate }
+}
 
 // A paddle drops by itself when the water above it falls to `floor`, the water below it rises to
 // `ceiling`, or the two are level.

@@ -42,6 +42,7 @@ pub data Passage {
   chamber: Int? = none,
   waved_at: MonotonicTime? = none,  // when it was last told to move on from there
   is_waved: Bool = false,           // whether that still stands
+  may_leave: Bool = false,          // whether it was waved out, by a gate that has stayed open
   is_struck: Bool = false,          // whether it's to be canceled, unless it's seen inside first
 }
 
@@ -278,7 +279,21 @@ pub fn Control.disconnect(edit self, chamber: Int, now: MonotonicTime) {
 pub fn Control.record(edit self, chamber: Int, report: Report) -> Bool {
   claim if result { @interlock.picture.posts[chamber].reading == report.reading }
 
-  @interlock.record(chamber, report)
+  if not @interlock.record(chamber, report) { return false }
+  @watch_exit(chamber, report.reading)
+  true
+}
+
+// Every reading counts here, since none is confirmed while a gate or a boat is moving.
+fn Control.watch_exit(edit self, chamber: Int, reading: Reading) {
+  for edit passage in @passages {
+    if passage.chamber != chamber or not passage.may_leave { continue }
+    match reading.gate_ahead(passage.boat.heading) {
+      :open => {}
+      :crossing => passage.is_waved = true
+      :shut | :swinging | :ajar => passage.may_leave = false
+    }
+  }
 }
 
 // Polls come last, so that an order reaches its controller while its reading is still the latest.
@@ -445,9 +460,11 @@ fn Control.is_pair(self, first: Boat, second: Boat) -> Bool {
 
 // `first` is the boat that it's to join beyond the gate.
 fn Control.note_wave(edit self, boat: Boat, gate: Int, first: Boat?, now: MonotonicTime) {
+  is_exit = gate == boat.heading.exit(@staircase())
   if edit @passages.first_where(passage => passage.boat.name == boat.name) is some(passage) {
     passage.waved_at = now
     passage.is_waved = true
+    passage.may_leave = is_exit
   } else {
     company = @call_in(boat, first)
     @passages.push(Passage { boat, company, waved_at: now, is_waved: true })
@@ -493,8 +510,9 @@ fn Control.note_boat(edit self, boat: Boat, chamber: Int, now: MonotonicTime) {
   // If two chambers report the same name, the passage stays with the first.
   if was is some(other) and other != chamber and @holds(other, boat, now) == true { return }
   if was == chamber {
-    // It hasn't moved yet. Except in a halt, it may still act on its wave until the next is due.
-    is_waved = @passages[at].was_just_waved(now) and not @interlock.is_halted
+    // It hasn't moved yet. Its wave stands until the next is due, unless it's halted or shut in.
+    is_shut_in = @interlock.picture.posts[chamber].reading?.gate_ahead(boat.heading) == :shut
+    is_waved = @passages[at].was_just_waved(now) and not @interlock.is_halted and not is_shut_in
     @passages[at] = Passage { ..@passages[at], boat, is_waved }
   } else {
     @passages[at] = Passage { boat, company: @passages[at].company, chamber }
@@ -542,21 +560,25 @@ fn Control.take_over(edit self, boat: Boat) {
   @passages.push(Passage { boat, company: :taken_over })
 }
 
-// A boat that goes missing means that a sensor is wrong or someone has moved it, so that halts the
-// staircase until a lockkeeper has looked.
+// A boat that goes missing, other than by its exit, means that a sensor is wrong or someone has
+// moved it, so that halts the staircase until a lockkeeper has looked.
 fn Control.note_departures(edit self, now: MonotonicTime) {
   claim identical(@interlock.picture, old @interlock.picture)
   claim every passage in old @passages { passage.chamber is not none or @passages.has(passage) }
 
   for passage in copy @passages {
     (boat, chamber) = (passage.boat, passage.chamber else continue)
-    if @holds(chamber, boat, now) != false { continue }
     ahead = chamber + boat.heading.step
     is_last = not 0 <= ahead < @staircase().size()
+    is_gone = @interlock.picture.posts[chamber].reading?.shows(boat.name) == false
+    has_left = is_last and passage.may_leave and is_gone
+    if not has_left and @holds(chamber, boat, now) != false { continue }
     if not is_last and @holds(ahead, boat, now) != false { continue }
 
     @passages.retain(other => other.boat.name != boat.name)
-    if is_last and passage.is_waved {
+
+    // While its wave stands, it may also have left unseen, and had the gate shut behind it.
+    if has_left or (is_last and passage.is_waved) {
       @announce(:done(boat.name))
     } else {
       @announce(:lost(boat.name))

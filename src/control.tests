@@ -505,15 +505,37 @@ test "a boat isn't lost while the chamber ahead of it can't be seen" {
   expect rig.events_of("lost").is_empty()
 }
 
-test "a boat that stayed put after a wave is lost if it then vanishes" {
+test "a boat that stayed put after a wave is lost if it then vanishes with its gates shut" {
   var rig = Rig(even_layout(2)), readings = kate_at_open_gate(1)
   rig.show(readings)
   expect rig.events_of("proceed").has("Kate gate 2")
-  rig.control.halt(rig.now)
+  (is_halted, gate) = each((true, Gate.open), (true, Gate.shut), (false, Gate.shut))
+  if is_halted { rig.control.halt(rig.now) }
+  readings[1].above.gate = gate
   rig.show(readings)
+  readings[1].above.gate = :shut
   readings[1].boats = []
   rig.show(readings)
-  expect rig.events_of("lost") == ["Kate"] and rig.events_of("done").is_empty()
+  expect rig.events.last_items(2) == ["lost Kate", "halted"] and rig.events_of("done").is_empty()
+}
+
+test "a boat that leaves while its controller is away is done, though the gate is shut behind it" {
+  var rig = Rig(even_layout(2)), readings = kate_at_open_gate(1)
+  rig.show(readings)
+  if each(false, true) {
+    rig.control.halt(rig.now)
+    rig.show(readings)
+    readings[1].above.gate = :crossing
+    rig.show(readings)
+  }
+
+  rig.cut(1)
+  readings[1].boats = []
+  readings[1].above.gate = :shut
+  for _ in 0..20 { rig.show(readings) }
+  rig.connect(1)
+  rig.show(readings)
+  expect rig.events_of("done") == ["Kate"] and rig.events_of("lost").is_empty()
 }
 
 test "a boat that's slow to leave is done, and isn't lost, whenever it goes between two waves" {
