@@ -3,7 +3,7 @@ import server/scenarios {
   HostProcess, checkpoint, close, kill, run_command, send_sigterm, start, start_command, wait,
   write_bytes, write_bytes_until,
 }
-import ./scene { controller_token, keeper_token, survey_file, with_server }
+import ./scene { controller_token, keeper_token, survey_file, up, with_queue, with_server }
 
 // Sends text on the named connection, which stays open, and returns what arrives within a second.
 fn send(connection: Str, text: Str) -> Text {
@@ -418,6 +418,29 @@ test "a lockkeeper's slip of the pen doesn't resume the staircase" with scenario
     reply = write_bytes("keeper", each("hlat\n", "\n", "resume later\n"), 1s)
     expect reply.bytes() == "error bad-line\n" and reply.is_closed()
     expect send("relief", "keeper {keeper_token}\n").starts_with("status halted\n")
+  })
+}
+
+test "a lockkeeper's halt is obeyed after stray lines, and only a long one ends its connection"
+    with scenarios {
+  with_server(1, () => {
+    _ = send("keeper", "keeper {keeper_token}\nresume\n")
+    expect send("keeper", "\nHALT\nstrike a.b\nhalt\n")
+      == "refused bad-line\n".repeat(3) + "halted\n"
+    expect send("keeper", "status\n").starts_with("status halted\n")
+    reply = write_bytes("keeper", "{"x".repeat(513)}\n", 1s)
+    expect reply.bytes() == "error bad-line\n" and reply.is_closed()
+  })
+}
+
+test "a waiting boater keeps its place after stray lines, and may ask for the limits"
+    with scenarios {
+  with_queue(["Ash {up}", "Birch {up}"], _ => {
+    expect send("Ash", "\nlimits\nresume\n")
+      == "refused bad-line\nlimits 19000 4400 1280\nrefused bad-line\n"
+    status = send("keeper", "status\n")
+    expect status.starts_with("status halted\n")
+    expect status.ends_with("waiting Ash up\nwaiting Birch up\nend\n")
   })
 }
 
