@@ -444,6 +444,41 @@ test "a waiting boater keeps its place after stray lines, and may ask for the li
   })
 }
 
+type Verb = status | halt | resume | strike | promote | limits | follow | request | keeper
+type Strays = List<(Verb?, List<u8>, Bool)> where it.size <= 6
+
+// Each line has any bytes, which may follow one of the protocol's words, and may fill all 512.
+fn stray_lines(strays: Strays) -> List<u8> {
+  strays.flat_map(((verb, junk, is_full)) => {
+    var line = concat([verb.map(word => "{word.name} ") else "", junk.filter(byte => byte != '\n')])
+    if is_full { line.grow_to(512, ' ') }
+    concat([line.first_items(512), "\n"])
+  })
+}
+
+test "whatever lines a lockkeeper sends first, its halt is obeyed" (strays: Strays) with scenarios {
+  with_server(1, () => {
+    _ = send("keeper", "keeper {keeper_token}\nresume\n")
+    reply = write_bytes("keeper", concat([stray_lines(strays), "halt\nstatus\n"]), 1s)
+    expect reply.bytes().ends_with("halted\nstatus halted\nchamber 0 offline\nend\n")
+    expect not reply.is_closed()
+  })
+}
+
+test "whatever a waiting boater sends but `cancel`, it's answered, and nothing changes" (
+  strays: Strays,
+) with scenarios {
+  with_server(1, () => {
+    for name in ["Ash", "Birch"] { _ = request(name, "up") }
+    before = sign_in_keeper()
+    reply = write_bytes("Ash", stray_lines(strays), 1s)
+    answers = reply.bytes().utf8_lossy()
+    expect answers.lines().size == strays.size and not reply.is_closed()
+    expect answers.lines().all(line => line is "refused bad-line" | "limits 20000 4000 1380")
+    expect send("keeper", "status\n") == before
+  })
+}
+
 // Plays a controller that answers each poll with this reading, and returns all that it's sent.
 fn answer_polls(count: Int, opening: Str, reading: Str) -> Text {
   var sent = until_poll("c", opening)
