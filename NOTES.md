@@ -1,7 +1,7 @@
 # Notes
 
 ## Open questions about the spec
-None.
+- **Does rule 16 outrank the limit on falling behind?** Here it doesn't. A lockkeeper who sends thousands of lines faster than it reads the replies still gets `error too-far-behind`, and a `halt` that the server hasn't read when that connection ends is lost. The alternative is to hear such a client for as long as it keeps sending, and then a runaway one would never be disconnected.
 
 ## Rules that must always hold
 1. A gate opens only when fresh readings show equal levels on both sides, and no open paddle could disturb them.
@@ -19,6 +19,7 @@ None.
 13. A promotion drops no boat from the queue, and the other waiting boats keep their order among themselves.
 14. Short of a restart, a boat that starts within 5 seconds of its `proceed` never has that gate ordered shut on it.
 15. A boat that leaves by the open gate that it was waved through is reported `done`, once, and never `lost`.
+16. No earlier line of up to 512 bytes keeps a lockkeeper's `halt` from being obeyed.
 
 ## Other rules
 - In a halt, paddles drop and gates stop where they are, but a boat in a gateway finishes its move.
@@ -46,7 +47,7 @@ None.
 - A wave keeps its gate from being ordered shut even if the gate has since moved and is only ajar.
 - A gate is ordered shut on a reading that's up to a second old. If a boat whose wave has run out starts into the gateway within that second, the gate is only told to stop once a reading shows the boat there.
 - A strike stays pending throughout a halt, even if the entrance is already shut.
-- A boater isn't told of a pending strike, and striking the boat again only repeats `striking NAME`. A strike of a word that can't be a name gets `error bad-line`.
+- A boater isn't told of a pending strike, and striking the boat again only repeats `striking NAME`.
 - A boat is `arrived`, and no longer entering, when its chamber is confirmed. But while any chamber's last reading has its name, a strike doesn't cancel it as an entering boat, and never gets `refused no-such-boat`.
 - At most 1,000 boats wait, or fewer if the server has too few file descriptors to keep some free for controllers and lockkeepers.
 - Nothing is saved. After a restart the queue is empty, the boats inside are taken over from the readings, and nothing moves until every controller has reported once.

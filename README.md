@@ -50,13 +50,13 @@ At each later gate, the first boat is waved first, and the gate stays open until
 
 ## Protocol
 
-Each message is a line of words, of at most 512 bytes. A line that isn't understood gets `error bad-line`, and every `error` closes the connection.
+Each message is a line of words, of at most 512 bytes. From a lockkeeper who has signed in, or a boater with a boat, a line that isn't understood gets `refused bad-line`, changes nothing, and leaves the connection open. That includes a bad name after `strike` or `promote`. From anyone else it gets `error bad-line`, as does any longer line, and every `error` closes the connection.
 
 ### Boaters
 
 | Send | Reply |
 |-|-|
-| `limits` | `limits LENGTH BEAM DRAFT`, the largest boat that fits, in millimeters |
+| `limits`, at any time | `limits LENGTH BEAM DRAFT`, the largest boat that fits, in millimeters |
 | `request NAME up\|down LENGTH BEAM DRAFT`, which may end in `alone` | `queued NAME HEADING PLACE`, or `refused` with `too-long`, `too-wide`, `too-deep`, `name-in-use` or `queue-full` |
 | `follow NAME`, to pick up a boat that's inside | `following NAME chamber N`, `following NAME entering`, or `refused` with `not-inside`, `name-in-use` or `queue-full` |
 | `cancel`, once queued | `canceled NAME`, or `refused not-waiting` if the boat has been waved in |

@@ -18,7 +18,7 @@ test "anyone may ask how large a boat fits, and a bad line closes the connection
   with_server(2, () => {
     expect send("ann", "limits\n") == "limits 20000 4000 1380\n"
 
-    reply = write_bytes("ann", "ahoy\nlimits\n", 1s)
+    reply = write_bytes("ann", each("ahoy\nlimits\n", "\nlimits\n"), 1s)
     expect reply.bytes() == "error bad-line\n"
     expect reply.is_closed()
   })
@@ -218,18 +218,27 @@ test "boaters who ask at once each get a different place" with scenarios {
   })
 }
 
-test "a boater or a controller can't give a lockkeeper's instruction" with scenarios {
-  opening = each("request Kate up 17000 2100 800", "controller 0 {controller_token}")
+test "a boater can't give a lockkeeper's instruction" with scenarios {
+  line = each("resume\n", "halt\n", "status\n", "strike Ash\n", "promote Ash\n")
   with_server(1, () => {
-    _ = write_bytes_until("client", "{opening}\n", 1s, reply => reply.contains("\n"))
+    for name in ["Ash", "Kate"] { _ = request(name, "up") }
+    expect send("Kate", line) == "refused bad-line\n"
+    expect sign_in_keeper()
+      == "status halted\nchamber 0 offline\nwaiting Ash up\nwaiting Kate up\nend\n"
+  })
+}
+
+test "a controller can't give a lockkeeper's instruction" with scenarios {
+  with_server(1, () => {
+    _ = until_poll("client", "controller 0 {controller_token}\n")
     reply = write_bytes_until("client", "resume\n", 1s, so_far => so_far.is_closed())
     expect reply.bytes().ends_with("error bad-line\n") and reply.is_closed()
     expect sign_in_keeper() == "status halted\nchamber 0 offline\nend\n"
   })
 }
 
-test "only a lockkeeper can strike or promote a boat" with scenarios {
-  opening = each("limits", "request Kate up 17000 2100 800", "controller 0 {controller_token}")
+test "a stranger or a controller can't strike or promote a boat" with scenarios {
+  opening = each("limits", "controller 0 {controller_token}")
   line = each("strike Ash\n", "promote Ash\n")
   with_server(1, () => {
     _ = request("Ash", "up")
@@ -245,7 +254,7 @@ test "a strike has to give just one name" with scenarios {
     _ = request("Ash", "up")
     _ = sign_in_keeper()
     reply = write_bytes("keeper", each("strike\n", "strike Ash now\n", "strike Ash!\n"), 1s)
-    expect reply.bytes() == "error bad-line\n" and reply.is_closed()
+    expect reply.bytes() == "refused bad-line\n" and not reply.is_closed()
     expect receive("Ash") == ""
   })
 }
@@ -267,9 +276,9 @@ test "a boat that two lockkeepers strike as its boater cancels is canceled once"
 test "a promotion that's refused or isn't understood changes nothing" with scenarios {
   (client, line, refusal) = each(
     ("keeper", "promote Nobody", "refused not-waiting"),
-    ("keeper", "promote", "error bad-line"),
-    ("keeper", "promote a.b", "error bad-line"),
-    ("keeper", "promote Ash now", "error bad-line"),
+    ("keeper", "promote", "refused bad-line"),
+    ("keeper", "promote a.b", "refused bad-line"),
+    ("keeper", "promote Ash now", "refused bad-line"),
     ("stranger", "promote Ash", "error bad-line"),
   )
 
@@ -406,6 +415,7 @@ test "a client with no role is dropped after an idle minute, and a lockkeeper is
 
 test "a line may have 512 bytes, and no more" with scenarios {
   with_server(1, () => {
+    if each(false, true) { _ = request("ann", "up") }
     expect send("ann", "{"limits".pad_end(512)}\n") == "limits 20000 4000 1380\n"
     reply = write_bytes("ann", "{"limits".pad_end(513)}\n", 1s)
     expect reply.bytes() == "error bad-line\n" and reply.is_closed()
@@ -416,7 +426,7 @@ test "a lockkeeper's slip of the pen doesn't resume the staircase" with scenario
   with_server(1, () => {
     _ = sign_in_keeper()
     reply = write_bytes("keeper", each("hlat\n", "\n", "resume later\n"), 1s)
-    expect reply.bytes() == "error bad-line\n" and reply.is_closed()
+    expect reply.bytes() == "refused bad-line\n" and not reply.is_closed()
     expect send("relief", "keeper {keeper_token}\n").starts_with("status halted\n")
   })
 }

@@ -42,8 +42,10 @@ test "promoted boats go in the order that they were first promoted" with scenari
 test "a promotion ends when the boat leaves the queue" with scenarios {
   with_queue(alone(["Ash", "Birch"]), _ => {
     promote("Birch")
-    (client, line) = each(("Birch", "cancel\n"), ("keeper", "strike Birch\n"), ("Birch", "ahoy\n"))
-    _ = expect_reply(client, line, if line == "ahoy\n" { "error" } else { "canceled Birch\n" })
+    too_long = "x".repeat(513) + "\n"
+    (client, line) =
+      each(("Birch", "cancel\n"), ("keeper", "strike Birch\n"), ("Birch", too_long[..]))
+    _ = expect_reply(client, line, if line == too_long { "error" } else { "canceled Birch\n" })
     close("Birch")
     expect expect_reply("Birch", "request Birch {up} alone\n", "queued")
       == "halted\nqueued Birch up 2\n"

@@ -78,7 +78,7 @@ fn State.open(edit self, role: Role, greeting: Str) -> SessionId {
   SessionId(@last_id)
 }
 
-fn State.tell(edit self, edit tx: Tx, id: SessionId, text: Str) {
+pub fn State.tell(edit self, edit tx: Tx, id: SessionId, text: Str) {
   edit outbox = @sessions.at_to_edit(id).outbox
   if outbox.is_last { return }
   outbox.is_last = outbox.text.size + text.size > max_outbox_size

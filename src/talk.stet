@@ -23,6 +23,9 @@ const stranger_write_timeout = 5s
 // It's sent just before the connection is closed, since the client may speak some other protocol.
 const bad_line = "error bad-line\n"
 
+// A lockkeeper or a boater gets this instead, so that a slip can't cost it a halt or its place.
+const not_understood = "refused bad-line\n"
+
 const full = "error full\n"
 
 pub const max_token_size = max_line_size - "controller {max_chambers - 1} ".size
@@ -79,6 +82,11 @@ fn parse_instruction(line: [u8]) -> Instruction? {
   }
 }
 
+fn limits_line(staircase: Layout) -> Text {
+  hull = staircase.largest_hull()
+  "limits {hull.length} {hull.beam} {hull.draft}\n"
+}
+
 pub fn handle_connection(edit connection: listener.Connection, staircase: Layout, access: Access) {
   // A connection only acts in a role once it has given that role's token.
   claim before sessions.State.open_keeper(_, _) {
@@ -117,10 +125,7 @@ pub fn handle_connection(edit connection: listener.Connection, staircase: Layout
     line = connection.read_line(max_line_size)
     has_spoken = true
     match parse_opening(line) else return connection.send(bad_line) {
-      :limits => {
-        hull = staircase.largest_hull()
-        connection.send("limits {hull.length} {hull.beam} {hull.draft}\n")
-      }
+      :limits => connection.send(limits_line(staircase))
       :request(name, heading, hull, is_alone) => {
         id = sessions.change(
           (state, _, _) => state.open_boater(name, heading, hull, is_alone)
@@ -129,7 +134,7 @@ pub fn handle_connection(edit connection: listener.Connection, staircase: Layout
           continue
         }
 
-        return serve_boater(edit connection, Session { id })
+        return serve_boater(edit connection, Session { id }, staircase)
       }
       :follow(name) => {
         id = sessions.change((state, _, _) => state.open_follower(name)) catch refusal {
@@ -137,7 +142,7 @@ pub fn handle_connection(edit connection: listener.Connection, staircase: Layout
           continue
         }
 
-        return serve_boater(edit connection, Session { id })
+        return serve_boater(edit connection, Session { id }, staircase)
       }
       :keeper(token) => {
         if signs_in(edit connection, token, access.keepers) { serve_keeper(edit connection) }
@@ -181,10 +186,14 @@ fn signs_in(edit connection: listener.Connection, token: Str, tokens: config.Tok
   false
 }
 
-fn serve_boater(edit connection: listener.Connection, take session: Session) {
+fn serve_boater(edit connection: listener.Connection, take session: Session, staircase: Layout) {
   converse(edit connection, session, line => {
-    if line.trim() != "cancel".bytes { return false }
-    sessions.change((state, tx, _) => state.cancel(edit tx, session.id))
+    match line.trim().utf8() {
+      some("cancel") => sessions.change((state, tx, _) => state.cancel(edit tx, session.id))
+      some("limits") => session.reply(limits_line(staircase))
+      else => session.reply(not_understood)
+    }
+
     true
   })
 }
@@ -192,8 +201,12 @@ fn serve_boater(edit connection: listener.Connection, take session: Session) {
 fn serve_keeper(edit connection: listener.Connection) {
   session = Session { id: sessions.change((state, _, now) => state.open_keeper(now)) }
   converse(edit connection, session, line => {
-    instruction = parse_instruction(line) else return false
-    sessions.change((state, tx, now) => state.instruct(edit tx, session.id, instruction, now))
+    if parse_instruction(line) is some(instruction) {
+      sessions.change((state, tx, now) => state.instruct(edit tx, session.id, instruction, now))
+    } else {
+      session.reply(not_understood)
+    }
+
     true
   })
 }
@@ -214,8 +227,12 @@ unique type Session { id: SessionId } cleanup close(id)
 
 fn close(id: SessionId) { sessions.change((state, _, now) => state.close(id, now)) }
 
-// Passes each of the client's lines to `obey`, which returns false for a bad one, until the session
-// is over. Another task does the writing, so that a client that has stopped reading is still heard.
+fn Session.reply(self, text: Str) {
+  sessions.change((state, tx, _) => state.tell(edit tx, @id, text))
+}
+
+// Passes each of the client's lines to `obey`, until that returns false or the session is over.
+// Another task does the writing, so that a client that has stopped reading is still heard.
 fn converse(edit connection: listener.Connection, session: Session, obey: fn([u8]) -> Bool) {
   connection.idle_timeout = forever  // A client may only listen. TCP keepalive drops a dead one.
   connection.evict_when_full = :never

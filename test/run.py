@@ -94,7 +94,7 @@ def passages_outlast_frozen_controllers():
 
 def a_halt_counts_though_its_sender_has_hung_up():
     with staircase([20000]) as (_, keeper):
-        hasty = Client(f"keeper {TOKENS['KEEPER_TOKEN']}\nresume\nstatus\nstatus\nhalt")
+        hasty = Client(f"keeper {TOKENS['KEEPER_TOKEN']}\nresume\nstatus\nstatus\n\nhlat\nhalt")
         hasty.lines.close()
         hasty.socket.close()
         keeper.until("halted")
