@@ -1,0 +1,47 @@
+// Controllers that are slow to answer. These tests run Control against the simulated canal.
+import ./rig { Rig, narrowboat }
+import ./status
+
+test "nothing is ordered over a slow link, everyone is told, and work goes on when it recovers" {
+  var rig = Rig.sample()
+  rig.round_trips[0] = 550ms
+
+  // It's polled every 600 ms from the first tick, so its third answer comes at 1.85 seconds.
+  rig.run_for(1_800ms)
+  expect rig.events_of("slow").is_empty()
+  rig.events.clear()
+  rig.tick()
+  rig.control.request("Ash", :up, narrowboat)
+  rig.deliver()
+  expect rig.events == ["slow 0", "queued Ash up 1"]
+  expect status.holdups(rig.control) == "slow 0\n"
+  expect status.describe(rig.control, rig.now)
+    .contains("chamber 0 slow level=0 gates=shut,shut paddles=shut,shut\n")
+
+  rig.events.clear()
+  rig.run_for(30s)
+  expect rig.events.is_empty()
+  rig.round_trips[0] = 0s
+  rig.run_until_event("done Ash")
+  expect rig.events[0] == "online 0" and rig.events_of("online") == ["0"]
+}
+
+test "a link with a round trip of up to 500 ms isn't slow, and gets a boat through" {
+  var rig = Rig.sample()
+  rig.round_trips[each(0..3)] = each(450ms, 499ms)
+  rig.control.request("Ash", :up, narrowboat)
+  rig.run_until_event("done Ash")
+  expect rig.events_of("slow").is_empty()
+  expect rig.events_of("ordered open-gate") == ["0", "1", "2", "3"]
+}
+
+test "a boat that's held up inside by a slow link is told so, and goes on when it recovers" {
+  var rig = Rig.sample()
+  rig.control.request("Ash", :up, narrowboat)
+  rig.run_until_event("arrived Ash chamber 0")
+  rig.round_trips[1] = 800ms
+  rig.run_for(2m)
+  expect rig.events.last() == "slow 1"
+  rig.round_trips[1] = 0s
+  rig.run_until_event("done Ash")
+}
