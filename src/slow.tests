@@ -1,4 +1,7 @@
 // Controllers that are slow to answer. These tests run Control against the simulated canal.
+import /share/samples { even_layout }
+import /share/wire { Heading }
+import ./control { tick_interval }
 import ./rig { Rig, narrowboat }
 import ./status
 
@@ -44,4 +47,39 @@ test "a boat that's held up inside by a slow link is told so, and goes on when i
   expect rig.events.last() == "slow 1"
   rig.round_trips[1] = 0s
   rig.run_until_event("done Ash")
+}
+
+type Chamber = Int where 0 <= it <= 2
+type Ticks = Int where 0 <= it <= 300
+type Twentieths = Int where 0 <= it <= 58
+
+test "whenever a link changes speed, a boat gets through, or is told why not and is left alone" (
+  heading: Heading,
+  head_start: Ticks,
+  chamber: Chamber,
+  delay: Twentieths,
+) {
+  var rig = Rig.sample()
+  rig.control.request("Ash", heading, narrowboat)
+  rig.run_for(tick_interval * head_start)
+  rig.round_trips[chamber] = 50ms * delay + 48ms
+  if rig.round_trips[chamber] > 500ms {
+    rig.run_until_event("slow {chamber}")
+    since = rig.events.size
+    rig.run_for(3s)
+    held = rig.canal.sense(chamber)
+    expect held.below.is_still() and held.above.is_still()
+    rig.run_for(30s)
+    for event in rig.events[since..] {
+      expect not event.starts_with("slow")
+      if event.words().list() is ["ordered", _, gate, ..] {
+        expect gate != "{chamber}" and gate != "{chamber + 1}"
+      }
+    }
+
+    rig.round_trips[chamber] = 0s
+  }
+
+  rig.run_until_empty()
+  expect rig.events_of("done") == ["Ash"]
 }
