@@ -7,7 +7,7 @@
 1. A gate opens only when fresh readings show equal levels on both sides, and no open paddle could disturb them.
 2. A paddle opens only when the affected chambers' gates are shut, and the transfer won't flood a chamber or ground a boat, including either of a pair.
 3. Boats heading opposite ways are never inside together, so none is let in against a pair until both are out.
-4. When a controller is lost, work around its chamber stops, and resumes only after its actual state is confirmed.
+4. When a controller is lost or slow, work around its chamber stops, and resumes only after its actual state is confirmed.
 5. A stale command is never carried out or replayed.
 6. When the lockkeeper halts the staircase, nothing starts until a lockkeeper resumes it.
 7. Every boat gets its turn, however many come the other way. So does every other boat once one is struck off.
@@ -29,6 +29,7 @@
 - Levels are equal when they read the same to the millimeter. A reading is fresh for 1 second from when it was asked for.
 - Nothing is ordered at a gate while the two controllers beside it disagree about it or about their levels.
 - A controller that leaves a poll unanswered for 3 seconds, or answers the wrong one, is disconnected. A second controller for a chamber gets `error chamber-taken`.
+- No order relies on a slow controller's readings, but they still show where boats are, and can account for an order, so that a neighbor's other gate may be worked.
 - Work resumes by itself once a lost controller's state is confirmed. It doesn't need the lockkeeper.
 - A gate or paddle that moves without an order is told to stop, even during other work at that gate, and so is any work at the other end of its chambers. A paddle that takes the water past a safe level is told to stop too.
 - Boats go in the order that they asked, except that a boat may pass opposing ones to follow boats of its own heading that are inside, and a partner or a promoted boat may pass boats of either heading. A boat gets no partner that would be the fourth to pass another.

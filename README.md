@@ -61,7 +61,7 @@ Each message is a line of words, of at most 512 bytes. From a lockkeeper who has
 | `follow NAME`, to pick up a boat that's inside | `following NAME chamber N`, `following NAME entering`, or `refused` with `not-inside`, `name-in-use` or `queue-full` |
 | `cancel`, once queued | `canceled NAME`, or `refused not-waiting` if the boat has been waved in |
 
-A name is 1 to 32 ASCII letters, digits, `-` or `_`. The boater then hears `proceed NAME gate N` and `arrived NAME chamber N` as the simulated boat moves. If it doesn't move, `proceed` is repeated, at most once every 5 seconds. It hears `promoted NAME` if a lockkeeper promotes the boat. Both boaters of a pair hear `sharing FIRST PARTNER` once, before the partner's first `proceed`. The connection closes after `done NAME`, `canceled NAME` or `lost NAME`. Boaters also hear `halted`, `resumed`, `offline N` and `online N`, and those that are in force come before `queued` or `following`.
+A name is 1 to 32 ASCII letters, digits, `-` or `_`. The boater then hears `proceed NAME gate N` and `arrived NAME chamber N` as the simulated boat moves. If it doesn't move, `proceed` is repeated, at most once every 5 seconds. It hears `promoted NAME` if a lockkeeper promotes the boat. Both boaters of a pair hear `sharing FIRST PARTNER` once, before the partner's first `proceed`. The connection closes after `done NAME`, `canceled NAME` or `lost NAME`. Boaters also hear `halted`, `resumed`, `offline N`, `slow N` and `online N`, and those that are in force come before `queued` or `following`.
 
 **A `proceed` is good for 5 seconds,** at every gate. Until the boat has gone through, that gate is ordered shut only on readings that were asked for more than 5 seconds after its latest `proceed`, and a gate that's waiting to be shut gets no further one. Halts and stops still act at once. A boat that starts later than that isn't protected, and nor is one whose `proceed` came before a restart of the server.
 
@@ -78,14 +78,14 @@ Send `keeper TOKEN`, and then any of `status`, `halt`, `resume`, `strike NAME` a
     waiting Heron down
     end
 
-Gates and paddles give the lower end first. There's a `boat=` for each boat, in the order that they came in, and a `waiting` line has ` alone` if the request did, and then ` promoted` if the boat is. Waiting boats are listed from the front of the queue. A chamber is `confirmed`, `unsettled` while there's work at one of its gates, `stale` or `offline`. The last two show its last known state. A boat is *entering* from when it's first waved in until it's seen inside or canceled. It's listed as `entering NAME HEADING` before the waiting boats, with ` struck` at the end while a strike is pending.
+Gates and paddles give the lower end first. There's a `boat=` for each boat, in the order that they came in, and a `waiting` line has ` alone` if the request did, and then ` promoted` if the boat is. Waiting boats are listed from the front of the queue. A chamber is `confirmed`, `unsettled` while there's work at one of its gates, `stale`, `slow` or `offline`. The last three show its last known state. A boat is *entering* from when it's first waved in until it's seen inside or canceled. It's listed as `entering NAME HEADING` before the waiting boats, with ` struck` at the end while a strike is pending.
 
 `strike NAME` strikes off a boat, such as one that's waved in and never comes. It may be sent during a halt. The server never strikes a boat by itself.
 
 | The boat | What happens |
 |-|-|
 | is waiting | It's `canceled` at once. |
-| is entering | Every lockkeeper hears `striking NAME`. The boat is waved no more, and its entrance gate is shut once its last `proceed` has run out. It's `canceled` when that chamber is confirmed with the gate shut and without the boat, and no other boat is let in before then. The strike stays pending during a halt, or while that chamber's controller is lost. If the boat is seen inside first, the strike lapses, and it's guided through as usual. |
+| is entering | Every lockkeeper hears `striking NAME`. The boat is waved no more, and its entrance gate is shut once its last `proceed` has run out. It's `canceled` when that chamber is confirmed with the gate shut and without the boat, and no other boat is let in before then. The strike stays pending during a halt, or while that chamber's controller is lost or slow. If the boat is seen inside first, the strike lapses, and it's guided through as usual. |
 | is inside | The lockkeeper who asked gets `refused inside`. |
 | is none of those | The lockkeeper who asked gets `refused no-such-boat`. |
 
@@ -109,11 +109,13 @@ An END is the gate (`shut`, `swinging`, `ajar`, `open` or `crossing`), the paddl
 
 A controller must ignore an order unless SERIAL is that of its latest reading on this connection, taken within the last second and not followed by another order or a stop. It must also stop when its connection ends or is silent for 2 seconds.
 
+**A link has to be fast enough for each poll to be answered within 500 ms,** there and back. A controller is *slow* once three answers in a row have each taken longer, until ten in a row haven't or its connection ends. It stays connected, but work stops just as if it were lost. Boaters and lockkeepers hear `slow N` once, and `online N` when it recovers, and work then goes on with no `resume`.
+
 ## What's proved
 
 **Orders.** Every order that the server decides to send has passed the interlock (src/interlock.stet). These hold of the readings that it has, each of which comes from a report by that chamber's own controller.
 
-- An order is made only if each chamber beside its gate has a connected controller, which answered a poll sent in the last second and after the last work there was over. The two have to agree on the gate, the paddle and both levels. Only the controller that works a gate can report that work as over.
+- An order is made only if each chamber beside its gate has a connected controller that isn't down as slow, and that answered a poll sent in the last second and after the last work there was over. The two have to agree on the gate, the paddle and both levels. Only the controller that works a gate can report that work as over.
 - A gate is ordered open only if the levels on both sides are equal, and all the gates and paddles of those chambers are shut. It's ordered shut only if no boat is in the gateway, and for each wave there since the server started, readings on both sides have shown the boat through, or were asked for more than 5 seconds after it.
 - A paddle is ordered open only if those gates are shut, its ceiling is at least 50 mm below the lower chamber's wall, and its floor leaves 100 mm over the upper chamber's bed and under each boat there. Each bed and wall is where the user's dimensions put it.
 - A boat is only waved through an open gate, in still water, into a chamber where it floats. That chamber is empty, or holds just one boat, of the same heading, and the two fit within `limits`. Of two boats in a chamber, only the first is waved on.
@@ -121,7 +123,7 @@ A controller must ignore an order unless SERIAL is that of its latest reading on
 - No order is made while the staircase is halted, and only a lockkeeper's `resume` ends a halt.
 - The interlock refuses no order that keeps these rules, as src/promises.stet spells them out, unless the gate's controller has a poll to answer first.
 
-**Stops.** Each tick puts out a stop for every gate with unfinished work, if the staircase is halted, a chamber beside it has no fresh reading, its paddle has taken the water past a safe level, or a reading shows something moving there or at the far end of those chambers that wasn't ordered. A halt, and the end of a controller's session, put out their stops at once.
+**Stops.** Each tick puts out a stop for every gate with unfinished work, if the staircase is halted, a chamber beside it has no fresh reading, its paddle has taken the water past a safe level, or a reading shows something moving there or at the far end of those chambers that wasn't ordered. A halt, the end of a controller's session, and the answer that makes one slow, put out their stops at once.
 
 **Roles.** A connection acts as a lockkeeper or a controller only after that role's token has been accepted.
 
@@ -154,7 +156,7 @@ The proofs stop at the messages that the server has decided to send, and take th
 - That a struck boat's entrance does get shut, so that it's canceled and every other boat gets its turn. Generated runs strike boats amid halts, lost controllers and boats that come late.
 - That the status lists promoted boats where they'll go, with the others in the same order as before, and that the right clients hear of a promotion. The queue is compared with a plain model, and generated runs promote boats amid halts, strikes, lost controllers and restarts.
 - That the same wave is repeated at most once every 5 seconds, and that the status lists every boat that's waiting or entering.
-- That a controller's session ends when it hangs up or falls silent.
+- That a controller's session ends when it hangs up or falls silent, that it's down as slow after the right answers, and that clients hear of that.
 - That a halt is heard from a lockkeeper who is behind with reading, and that clients without a token can't keep the connections that lockkeepers and controllers need.
 - That orders and stops reach the right controller, and that nothing is kept for one that reconnects.
 - That a simulated controller hangs up when its connection ends or is silent for 2 seconds, and that paddles drop at their cutoffs.

@@ -276,10 +276,23 @@ pub fn Control.disconnect(edit self, chamber: Int, now: MonotonicTime) {
 }
 
 // Returns false if the report doesn't answer the controller's poll.
-pub fn Control.record(edit self, chamber: Int, report: Report) -> Bool {
+pub fn Control.record(edit self, chamber: Int, report: Report, now: MonotonicTime) -> Bool {
   claim if result { @interlock.picture.posts[chamber].reading == report.reading }
+  claim if @interlock.picture.posts[chamber].pace.is_slow
+      and not (old @interlock.picture.posts)[chamber].pace.is_slow {
+    has_stops(@outputs, @interlock, now)
+  }
 
-  if not @interlock.record(chamber, report) { return false }
+  was_slow = @interlock.picture.posts[chamber].pace.is_slow
+  if not @interlock.record(chamber, report, now) { return false }
+  is_slow = @interlock.picture.posts[chamber].pace.is_slow
+  if is_slow and not was_slow {
+    @send_stops(now)
+    @announce(:slow(chamber))
+  } else if was_slow and not is_slow {
+    @announce(:online(chamber))
+  }
+
   @watch_exit(chamber, report.reading)
   true
 }

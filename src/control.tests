@@ -385,7 +385,7 @@ test "no readings make a tick panic, even on the largest chambers" (sightings: S
         reading.below.gate = gates[chamber]
         reading.above.gate = gates[chamber + 1]
         poll = rig.control.interlock.picture.posts[chamber].awaited else panic("it wasn't polled")
-        expect rig.control.record(chamber, Report { serial: poll.serial, reading })
+        expect rig.control.record(chamber, Report { serial: poll.serial, reading }, rig.now)
       }
     }
   }
@@ -464,7 +464,7 @@ fn Rig.show(edit self, readings: [Reading]) {
     @tick_server()
     for chamber, reading in readings {
       poll = @control.interlock.picture.posts[chamber].awaited else continue
-      expect @control.record(chamber, Report { serial: poll.serial, reading })
+      expect @control.record(chamber, Report { serial: poll.serial, reading }, @now)
     }
   }
 }

@@ -6,6 +6,7 @@ pub type Event =
   | resumed
   | online(chamber: Int)
   | offline(chamber: Int)
+  | slow(chamber: Int)
   | ordered(Order)
   | queued(boat: Boat, place: Int)
   | promoted(Name)
@@ -23,6 +24,7 @@ pub fn Event.line(self) -> Text {
     :resumed => "resumed"
     :online(chamber) => "online {chamber}"
     :offline(chamber) => "offline {chamber}"
+    :slow(chamber) => "slow {chamber}"
     :ordered(order) => "ordered {order.line()}"
     :queued(boat, place) => "queued {boat.name} {boat.heading.name} {place}"
     :promoted(name) => "promoted {name}"

@@ -73,8 +73,8 @@ pub fn Interlock.disconnect(edit self, chamber: Int) {
   @picture.disconnect(chamber)
 }
 
-pub fn Interlock.record(edit self, chamber: Int, report: Report) -> Bool {
-  @picture.record(chamber, report)
+pub fn Interlock.record(edit self, chamber: Int, report: Report, now: MonotonicTime) -> Bool {
+  @picture.record(chamber, report, now)
 }
 
 pub fn Interlock.poll(edit self, chamber: Int, now: MonotonicTime) -> Dispatch? {

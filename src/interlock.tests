@@ -5,7 +5,7 @@ fn Interlock.hear(edit self, readings: [Reading]) {
   for chamber, reading in readings {
     poll = @poll(chamber, Clock.monotonic()) else continue
     :poll(serial) = poll.command else panic("that isn't a poll")
-    expect @record(chamber, Report { serial, reading })
+    expect @record(chamber, Report { serial, reading }, Clock.monotonic())
   }
 }
 
@@ -142,7 +142,7 @@ test "a gate is only shut after a wave once both sides were polled over 5 second
   for chamber, reading in readings {
     some(:poll(serial)) =
       interlock.poll(chamber, start + waits[chamber])?.command else panic("no poll was sent")
-    expect interlock.record(chamber, Report { serial, reading })
+    expect interlock.record(chamber, Report { serial, reading }, start + waits[chamber])
   }
 
   expect interlock.permits(Order { gate: 1, action: :shut_gate }, start + 5_500ms)

@@ -510,6 +510,31 @@ test "a paddle that opens by itself is told to stop, and its chamber shows as un
   })
 }
 
+test "boaters and lockkeepers hear that a controller is slow, and that it has recovered"
+    with scenarios {
+  with_server(1, () => {
+    since = checkpoint()
+    _ = request("Ash", "up")
+    _ = sign_in_keeper()
+    _ = until_poll("c", "controller 0 {controller_token}\n")
+    for serial in 1..=15 {
+      if serial == 5 {
+        expect request("Birch", "up") == "halted\nslow 0\nqueued Birch up 2\n"
+        expect send("keeper", "status\n").starts_with(
+          "online 0\nslow 0\nqueued Birch up 2\nstatus halted\nchamber 0 slow level=0 "
+        )
+      }
+
+      if serial <= 5 { wait(500ms) }
+      _ = until_poll("c", "reading {serial} 0 shut shut 0 shut shut 3000\n")
+    }
+
+    expect receive("Ash") == "online 0\nslow 0\nonline 0\n"
+    for client in ["Birch", "keeper"] { expect receive(client) == "online 0\n" }
+    expect since.log_lines() == ["online 0", "slow 0", "online 0"]
+  })
+}
+
 const few_connections = 40
 
 // The replies to this are more than the network holds.

@@ -8,6 +8,22 @@ import /share/wire { End, Reading, Report }
 // A reading's age counts from when its poll was sent.
 const reading_lifetime = 1s
 
+// A controller is polled again only once it has answered, so with answers slower than this, each
+// reading goes stale before the next one comes.
+const max_answer_time = 500ms
+const answers_to_become_slow = 3
+const answers_to_recover = 10
+
+// `streak` counts the answers in a row that have gone against `is_slow`.
+pub data Pace { is_slow: Bool = false, streak: Int = 0 }
+
+fn Pace.updated(self, answer_time: Duration) -> Pace {
+  is_late = answer_time > max_answer_time
+  streak = if is_late == @is_slow { 0 } else { @streak + 1 }
+  needed = if @is_slow { answers_to_recover } else { answers_to_become_slow }
+  if streak == needed { Pace { is_slow: is_late } } else { Pace { ..self, streak } }
+}
+
 pub data Poll { serial: Int, sent_at: MonotonicTime }
 
 // One chamber's controller. `reading` outlasts the connection, as the last that was known, but
@@ -17,6 +33,7 @@ pub data Post {
   awaited: Poll? = none,
   answered: Poll? = none,
   reading: Reading? = none,
+  pace: Pace = Pace {},
 }
 
 // What an order sets moving: the gate, the water or a boat.
@@ -140,7 +157,7 @@ pub fn Picture.poll(edit self, chamber: Int, now: MonotonicTime) -> Int? {
 }
 
 // Returns false, and learns nothing, unless the report answers the poll that's awaited.
-pub fn Picture.record(edit self, chamber: Int, report: Report) -> Bool {
+pub fn Picture.record(edit self, chamber: Int, report: Report, now: MonotonicTime) -> Bool {
   claim result == ((old @posts)[chamber].awaited?.serial == report.serial)
   claim if not result { identical(self, old self) }
   claim if result { @posts[chamber].answered == (old @posts)[chamber].awaited }
@@ -172,7 +189,8 @@ pub fn Picture.record(edit self, chamber: Int, report: Report) -> Bool {
 
   poll = @posts[chamber].awaited else return false
   if poll.serial != report.serial { return false }
-  @posts[chamber] = Post { is_online: true, answered: poll, reading: report.reading }
+  pace = @posts[chamber].pace.updated(now - poll.sent_at)
+  @posts[chamber] = Post { is_online: true, answered: poll, reading: report.reading, pace }
   for (gate, end) in [(chamber, report.reading.below), (chamber + 1, report.reading.above)] {
     is_operator = @staircase.operator(gate) == chamber
     @gates[gate] = @gates[gate].updated(poll.serial, end, is_operator, @last_serial)
@@ -207,11 +225,15 @@ pub fn Picture.note_order(edit self, gate: Int, work: Work) {
   @gates[gate] = Activity { motion: :ordered(work), after: @last_serial }
 }
 
-// The chamber's reading, if it's recent and came over the connection that's open now.
+// The chamber's reading, if it's recent and came over the connection that's open now. A slow
+// controller has none, like a lost one.
 pub fn Picture.fresh(self, chamber: Int, now: MonotonicTime) -> read Reading? {
   post = @posts[chamber]
   poll = try post.answered
-  if not post.is_online or now - poll.sent_at > reading_lifetime { return none }
+  if not post.is_online or post.pace.is_slow or now - poll.sent_at > reading_lifetime {
+    return none
+  }
+
   try post.reading
 }
 

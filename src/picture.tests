@@ -4,7 +4,7 @@ const at_rest: List<Reading> = readings_at([0, 0, 3_000, 6_000])
 
 fn Picture.hear(edit self, chamber: Int, reading: Reading) {
   serial = @poll(chamber, Clock.monotonic()) else panic("no poll was sent")
-  expect @record(chamber, Report { serial, reading })
+  expect @record(chamber, Report { serial, reading }, Clock.monotonic())
 }
 
 fn Picture.hear_all(edit self) {
@@ -30,7 +30,7 @@ test "a reading's age counts from its poll, so one that was delayed is stale as 
   var picture = known()
   asked_at = Clock.monotonic()
   serial = picture.poll(0, asked_at) else panic("no poll was sent")
-  expect picture.record(0, Report { serial, reading: at_rest[0] })
+  expect picture.record(0, Report { serial, reading: at_rest[0] }, Clock.monotonic())
   expect picture.confirmed(0, asked_at + 1s) is not none
   expect picture.confirmed(0, asked_at + 1001ms) is none
 }
@@ -43,10 +43,36 @@ test "a controller that comes back has to report again, and can't answer an old 
   expect picture.is_confirmed(0) and not picture.is_confirmed(1)
 
   expect picture.connect(1)
-  expect not picture.record(1, Report { serial, reading: at_rest[1] })
+  expect not picture.record(1, Report { serial, reading: at_rest[1] }, Clock.monotonic())
   expect not picture.is_confirmed(1)
   picture.hear(1, at_rest[1])
   expect picture.is_confirmed(1)
+}
+
+type Count = Int where 1 <= it <= 11
+type Runs = List<(Count, Count)> where it.size <= 6
+
+test "a controller is slow from three late answers in a row, until ten aren't or it reconnects" (
+  runs: Runs,
+) {
+  var picture = known(), history = "", is_slow = false
+  now = Clock.monotonic()
+  for (late, prompt) in runs {
+    for time in List.filled(late, 501ms) + List.filled(prompt, 500ms) {
+      serial = picture.poll(0, now) else panic("no poll was sent")
+      expect picture.record(0, Report { serial, reading: at_rest[0] }, now + time)
+      history.add(if time == 501ms { "L" } else { "p" })
+      if history.ends_with("LLL") { is_slow = true }
+      if history.ends_with("p".repeat(10)) { is_slow = false }
+      expect picture.is_confirmed(0) == not is_slow
+    }
+  }
+
+  picture.disconnect(0)
+  expect picture.posts[0].pace == Pace {}
+  expect picture.connect(0)
+  picture.hear(0, at_rest[0])
+  expect picture.is_confirmed(0)
 }
 
 test "a neighbor can't vouch for an order that went to a lost controller" {
@@ -67,7 +93,7 @@ test "a reading that was asked for before an order doesn't settle it" {
   var picture = known()
   serial = picture.poll(1, Clock.monotonic()) else panic("no poll was sent")
   picture.note_order(1, :swing)
-  expect picture.record(1, Report { serial, reading: at_rest[1] })
+  expect picture.record(1, Report { serial, reading: at_rest[1] }, Clock.monotonic())
   expect picture.gates[1].motion is :ordered(:swing)
 }
 

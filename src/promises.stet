@@ -3,10 +3,12 @@
 import /share/wire { Boat, Cutoffs, End, Heading }
 import ./picture { Picture }
 
-// The chamber's controller is connected, and has answered a poll that was sent in the last second.
+// The chamber's controller is connected, isn't slow, and has answered a poll that was sent in the
+// last second.
 pub spec fn is_fresh(seen: Picture, chamber: Int, now: MonotonicTime) -> Bool {
   seen.posts.get(chamber) is some(post)
     and post.is_online
+    and not post.pace.is_slow
     and post.reading is not none
     and post.answered is some(poll)
     and now - poll.sent_at <= 1s

@@ -206,8 +206,8 @@ pub fn Rig.tick_canal(edit self) {
     }
 
     if line.stall is not :reports and not line.is_abandoned {
-      while next_due(edit line.to_server, @now) is some((_, report)) {
-        expect @control.record(chamber, report)
+      while next_due(edit line.to_server, @now) is some((at, report)) {
+        expect @control.record(chamber, report, at)
       }
     }
 

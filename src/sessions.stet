@@ -128,7 +128,7 @@ fn State.deliver(edit self, edit tx: Tx) {
 
 fn State.publish(edit self, edit tx: Tx, event: Event) {
   line = event.line()
-  if event is :halted | :resumed | :online(_) | :offline(_) | :lost(_) {
+  if event is :halted | :resumed | :online(_) | :offline(_) | :slow(_) | :lost(_) {
     tx.log_after_commit(system.unquoted_line(line))
   }
 
@@ -148,7 +148,7 @@ fn Role.hears(self, event: Event) -> Bool {
     :keeper => true
     :controller(_) => false
     :boater(own) => match event {
-      :halted | :resumed | :online(_) | :offline(_) => true
+      :halted | :resumed | :online(_) | :offline(_) | :slow(_) => true
       :ordered(_) | :striking(_) => false
       :queued(boat, _) => boat.name == own
       :promoted(name) => name == own
@@ -187,13 +187,13 @@ pub fn State.open_controller(edit self, chamber: Int) -> SessionId? {
 
 pub fn State.record(edit self, edit tx: Tx, id: SessionId, report: Report, now: MonotonicTime) {
   // A report only ever counts for its sender's own chamber.
-  claim before Control.record(_, reported, given) {
+  claim before Control.record(_, reported, given, _) {
     (old @sessions).get(id)?.role == Role.controller(reported) and given == report
   }
 
   // A controller that has been dismissed no longer speaks for its chamber.
   some(:controller(chamber)) = @sessions.at(id).role else return
-  if not @control.record(chamber, report) { @dismiss(edit tx, id, "error not-polled\n", now) }
+  if not @control.record(chamber, report, now) { @dismiss(edit tx, id, "error not-polled\n", now) }
 }
 
 pub fn State.open_keeper(edit self, now: MonotonicTime) -> SessionId {

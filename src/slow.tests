@@ -1,5 +1,4 @@
 // Controllers that are slow to answer. These tests run Control against the simulated canal.
-import /share/samples { even_layout }
 import /share/wire { Heading }
 import ./control { tick_interval }
 import ./rig { Rig, narrowboat }

@@ -29,6 +29,7 @@ pub fn describe(staircase: Control, now: MonotonicTime) -> Text {
 
 fn trust(seen: Picture, chamber: Int, now: MonotonicTime) -> Str {
   if not seen.posts[chamber].is_online { return "offline" }
+  if seen.posts[chamber].pace.is_slow { return "slow" }
   if seen.fresh(chamber, now) is none { return "stale" }
   if seen.confirmed(chamber, now) is none { "unsettled" } else { "confirmed" }
 }
@@ -45,6 +46,7 @@ pub fn holdups(staircase: Control) -> Text {
   if staircase.interlock.is_halted { text.add("{Event.halted.line()}\n") }
   for chamber, post in staircase.interlock.picture.posts {
     if not post.is_online { text.add("{Event.offline(chamber).line()}\n") }
+    if post.pace.is_slow { text.add("{Event.slow(chamber).line()}\n") }
   }
 
   text
