@@ -33,9 +33,9 @@ pub fn with_survey(survey: Str, scenario: fn()) {
   )
 }
 
-pub fn start_canal(survey: Str, token: Str = controller_token) -> HostProcess {
+pub fn start_canal(survey: Str, token: Str = controller_token, speed: Int = 50) -> HostProcess {
   host("canal").write_file("staircase.json", survey)
-  arguments = "--server server:8090 --layout staircase.json --speed 50 --console"
+  arguments = "--server server:8090 --layout staircase.json --speed {speed} --console"
   host("canal").start_command("CONTROLLER_TOKEN={token} {arguments}", program: "sim")
 }
 
@@ -51,9 +51,9 @@ const sample: Text = sample_file.utf8_lossy()
 
 // Runs the sample staircase. It gives `scenario` the simulator, once every controller is connected
 // and the lockkeeper has resumed. Ghost is absent.
-pub fn with_sample(scenario: fn(HostProcess)) {
+pub fn with_sample(scenario: fn(HostProcess), speed: Int = 50) {
   with_survey(sample, () => {
-    simulation = start_canal(sample)
+    simulation = start_canal(sample, speed: speed)
     simulation.type_text("absent Ghost\n")
     wait(1s)
     _ = expect_reply("keeper", "keeper {keeper_token}\nresume\n", "resumed")
