@@ -283,6 +283,11 @@ pub fn Control.record(edit self, chamber: Int, report: Report, now: MonotonicTim
     has_stops(@outputs, @interlock, now)
   }
 
+  // Every boat that a reading shows is then being guided.
+  claim if result {
+    every boat in report.reading.boats { is_tracked(@passages, boat.name) }
+  }
+
   was_slow = @interlock.picture.posts[chamber].pace.is_slow
   if not @interlock.record(chamber, report, now) { return false }
   is_slow = @interlock.picture.posts[chamber].pace.is_slow

@@ -3,6 +3,7 @@ import /share/samples { even_layout, kate, layout_of, readings_at, usual }
 import /share/wire { Boats, Gate, Order, Reading }
 import ./rig { Rig, Stall }
 import ./sim/canal { Canal }
+import ./status
 
 test "a boat is guided through each chamber in turn, and the gates are left shut" {
   var rig = Rig(even_layout(2))
@@ -360,6 +361,50 @@ test "after a restart, a boat that's reported but not yet confirmed counts as in
   expect rig.control.passages.is_empty()
   expect rig.control.strike("Kate") fails :inside
   expect rig.control.strike("Dave") fails :no_such_boat
+}
+
+// The names in the status's lines for the chambers.
+fn Rig.shown_inside(self) -> List<Name> {
+  text = status.describe(@control, @now)
+  text.words().filter_map(word => Name.of((try word.strip_prefix("boat=")).cut(',').0))
+}
+
+type HeadStart = Int where 0 <= it <= 300
+
+test "wherever a restart finds a boat, it's inside once the status shows it, and is done once" (
+  heading: Heading,
+  head_start: HeadStart,
+  outages: [Ticks; 3],
+  asks_again: Bool,
+) {
+  var rig = Rig(even_layout(3)), shown = List<Name>()
+  hull = Hull { length: 17_000, beam: 1_950, draft: 800 }
+  for name in ["Ash", "Birch"] { rig.control.request(name, heading, hull) }
+  rig.run_until_event("proceed Ash")
+  rig.run_for(tick_interval * head_start)
+  rig.restart_server()
+  rig.events.clear()
+  if asks_again { rig.control.request("Ash", heading, hull) }
+  for ticks in 0..=80 {
+    for chamber, outage in outages {
+      if outage == ticks { rig.connect(chamber) }
+    }
+
+    rig.tick()
+    for name in rig.shown_inside() {
+      shown.push_unique(name)
+      expect rig.control.passage_of(name)?.chamber is not none
+      expect rig.control.request(name, heading, hull) fails :name_in_use
+      expect rig.control.promote(name) fails :not_waiting
+      expect rig.control.strike(name) fails :inside
+    }
+  }
+
+  rig.repair()
+  rig.run_until_empty()
+  for name in shown {
+    expect rig.events_of("done").count(done => done == name) == 1
+  }
 }
 
 type Sightings = List<(Pick, Level, Boats, Gate)> where it.size <= 12
