@@ -52,6 +52,7 @@
 - A boat is `arrived`, and no longer entering, when its chamber is confirmed. But while any chamber's last reading has its name, a strike doesn't cancel it as an entering boat, and never gets `refused no-such-boat`.
 - At most 1,000 boats wait, or fewer if the server has too few file descriptors to keep some free for controllers and lockkeepers.
 - Nothing is saved. After a restart the queue is empty, the boats inside are taken over from the readings, and nothing moves until every controller has reported once.
+- Any boat that a reading shows, and that the server isn't guiding, is taken over at once. It's only `arrived` once that chamber is confirmed, so a boater may hear that after `following`, and hears none if the boat moves on first.
 - Two boats that are taken over count as a pair if they may share, and are in one chamber or have an open gate between them. Two in one chamber that don't fit within `limits` go on one at a time.
 - If a boat is found inside under the name of one that's waiting, they count as the same boat when their heading, length, beam and draft match. Otherwise the waiting one is `canceled`, and has to ask again. Asking again with `alone` doesn't part a pair that's already inside.
 - A boat that was waved out is also `done` if it's found gone with its exit no longer open, since the gate may have been moved behind it. It's `lost` if it was last confirmed inside during a halt, with that gate shut, or 5 seconds or more after its latest wave, and the gate hasn't been seen crossing since.

@@ -67,6 +67,8 @@ A name is 1 to 32 ASCII letters, digits, `-` or `_`. The boater then hears `proc
 
 A boat that has been waved out, and is gone while that gate has stayed open or crossing, is `done`, however late, even in a halt. A boat that vanishes from its chamber is `lost`, and that halts the staircase.
 
+After a restart, a boat is inside as soon as the status shows it in a chamber, for `follow`, `request`, `strike` and `promote` alike. One that's found with its exit open or crossing counts as waved out.
+
 ### Lockkeepers
 
 Send `keeper TOKEN`, and then any of `status`, `halt`, `resume`, `strike NAME` and `promote NAME`. A lockkeeper hears every event above, and each order as `ordered …`. The status is also sent on signing in:
@@ -139,6 +141,8 @@ A controller must ignore an order unless SERIAL is that of its latest reading on
 **Strikes.** A boat is struck only when a lockkeeper's instruction names it. The strike itself sends nothing to any controller, leaves every other boat in its place, and is refused, with no change, exactly if the boat is neither waiting nor entering. While the server has a boat down as entering, no other is waved in, and while it's down as struck, nor is that one. The server forgets an entering boat only if it's struck, there's no halt, its chamber is confirmed with the entrance shut, and no chamber's last reading shows it.
 
 **Promotions.** A boat is promoted only when a lockkeeper's instruction names it. The promotion itself sends nothing to any controller, drops no boat and changes nothing about any other, and is refused, with no change, exactly if the boat isn't waiting.
+
+**Restarts.** As a reading is taken in, every boat that it shows comes to be guided, if it wasn't already. That such a boat counts as inside, and leaves the queue if it had asked again, is only tested.
 
 **The simulated controller** carries out an order exactly if it relies on its latest reading, once, and within a second. A stop or a hang-up drops its paddles and stills its gates.
 

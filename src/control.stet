@@ -1,7 +1,7 @@
 // Sequences the passages. It takes requests, readings and the time, and leaves what's to be sent in
 // `outputs`, so the server and the tests drive it in the same way.
 import /share/layout { Hull, Layout }
-import /share/wire { Boat, Heading, Name, Reading, Report }
+import /share/wire { Boat, Gate, Heading, Name, Reading, Report }
 import ./events { Event }
 import ./interlock { Dispatch, Interlock, may_share, wave_lifetime }
 import ./picture { Picture }
@@ -34,12 +34,13 @@ pub type Company =
   | partner_of(Name)  // It was waved in to join that boat.
   | taken_over        // It keeps a partner that it was found with, and gets no new one.
 
-// A boat that has been let in. `chamber` is where it was last confirmed, which is none until it's
-// first seen inside.
+// A boat that has been let in. `chamber` is where it was last confirmed, or else where it was taken
+// over. It's none while the boat is entering.
 pub data Passage {
   boat: Boat,
   company: Company,
   chamber: Int? = none,
+  has_arrived: Bool = false,        // whether it has been confirmed there
   waved_at: MonotonicTime? = none,  // when it was last told to move on from there
   is_waved: Bool = false,           // whether that still stands
   may_leave: Bool = false,          // whether it was waved out, by a gate that has stayed open
@@ -149,6 +150,17 @@ pub fn Control.passage_of(self, name: Str) -> read Passage? {
 // has.
 pub fn Control.entering(self) -> read Passage? {
   @passages.first_where(passage => passage.chamber is none)
+}
+
+// Where a boat is, or none if it's entering. One that was taken over may have crossed to a chamber
+// that can't be confirmed yet.
+pub fn Control.chamber_of(self, passage: Passage) -> Int? {
+  (chamber, posts) = (try passage.chamber, @interlock.picture.posts)
+  if passage.company is not :taken_over or posts[chamber].shows(passage.boat.name) {
+    return chamber
+  }
+
+  posts.find_where(post => post.shows(passage.boat.name)) else chamber
 }
 
 pub fn Control.request(edit self, name: Name, heading: Heading, hull: Hull, is_alone: Bool = false)
@@ -296,6 +308,10 @@ pub fn Control.record(edit self, chamber: Int, report: Report, now: MonotonicTim
     @announce(:slow(chamber))
   } else if was_slow and not is_slow {
     @announce(:online(chamber))
+  }
+
+  for boat in report.reading.boats {
+    if @passage_of(boat.name) is none { @take_over(boat, chamber) }
   }
 
   @watch_exit(chamber, report.reading)
@@ -515,26 +531,26 @@ fn Control.note_arrivals(edit self, now: MonotonicTime) {
   }
 }
 
-// A boat that this server didn't let in, as after a restart, is taken over where it's found.
 fn Control.note_boat(edit self, boat: Boat, chamber: Int, now: MonotonicTime) {
   claim identical(@interlock, old @interlock)
   claim every passage in @passages { passage.chamber is not none or (old @passages).has(passage) }
 
-  if @passage_of(boat.name) is none { @take_over(boat) }
+  // It may have just been reported lost from another chamber.
+  if @passage_of(boat.name) is none { @take_over(boat, chamber) }
   at = @passages.find_where(passage => passage.boat.name == boat.name)
     else panic("it was just added")
   was = @passages[at].chamber
 
   // If two chambers report the same name, the passage stays with the first.
   if was is some(other) and other != chamber and @holds(other, boat, now) == true { return }
+  if was != chamber or not @passages[at].has_arrived { @announce(:arrived(boat.name, chamber)) }
   if was == chamber {
     // It hasn't moved yet. Its wave stands until the next is due, unless it's halted or shut in.
-    is_shut_in = @interlock.picture.posts[chamber].reading?.gate_ahead(boat.heading) == :shut
+    is_shut_in = @gate_ahead(boat, chamber) == :shut
     is_waved = @passages[at].was_just_waved(now) and not @interlock.is_halted and not is_shut_in
-    @passages[at] = Passage { ..@passages[at], boat, is_waved }
+    @passages[at] = Passage { ..@passages[at], boat, has_arrived: true, is_waved }
   } else {
-    @passages[at] = Passage { boat, company: @passages[at].company, chamber }
-    @announce(:arrived(boat.name, chamber))
+    @passages[at] = Passage { boat, company: @passages[at].company, chamber, has_arrived: true }
   }
 }
 
@@ -564,9 +580,11 @@ fn Control.settle_strike(edit self, now: MonotonicTime) {
   @announce(:canceled(boat.name))
 }
 
+// A boat that this server didn't let in, as after a restart, is taken over where it's found.
+//
 // A waiting boat with the same name is either this one, whose boater has asked again, or a namesake
 // that can't be told apart from it in any message, and so loses its place.
-fn Control.take_over(edit self, boat: Boat) {
+fn Control.take_over(edit self, boat: Boat, chamber: Int) {
   require @passage_of(boat.name) is none
 
   if @turns.waiting.any(ticket => ticket.boat == boat) {
@@ -575,7 +593,15 @@ fn Control.take_over(edit self, boat: Boat) {
     _ = @cancel(boat.name)
   }
 
-  @passages.push(Passage { boat, company: :taken_over })
+  // If its exit is open, an earlier run of the server may have waved it out.
+  may_leave = chamber == @staircase().operator(boat.heading.exit(@staircase()))
+    and @gate_ahead(boat, chamber) is some(:open | :crossing)
+  @passages.push(Passage { boat, company: :taken_over, chamber, is_waved: may_leave, may_leave })
+}
+
+// The gate in front of a boat in this chamber, as it was last seen.
+fn Control.gate_ahead(self, boat: Boat, chamber: Int) -> Gate? {
+  @interlock.picture.posts[chamber].reading?.gate_ahead(boat.heading)
 }
 
 // A boat that goes missing, other than by its exit, means that a sensor is wrong or someone has
@@ -588,7 +614,7 @@ fn Control.note_departures(edit self, now: MonotonicTime) {
     (boat, chamber) = (passage.boat, passage.chamber else continue)
     ahead = chamber + boat.heading.step
     is_last = not 0 <= ahead < @staircase().size()
-    is_gone = @interlock.picture.posts[chamber].reading?.shows(boat.name) == false
+    is_gone = not @interlock.picture.posts[chamber].shows(boat.name)
     has_left = is_last and passage.may_leave and is_gone
     if not has_left and @holds(chamber, boat, now) != false { continue }
     if not is_last and @holds(ahead, boat, now) != false { continue }

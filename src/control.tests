@@ -358,7 +358,7 @@ test "after a restart, a boat that's reported but not yet confirmed counts as in
   rig.restart_server()
   rig.connect(0)
   rig.run_for(1s)
-  expect rig.control.passages.is_empty()
+  expect rig.control.interlock.picture.confirmed(0, rig.now) is none
   expect rig.control.strike("Kate") fails :inside
   expect rig.control.strike("Dave") fails :no_such_boat
 }
@@ -393,7 +393,9 @@ test "wherever a restart finds a boat, it's inside once the status shows it, and
     rig.tick()
     for name in rig.shown_inside() {
       shown.push_unique(name)
-      expect rig.control.passage_of(name)?.chamber is not none
+      expect rig.control.passage_of(name) is some(passage)
+        and rig.control.chamber_of(passage) is some(chamber)
+        and rig.control.interlock.picture.posts[chamber].shows(name)
       expect rig.control.request(name, heading, hull) fails :name_in_use
       expect rig.control.promote(name) fails :not_waiting
       expect rig.control.strike(name) fails :inside
@@ -528,8 +530,16 @@ test "a boat that's waved into a chamber and never arrives is lost, and isn't do
   var rig = Rig(even_layout(2)), readings = kate_at_open_gate(0)
   rig.show(readings)
   waved_at = rig.waved_at.get(("Kate", 1)) else panic("she wasn't waved")
-  expect rig.control.passages
-    == [Passage { boat: kate, company: :taken_over, chamber: 0, waved_at, is_waved: true }]
+  expect rig.control.passages == [
+    Passage {
+      boat: kate,
+      company: :taken_over,
+      chamber: 0,
+      has_arrived: true,
+      waved_at,
+      is_waved: true,
+    },
+  ]
   readings[0].boats = []
   rig.show(readings)
   expect rig.events_of("lost") == ["Kate"] and rig.events_of("done").is_empty()

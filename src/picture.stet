@@ -36,6 +36,8 @@ pub data Post {
   pace: Pace = Pace {},
 }
 
+pub fn Post.shows(self, name: Str) -> Bool { @reading is some(reading) and reading.shows(name) }
+
 // What an order sets moving: the gate, the water or a boat.
 pub type Work = swing | transfer | crossing
 
@@ -253,9 +255,7 @@ fn Activity.settled_before(self, poll: Poll) -> Bool {
 }
 
 // Whether any chamber's last reading, however old, has a boat of this name.
-pub fn Picture.shows(self, name: Str) -> Bool {
-  @posts.any(post => post.reading is some(reading) and reading.shows(name))
-}
+pub fn Picture.shows(self, name: Str) -> Bool { @posts.any(post => post.shows(name)) }
 
 // The last reading from each chamber, however old, or none until every chamber has sent one.
 pub fn Picture.last_readings(self) -> List<Reading>? {

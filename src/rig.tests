@@ -214,6 +214,7 @@ pub fn Rig.tick_canal(edit self) {
     @lines[chamber] = line
   }
 
+  @deliver()
   @canal.advance(tick_interval * @speed)
   expect @canal.mishap is none
 }

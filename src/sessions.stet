@@ -258,7 +258,12 @@ pub fn State.open_follower(edit self, name: Name) -> SessionId fails Refusal {
   passage = @control.passage_of(name) else fail Refusal.not_inside
   if @sessions.any((_, session) => session.role == Role.boater(name)) { fail Refusal.name_in_use }
   if not @has_room_for_boater() { fail Refusal.queue_full }
-  place = if passage.chamber is some(chamber) { "chamber {chamber}" } else { "entering" }
+  place = if @control.chamber_of(passage) is some(chamber) {
+    "chamber {chamber}"
+  } else {
+    "entering"
+  }
+
   @open(:boater(name), "{status.holdups(@control)}following {name} {place}\n")
 }
 

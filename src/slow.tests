@@ -8,8 +8,8 @@ test "nothing is ordered over a slow link, everyone is told, and work goes on wh
   var rig = Rig.sample()
   rig.round_trips[0] = 550ms
 
-  // It's polled every 600 ms from the first tick, so its third answer comes at 1.85 seconds.
-  rig.run_for(1_800ms)
+  // It's polled every 600 ms from the first tick, so its third answer comes just after the 18th.
+  rig.run_for(1_700ms)
   expect rig.events_of("slow").is_empty()
   rig.events.clear()
   rig.tick()
