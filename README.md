@@ -125,7 +125,7 @@ A controller must ignore an order unless SERIAL is that of its latest reading on
 - No order is made while the staircase is halted, and only a lockkeeper's `resume` ends a halt.
 - The interlock refuses no order that keeps these rules, as src/promises.stet spells them out, unless the gate's controller has a poll to answer first.
 
-**Stops.** Each tick puts out a stop for every gate with unfinished work, if the staircase is halted, a chamber beside it has no fresh reading, its paddle has taken the water past a safe level, or a reading shows something moving there or at the far end of those chambers that wasn't ordered. A halt, the end of a controller's session, and the answer that makes one slow, put out their stops at once.
+**Stops.** Each tick puts out a stop for every gate with unfinished work, if the staircase is halted, a chamber beside it has no fresh reading, its paddle has taken the water past a safe level, or a reading shows something moving there or at the far end of those chambers that wasn't ordered. A halt, the end of a controller's session, and an answer that makes a controller slow all put out their stops at once.
 
 **Roles.** A connection acts as a lockkeeper or a controller only after that role's token has been accepted.
 
@@ -161,7 +161,7 @@ The proofs stop at the messages that the server has decided to send, and take th
 - That the status lists promoted boats where they'll go, with the others in the same order as before, and that the right clients hear of a promotion. The queue is compared with a plain model, and generated runs promote boats amid halts, strikes, lost controllers and restarts.
 - That the same wave is repeated at most once every 5 seconds, and that the status lists every boat that's waiting or entering.
 - That a controller's session ends when it hangs up or falls silent, that it's down as slow after the right answers, and that clients hear of that.
-- That a halt is heard from a lockkeeper who is behind with reading, and that clients without a token can't keep the connections that lockkeepers and controllers need.
+- That a halt is heard from a lockkeeper who is behind with reading or has sent stray lines, that those cost no boater its place, and that clients without a token can't keep the connections that lockkeepers and controllers need.
 - That orders and stops reach the right controller, and that nothing is kept for one that reconnects.
 - That a simulated controller hangs up when its connection ends or is silent for 2 seconds, and that paddles drop at their cutoffs.
 - That the tokens aren't logged, and that nothing an outsider hears depends on them.
