@@ -23,7 +23,7 @@ Then, in bash, start them and take a boat up, which takes about 40 seconds:
     cat <&4
     kill $sim $server
 
-**The server always starts halted,** and nothing moves until a lockkeeper sends `resume`. Any line-based client, such as `nc`, will do. Each token is one word of at most 498 bytes, and the two have to differ. There's no encryption and boaters don't sign in, so run it on a network that you trust.
+**The server always starts halted,** and nothing moves until a lockkeeper sends `resume`. Any line-based client, such as `nc`, will do. Each token is one word of at most 498 bytes, and the two have to differ.
 
 The simulator runs 30 times faster than life, which `--speed` changes. With `--console`, typing `cut 1` disconnects chamber 1's controller, and `restore 1` brings it back. After `absent Kingfisher` that boat ignores being waved in, until `present Kingfisher`. The simulated canal does whatever it's told, and exits with 1 if that leads to a mishap, such as a flood, a gate opened against water, a third boat in a chamber or two that don't fit it.
 
@@ -63,7 +63,7 @@ Each message is a line of words, of at most 512 bytes. From a lockkeeper who has
 
 A name is 1 to 32 ASCII letters, digits, `-` or `_`. The boater then hears `proceed NAME gate N` and `arrived NAME chamber N` as the simulated boat moves. If it doesn't move, `proceed` is repeated, at most once every 5 seconds. It hears `promoted NAME` if a lockkeeper promotes the boat. Both boaters of a pair hear `sharing FIRST PARTNER` once, before the partner's first `proceed`. The connection closes after `done NAME`, `canceled NAME` or `lost NAME`. Boaters also hear `halted`, `resumed`, `offline N`, `slow N` and `online N`, and those that are in force come before `queued` or `following`.
 
-**A `proceed` is good for 5 seconds,** at every gate. Until the boat has gone through, that gate is ordered shut only on readings that were asked for more than 5 seconds after its latest `proceed`, and a gate that's waiting to be shut gets no further one. Halts and stops still act at once. A boat that starts later than that isn't protected, and nor is one whose `proceed` came before a restart of the server.
+**A `proceed` is good for 5 seconds,** at every gate. Until the boat has gone through, that gate is ordered shut only on readings that were asked for more than 5 seconds after its latest `proceed`, and a gate that's waiting to be shut gets no further one. Halts and stops still act at once.
 
 A boat that has been waved out, and is gone while that gate has stayed open or crossing, is `done`, however late, even in a halt. A boat that vanishes from its chamber is `lost`, and that halts the staircase.
 
@@ -109,9 +109,30 @@ Send `controller CHAMBER TOKEN`, and get `welcome CHAMBERS LENGTH WIDTH BED LOW 
 
 An END is the gate (`shut`, `swinging`, `ajar`, `open` or `crossing`), the paddle (`shut` or `open`), and the level beyond the gate. The lower end comes first.
 
-A controller must ignore an order unless SERIAL is that of its latest reading on this connection, taken within the last second and not followed by another order or a stop. It must also stop when its connection ends or is silent for 2 seconds.
+A controller must ignore an order unless SERIAL is that of its latest reading on this connection, taken within the last second and not followed by another order or a stop. It must also stop when its connection ends or is silent for 2 seconds. The server disconnects a controller that leaves a poll unanswered for 3 seconds (`error silent`) or answers the wrong one (`error not-polled`). A second controller for a chamber gets `error chamber-taken`.
 
-**A link has to be fast enough for each poll to be answered within 500 ms,** there and back. A controller is *slow* once three answers in a row have each taken longer, until ten in a row haven't or its connection ends. It stays connected, but work stops just as if it were lost. Boaters and lockkeepers hear `slow N` once, and `online N` when it recovers, and work then goes on with no `resume`.
+A controller is *slow* once three answers in a row have each taken longer than 500 ms, until ten in a row haven't or its connection ends. It stays connected, but work stops just as if it were lost. Boaters and lockkeepers hear `slow N` once, and `online N` when it recovers, and work then goes on with no `resume`.
+
+## Limits
+
+**What the server can't protect against**
+
+- **Gauges and pounds have to be exact.** Two levels are equal only if they read the same to the millimeter. A millimeter's error can hold a boat up with no word to anyone, while the status says `running` and every chamber is `confirmed`.
+- **A paddle that jams open raises no alarm.** The server relies on each paddle to drop when its order says. One that doesn't is told to stop ten times a second, but nobody hears of it, and the status only shows its chambers as `unsettled`.
+- **A restart drops the queue,** with its promotions, since nothing is saved. Waiting boaters see their connections close, and have to ask again. The boats inside are taken over from the readings.
+- **A lockkeeper who floods the server without reading can be disconnected before its `halt` is read.** Any client that falls 256 KB behind gets `error too-far-behind`. Until its connection ends, what it sends takes effect at once, whether or not it's reading.
+- **A late boat isn't protected.** That's one that starts more than 5 seconds after its `proceed`, or whose `proceed` came before a restart. A gate is ordered shut on a reading that's up to a second old, so if such a boat starts within that second, the gate is only told to stop once a reading shows the boat there.
+- **The network has to be one that you trust.** There's no encryption, everyone uses one port, and boaters don't sign in. So an attacker can fill the queue, or take each spare connection as it's freed. Lockkeepers and controllers who are connected stay so, but no other could then sign in.
+
+**Sizes and times**
+
+- A staircase has 1 to 100 chambers. Water is moved a chamberful at a time, so one very small chamber among large ones can make a passage take thousands of transfers.
+- A boat has to fit the shortest and the narrowest chamber, and its draft may be at most the least `depth_mm`, less 120 mm.
+- At most 1,000 boats wait, or fewer if the server has too few file descriptors to keep some free for controllers and lockkeepers.
+- A line has at most 512 bytes, a name 32 and a token 498.
+- A controller's link has to be fast enough for each poll to be answered within 500 ms, there and back.
+- A client with no role, which hasn't signed in and has no boat, is disconnected once it's idle for a minute, or a reply has waited 5 seconds for it to read. While fewer than 32 connections are free, it gets `error full` after its reply to `limits` or a refusal.
+- When the server has no connection to spare, a newcomer gets `error full`, unless a client with no role has been idle for 5 seconds, which is then dropped to make room.
 
 ## What's proved
 
@@ -154,7 +175,7 @@ The proofs stop at the messages that the server has decided to send, and take th
 
 - That these rules add up to a safe canal, with no flood, grounding or opposing boats inside. Generated runs cut, delay and restart the connections, and the simulated water judges the result.
 - That they keep a gate from being shut on a boat that starts within 5 seconds, and that a gate that's waiting to be shut gets no further wave. Generated runs start boats late amid strikes, halts and lost controllers.
-- That the planner gets boats through at all, and after any repair. It's tried on chambers that differ up to 30 times in area. Water is moved a chamberful at a time, so one very small chamber among large ones can make a passage take thousands of transfers.
+- That the planner gets boats through at all, and after any repair. It's tried on chambers that differ up to 30 times in area.
 - That boats are waved in as the queue picks them, and are rightly reported as arrived, done or lost. That no waiting boat is dropped without its boater being told.
 - That a partner does get waved in, is announced once and is waited for, that no gate is shut between a pair, and that a boat that's taken over gets no new partner. Generated runs take mixed fleets through halts, strikes, lost controllers and restarts.
 - That a struck boat's entrance does get shut, so that it's canceled and every other boat gets its turn. Generated runs strike boats amid halts, lost controllers and boats that come late.
