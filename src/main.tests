@@ -3,14 +3,10 @@ import server/scenarios {
   HostProcess, checkpoint, close, kill, run_command, send_sigterm, start, start_command, wait,
   write_bytes, write_bytes_until,
 }
-import ./scene { controller_token, keeper_token, survey_file, up, with_queue, with_server }
-
-// Sends text on the named connection, which stays open, and returns what arrives within a second.
-fn send(connection: Str, text: Str) -> Text {
-  write_bytes(connection, text, 1s).bytes().utf8_lossy()
+import ./scene {
+  controller_token, down, keeper_token, receive, request, send, server_arguments, survey_file,
+  token_settings, up, with_program, with_queue, with_server,
 }
-
-fn receive(connection: Str) -> Text { send(connection, "") }
 
 fn sign_in_keeper() -> Text { send("keeper", "keeper {keeper_token}\n") }
 
@@ -37,13 +33,12 @@ test "the server doesn't start on dimensions that it can't work with" with scena
 
 // Starts the server with these tokens, and gives `scenario` its process.
 fn with_tokens(keeper: Str, controller: Str, scenario: fn(HostProcess)) {
-  survey = survey_file(1)
-  scenarios.run(
+  with_program(
     main,
+    survey_file(1),
+    () => scenario(start_command(server_arguments)),
+    tokens: token_settings(keeper, controller),
     autostart: false,
-    settings: ["KEEPER_TOKEN={keeper}", "CONTROLLER_TOKEN={controller}"],
-    files: [("staircase.json", survey.bytes)],
-    () => scenario(start_command("--listen 0.0.0.0:8090 --layout staircase.json")),
   )
 }
 
@@ -170,19 +165,15 @@ test "of the controllers that claim a chamber at once, one gets it" with scenari
   })
 }
 
-fn request(name: Str, heading: Str) -> Text {
-  send(name, "request {name} {heading} 17000 2100 800\n")
-}
-
 test "a boater is told its place and what's holding it up, and may try again if refused"
     with scenarios {
   with_server(1, () => {
-    expect request("Kate", "up") == "halted\noffline 0\nqueued Kate up 1\n"
+    expect request("Kate {up}") == "halted\noffline 0\nqueued Kate up 1\n"
     expect send("Dave", "request Dave down 17000 2100 1381\n") == "refused too-deep\n"
     expect send("Dave", "request Dave down 9223372036854775807 1 1\n") == "refused too-long\n"
     expect send("Dave", "request Kate down 17000 2100 800\n") == "refused name-in-use\n"
     expect send("Dave", "follow Kate\n") == "refused not-inside\n"
-    expect request("Dave", "down").ends_with("queued Dave down 2\n")
+    expect request("Dave {down}").ends_with("queued Dave down 2\n")
     expect send("Eric", "request Eric down 17000 2100 0\n") == "error bad-line\n"
 
     expect sign_in_keeper().ends_with("waiting Kate up\nwaiting Dave down\nend\n")
@@ -202,7 +193,7 @@ test "a request may end in `alone`, which the status shows, and in nothing else"
 
 test "a waiting boat loses its place when its boater cancels or disconnects" with scenarios {
   with_server(1, () => {
-    for name in ["Kate", "Lena", "Mary"] { _ = request(name, "up") }
+    for name in ["Kate", "Lena", "Mary"] { request("{name} {up}") }
     reply = write_bytes("Kate", "cancel\n", 1s)
     expect reply.bytes() == "canceled Kate\n" and reply.is_closed()
     close("Lena")
@@ -213,7 +204,7 @@ test "a waiting boat loses its place when its boater cancels or disconnects" wit
 
 test "boaters who ask at once each get a different place" with scenarios {
   with_server(1, () => {
-    replies = simulate(only: [], () => tasks.map_index(3, i => request("Boat{i}", "up")))
+    replies = simulate(only: [], () => tasks.map_index(3, i => request("Boat{i} {up}")))
     expect replies.map(reply => reply.last_bytes(2)).sorted() == ["1\n", "2\n", "3\n"]
   })
 }
@@ -221,7 +212,7 @@ test "boaters who ask at once each get a different place" with scenarios {
 test "a boater can't give a lockkeeper's instruction" with scenarios {
   line = each("resume\n", "halt\n", "status\n", "strike Ash\n", "promote Ash\n")
   with_server(1, () => {
-    for name in ["Ash", "Kate"] { _ = request(name, "up") }
+    for name in ["Ash", "Kate"] { request("{name} {up}") }
     expect send("Kate", line) == "refused bad-line\n"
     expect sign_in_keeper()
       == "status halted\nchamber 0 offline\nwaiting Ash up\nwaiting Kate up\nend\n"
@@ -241,7 +232,7 @@ test "a stranger or a controller can't strike or promote a boat" with scenarios 
   opening = each("limits", "controller 0 {controller_token}")
   line = each("strike Ash\n", "promote Ash\n")
   with_server(1, () => {
-    _ = request("Ash", "up")
+    request("Ash {up}")
     _ = write_bytes_until("client", "{opening}\n", 1s, reply => reply.contains("\n"))
     reply = write_bytes_until("client", line, 1s, so_far => so_far.is_closed())
     expect reply.bytes().ends_with("error bad-line\n") and reply.is_closed()
@@ -251,7 +242,7 @@ test "a stranger or a controller can't strike or promote a boat" with scenarios 
 
 test "a strike has to give just one name" with scenarios {
   with_server(1, () => {
-    _ = request("Ash", "up")
+    request("Ash {up}")
     _ = sign_in_keeper()
     reply = write_bytes("keeper", each("strike\n", "strike Ash now\n", "strike Ash!\n"), 1s)
     expect reply.bytes() == "refused bad-line\n" and not reply.is_closed()
@@ -261,7 +252,7 @@ test "a strike has to give just one name" with scenarios {
 
 test "a boat that two lockkeepers strike as its boater cancels is canceled once" with scenarios {
   with_server(1, () => {
-    for name in ["Ash", "Birch"] { _ = request(name, "up") }
+    for name in ["Ash", "Birch"] { request("{name} {up}") }
     for keeper in ["first", "second"] { _ = send(keeper, "keeper {keeper_token}\n") }
     lines = [("first", "strike Ash\n"), ("second", "strike Ash\n"), ("Ash", "cancel\n")]
     replies = simulate(only: [], () => tasks.map(lines, ((client, line)) => send(client, line)))
@@ -283,7 +274,7 @@ test "a promotion that's refused or isn't understood changes nothing" with scena
   )
 
   with_server(1, () => {
-    _ = request("Ash", "up")
+    request("Ash {up}")
     _ = sign_in_keeper()
     _ = send("relief", "keeper {keeper_token}\n")
     expect send(client, "{line}\n") == "{refusal}\n"
@@ -295,7 +286,7 @@ test "a promotion that's refused or isn't understood changes nothing" with scena
 test "boats that lockkeepers promote at once, as one cancels, are listed as they were announced"
     with scenarios {
   with_server(1, () => {
-    for name in ["Ash", "Birch", "Cedar", "Dove"] { _ = request(name, "up") }
+    for name in ["Ash", "Birch", "Cedar", "Dove"] { request("{name} {up}") }
     for keeper in ["first", "second", "relief"] { _ = send(keeper, "keeper {keeper_token}\n") }
     lines = [
       ("first", "promote Cedar\n"),
@@ -319,8 +310,8 @@ test "boats that lockkeepers promote at once, as one cancels, are listed as they
 fn overheard(keeper: Str, controller: Str) -> List<Text> {
   kill()
   since = checkpoint()
-  start(["KEEPER_TOKEN={keeper}", "CONTROLLER_TOKEN={controller}"])
-  var heard: List<Text> = [request("Kate", "up")]
+  start(token_settings(keeper, controller))
+  var heard: List<Text> = [request("Kate {up}")]
   expect send("keeper", "keeper {keeper}\nresume\n").contains("resumed")
   expect until_poll("c", "controller 0 {controller}\n").starts_with("welcome")
 
@@ -415,7 +406,7 @@ test "a client with no role is dropped after an idle minute, and a lockkeeper is
 
 test "a line may have 512 bytes, and no more" with scenarios {
   with_server(1, () => {
-    if each(false, true) { _ = request("ann", "up") }
+    if each(false, true) { request("ann {up}") }
     expect send("ann", "{"limits".pad_end(512)}\n") == "limits 20000 4000 1380\n"
     reply = write_bytes("ann", "{"limits".pad_end(513)}\n", 1s)
     expect reply.bytes() == "error bad-line\n" and reply.is_closed()
@@ -479,7 +470,7 @@ test "whatever a waiting boater sends but `cancel`, it's answered, and nothing c
   strays: Strays,
 ) with scenarios {
   with_server(1, () => {
-    for name in ["Ash", "Birch"] { _ = request(name, "up") }
+    for name in ["Ash", "Birch"] { request("{name} {up}") }
     before = sign_in_keeper()
     reply = write_bytes("Ash", stray_lines(strays), 1s)
     answers = reply.bytes().utf8_lossy()
@@ -514,12 +505,12 @@ test "boaters and lockkeepers hear that a controller is slow, and that it has re
     with scenarios {
   with_server(1, () => {
     since = checkpoint()
-    _ = request("Ash", "up")
+    request("Ash {up}")
     _ = sign_in_keeper()
     _ = until_poll("c", "controller 0 {controller_token}\n")
     for serial in 1..=15 {
       if serial == 5 {
-        expect request("Birch", "up") == "halted\nslow 0\nqueued Birch up 2\n"
+        expect request("Birch {up}") == "halted\nslow 0\nqueued Birch up 2\n"
         expect send("keeper", "status\n").starts_with(
           "online 0\nslow 0\nqueued Birch up 2\nstatus halted\nchamber 0 slow level=0 "
         )
@@ -545,22 +536,7 @@ fn cramped_main() -> u8 {
   0
 }
 
-fn with_cramped_server(scenario: fn()) {
-  survey = survey_file(1)
-  scenarios.run(
-    cramped_main,
-    settings: [
-      "KEEPER_TOKEN={keeper_token}",
-      "CONTROLLER_TOKEN={controller_token}",
-      "--listen",
-      "0.0.0.0:8090",
-      "--layout",
-      "staircase.json",
-    ],
-    files: [("staircase.json", survey.bytes)],
-    scenario,
-  )
-}
+fn with_cramped_server(scenario: fn()) { with_program(cramped_main, survey_file(1), scenario) }
 
 // Fills the server with strangers, who each send `opening` and then `chatter` every few seconds. A
 // lockkeeper and a controller then have to get in.
@@ -589,7 +565,7 @@ test "a stranger is only sent away while fewer than 32 connections are free" wit
 
     close("stranger0")
     expect send("Kate", "limits\n") == limits
-    expect request("Kate", "up").ends_with("queued Kate up 1\n")
+    expect request("Kate {up}").ends_with("queued Kate up 1\n")
   })
 }
 

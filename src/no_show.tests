@@ -1,34 +1,24 @@
 // Boats that are waved in and don't come. These tests run the real server and the real simulator.
-import server/scenarios { close, wait, write_bytes, write_bytes_until }
+import server/scenarios { close, wait, write_bytes_until }
 import /share/wire { Heading }
-import ./scene { expect_reply, keeper_token, start_canal, survey_file, with_sample, with_server }
-
-// Each boater's connection has the name of its boat.
-fn request(name: Str, heading: Str) -> Text {
-  expect_reply(name, "request {name} {heading} 17000 2100 800\n", "queued {name}")
+import ./scene {
+  down, expect_reply, keeper, keeper_token, receive, request, start_canal, status, survey_file, up,
+  with_sample, with_server,
 }
-
-// Returns all that has arrived on the connection by now.
-fn heard(connection: Str) -> Text { write_bytes(connection, "", 100ms).bytes().utf8_lossy() }
 
 test "a boat that doesn't come is waved three times in 12 seconds" with scenarios {
   with_sample(_ => {
-    _ = request("Ghost", "up")
+    request("Ghost {up}")
     first = expect_reply("Ghost", "", "proceed")
     wait(12s)
-    expect first + heard("Ghost") == "proceed Ghost gate 0\n".repeat(3)
+    expect first + receive("Ghost") == "proceed Ghost gate 0\n".repeat(3)
   })
 }
 
-fn status() -> Text { expect_reply("keeper", "status\n", "end\n") }
-
 // Runs until Ghost has been waved in, with Heron and Wren behind it.
 fn queue_behind_ghost() {
-  for (name, heading) in [("Ghost", "up"), ("Heron", "down"), ("Wren", "up")] {
-    _ = request(name, heading)
-  }
-
-  _ = expect_reply("keeper", "", "proceed Ghost gate 0\n")
+  for boat in ["Ghost {up}", "Heron {down}", "Wren {up}"] { request(boat) }
+  _ = keeper("", "proceed Ghost gate 0\n")
 }
 
 test "the status lists a boat that's entering, between the chambers and the queue" with scenarios {
@@ -50,20 +40,20 @@ fn last_words(name: Str) -> Text {
 
 // Ghost has been struck, and the lockkeeper has heard `so_far` since `striking`.
 fn expect_queue_goes_on_without_ghost(so_far: Str) {
-  events = so_far + expect_reply("keeper", "", "done Wren\n")
+  events = so_far + keeper("", "done Wren\n")
   expect events.starts_with("ordered shut-gate 0\ncanceled Ghost\n")
   expect events.lines().filter(line => line.starts_with("done")) == ["done Heron", "done Wren"]
   expect not events.contains("proceed Ghost")
   expect last_words("Ghost").ends_with("canceled Ghost\n")
-  expect request("Ghost", "up") == "queued Ghost up 1\n"
+  expect request("Ghost {up}") == "queued Ghost up 1\n"
 }
 
 test "a boat that never comes is struck off, and the others go through" with scenarios {
   with_sample(_ => {
     queue_behind_ghost()
     wait(12s)
-    _ = heard("keeper")
-    reply = expect_reply("keeper", "strike Ghost\n", "\n")
+    _ = receive("keeper")
+    reply = keeper("strike Ghost\n", "\n")
     expect reply.starts_with("striking Ghost\n")
     expect_queue_goes_on_without_ghost(reply.trim_prefix("striking Ghost\n"))
   })
@@ -71,20 +61,19 @@ test "a boat that never comes is struck off, and the others go through" with sce
 
 test "a strike stays pending through a halt, and only lockkeepers hear of it" with scenarios {
   with_sample(_ => {
-    _ = request("Ghost", "down")
-    _ = expect_reply("keeper", "", "proceed Ghost gate 3\n")
+    request("Ghost {down}")
+    _ = keeper("", "proceed Ghost gate 3\n")
     _ = expect_reply("relief", "keeper {keeper_token}\n", "end\n")
     events = "halted\nstriking Ghost\nstriking Ghost\n"
-    expect expect_reply("keeper", "halt\nstrike Ghost\nstrike Ghost\n", "striking") == events
+    expect keeper("halt\nstrike Ghost\nstrike Ghost\n", "striking") == events
     wait(5s)
-    expect heard("keeper") == "" and heard("relief") == events
+    expect receive("keeper") == "" and receive("relief") == events
     expect status()
       .ends_with("gates=shut,open paddles=shut,shut\nentering Ghost down struck\nend\n")
     expect expect_reply("Ghost", "cancel\n", "refused")
       == "proceed Ghost gate 3\nhalted\nrefused not-waiting\n"
 
-    expect expect_reply("keeper", "resume\n", "canceled")
-      == "resumed\nordered shut-gate 3\ncanceled Ghost\n"
+    expect keeper("resume\n", "canceled") == "resumed\nordered shut-gate 3\ncanceled Ghost\n"
     expect last_words("Ghost") == "resumed\ncanceled Ghost\n"
   })
 }
@@ -93,13 +82,13 @@ test "a strike stays pending while the entrance's controller is lost" with scena
   with_sample(simulation => {
     queue_behind_ghost()
     simulation.type_text("cut 0\n")
-    _ = expect_reply("keeper", "", "offline 0\n")
-    expect expect_reply("keeper", "strike Ghost\n", "\n") == "striking Ghost\n"
+    _ = keeper("", "offline 0\n")
+    expect keeper("strike Ghost\n", "\n") == "striking Ghost\n"
     wait(1m)
-    expect heard("keeper") == ""
+    expect receive("keeper") == ""
 
     simulation.type_text("restore 0\n")
-    reply = expect_reply("keeper", "", "\n")
+    reply = keeper("", "\n")
     expect reply.starts_with("online 0\n")
     expect_queue_goes_on_without_ghost(reply.trim_prefix("online 0\n"))
   })
@@ -107,11 +96,11 @@ test "a strike stays pending while the entrance's controller is lost" with scena
 
 test "a boat that's struck as it crosses the entrance is guided through" with scenarios {
   with_sample(_ => {
-    _ = request("Slow", "up")
-    _ = request("Heron", "down")
-    _ = expect_reply("keeper", "", "proceed Slow gate 0\n")
+    request("Slow {up}")
+    request("Heron {down}")
+    _ = keeper("", "proceed Slow gate 0\n")
     expect status().contains("gates=crossing,shut")
-    events = expect_reply("keeper", "strike Slow\n", "proceed Heron")
+    events = keeper("strike Slow\n", "proceed Heron")
     expect events.starts_with("striking Slow\n")
     expect not events.cut_text("arrived Slow chamber 0\n").0.contains("shut-gate")
     expect events.cut_text("proceed Heron").0.contains("done Slow\n")
@@ -124,10 +113,10 @@ test "a boat that's struck as it crosses the entrance is guided through" with sc
 
 test "a waiting boat is struck off at once, even in a halt" with scenarios {
   with_sample(_ => {
-    _ = expect_reply("keeper", "halt\n", "halted")
-    for name in ["Ash", "Birch", "Cedar"] { _ = request(name, "up") }
-    _ = heard("keeper")
-    expect expect_reply("keeper", "strike Birch\n", "\n") == "canceled Birch\n"
+    _ = keeper("halt\n", "halted")
+    for name in ["Ash", "Birch", "Cedar"] { request("{name} {up}") }
+    _ = receive("keeper")
+    expect keeper("strike Birch\n", "\n") == "canceled Birch\n"
     expect last_words("Birch") == "canceled Birch\n"
     expect status().ends_with("shut\nwaiting Ash up\nwaiting Cedar up\nend\n")
   })
@@ -137,9 +126,9 @@ test "a strike of a boat that's inside or unknown is refused, and nobody else he
     with scenarios {
   with_sample(_ => {
     _ = expect_reply("relief", "keeper {keeper_token}\n", "end\n")
-    _ = request("Ash", "up")
-    _ = expect_reply("keeper", "", "arrived Ash chamber 1\n")
-    expect expect_reply("keeper", "strike Ash\nstrike Nobody\nstatus\n", "end\n")
+    request("Ash {up}")
+    _ = keeper("", "arrived Ash chamber 1\n")
+    expect keeper("strike Ash\nstrike Nobody\nstatus\n", "end\n")
       .contains("refused inside\nrefused no-such-boat\nstatus running\n")
     for connection in ["Ash", "relief"] {
       events = expect_reply(connection, "", "done Ash\n")
@@ -156,17 +145,17 @@ test "whichever boats stay away, a lockkeeper can get all the others through" (f
   set_time_limit(120s)
   with_server(2, () => {
     simulation = start_canal(survey_file(2))
-    _ = expect_reply("keeper", "keeper {keeper_token}\n", "end\n")
+    _ = keeper("keeper {keeper_token}\n", "end\n")
     var conducts = Map<Text, Conduct>()
     for number, (heading, conduct) in fleet {
       conducts["Boat{number}"] = conduct
       if conduct is not :comes { simulation.type_text("absent Boat{number}\n") }
-      _ = request("Boat{number}", heading.name)
+      request("Boat{number} {if heading is :up { up } else { down }}")
     }
 
     var orders = "resume\n"
     while not conducts.is_empty() {
-      for event in expect_reply("keeper", replace(edit orders, ""), "\n").lines() {
+      for event in keeper(replace(edit orders, ""), "\n").lines() {
         match event.words().list() {
           ["proceed", name, ..] if conducts.get(name) != :comes => {
             if conducts.get(name) == :stays_away_and_hangs_up { close(name) }

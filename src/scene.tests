@@ -1,6 +1,8 @@
 // Sets up the tests that run the real programs on a simulated network and clock.
 import json
-import server/scenarios { HostProcess, host, wait, write_bytes_until }
+import server/scenarios {
+  HostProcess, close, host, kill, start, wait, write_bytes, write_bytes_until,
+}
 import /share/layout { Survey }
 import /share/samples { usual }
 import ./main as server
@@ -13,24 +15,41 @@ pub fn survey_file(size: Size) -> Text {
   json.encode(Survey { chambers: List.filled(size, usual) })
 }
 
-// Starts the server on a staircase of equal chambers, and runs `scenario` against it.
-pub fn with_server(size: Size, scenario: fn()) { with_survey(survey_file(size), scenario) }
+pub fn token_settings(keeper: Str, controller: Str) -> List<Text> {
+  ["KEEPER_TOKEN={keeper}", "CONTROLLER_TOKEN={controller}"]
+}
 
-pub fn with_survey(survey: Str, scenario: fn()) {
+pub const server_arguments = "--listen 0.0.0.0:8090 --layout staircase.json"
+
+// Runs `scenario` on a machine that has `program` as its server, and the simulator.
+pub fn with_program(
+  program: concurrent fn() -> u8,
+  survey: Str,
+  scenario: fn(),
+  tokens: [Text] = token_settings(keeper_token, controller_token),
+  autostart: Bool = true,
+) {
+  settings = tokens.map(token => token[..]) + server_arguments.words().list()
   scenarios.run(
-    server.main,
-    settings: [
-      "KEEPER_TOKEN={keeper_token}",
-      "CONTROLLER_TOKEN={controller_token}",
-      "--listen",
-      "0.0.0.0:8090",
-      "--layout",
-      "staircase.json",
-    ],
+    program,
+    autostart,
+    settings,
     files: [("staircase.json", survey.bytes)],
     other_programs: _ => simulator.main(),
     scenario,
   )
+}
+
+// Starts the server on a staircase of equal chambers, and runs `scenario` against it.
+pub fn with_server(size: Size, scenario: fn()) {
+  with_program(server.main, survey_file(size), scenario)
+}
+
+// Kills the server and starts it again. These clients then reconnect when they next send.
+pub fn restart_server(connections: [Str]) {
+  kill()
+  start([])
+  for connection in connections { close(connection) }
 }
 
 pub fn start_canal(survey: Str, token: Str = controller_token, speed: Int = 50) -> HostProcess {
@@ -38,6 +57,13 @@ pub fn start_canal(survey: Str, token: Str = controller_token, speed: Int = 50) 
   arguments = "--server server:8090 --layout staircase.json --speed {speed} --console"
   host("canal").start_command("CONTROLLER_TOKEN={token} {arguments}", program: "sim")
 }
+
+// Sends text on the named connection, which stays open, and returns what arrives within a second.
+pub fn send(connection: Str, text: Str) -> Text {
+  write_bytes(connection, text, 1s).bytes().utf8_lossy()
+}
+
+pub fn receive(connection: Str) -> Text { send(connection, "") }
 
 // Sends text, and returns what arrives up to the expected words.
 pub fn expect_reply(connection: Str, text: Str, expected: Str) -> Text {
@@ -52,7 +78,7 @@ const sample: Text = sample_file.utf8_lossy()
 // Runs the sample staircase. It gives `scenario` the simulator, once every controller is connected
 // and the lockkeeper has resumed. Ghost is absent.
 pub fn with_sample(scenario: fn(HostProcess), speed: Int = 50) {
-  with_survey(sample, () => {
+  with_program(server.main, sample, () => {
     simulation = start_canal(sample, speed: speed)
     simulation.type_text("absent Ghost\n")
     wait(1s)
@@ -65,9 +91,10 @@ pub fn with_sample(scenario: fn(HostProcess), speed: Int = 50) {
 pub const up = "up 17000 2100 800"
 pub const down = "down 17000 2100 800"
 
-// Each boater's connection has the name of its boat.
-pub fn request(boat: Str) {
-  _ = expect_reply(boat.cut(' ').0, "request {boat}\n", "queued")
+// Queues a boat, and returns what its boater has heard. The connection has the name of the boat.
+pub fn request(boat: Str) -> ignorable Text {
+  name = boat.cut(' ').0
+  expect_reply(name, "request {boat}\n", "queued {name}")
 }
 
 // Halts the staircase, and has these boats ask in turn.

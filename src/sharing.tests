@@ -1,7 +1,8 @@
 // Boats that share the sample staircase. These tests run the real server and the real simulator.
-import server/scenarios { close, kill, start, wait }
+import server/scenarios { close, wait }
 import ./scene {
-  down, expect_reply, keeper, keeper_token, lines_of, request, status, up, waved_in, with_queue,
+  down, expect_reply, keeper, keeper_token, lines_of, request, restart_server, status, up, waved_in,
+  with_queue,
 }
 
 test "two boats go through as a pair, and each gate is opened once" with scenarios {
@@ -124,9 +125,7 @@ fn restart_behind_ash(gate: Int) {
   _ = keeper("resume\n", "proceed Ash gate {gate}\n")
   expect status().contains("crossing")
   _ = keeper("halt\n", "arrived Ash chamber {gate}\n")
-  kill()
-  start([])
-  for connection in ["keeper", "Ash"] { close(connection) }
+  restart_server(["keeper", "Ash"])
   wait(2s)
   expect keeper("keeper {keeper_token}\n", "end\n").count("confirmed") == 3
 }

@@ -1,32 +1,30 @@
 // These tests run the real server and the real simulator together, on two simulated machines.
 import server/scenarios {
-  HostProcess, becomes_true, checkpoint, close, heal_network, host, kill, partition, start, wait,
+  HostProcess, becomes_true, checkpoint, close, heal_network, host, partition, wait,
   write_bytes_until,
 }
 import ./scene {
-  controller_token, expect_reply, keeper_token, start_canal, survey_file, with_server,
+  controller_token, down, expect_reply, keeper, keeper_token, request, restart_server, start_canal,
+  status, survey_file, up, with_server,
 }
 
 fn start_simulator(size: Size = 2, token: Str = controller_token) -> HostProcess {
   start_canal(survey_file(size), token)
 }
 
-fn resume(connection: Str) {
-  _ = expect_reply(connection, "keeper {keeper_token}\nresume\n", "resumed")
-}
+fn resume() { _ = keeper("keeper {keeper_token}\nresume\n", "resumed") }
 
 fn chamber_line(chamber: Int) -> Text {
-  status = expect_reply("keeper", "status\n", "end\n")
-  status.lines().first_where(line => line.starts_with("chamber {chamber}"))
+  status().lines().first_where(line => line.starts_with("chamber {chamber}"))
     else panic("no such chamber")
 }
 
 // Runs until Kate is in chamber 0, and water has begun to run into it from chamber 1.
 fn start_transfer() -> HostProcess {
   simulation = start_simulator()
-  resume("keeper")
-  _ = expect_reply("Kate", "request Kate up 17000 2100 800\n", "queued")
-  _ = expect_reply("keeper", "", "ordered open-paddle 1")
+  resume()
+  request("Kate {up}")
+  _ = keeper("", "ordered open-paddle 1")
   wait(300ms)
   simulation
 }
@@ -44,10 +42,9 @@ test "boats from both ends are guided through, one after the other" with scenari
   with_server(2, () => {
     simulation = start_simulator()
     wait(1s)
-    resume("keeper")
-    expect expect_reply("Kate", "request Kate up 17000 2100 800\n", "queued")
-      == "queued Kate up 1\n"
-    _ = expect_reply("Dave", "request Dave down 17000 2100 800\n", "queued")
+    resume()
+    expect request("Kate {up}") == "queued Kate up 1\n"
+    request("Dave {down}")
     expect expect_reply("Kate", "", "done") == """
       proceed Kate gate 0
       arrived Kate chamber 0
@@ -79,7 +76,7 @@ test "a boat that's absent stays outside until it's present again" with scenario
   with_server(2, () => {
     simulation = start_simulator()
     simulation.type_text("absent Kate\n")
-    resume("keeper")
+    resume()
     _ = expect_reply("Kate", "request Kate up 17000 2100 800\n", "proceed Kate gate 0")
     wait(3s)
     expect not chamber_line(0).contains("boat=")
@@ -91,9 +88,9 @@ test "a boat that's absent stays outside until it's present again" with scenario
 test "a halt stops a transfer until the lockkeeper resumes" with scenarios {
   with_server(2, () => {
     _ = start_transfer()
-    _ = expect_reply("keeper", "halt\n", "halted")
+    _ = keeper("halt\n", "halted")
     expect_held()
-    _ = expect_reply("keeper", "resume\n", "resumed")
+    _ = keeper("resume\n", "resumed")
     _ = expect_reply("Kate", "", "done Kate")
   })
 }
@@ -102,16 +99,14 @@ test "a server that was killed comes back halted, and the boater can follow its 
     with scenarios {
   with_server(2, () => {
     _ = start_transfer()
-    kill()
-    start([])
-    for connection in ["keeper", "Kate"] { close(connection) }
-    _ = expect_reply("keeper", "keeper {keeper_token}\n", "status halted")
+    restart_server(["keeper", "Kate"])
+    _ = keeper("keeper {keeper_token}\n", "status halted")
     expect_held()
 
     expect expect_reply("Kate", "follow Kate\n", "chamber") == "halted\nfollowing Kate chamber 0\n"
     _ = expect_reply("impostor", "follow Kate\n", "refused name-in-use")
     _ = expect_reply("Kate", "cancel\n", "refused not-waiting")
-    _ = expect_reply("keeper", "resume\n", "resumed")
+    _ = keeper("resume\n", "resumed")
     _ = expect_reply("Kate", "", "done Kate")
   })
 }
@@ -121,10 +116,10 @@ test "a boat gets through after a partition, even if its boater has gone" with s
     simulation = start_transfer()
     close("Kate")
     partition([host("canal")])
-    _ = expect_reply("keeper", "", "offline 1")
+    _ = keeper("", "offline 1")
     wait(10s)
     heal_network()
-    _ = expect_reply("keeper", "", "done Kate")
+    _ = keeper("", "done Kate")
     expect simulation.exit_code() is none
   })
 }
