@@ -1,7 +1,8 @@
 import /share/layout { Dimensions, Level }
 import /share/samples { even_layout, kate, layout_of, readings_at, usual }
 import /share/wire { Boats, Gate, Order, Reading }
-import ./rig { Rig, Stall }
+import ./draws { Lengths, Pick, Step, Ticks }
+import ./rig { Rig }
 import ./sim/canal { Canal }
 import ./status
 
@@ -147,23 +148,8 @@ test "a boat that vanishes is reported lost, and the staircase halts" {
   expect rig.control.interlock.is_halted
 }
 
-type Pick = Int where 0 <= it <= 11
-type Ticks = Int where 0 <= it <= 60
-
-type Step =
-  | request(Heading)
-  | absent(Pick)
-  | present(Pick)
-  | cut(Pick)
-  | abandon(Pick)
-  | stall(Pick, Stall)
-  | connect(Pick)
-  | halt
-  | restart
-  | repair
-
-type Lengths = List<Pick> where 1 <= it.size <= 4
-type Story = List<(Step, Ticks)> where it.size <= 25
+type Act = request(Heading) | absent(Pick) | present(Pick) | connect(Pick) | restart | repair
+type Story = List<(Step<Act>, Ticks)> where it.size <= 25
 
 test "whatever fails, there's no mishap, and every boat gets through once it's repaired" (
   lengths: Lengths,
@@ -175,25 +161,22 @@ test "whatever fails, there's no mishap, and every boat gets through once it's r
   rig.request("First", :up)
   for at, (step, ticks) in story {
     match step {
-      :request(heading) => {
+      :fault(fault) => rig.suffer(fault)
+      :act(:request(heading)) => {
         rig.request("Boat{at}", heading)
         names.push("Boat{at}")
         expected.push("Boat{at}")
       }
-      :absent(pick) => rig.canal.set_absent(names[pick % names.size], true)
-      :present(pick) => rig.canal.set_absent(names[pick % names.size], false)
-      :cut(pick) => rig.cut(pick % size)
-      :abandon(pick) => rig.abandon(pick % size)
-      :stall(pick, stall) => rig.stall(pick % size, stall)
-      :connect(pick) => rig.connect(pick % size)
-      :halt => rig.control.halt(rig.now)
-      :restart => {
+      :act(:absent(pick)) => rig.canal.set_absent(names[pick % names.size], true)
+      :act(:present(pick)) => rig.canal.set_absent(names[pick % names.size], false)
+      :act(:connect(pick)) => rig.connect(pick % size)
+      :act(:restart) => {
         rig.restart_server()
 
         // The queue isn't saved. The boats inside are checked by `run_until_empty`.
         expected.clear()
       }
-      :repair => rig.repair()
+      :act(:repair) => rig.repair()
     }
 
     rig.run_for(tick_interval * ticks)
@@ -209,18 +192,9 @@ test "whatever fails, there's no mishap, and every boat gets through once it's r
   }
 }
 
-type Mischance =
-  | strike_entering
-  | strike(Pick)
-  | come_late
-  | cut(Pick)
-  | abandon(Pick)
-  | stall(Pick, Stall)
-  | halt
-  | repair
-
+type Mischance = strike_entering | strike(Pick) | come_late | repair
 type Fleet = List<(Heading, Bool)> where 2 <= it.size <= 5
-type Mischances = List<(Mischance, Ticks)> where it.size <= 25
+type Mischances = List<(Step<Mischance>, Ticks)> where it.size <= 25
 
 test "whatever fails around a strike, no boat that comes is forgotten, and the others get through" (
   size_pick: Pick,
@@ -238,21 +212,15 @@ test "whatever fails around a strike, no boat that comes is forgotten, and the o
   rig.run_until_event("proceed")
   for (step, ticks) in story {
     match step {
-      :strike_entering => if rig.control.entering()?.boat.name is some(name) {
-        struck.add(name)
-        rig.control.strike(name)
-      }
-      :strike(pick) => {
+      :fault(fault) => rig.suffer(fault)
+      :act(:strike_entering) => if rig.strike_entering() is some(name) { struck.add(name) }
+      :act(:strike(pick)) => {
         name: Name = "{pick % fleet.size}"
         struck.add(name)
         rig.control.strike(name) catch _ {}
       }
-      :come_late => rig.come_late()
-      :cut(pick) => rig.cut(pick % size)
-      :abandon(pick) => rig.abandon(pick % size)
-      :stall(pick, stall) => rig.stall(pick % size, stall)
-      :halt => rig.control.halt(rig.now)
-      :repair => rig.repair()
+      :act(:come_late) => rig.come_late()
+      :act(:repair) => rig.repair()
     }
 
     rig.run_for(tick_interval * ticks)

@@ -3,6 +3,7 @@ import /share/layout { Dimensions, Length }
 import /share/samples { layout_of, usual }
 import /share/wire { Heading }
 import ./control { tick_interval }
+import ./draws { Fault, Lengths }
 import ./rig { Rig, narrowboat }
 
 // Runs the sample staircase until Ash, who is going up, has been waved through this gate.
@@ -80,11 +81,13 @@ test "a boat that leaves just after a halt is done during the halt" {
   expect rig.events.last_items(2) == ["halted", "done Ash"]
 }
 
-type Pick = Int where 0 <= it <= 11
 type Tenths = Int where 0 <= it <= 50
-type Lengths = List<Pick> where 1 <= it.size <= 4
 type Fleet = List<(Heading, Bool)> where 2 <= it.size <= 4
-type Upset = nothing | strike | cut(Pick) | halt
+
+// The other faults could hold a wave up, and so make its boat start more than 5 seconds after it.
+type CutOrHalt = Fault where it is :cut(_) | :halt
+type Act = nothing | strike
+type Upset = fault(CutOrHalt) | act(Act)
 
 // For each wave, how late the boat starts, what goes wrong, and how long after the wave that is.
 type Story = List<(Tenths, Upset, Tenths)> where it.size <= 12
@@ -115,10 +118,9 @@ test "whatever follows a wave, a boat that starts within 5 seconds gets through,
     )
     rig.run_for(tick_interval * wait)
     match upset {
-      :nothing => {}
-      :strike => if rig.control.entering()?.boat.name is some(name) { rig.control.strike(name) }
-      :cut(pick) => rig.cut(pick % lengths.size)
-      :halt => rig.control.halt(rig.now)
+      :fault(fault) => rig.suffer(fault)
+      :act(:nothing) => {}
+      :act(:strike) => rig.strike_entering()
     }
 
     rig.run_for(2s)

@@ -3,7 +3,8 @@ import /share/layout { Dimensions, Hull }
 import /share/samples { ash, birch, even_layout, layout_of, usual }
 import /share/wire { Action, Boat, Cutoffs, Heading, Order }
 import ./control { tick_interval }
-import ./rig { Rig, Stall }
+import ./draws { Lengths, Pick, Step }
+import ./rig { Rig }
 import ./sim/canal { Canal }
 
 // Puts boats in chamber 0 before the server has had a reading.
@@ -159,23 +160,12 @@ table Kind   | length: Int | beam: Int {
   loner      | 7_250       | 1_950
 }
 
-type Pick = Int where 0 <= it <= 11
-type Ticks = Int where 0 <= it <= 40
-type Lengths = List<Pick> where 1 <= it.size <= 4
+type Spell = Int where 0 <= it <= 40
 type Fleet = List<(Kind, Heading)> where it.size <= 7
-
-type Step =
-  | absent(Pick)
-  | strike
-  | promote(Pick)
-  | cut(Pick)
-  | abandon(Pick)
-  | stall(Pick, Stall)
-  | halt
-  | restart
+type Act = absent(Pick) | strike | promote(Pick) | restart
 
 // After each step, the staircase runs for a while, is repaired, and runs again.
-type Story = List<(Step, Ticks, Ticks)> where it.size <= 15
+type Story = List<(Step<Act>, Spell, Spell)> where it.size <= 15
 
 // Runs a tick, and checks that no gate has parted a pair. `pairs` has all that have ever shared.
 fn Rig.tick_with_pairs(edit self, edit pairs: List<(Boat, Boat)>) {
@@ -219,7 +209,6 @@ test "whatever fails, only boats that may share do, they stay together, and turn
   story: Story,
 ) {
   set_time_limit(120s)
-  size = lengths.size
   var rig = Rig(layout_of(lengths.map(n => Dimensions { ..usual, length_mm: 15_000 + 600 * n })))
   fleet = List.filled(3, (Kind.narrowboat, heading)) + others
   for number, (kind, way) in fleet {
@@ -230,14 +219,11 @@ test "whatever fails, only boats that may share do, they stay together, and turn
   var pairs = List<(Boat, Boat)>()
   for (step, broken, repaired) in story {
     match step {
-      :absent(pick) => rig.canal.set_absent("{pick}", true)
-      :strike => if rig.control.entering()?.boat.name is some(name) { rig.control.strike(name) }
-      :promote(pick) => rig.control.promote("{pick % fleet.size}") catch _ {}
-      :cut(pick) => rig.cut(pick % size)
-      :abandon(pick) => rig.abandon(pick % size)
-      :stall(pick, stall) => rig.stall(pick % size, stall)
-      :halt => rig.control.halt(rig.now)
-      :restart => rig.restart_server()
+      :fault(fault) => rig.suffer(fault)
+      :act(:absent(pick)) => rig.canal.set_absent("{pick}", true)
+      :act(:strike) => rig.strike_entering()
+      :act(:promote(pick)) => rig.control.promote("{pick % fleet.size}") catch _ {}
+      :act(:restart) => rig.restart_server()
     }
 
     for _ in 0..broken { rig.tick_with_pairs(edit pairs) }
@@ -253,7 +239,7 @@ test "whatever fails, only boats that may share do, they stay together, and turn
   }
 
   expect rig.events_of("lost").is_empty()
-  if not story.any(part => part.0 is :restart) {
+  if not story.any(part => part.0 is :act(:restart)) {
     ended = (rig.events_of("done") + rig.events_of("canceled")).map(name => number_of(name))
     expect ended.sorted() == List.filled_by(fleet.size, number => number)
   }

@@ -5,13 +5,11 @@ import json
 import /share/layout { Hull, Layout, Survey }
 import /share/wire { Command, Gate, Heading, Name, Order, Report }
 import ./control { Control, tick_interval }
+import ./draws { Fault, Stall }
 import ./events { Event }
 import ./sim/canal { Canal }
 import ./sim/controller { Controller }
 import ./status
-
-// Which messages are being held up on a line.
-pub type Stall = nothing | commands | reports
 
 // Each message has the time at which it's due to arrive.
 data Line {
@@ -87,6 +85,22 @@ pub fn Rig.cut(edit self, chamber: Int) {
 
 pub fn Rig.stall(edit self, chamber: Int, stall: Stall) {
   if edit @lines[chamber] is some(line) { line.stall = stall }
+}
+
+pub fn Rig.suffer(edit self, fault: Fault) {
+  match fault {
+    :cut(pick) => @cut(pick % @lines.size)
+    :abandon(pick) => @abandon(pick % @lines.size)
+    :stall(pick, stall) => @stall(pick % @lines.size, stall)
+    :halt => @control.halt(@now)
+  }
+}
+
+// Strikes the boat that's entering, if there is one, and returns its name.
+pub fn Rig.strike_entering(edit self) -> ignorable Name? {
+  name: Name = try @control.entering()?.boat.name
+  @control.strike(name)
+  name
 }
 
 pub fn Rig.set_round_trips(edit self, time: Duration) {

@@ -1,4 +1,5 @@
 import /share/samples { ash, birch, even_layout, kate }
+import ./draws { Pick }
 
 // Queues a boat for each letter, U for up and D for down, and returns the order in which they go if
 // each is called while the one before is still inside.
@@ -169,7 +170,6 @@ fn Turns.all_but(self, name: Str) -> List<Boat> {
   @lineup().map(ticket => ticket.boat).filter(boat => boat.name != name)
 }
 
-type Pick = Int where 0 <= it <= 11
 type Step = join(Heading, Bool) | promote(Pick) | leave(Pick) | call(Heading?) | partner(Heading)
 
 test "the queue agrees with a model, and a promotion leaves the others in their order" (
