@@ -16,6 +16,9 @@ import time
 PORT = int(os.environ["PORT"])
 TOKENS = {"KEEPER_TOKEN": os.urandom(16).hex(), "CONTROLLER_TOKEN": os.urandom(16).hex()}
 
+# The most boats that may wait, each with a name of the greatest length.
+NAMES = [f"{number:032}" for number in range(1000)]
+
 
 class Client:
     def __init__(self, opening):
@@ -76,6 +79,16 @@ def staircase(lengths, max_files=None):
         assert server.wait(10) == 0
 
 
+def fill_queue(alone=()):
+    """Queues a boat for each of NAMES, and returns their boaters. Those in `alone` won't share."""
+    boaters = []
+    for place, name in enumerate(NAMES, 1):
+        ending = " alone" if name in alone else ""
+        boaters.append(Client(f"request {name} down 17000 2100 800{ending}"))
+        assert boaters[-1].until("queued")[-1] == f"queued {name} down {place}"
+    return boaters
+
+
 def passages_outlast_frozen_controllers():
     with staircase([22000, 19000]) as (simulator, keeper):
         keeper.send("resume")
@@ -102,10 +115,7 @@ def a_halt_counts_though_its_sender_has_hung_up():
 
 def the_largest_staircase_and_queue_keep_moving():
     with staircase([20000] * 100) as (_, keeper):
-        boaters = []
-        for number in range(1000):
-            boaters.append(Client(f"request {number:032} down 17000 2100 800"))
-            assert boaters[-1].until("queued")[-1].endswith(f" {number + 1}")
+        boaters = fill_queue()
         assert Client("request Late up 17000 2100 800").until("refused") == ["refused queue-full"]
 
         # Together, the replies are more than an outbox holds.
@@ -113,7 +123,7 @@ def the_largest_staircase_and_queue_keep_moving():
         for _ in range(10):
             assert sum(line.startswith("waiting") for line in keeper.until("end")) == 1000
         keeper.send("resume")
-        boaters[0].until(f"arrived {0:032} chamber 98")
+        boaters[0].until(f"arrived {NAMES[0]} chamber 98")
 
         asked_at = time.monotonic()
         keeper.send("halt")
@@ -124,36 +134,27 @@ def the_largest_staircase_and_queue_keep_moving():
 
 def the_largest_queue_goes_on_after_strikes():
     with staircase([20000] * 100) as (simulator, keeper):
-        names = [f"{number:032}" for number in range(1000)]
-        simulator.stdin.write(f"absent {names[0]}\n".encode())
-        boaters = []
-        for name in names:
-            boaters.append(Client(f"request {name} down 17000 2100 800"))
-            boaters[-1].until("queued")
+        simulator.stdin.write(f"absent {NAMES[0]}\n".encode())
+        boaters = fill_queue()
         keeper.send("resume")
-        keeper.until(f"proceed {names[0]}")
+        keeper.until(f"proceed {NAMES[0]}")
         keeper.send("status")
-        assert keeper.until("end")[-1001] == f"entering {names[0]} down"
+        assert keeper.until("end")[-1001] == f"entering {NAMES[0]} down"
 
         # All but the last boat are struck, and the entering one after the others.
         asked_at = time.monotonic()
-        keeper.send("\n".join(f"strike {name}" for name in reversed(names[:-1])))
-        events = keeper.until(f"arrived {names[-1]}")
+        keeper.send("\n".join(f"strike {name}" for name in reversed(NAMES[:-1])))
+        events = keeper.until(f"arrived {NAMES[-1]}")
         print(f"999 boats were struck off, and the next came in, in {time.monotonic() - asked_at:.3f} s")
         assert sum(event.startswith("canceled") for event in events) == 999
-        for name, boater in zip(names[:-1], boaters):
+        for name, boater in zip(NAMES[:-1], boaters):
             assert boater.lines.read().endswith(f"canceled {name}\n")
 
 
 def the_last_of_the_largest_queue_is_found_as_a_partner():
     with staircase([20000] * 100) as (_, keeper):
-        names = [f"{number:032}" for number in range(1000)]
-        first, last = names[0], names[-1]
-        boaters = []
-        for name in names:
-            ending = "" if name in (first, last) else " alone"
-            boaters.append(Client(f"request {name} down 17000 2100 800{ending}"))
-            boaters[-1].until("queued")
+        first, last = NAMES[0], NAMES[-1]
+        boaters = fill_queue(alone=NAMES[1:-1])
         keeper.send("resume")
         assert f"sharing {first} {last}" in boaters[-1].until(f"arrived {last} chamber 98")
         keeper.send("status")
@@ -162,15 +163,11 @@ def the_last_of_the_largest_queue_is_found_as_a_partner():
 
 def all_of_the_largest_queue_is_promoted():
     with staircase([20000] * 100) as (_, keeper):
-        names = [f"{number:032}" for number in range(1000)]
-        boaters = []
-        for name in names:
-            boaters.append(Client(f"request {name} down 17000 2100 800"))
-            boaters[-1].until("queued")
+        _boaters = fill_queue()  # A boat loses its place if its boater is dropped.
 
         asked_at = time.monotonic()
-        keeper.send("\n".join(f"promote {name}" for name in reversed(names)))
-        keeper.until(f"promoted {names[0]}")
+        keeper.send("\n".join(f"promote {name}" for name in reversed(NAMES)))
+        keeper.until(f"promoted {NAMES[0]}")
         promoted_at = time.monotonic()
         keeper.send("status")
         lines = keeper.until("end")
@@ -178,7 +175,7 @@ def all_of_the_largest_queue_is_promoted():
         print(f"and listed in {time.monotonic() - promoted_at:.3f} s")
 
         # The last three pass all the others, which can then be passed no more.
-        order = names[:-4:-1] + names[:-3]
+        order = NAMES[:-4:-1] + NAMES[:-3]
         assert lines[-1001:-1] == [f"waiting {name} down promoted" for name in order]
         keeper.send("resume")
         events = keeper.until(f"sharing {order[2]} {order[3]}")
