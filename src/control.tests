@@ -1,8 +1,9 @@
+import server/scenarios { wait }
 import /share/layout { Dimensions, Level }
 import /share/samples { even_layout, kate, layout_of, readings_at, usual }
-import /share/wire { Boats, Gate, Order, Reading }
-import ./draws { Lengths, Pick, Step, Ticks }
-import ./rig { Rig }
+import /share/wire { Boats, Order }
+import ./harness/draws { Lengths, Pick, Step, Ticks }
+import ./harness/rig { Rig, mid_transfer }
 import ./sim/canal { Canal }
 import ./status
 
@@ -62,15 +63,6 @@ fn Rig.gauges(self) -> List<Text> {
     @lines.size,
     chamber => Report { serial: 0, reading: @canal.sense(chamber) }.line(),
   )
-}
-
-// Runs until water is passing from chamber 1 to chamber 0, where Kate is.
-fn mid_transfer() -> Rig {
-  var rig = Rig(even_layout(3))
-  rig.request("Kate", :up)
-  rig.run_until(now => now.canal.sense(0).level > 1_000)
-  expect rig.canal.sense(0).above.paddle is :open
-  rig
 }
 
 test "a transfer stops when either of its controllers is lost, and is finished when it's back" {

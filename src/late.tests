@@ -3,17 +3,8 @@ import /share/layout { Dimensions, Length }
 import /share/samples { layout_of, usual }
 import /share/wire { Heading }
 import ./control { tick_interval }
-import ./draws { Fault, Lengths }
-import ./rig { Rig, narrowboat }
-
-// Runs the sample staircase until Ash, who is going up, has been waved through this gate.
-fn ash_waved(gate: Int, round_trip: Duration, start_delay: Duration) -> Rig {
-  var rig = Rig { ..Rig.sample(), start_delay }
-  rig.set_round_trips(round_trip)
-  rig.control.request("Ash", :up, narrowboat)
-  rig.run_until_event("proceed Ash gate {gate}")
-  rig
-}
+import ./harness/draws { Fault, Lengths }
+import ./harness/rig { Rig, ash_waved, narrowboat }
 
 test "a boat that starts 3 seconds after each wave reaches it is waved once at each gate" {
   var rig = ash_waved(0, 400ms, 3s)

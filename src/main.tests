@@ -3,12 +3,11 @@ import server/scenarios {
   HostProcess, checkpoint, close, kill, run_command, send_sigterm, start, start_command, wait,
   write_bytes, write_bytes_until,
 }
-import ./scene {
-  controller_token, down, keeper_token, receive, request, send, server_arguments, survey_file,
-  token_settings, up, with_program, with_queue, with_server,
+import ./harness/scene {
+  controller_token, down, keeper_token, receive, request, send, send_blind, server_arguments,
+  sign_in_keeper, survey_file, token_settings, until_poll, up, with_program, with_queue,
+  with_server,
 }
-
-fn sign_in_keeper() -> Text { send("keeper", "keeper {keeper_token}\n") }
 
 test "anyone may ask how large a boat fits, and a bad line closes the connection" with scenarios {
   with_server(2, () => {
@@ -121,11 +120,6 @@ test "every lockkeeper hears of a resume and a halt, and they're logged" with sc
     expect receive("relief") == "resumed\nhalted\n"
     expect since.log_lines() == ["resumed", "halted"]
   })
-}
-
-// Sends a controller's line, and returns what arrives up to the next poll.
-fn until_poll(connection: Str, line: Str) -> Text {
-  write_bytes_until(connection, line, 1s, reply => reply.contains("poll")).bytes().utf8_lossy()
 }
 
 test "a controller is polled, and is dropped when it falls silent" with scenarios {
@@ -360,9 +354,6 @@ fn make_events(batches: Int) {
     expect send("relief", "resume\n".repeat(1_250)) == "resumed\n".repeat(1_250)
   }
 }
-
-// Sends text, and reads only what the network already holds.
-fn send_blind(connection: Str, text: Str) { _ = write_bytes(connection, text, 0s) }
 
 test "a lockkeeper who has fallen behind with reading can still halt" with scenarios {
   with_server(1, () => {

@@ -1,7 +1,7 @@
 // Boats that are waved in and don't come. These tests run the real server and the real simulator.
 import server/scenarios { close, wait, write_bytes_until }
-import /share/wire { Heading }
-import ./scene {
+import /share/wire { Boat, Heading }
+import ./harness/scene {
   down, expect_reply, keeper, keeper_token, receive, request, start_canal, status, survey_file, up,
   with_sample, with_server,
 }

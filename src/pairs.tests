@@ -3,19 +3,9 @@ import /share/layout { Dimensions, Hull }
 import /share/samples { ash, birch, even_layout, layout_of, usual }
 import /share/wire { Action, Boat, Cutoffs, Heading, Order }
 import ./control { tick_interval }
-import ./draws { Lengths, Pick, Step }
-import ./rig { Rig }
+import ./harness/draws { Lengths, Pick, Step }
+import ./harness/rig { Rig, narrowboat }
 import ./sim/canal { Canal }
-
-// Puts boats in chamber 0 before the server has had a reading.
-fn Rig.put_inside(edit self, boats: [Boat]) {
-  var actions: List<Action> = [:open_gate]
-  for boat in boats { actions.push(:wave(boat)) }
-  for action in actions {
-    @canal.carry_out(Order { gate: 0, action })
-    @canal.advance(1h)
-  }
-}
 
 test "a pair that's found inside goes through together, wherever a restart then catches it" {
   var rig = Rig(even_layout(2))

@@ -1,6 +1,6 @@
 // Boats that a lockkeeper promotes. These tests run the real server and the real simulator.
 import server/scenarios { HostProcess, close, wait }
-import ./scene {
+import ./harness/scene {
   down, expect_reply, keeper, keeper_token, lines_of, request, status, up, waved_in, with_queue,
 }
 

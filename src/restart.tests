@@ -1,7 +1,7 @@
 // Boats that are inside when the server restarts. These tests run the real server and the real
 // simulator.
 import server/scenarios { wait }
-import ./scene {
+import ./harness/scene {
   expect_reply, keeper, keeper_token, lines_of, request, restart_server, status, up, with_sample,
 }
 

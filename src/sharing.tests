@@ -1,6 +1,6 @@
 // Boats that share the sample staircase. These tests run the real server and the real simulator.
 import server/scenarios { close, wait }
-import ./scene {
+import ./harness/scene {
   down, expect_reply, keeper, keeper_token, lines_of, request, restart_server, status, up, waved_in,
   with_queue,
 }
@@ -55,14 +55,14 @@ test "six boats go as three pairs, and no other boater hears of a pair" with sce
 }
 
 test "boats share if they fit abreast or in line, to the millimeter" with scenarios {
-  (ash, birch, pairs) = each(
+  (first, second, pairs) = each(
     ("17000 2150", "17000 2150", 1),
     ("17000 2150", "17000 2151", 0),
     ("9250 4000", "9250 4000", 1),
     ("9250 4000", "9251 4000", 0),
   )
 
-  with_queue(["Ash up {ash} 800", "Birch up {birch} 800"], _ => {
+  with_queue(["Ash up {first} 800", "Birch up {second} 800"], _ => {
     events = keeper("resume\n", "done Birch\n")
     expect lines_of(events, "sharing").size == pairs
     expect lines_of(events, "done") == ["Ash", "Birch"]
@@ -103,8 +103,8 @@ test "a boat waits for its partner until that's struck off, and gets no other" w
 }
 
 test "neither boat of a pair is grounded, and an opposing boat waits for both" with scenarios {
-  (ash, birch) = each((600, 1_280), (1_280, 600))
-  with_queue(["Ash down 17000 2100 {ash}", "Birch down 17000 2100 {birch}", "Heron {up}"], _ => {
+  (first, second) = each((600, 1_280), (1_280, 600))
+  with_queue(["Ash down 17000 2100 {first}", "Birch down 17000 2100 {second}", "Heron {up}"], _ => {
     events = keeper("resume\n", "proceed Heron")
     expect lines_of(events, "sharing") == ["Ash Birch"]
     expect events.cut_text("proceed Heron").0.contains("done Birch\n")

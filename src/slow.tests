@@ -1,7 +1,7 @@
 // Controllers that are slow to answer. These tests run Control against the simulated canal.
 import /share/wire { Heading }
 import ./control { tick_interval }
-import ./rig { Rig, narrowboat }
+import ./harness/rig { Rig, narrowboat }
 import ./status
 
 test "nothing is ordered over a slow link, everyone is told, and work goes on when it recovers" {

@@ -1,48 +1,17 @@
 // These tests run the real server and the real simulator together, on two simulated machines.
 import server/scenarios {
-  HostProcess, becomes_true, checkpoint, close, heal_network, host, partition, wait,
-  write_bytes_until,
+  checkpoint, close, heal_network, host, partition, wait, write_bytes_until,
 }
-import ./scene {
-  controller_token, down, expect_reply, keeper, keeper_token, request, restart_server, start_canal,
-  status, survey_file, up, with_server,
-}
-
-fn start_simulator(size: Size = 2, token: Str = controller_token) -> HostProcess {
-  start_canal(survey_file(size), token)
-}
-
-fn resume() { _ = keeper("keeper {keeper_token}\nresume\n", "resumed") }
-
-fn chamber_line(chamber: Int) -> Text {
-  status().lines().first_where(line => line.starts_with("chamber {chamber}"))
-    else panic("no such chamber")
-}
-
-// Runs until Kate is in chamber 0, and water has begun to run into it from chamber 1.
-fn start_transfer() -> HostProcess {
-  simulation = start_simulator()
-  resume()
-  request("Kate {up}")
-  _ = keeper("", "ordered open-paddle 1")
-  wait(300ms)
-  simulation
-}
-
-// Kate's transfer has stopped partway.
-fn expect_held() {
-  wait(1s)
-  held = chamber_line(0)
-  expect held.contains("paddles=shut,shut") and not held.contains("level=3000")
-  wait(10s)
-  expect chamber_line(0) == held
+import ./harness/scene {
+  chamber_line, controller_token, down, expect_held, expect_reply, keeper, keeper_token, request,
+  restart_server, sign_in_and_resume, start_canal, start_transfer, survey_file, up, with_server,
 }
 
 test "boats from both ends are guided through, one after the other" with scenarios {
   with_server(2, () => {
-    simulation = start_simulator()
+    simulation = start_canal(survey_file(2))
     wait(1s)
-    resume()
+    sign_in_and_resume()
     expect request("Kate {up}") == "queued Kate up 1\n"
     request("Dave {down}")
     expect expect_reply("Kate", "", "done") == """
@@ -74,9 +43,9 @@ test "a transfer waits for a controller whose line is cut, and the boater is tol
 
 test "a boat that's absent stays outside until it's present again" with scenarios {
   with_server(2, () => {
-    simulation = start_simulator()
+    simulation = start_canal(survey_file(2))
     simulation.type_text("absent Kate\n")
-    resume()
+    sign_in_and_resume()
     _ = expect_reply("Kate", "request Kate up 17000 2100 800\n", "proceed Kate gate 0")
     wait(3s)
     expect not chamber_line(0).contains("boat=")
@@ -133,7 +102,7 @@ test "the simulator gives up on a wrong token or other dimensions" with scenario
     (2, too_long_token[..], "bad-line"),
   )
   with_server(2, () => {
-    simulation = start_simulator(size, token)
+    simulation = start_canal(survey_file(size), token)
     expect simulation.wait_for_exit(5s) == 1
     expect simulation.stderr().contains(complaint)
   })

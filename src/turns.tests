@@ -1,5 +1,5 @@
 import /share/samples { ash, birch, even_layout, kate }
-import ./draws { Pick }
+import ./harness/draws { Pick }
 
 // Queues a boat for each letter, U for up and D for down, and returns the order in which they go if
 // each is called while the one before is still inside.

@@ -4,7 +4,7 @@ import server/scenarios {
 }
 import /share/samples { even_layout }
 import /share/wire { Reading }
-import ../scene { controller_token, survey_file }
+import ../harness/scene { controller_token, survey_file }
 
 fn with_simulator(scenario: fn(HostProcess)) {
   survey = survey_file(1)

@@ -3,13 +3,14 @@
 // repeated within 5 seconds, and that nobody is waved in while a strike is pending.
 import json
 import /share/layout { Hull, Layout, Survey }
-import /share/wire { Command, Gate, Heading, Name, Order, Report }
-import ./control { Control, tick_interval }
+import /share/samples { even_layout }
+import /share/wire { Action, Boat, Command, Gate, Heading, Name, Order, Report }
+import ../control { Control, tick_interval }
+import ../events { Event }
+import ../sim/canal { Canal }
+import ../sim/controller { Controller }
+import ../status
 import ./draws { Fault, Stall }
-import ./events { Event }
-import ./sim/canal { Canal }
-import ./sim/controller { Controller }
-import ./status
 
 // Each message has the time at which it's due to arrive.
 data Line {
@@ -48,7 +49,7 @@ pub fn Rig.new(staircase: Layout) -> Rig {
   rig
 }
 
-const sample_file: [u8] = embed "../staircase.json"
+const sample_file: [u8] = embed "../../staircase.json"
 
 // The staircase of staircase.json, where a boat takes 1.5 seconds to cross a gate.
 pub fn Rig.sample() -> Rig {
@@ -132,6 +133,16 @@ pub fn Rig.come_late(edit self) {
   if entrance.gate is not :open or reading.shows(boat.name) { return }
   @canal.set_absent(boat.name, false)
   @canal.carry_out(Order { gate, action: :wave(boat) })
+}
+
+// Puts boats in chamber 0 before the server has had a reading.
+pub fn Rig.put_inside(edit self, boats: [Boat]) {
+  var actions: List<Action> = [:open_gate]
+  for boat in boats { actions.push(:wave(boat)) }
+  for action in actions {
+    @canal.carry_out(Order { gate: 0, action })
+    @canal.advance(1h)
+  }
 }
 
 pub fn Rig.restart_server(edit self) {
@@ -294,4 +305,22 @@ pub fn Rig.run_until_empty(edit self) { @run_until(rig => rig.is_empty()) }
 
 pub fn Rig.events_of(self, kind: Str) -> List<Text> {
   @events.filter_map(event => event.strip_prefix("{kind} ").map(rest => Text(rest)))
+}
+
+// Runs until water is passing from chamber 1 to chamber 0, where Kate is.
+pub fn mid_transfer() -> Rig {
+  var rig = Rig(even_layout(3))
+  rig.request("Kate", :up)
+  rig.run_until(now => now.canal.sense(0).level > 1_000)
+  expect rig.canal.sense(0).above.paddle is :open
+  rig
+}
+
+// Runs the sample staircase until Ash, who is going up, has been waved through this gate.
+pub fn ash_waved(gate: Int, round_trip: Duration, start_delay: Duration) -> Rig {
+  var rig = Rig { ..Rig.sample(), start_delay }
+  rig.set_round_trips(round_trip)
+  rig.control.request("Ash", :up, narrowboat)
+  rig.run_until_event("proceed Ash gate {gate}")
+  rig
 }

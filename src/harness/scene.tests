@@ -5,8 +5,8 @@ import server/scenarios {
 }
 import /share/layout { Survey }
 import /share/samples { usual }
-import ./main as server
-import ./sim/main as simulator
+import ../main as server
+import ../sim/main as simulator
 
 pub const keeper_token = "keeper-token-for-tests"
 pub const controller_token = "controller-token-for-tests"
@@ -72,7 +72,15 @@ pub fn expect_reply(connection: Str, text: Str, expected: Str) -> Text {
   reply.bytes().utf8_lossy()
 }
 
-const sample_file: [u8] = embed "../staircase.json"
+// Sends text, and reads only what the network already holds.
+pub fn send_blind(connection: Str, text: Str) { _ = write_bytes(connection, text, 0s) }
+
+// Sends a controller's line, and returns what arrives up to the next poll.
+pub fn until_poll(connection: Str, line: Str) -> Text {
+  write_bytes_until(connection, line, 1s, reply => reply.contains("poll")).bytes().utf8_lossy()
+}
+
+const sample_file: [u8] = embed "../../staircase.json"
 const sample: Text = sample_file.utf8_lossy()
 
 // Runs the sample staircase. It gives `scenario` the simulator, once every controller is connected
@@ -82,7 +90,7 @@ pub fn with_sample(scenario: fn(HostProcess), speed: Int = 50) {
     simulation = start_canal(sample, speed: speed)
     simulation.type_text("absent Ghost\n")
     wait(1s)
-    _ = expect_reply("keeper", "keeper {keeper_token}\nresume\n", "resumed")
+    sign_in_and_resume()
     scenario(simulation)
     expect simulation.exit_code() is none
   })
@@ -109,6 +117,10 @@ pub fn with_queue(boats: [Text], scenario: fn(HostProcess)) {
 
 pub fn keeper(text: Str, expected: Str) -> Text { expect_reply("keeper", text, expected) }
 
+pub fn sign_in_keeper() -> Text { send("keeper", "keeper {keeper_token}\n") }
+
+pub fn sign_in_and_resume() { _ = keeper("keeper {keeper_token}\nresume\n", "resumed") }
+
 pub fn status() -> Text { keeper("status\n", "end\n") }
 
 // The rest of each line that begins with these words.
@@ -121,4 +133,29 @@ pub fn waved_in(events: Str) -> Text {
   var names = List<Text>()
   for line in lines_of(events, "proceed") { names.push_unique(line.cut(' ').0) }
   names.join(" ")
+}
+
+pub fn chamber_line(chamber: Int) -> Text {
+  status().lines().first_where(line => line.starts_with("chamber {chamber}"))
+    else panic("no such chamber")
+}
+
+// Starts the simulator for a server of two chambers, and runs until Kate is in chamber 0 and water
+// has begun to run into it.
+pub fn start_transfer() -> HostProcess {
+  simulation = start_canal(survey_file(2))
+  sign_in_and_resume()
+  request("Kate {up}")
+  _ = keeper("", "ordered open-paddle 1")
+  wait(300ms)
+  simulation
+}
+
+// Kate's transfer has stopped partway.
+pub fn expect_held() {
+  wait(1s)
+  held = chamber_line(0)
+  expect held.contains("paddles=shut,shut") and not held.contains("level=3000")
+  wait(10s)
+  expect chamber_line(0) == held
 }
