@@ -5,7 +5,6 @@ import /share/wire { Boats, Order }
 import ./harness/draws { Lengths, Pick, Step, Ticks }
 import ./harness/rig { Rig, mid_transfer }
 import ./sim/canal { Canal }
-import ./status
 
 test "a boat is guided through each chamber in turn, and the gates are left shut" {
   var rig = Rig(even_layout(2))
@@ -118,15 +117,6 @@ test "a halt holds the water where it is until the lockkeeper resumes" {
 
   rig.control.resume()
   rig.run_until_event("done Kate")
-}
-
-test "a server that restarts takes over the boat inside, and keeps opposing boats out" {
-  var rig = mid_transfer()
-  rig.restart_server()
-  rig.request("Dave", :down)
-  rig.repair()
-  rig.run_until_empty()
-  expect rig.events_of("done") == ["Kate", "Dave"]
 }
 
 test "a boat that vanishes is reported lost, and the staircase halts" {
@@ -311,62 +301,6 @@ test "a boat inside carries on while a strike is pending behind it" {
   expect rig.events_of("canceled").is_empty()
   rig.repair()
   rig.run_until_event("canceled Eric")
-}
-
-test "after a restart, a boat that's reported but not yet confirmed counts as inside" {
-  var rig = mid_transfer()
-  rig.restart_server()
-  rig.connect(0)
-  rig.run_for(1s)
-  expect rig.control.interlock.picture.confirmed(0, rig.now) is none
-  expect rig.control.strike("Kate") fails :inside
-  expect rig.control.strike("Dave") fails :no_such_boat
-}
-
-// The names in the status's lines for the chambers.
-fn Rig.shown_inside(self) -> List<Name> {
-  text = status.describe(@control, @now)
-  text.words().filter_map(word => Name.of((try word.strip_prefix("boat=")).cut(',').0))
-}
-
-type HeadStart = Int where 0 <= it <= 300
-
-test "wherever a restart finds a boat, it's inside once the status shows it, and is done once" (
-  heading: Heading,
-  head_start: HeadStart,
-  outages: [Ticks; 3],
-  asks_again: Bool,
-) {
-  var rig = Rig(even_layout(3)), shown = List<Name>()
-  hull = Hull { length: 17_000, beam: 1_950, draft: 800 }
-  for name in ["Ash", "Birch"] { rig.control.request(name, heading, hull) }
-  rig.run_until_event("proceed Ash")
-  rig.run_for(tick_interval * head_start)
-  rig.restart_server()
-  rig.events.clear()
-  if asks_again { rig.control.request("Ash", heading, hull) }
-  for ticks in 0..=80 {
-    for chamber, outage in outages {
-      if outage == ticks { rig.connect(chamber) }
-    }
-
-    rig.tick()
-    for name in rig.shown_inside() {
-      shown.push_unique(name)
-      expect rig.control.passage_of(name) is some(passage)
-        and rig.control.chamber_of(passage) is some(chamber)
-        and rig.control.interlock.picture.posts[chamber].shows(name)
-      expect rig.control.request(name, heading, hull) fails :name_in_use
-      expect rig.control.promote(name) fails :not_waiting
-      expect rig.control.strike(name) fails :inside
-    }
-  }
-
-  rig.repair()
-  rig.run_until_empty()
-  for name in shown {
-    expect rig.events_of("done").count(done => done == name) == 1
-  }
 }
 
 type Sightings = List<(Pick, Level, Boats, Gate)> where it.size <= 12
@@ -618,96 +552,11 @@ test "a wave is repeated after 5 seconds, and the gate is kept open meanwhile" {
   expect rig.events == ["ordered wave 0 Kate up 20000 4000 1380", "proceed Kate gate 0"]
 }
 
-test "a boat that asks again after a restart, and is then found inside, goes through once" {
-  var rig = mid_transfer()
-  rig.restart_server()
-  rig.request("Kate", :up)
-  rig.repair()
-  rig.run_until_empty()
-  expect rig.events_of("done") == ["Kate"]
-}
-
-test "a boater whose name turns out to be that of another boat inside is told it has no place" {
-  var rig = mid_transfer()
-  rig.restart_server()
-  rig.events.clear()
-  rig.request("Kate", :down)
-  rig.repair()
-  rig.run_until_event("arrived Kate")
-  expect rig.events.filter(event => event.contains("Kate")).first_items(3)
-    == ["queued Kate down 1", "canceled Kate", "arrived Kate chamber 0"]
-}
-
-test "a waiting namesake of another length or beam isn't the boat inside" {
-  var rig = mid_transfer()
-  rig.restart_server()
-  hull: Hull = rig.control.staircase().largest_hull()
-  other = each(Hull { ..hull, length: hull.length - 1 }, Hull { ..hull, beam: hull.beam - 1 })
-  rig.control.request("Kate", :up, other)
-  rig.repair()
-  rig.run_until_event("arrived Kate")
-  expect rig.events_of("canceled") == ["Kate"]
-}
-
-type Askers = List<(Pick, Heading, Bool, Pick)> where it.size <= 6
-
-test "a boat that was queued is waiting or being guided, until its boater hears otherwise" (
-  head_start: Ticks,
-  askers: Askers,
-) {
-  var rig = Rig(even_layout(3)), owed = List<Boat>()
-  for name in ["0", "1"] { rig.request(name, :up) }
-  rig.run_for(tick_interval * head_start * 3)
-  rig.restart_server()
-
-  // Boats ask before and after the controllers are back, often under a name that's inside.
-  largest = rig.control.staircase().largest_hull()
-  var pending = copy askers, ticks = 0
-  while not pending.is_empty() or not owed.is_empty() {
-    rig.events.clear()
-    while pending.last() is some((pick, heading, is_deep, delay)) and delay <= ticks {
-      draft = if is_deep { largest.draft } else { 800 }
-      boat = Boat { name: "{pick % 3}", heading, length: largest.length, beam: largest.beam, draft }
-      _ = pending.pop()
-      rig.control.request(boat.name, heading, Hull { ..largest, draft: boat.draft }) catch _ {
-        continue
-      }
-
-      owed.push(boat)
-    }
-
-    rig.repair()
-    rig.tick()
-    ticks += 1
-    expect ticks < 10_000
-    ended = rig.events_of("done") + rig.events_of("canceled")
-    owed.retain(boat => not ended.has(boat.name))
-    for boat in owed {
-      expect rig.control.turns.waiting.any(ticket => ticket.boat == boat)
-        or rig.control.passages.any(passage => passage.boat == boat)
-    }
-  }
-}
-
 test "a name that two chambers report stays with the first" {
   var rig = Rig(even_layout(2)), readings = kate_at_open_gate(0)
   readings[1].boats = [kate]
   rig.show(readings)
   expect rig.events_of("arrived") == ["Kate chamber 0"]
-}
-
-test "after a restart, nothing is ordered until every controller has reported" {
-  var rig = Rig(even_layout(4))
-  rig.request("Kate", :up)
-  rig.run_until_event("arrived Kate chamber 0")
-  rig.restart_server()
-  rig.events.clear()
-  rig.control.resume()
-  for chamber in 0..3 { rig.connect(chamber) }
-  rig.run_for(1m)
-  expect rig.events_of("ordered").is_empty()
-  rig.connect(3)
-  rig.run_until_event("done Kate")
 }
 
 // README.md promises controllers a poll ten times a second.

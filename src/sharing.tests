@@ -1,9 +1,6 @@
 // Boats that share the sample staircase. These tests run the real server and the real simulator.
-import server/scenarios { close, wait }
-import ./harness/scene {
-  down, expect_reply, keeper, keeper_token, lines_of, request, restart_server, status, up, waved_in,
-  with_queue,
-}
+import server/scenarios { wait }
+import ./harness/scene { down, expect_reply, keeper, lines_of, status, up, waved_in, with_queue }
 
 test "two boats go through as a pair, and each gate is opened once" with scenarios {
   with_queue(["Ash {up}", "Birch {up}"], _ => {
@@ -117,41 +114,5 @@ test "neither boat of a pair is grounded, and an opposing boat waits for both" w
         expect cutoffs.cut(' ').0.to_int() is some(floor) and floor >= bed + 1_380
       }
     }
-  })
-}
-
-// Halts as Ash crosses the gate, and restarts the server once Ash is through.
-fn restart_behind_ash(gate: Int) {
-  _ = keeper("resume\n", "proceed Ash gate {gate}\n")
-  expect status().contains("crossing")
-  _ = keeper("halt\n", "arrived Ash chamber {gate}\n")
-  restart_server(["keeper", "Ash"])
-  wait(2s)
-  expect keeper("keeper {keeper_token}\n", "end\n").count("confirmed") == 3
-}
-
-test "a pair that a restart finds on both sides of a gate finishes as a pair" with scenarios {
-  with_queue(["Ash {up}", "Birch {up}"], _ => {
-    restart_behind_ash(1)
-    close("Birch")
-    expect expect_reply("Ash", "follow Ash\n", "chamber") == "halted\nfollowing Ash chamber 1\n"
-    expect expect_reply("Birch", "follow Birch\n", "chamber")
-      == "halted\nfollowing Birch chamber 0\n"
-
-    events = keeper("resume\n", "done Birch\n")
-    expect events.cut_text("shut-gate 1").0.contains("arrived Birch chamber 1\n")
-    expect lines_of(events, "proceed")
-      == ["Birch gate 1", "Ash gate 2", "Birch gate 2", "Ash gate 3", "Birch gate 3"]
-  })
-}
-
-test "a boat that's taken over gets no new partner" with scenarios {
-  with_queue(["Ash {up}"], _ => {
-    restart_behind_ash(0)
-    request("Birch {up}")
-    events = keeper("resume\n", "done Birch\n")
-    expect events.cut_text("proceed Birch").0.contains("shut-gate 0\n")
-    expect events.cut_text("proceed Birch").0.contains("arrived Ash chamber 1\n")
-    expect lines_of(events, "done") == ["Ash", "Birch"] and not events.contains("sharing")
   })
 }

@@ -17,8 +17,7 @@ test "nothing is ordered over a slow link, everyone is told, and work goes on wh
   rig.deliver()
   expect rig.events == ["slow 0", "queued Ash up 1"]
   expect status.holdups(rig.control) == "slow 0\n"
-  expect status.describe(rig.control, rig.now)
-    .contains("chamber 0 slow level=0 gates=shut,shut paddles=shut,shut\n")
+  expect rig.status().contains("chamber 0 slow level=0 gates=shut,shut paddles=shut,shut\n")
 
   rig.events.clear()
   rig.run_for(30s)

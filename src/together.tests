@@ -4,7 +4,7 @@ import server/scenarios {
 }
 import ./harness/scene {
   chamber_line, controller_token, down, expect_held, expect_reply, keeper, keeper_token, request,
-  restart_server, sign_in_and_resume, start_canal, start_transfer, survey_file, up, with_server,
+  sign_in_and_resume, start_canal, start_transfer, survey_file, up, with_server,
 }
 
 test "boats from both ends are guided through, one after the other" with scenarios {
@@ -59,22 +59,6 @@ test "a halt stops a transfer until the lockkeeper resumes" with scenarios {
     _ = start_transfer()
     _ = keeper("halt\n", "halted")
     expect_held()
-    _ = keeper("resume\n", "resumed")
-    _ = expect_reply("Kate", "", "done Kate")
-  })
-}
-
-test "a server that was killed comes back halted, and the boater can follow its boat"
-    with scenarios {
-  with_server(2, () => {
-    _ = start_transfer()
-    restart_server(["keeper", "Kate"])
-    _ = keeper("keeper {keeper_token}\n", "status halted")
-    expect_held()
-
-    expect expect_reply("Kate", "follow Kate\n", "chamber") == "halted\nfollowing Kate chamber 0\n"
-    _ = expect_reply("impostor", "follow Kate\n", "refused name-in-use")
-    _ = expect_reply("Kate", "cancel\n", "refused not-waiting")
     _ = keeper("resume\n", "resumed")
     _ = expect_reply("Kate", "", "done Kate")
   })

@@ -195,10 +195,12 @@ fn Rig.hear(edit self, event: Event) {
   }
 }
 
+pub fn Rig.status(self) -> Text { status.describe(@control, @now) }
+
 // After the chambers, the status has every boat that the events have left outside, and no other.
 pub fn Rig.expect_full_status(edit self) {
   @deliver()
-  text = status.describe(@control, @now)
+  text = @status()
   due = @outside.values().sorted_by(line => line.starts_with("waiting"))
   expect text.lines()[1 + @lines.size..].join("\n") == (due + ["end"]).join("\n")
 }
