@@ -258,48 +258,6 @@ test "a boat that two lockkeepers strike as its boater cancels is canceled once"
   })
 }
 
-test "a promotion that's refused or isn't understood changes nothing" with scenarios {
-  (client, line, refusal) = each(
-    ("keeper", "promote Nobody", "refused not-waiting"),
-    ("keeper", "promote", "refused bad-line"),
-    ("keeper", "promote a.b", "refused bad-line"),
-    ("keeper", "promote Ash now", "refused bad-line"),
-    ("stranger", "promote Ash", "error bad-line"),
-  )
-
-  with_server(1, () => {
-    request("Ash {up}")
-    _ = sign_in_keeper()
-    _ = send("relief", "keeper {keeper_token}\n")
-    expect send(client, "{line}\n") == "{refusal}\n"
-    expect receive("Ash") == ""
-    expect send("relief", "status\n") == "status halted\nchamber 0 offline\nwaiting Ash up\nend\n"
-  })
-}
-
-test "boats that lockkeepers promote at once, as one cancels, are listed as they were announced"
-    with scenarios {
-  with_server(1, () => {
-    for name in ["Ash", "Birch", "Cedar", "Dove"] { request("{name} {up}") }
-    for keeper in ["first", "second", "relief"] { _ = send(keeper, "keeper {keeper_token}\n") }
-    lines = [
-      ("first", "promote Cedar\n"),
-      ("second", "promote Dove\npromote Birch\n"),
-      ("Dove", "cancel\n"),
-    ]
-
-    replies = simulate(only: [], () => tasks.map(lines, ((client, line)) => send(client, line)))
-    events = receive("relief")
-    expect replies[1].contains("refused not-waiting\n") != events.contains("promoted Dove\n")
-    expect replies[2] == events.lines().filter(line => line.ends_with("Dove")).join("\n") + "\n"
-
-    promoted = events.lines().filter(line => not line.ends_with("Dove"))
-    expect promoted.sorted() == ["promoted Birch", "promoted Cedar"]
-    front = promoted.map(line => "waiting {line.trim_prefix("promoted ")} up promoted\n").join("")
-    expect sign_in_keeper() == "status halted\nchamber 0 offline\n{front}waiting Ash up\nend\n"
-  })
-}
-
 // Starts the server afresh with these tokens, has both used, and returns all that outsiders hear.
 fn overheard(keeper: Str, controller: Str) -> List<Text> {
   kill()

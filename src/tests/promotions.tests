@@ -1,7 +1,9 @@
-// Boats that a lockkeeper promotes. These tests run the real server and the real simulator.
+// Boats that a lockkeeper promotes.
+import tasks
 import server/scenarios { HostProcess, close, wait }
-import ./harness/scene {
-  down, expect_reply, keeper, keeper_token, lines_of, request, status, up, waved_in, with_queue,
+import ../harness/scene {
+  down, expect_reply, keeper, keeper_token, lines_of, receive, request, send, sign_in_keeper,
+  status, up, waved_in, with_queue, with_server,
 }
 
 fn promote(name: Str) {
@@ -9,6 +11,21 @@ fn promote(name: Str) {
 }
 
 fn alone(names: [Str]) -> List<Text> { names.map(name => "{name} {up} alone") }
+
+// Both lines were heard, and in this order.
+fn expect_in_order(events: Str, earlier: Str, later: Str) {
+  expect events.contains(later) and events.cut_text(later).0.contains(earlier)
+}
+
+// Promotes the third boat while Ash is entering, and returns the events up to `done Birch`.
+fn promote_behind_ash(simulation: HostProcess, name: Str) -> Text {
+  simulation.type_text("absent Ash\n")
+  before = keeper("resume\n", "proceed Ash gate 0\n")
+  expect keeper("promote Ash\n", "\n") == "refused not-waiting\n"
+  promote(name)
+  simulation.type_text("present Ash\n")
+  before + keeper("", "done Birch\n")
+}
 
 test "a promoted boat is listed first and goes first, and no other boater hears of it"
     with scenarios {
@@ -54,11 +71,6 @@ test "a promotion ends when the boat leaves the queue" with scenarios {
   })
 }
 
-// Both lines were heard, and in this order.
-fn expect_in_order(events: Str, earlier: Str, later: Str) {
-  expect events.contains(later) and events.cut_text(later).0.contains(earlier)
-}
-
 test "a promoted boat goes ahead of a pair that's heading the other way" with scenarios {
   with_queue(["Ash {up}", "Birch {up}", "Heron {down}"], _ => {
     promote("Heron")
@@ -76,16 +88,6 @@ test "a promoted boat is given a partner" with scenarios {
     expect waved_in(events) == "Cedar Ash Birch"
     expect lines_of(events, "sharing") == ["Cedar Ash"]
   })
-}
-
-// Promotes the third boat while Ash is entering, and returns the events up to `done Birch`.
-fn promote_behind_ash(simulation: HostProcess, name: Str) -> Text {
-  simulation.type_text("absent Ash\n")
-  before = keeper("resume\n", "proceed Ash gate 0\n")
-  expect keeper("promote Ash\n", "\n") == "refused not-waiting\n"
-  promote(name)
-  simulation.type_text("present Ash\n")
-  before + keeper("", "done Birch\n")
 }
 
 test "a boat that's entering carries on, and none joins or follows it past a promoted boat"
@@ -135,5 +137,47 @@ test "a boat gets its turn, though each newcomer is promoted past it" with scena
 
     events += keeper("resume\n", "done B4\n")
     expect waved_in(events) == "B1 B2 B3 Heron B4"
+  })
+}
+
+test "a promotion that's refused or isn't understood changes nothing" with scenarios {
+  (client, line, refusal) = each(
+    ("keeper", "promote Nobody", "refused not-waiting"),
+    ("keeper", "promote", "refused bad-line"),
+    ("keeper", "promote a.b", "refused bad-line"),
+    ("keeper", "promote Ash now", "refused bad-line"),
+    ("stranger", "promote Ash", "error bad-line"),
+  )
+
+  with_server(1, () => {
+    request("Ash {up}")
+    _ = sign_in_keeper()
+    _ = send("relief", "keeper {keeper_token}\n")
+    expect send(client, "{line}\n") == "{refusal}\n"
+    expect receive("Ash") == ""
+    expect send("relief", "status\n") == "status halted\nchamber 0 offline\nwaiting Ash up\nend\n"
+  })
+}
+
+test "boats that lockkeepers promote at once, as one cancels, are listed as they were announced"
+    with scenarios {
+  with_server(1, () => {
+    for name in ["Ash", "Birch", "Cedar", "Dove"] { request("{name} {up}") }
+    for keeper in ["first", "second", "relief"] { _ = send(keeper, "keeper {keeper_token}\n") }
+    lines = [
+      ("first", "promote Cedar\n"),
+      ("second", "promote Dove\npromote Birch\n"),
+      ("Dove", "cancel\n"),
+    ]
+
+    replies = simulate(only: [], () => tasks.map(lines, ((client, line)) => send(client, line)))
+    events = receive("relief")
+    expect replies[1].contains("refused not-waiting\n") != events.contains("promoted Dove\n")
+    expect replies[2] == events.lines().filter(line => line.ends_with("Dove")).join("\n") + "\n"
+
+    promoted = events.lines().filter(line => not line.ends_with("Dove"))
+    expect promoted.sorted() == ["promoted Birch", "promoted Cedar"]
+    front = promoted.map(line => "waiting {line.trim_prefix("promoted ")} up promoted\n").join("")
+    expect sign_in_keeper() == "status halted\nchamber 0 offline\n{front}waiting Ash up\nend\n"
   })
 }

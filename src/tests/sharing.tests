@@ -1,10 +1,12 @@
-// Two boats that share the chambers. These tests run Control against the simulated canal.
+// Two boats that share the chambers as a pair.
+import server/scenarios { wait }
 import /share/layout { Dimensions, Hull }
 import /share/samples { ash, birch, even_layout, layout_of, usual }
 import /share/wire { Action, Boat, Cutoffs, Heading, Order }
-import ./harness/draws { Lengths, Pick, Step }
-import ./harness/rig { Rig, narrowboat }
-import ./sim/canal { Canal }
+import ../harness/draws { Lengths, Pick, Step }
+import ../harness/rig { Rig, narrowboat }
+import ../harness/scene { down, expect_reply, keeper, lines_of, status, up, waved_in, with_queue }
+import ../sim/canal { Canal }
 
 const narrow = Hull { length: 15_000, beam: 1_950, draft: 800 }
 
@@ -13,6 +15,41 @@ fn two_waiting(size: Size = 3, heading: Heading = :up) -> Rig {
   var rig = Rig(even_layout(size))
   for name in ["Ash", "Birch"] { rig.control.request(name, heading, narrow) }
   rig
+}
+
+// Runs a tick, and checks that no gate has parted a pair. `pairs` has all that have ever shared.
+fn Rig.tick_with_pairs(edit self, edit pairs: List<(Boat, Boat)>) {
+  @tick()
+  for chamber, inside in @canal.boats {
+    if inside is [first, partner] { pairs.push_unique((first, partner)) }
+    if inside is [boat] and pairs.any(pair => pair.1 == boat) {
+      reading = @canal.sense(chamber)
+      ahead = if boat.heading is :up { reading.above } else { reading.below }
+      expect ahead.gate is :open | :crossing
+    }
+  }
+}
+
+fn number_of(name: Str) -> Int { name.to_int() else panic("names are numbers") }
+
+// The boats in the order that they were first waved. It checks that none got in before the first
+// promoted boat, unless it had asked earlier and been passed three times.
+fn Rig.waved_in(self) -> List<Int> {
+  var waved = List<Int>(), promoted = List<Int>()
+  for event in @events {
+    [kind, name, ..] = event.words().list() else continue
+    if kind == "promoted" { promoted.push_unique(number_of(name)) }
+    if kind != "proceed" or waved.has(number_of(name)) { continue }
+    number = number_of(name)
+    if promoted.first() is some(next) and next != number {
+      expect number < next and waved.count(other => other > number) == 3
+    }
+
+    promoted.retain(other => other != number)
+    waved.push(number)
+  }
+
+  waved
 }
 
 test "a boat goes on by itself if a lost or silent controller keeps its partner out" {
@@ -137,41 +174,6 @@ type Act = absent(Pick) | strike | promote(Pick) | restart
 // After each step, the staircase runs for a while, is repaired, and runs again.
 type Story = List<(Step<Act>, Spell, Spell)> where it.size <= 15
 
-// Runs a tick, and checks that no gate has parted a pair. `pairs` has all that have ever shared.
-fn Rig.tick_with_pairs(edit self, edit pairs: List<(Boat, Boat)>) {
-  @tick()
-  for chamber, inside in @canal.boats {
-    if inside is [first, partner] { pairs.push_unique((first, partner)) }
-    if inside is [boat] and pairs.any(pair => pair.1 == boat) {
-      reading = @canal.sense(chamber)
-      ahead = if boat.heading is :up { reading.above } else { reading.below }
-      expect ahead.gate is :open | :crossing
-    }
-  }
-}
-
-fn number_of(name: Str) -> Int { name.to_int() else panic("names are numbers") }
-
-// The boats in the order that they were first waved. It checks that none got in before the first
-// promoted boat, unless it had asked earlier and been passed three times.
-fn Rig.waved_in(self) -> List<Int> {
-  var waved = List<Int>(), promoted = List<Int>()
-  for event in @events {
-    [kind, name, ..] = event.words().list() else continue
-    if kind == "promoted" { promoted.push_unique(number_of(name)) }
-    if kind != "proceed" or waved.has(number_of(name)) { continue }
-    number = number_of(name)
-    if promoted.first() is some(next) and next != number {
-      expect number < next and waved.count(other => other > number) == 3
-    }
-
-    promoted.retain(other => other != number)
-    waved.push(number)
-  }
-
-  waved
-}
-
 test "whatever fails, only boats that may share do, they stay together, and turns are fair" (
   lengths: Lengths,
   heading: Heading,
@@ -231,4 +233,119 @@ test "whatever fails, only boats that may share do, they stay together, and turn
         or rig.events.has("promoted {other}")
     }
   }
+}
+
+test "two boats go through as a pair, and each gate is opened once" with scenarios {
+  with_queue(["Ash {up}", "Birch {up}"], _ => {
+    var events = keeper("resume\n", "arrived Birch chamber 1\n")
+    events += status()
+    expect lines_of(events, "chamber 1")[0].ends_with(" boat=Ash,up boat=Birch,up")
+    events += keeper("", "done Birch\n")
+    expect events.contains("ordered wave 0 Birch up 17000 2100 800\n")
+    expect lines_of(events, "ordered open-gate") == ["0", "1", "2", "3"]
+
+    passage = events.lines().filter(line => {
+      line.cut(' ').0 is not "ordered" | "status" | "chamber" | "end"
+    })
+
+    expect passage.join("\n") == """
+      resumed
+      proceed Ash gate 0
+      arrived Ash chamber 0
+      sharing Ash Birch
+      proceed Birch gate 0
+      arrived Birch chamber 0
+      proceed Ash gate 1
+      arrived Ash chamber 1
+      proceed Birch gate 1
+      arrived Birch chamber 1
+      proceed Ash gate 2
+      arrived Ash chamber 2
+      proceed Birch gate 2
+      arrived Birch chamber 2
+      proceed Ash gate 3
+      done Ash
+      proceed Birch gate 3
+      done Birch
+      """
+
+    for name in ["Ash", "Birch"] {
+      told = expect_reply(name, "", "done")
+      expect told.lines() == passage.filter(line => line == "resumed" or line.contains(name))
+    }
+  })
+}
+
+test "six boats go as three pairs, and no other boater hears of a pair" with scenarios {
+  hull = each(up, down)
+  with_queue(List.filled_by(6, number => "B{number} {hull}"), _ => {
+    expect lines_of(keeper("resume\n", "done B5"), "sharing") == ["B0 B1", "B2 B3", "B4 B5"]
+    expect lines_of(expect_reply("B2", "", "done"), "sharing") == ["B2 B3"]
+  })
+}
+
+test "boats share if they fit abreast or in line, to the millimeter" with scenarios {
+  (first, second, pairs) = each(
+    ("17000 2150", "17000 2150", 1),
+    ("17000 2150", "17000 2151", 0),
+    ("9250 4000", "9250 4000", 1),
+    ("9250 4000", "9251 4000", 0),
+  )
+
+  with_queue(["Ash up {first} 800", "Birch up {second} 800"], _ => {
+    events = keeper("resume\n", "done Birch\n")
+    expect lines_of(events, "sharing").size == pairs
+    expect lines_of(events, "done") == ["Ash", "Birch"]
+  })
+}
+
+test "a partner passes a boat that doesn't fit, and one that goes alone" with scenarios {
+  with_queue(["Ash {up}", "Barge up 18000 4000 800", "Skiff {up} alone", "Birch {up}"], _ => {
+    expect lines_of(status(), "waiting") == ["Ash up", "Barge up", "Skiff up alone", "Birch up"]
+    events = keeper("resume\n", "done Skiff\n")
+    expect waved_in(events) == "Ash Birch Barge Skiff"
+    expect lines_of(events, "sharing") == ["Ash Birch"]
+  })
+}
+
+test "a partner is never the fourth to pass a boat" with scenarios {
+  others = ["Birch", "Cedar", "Dove", "Elm"].map(name => "{name} {up}")
+  with_queue(["Ash {up} alone", "Heron {down}"] + others, _ => {
+    events = keeper("resume\n", "done Elm\n")
+    expect waved_in(events) == "Ash Birch Cedar Dove Heron Elm"
+    expect lines_of(events, "sharing") == ["Birch Cedar"]
+  })
+}
+
+test "a boat waits for its partner until that's struck off, and gets no other" with scenarios {
+  with_queue(["Ash {up}", "Ghost {up}", "Wren {up}"], _ => {
+    var before = keeper("resume\n", "sharing Ash Ghost\n")
+    wait(12s)
+    before += status()
+    expect lines_of(before, "sharing") == ["Ash Ghost"] and not before.contains("shut-gate")
+    expect lines_of(before, "chamber 0")[0].contains("gates=open,shut")
+    expect before.ends_with("entering Ghost up\nwaiting Wren up\nend\n")
+
+    events = keeper("strike Ghost\n", "done Wren\n")
+    expect events.starts_with("striking Ghost\nordered shut-gate 0\ncanceled Ghost\n")
+    expect lines_of(events, "done") == ["Ash", "Wren"] and not events.contains("sharing")
+  })
+}
+
+test "neither boat of a pair is grounded, and an opposing boat waits for both" with scenarios {
+  (first, second) = each((600, 1_280), (1_280, 600))
+  with_queue(["Ash down 17000 2100 {first}", "Birch down 17000 2100 {second}", "Heron {up}"], _ => {
+    events = keeper("resume\n", "proceed Heron")
+    expect lines_of(events, "sharing") == ["Ash Birch"]
+    expect events.cut_text("proceed Heron").0.contains("done Birch\n")
+    for chamber, bed in [-1_500, 1_600, 4_100] {
+      since = events.cut_text("arrived Ash chamber {chamber}").1 else panic("Ash never came")
+      orders =
+        lines_of(since.cut_text("proceed Birch gate {chamber}").0, "ordered open-paddle {chamber}")
+      expect not orders.is_empty()
+      for cutoffs in orders {
+        expect cutoffs.cut(' ').0.to_int() is some(floor) and floor >= bed + 1_380
+      }
+    }
+  })
 }
