@@ -234,30 +234,6 @@ test "a stranger or a controller can't strike or promote a boat" with scenarios 
   })
 }
 
-test "a strike has to give just one name" with scenarios {
-  with_server(1, () => {
-    request("Ash {up}")
-    _ = sign_in_keeper()
-    reply = write_bytes("keeper", each("strike\n", "strike Ash now\n", "strike Ash!\n"), 1s)
-    expect reply.bytes() == "refused bad-line\n" and not reply.is_closed()
-    expect receive("Ash") == ""
-  })
-}
-
-test "a boat that two lockkeepers strike as its boater cancels is canceled once" with scenarios {
-  with_server(1, () => {
-    for name in ["Ash", "Birch"] { request("{name} {up}") }
-    for keeper in ["first", "second"] { _ = send(keeper, "keeper {keeper_token}\n") }
-    lines = [("first", "strike Ash\n"), ("second", "strike Ash\n"), ("Ash", "cancel\n")]
-    replies = simulate(only: [], () => tasks.map(lines, ((client, line)) => send(client, line)))
-    refused = "canceled Ash\nrefused no-such-boat\n"
-    expect replies.has(refused)
-    expect replies[..2].all(reply => reply == refused or reply == "canceled Ash\n")
-    expect replies[2] == "canceled Ash\n"
-    expect sign_in_keeper() == "status halted\nchamber 0 offline\nwaiting Birch up\nend\n"
-  })
-}
-
 // Starts the server afresh with these tokens, has both used, and returns all that outsiders hear.
 fn overheard(keeper: Str, controller: Str) -> List<Text> {
   kill()

@@ -3,7 +3,7 @@ import server/scenarios {
   checkpoint, close, heal_network, host, partition, wait, write_bytes_until,
 }
 import ./harness/scene {
-  chamber_line, controller_token, down, expect_held, expect_reply, keeper, keeper_token, request,
+  controller_token, down, expect_held, expect_reply, keeper, keeper_token, request,
   sign_in_and_resume, start_canal, start_transfer, survey_file, up, with_server,
 }
 
@@ -38,19 +38,6 @@ test "a transfer waits for a controller whose line is cut, and the boater is tol
     expect_held()
     simulation.type_text("restore 1\n")
     expect expect_reply("Kate", "", "done Kate").starts_with("online 1\n")
-  })
-}
-
-test "a boat that's absent stays outside until it's present again" with scenarios {
-  with_server(2, () => {
-    simulation = start_canal(survey_file(2))
-    simulation.type_text("absent Kate\n")
-    sign_in_and_resume()
-    _ = expect_reply("Kate", "request Kate up 17000 2100 800\n", "proceed Kate gate 0")
-    wait(3s)
-    expect not chamber_line(0).contains("boat=")
-    simulation.type_text("present Kate\n")
-    _ = expect_reply("Kate", "", "done Kate")
   })
 }
 

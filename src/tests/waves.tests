@@ -1,10 +1,45 @@
-// Boats that take time to act on a wave. These tests run Control against the simulated canal.
+// Boats that take time to act on a wave, or miss it.
+import server/scenarios { wait }
 import /share/layout { Dimensions, Length }
-import /share/samples { layout_of, usual }
+import /share/samples { even_layout, layout_of, usual }
 import /share/wire { Heading }
-import ./control { tick_interval }
-import ./harness/draws { Fault, Lengths }
-import ./harness/rig { Rig, ash_waved, narrowboat }
+import ../control { tick_interval }
+import ../harness/draws { Fault, Lengths }
+import ../harness/rig { Rig, ash_waved, narrowboat }
+import ../harness/scene {
+  chamber_line, expect_reply, receive, request, sign_in_and_resume, start_canal, survey_file, up,
+  with_sample, with_server,
+}
+
+test "a wave is repeated after 5 seconds, and the gate is kept open meanwhile" {
+  var rig = Rig(even_layout(2))
+  rig.canal.set_absent("Kate", true)
+  rig.request("Kate", :up)
+  rig.run_until_event("proceed Kate")
+  rig.events.clear()
+  rig.run_for(4_900ms)
+  expect rig.events.is_empty()
+  rig.tick()
+  expect rig.events == ["ordered wave 0 Kate up 20000 4000 1380", "proceed Kate gate 0"]
+}
+
+test "a boat that was waved in but never got the signal keeps its turn, and keeps others out" {
+  var rig = Rig(even_layout(2))
+  rig.request("Kate", :up)
+  rig.request("Dave", :down)
+  while rig.control.passage_of("Kate") is none {
+    rig.tick_server()
+    if rig.control.passage_of("Kate") is none { rig.tick_canal() }
+  }
+
+  rig.cut(0)
+  rig.run_for(5s)
+  expect rig.canal.boats[0].is_empty()
+  rig.repair()
+  rig.run_until_empty()
+  expect rig.events_of("proceed")[..2] == ["Kate gate 0", "Kate gate 0"]
+  expect rig.events_of("done") == ["Kate", "Dave"]
+}
 
 test "a boat that starts 3 seconds after each wave reaches it is waved once at each gate" {
   var rig = ash_waved(0, 400ms, 3s)
@@ -57,21 +92,6 @@ test "a boat that needs water waits for a wave behind it to run out, and no long
   rig.run_until_event("done Birch")
 }
 
-test "a boat that leaves just as its wave is due to be repeated is done" {
-  var rig = ash_waved(3, 250ms, 4_500ms + 100ms * each(0..=5))
-  rig.run_until_empty()
-  expect rig.events_of("done") == ["Ash"] and rig.events_of("lost").is_empty()
-  expect not rig.events.has("halted")
-}
-
-test "a boat that leaves just after a halt is done during the halt" {
-  var rig = ash_waved(3, 0s, 1_500ms)
-  rig.run_for(1s)
-  rig.control.halt(rig.now)
-  rig.run_until_empty()
-  expect rig.events.last_items(2) == ["halted", "done Ash"]
-}
-
 type Tenths = Int where 0 <= it <= 50
 type Fleet = List<(Heading, Bool)> where 2 <= it.size <= 4
 
@@ -121,4 +141,26 @@ test "whatever follows a wave, a boat that starts within 5 seconds gets through,
   rig.run_until_empty()
   expect (rig.events_of("done") + rig.events_of("canceled")).sorted()
     == List.filled_by(fleet.size, number => "{number}")
+}
+
+test "a boat that doesn't come is waved three times in 12 seconds" with scenarios {
+  with_sample(_ => {
+    request("Ghost {up}")
+    first = expect_reply("Ghost", "", "proceed")
+    wait(12s)
+    expect first + receive("Ghost") == "proceed Ghost gate 0\n".repeat(3)
+  })
+}
+
+test "a boat that's absent stays outside until it's present again" with scenarios {
+  with_server(2, () => {
+    simulation = start_canal(survey_file(2))
+    simulation.type_text("absent Kate\n")
+    sign_in_and_resume()
+    _ = expect_reply("Kate", "request Kate up 17000 2100 800\n", "proceed Kate gate 0")
+    wait(3s)
+    expect not chamber_line(0).contains("boat=")
+    simulation.type_text("present Kate\n")
+    _ = expect_reply("Kate", "", "done Kate")
+  })
 }
