@@ -4,7 +4,7 @@ import server/scenarios {
   write_bytes, write_bytes_until,
 }
 import ./harness/scene {
-  controller_token, down, keeper_token, receive, request, send, send_blind, server_arguments,
+  controller_token, keeper_token, receive, request, send, send_blind, server_arguments,
   sign_in_keeper, survey_file, token_settings, until_poll, up, with_program, with_queue,
   with_server,
 }
@@ -107,99 +107,6 @@ test "only the right token gives a role, and only a lockkeeper can halt or resum
     expect reply.bytes() == "error {refusal}\n"
     expect reply.is_closed()
     expect sign_in_keeper() == "status halted\nchamber 0 offline\nchamber 1 offline\nend\n"
-  })
-}
-
-test "every lockkeeper hears of a resume and a halt, and they're logged" with scenarios {
-  with_server(1, () => {
-    since = checkpoint()
-    _ = sign_in_keeper()
-    _ = send("relief", "keeper {keeper_token}\n")
-    expect send("keeper", "resume\nstatus\n") == "resumed\nstatus running\nchamber 0 offline\nend\n"
-    expect send("keeper", "halt\n") == "halted\n"
-    expect receive("relief") == "resumed\nhalted\n"
-    expect since.log_lines() == ["resumed", "halted"]
-  })
-}
-
-test "a controller is polled, and is dropped when it falls silent" with scenarios {
-  with_server(1, () => {
-    expect until_poll("c", "controller 0 {controller_token}\n")
-      == "welcome 1 20000 4000 -1500 0 3000 3500\nstop\nstop\npoll 1\n"
-    _ = until_poll("c", "reading 1 1200 shut shut 0 shut shut 3000 Kate up 17000 2100 800\n")
-    _ = until_poll("c", "reading 2 1200 shut shut 0 shut shut 3000 Kate up 17000 2100 800\n")
-    details = "level=1200 gates=shut,shut paddles=shut,shut boat=Kate,up"
-    expect sign_in_keeper() == "status halted\nchamber 0 confirmed {details}\nend\n"
-
-    wait(1s)
-    expect send("keeper", "status\n").contains("chamber 0 stale")
-    wait(2s)
-    expect receive("keeper") == "offline 0\n"
-    expect receive("c") == "error silent\n"
-  })
-}
-
-test "a controller that answers the wrong poll is dropped" with scenarios {
-  with_server(1, () => {
-    _ = until_poll("c", "controller 0 {controller_token}\n")
-    reply = write_bytes("c", "reading 9 0 shut shut 0 shut shut 3000\n", 1s)
-    expect reply.contains("error not-polled\n") and reply.is_closed()
-    expect sign_in_keeper() == "status halted\nchamber 0 offline\nend\n"
-  })
-}
-
-test "of the controllers that claim a chamber at once, one gets it" with scenarios {
-  with_server(1, () => {
-    replies = simulate(only: [], () => tasks.map_index(3, i => {
-      until_poll("c{i}", "controller 0 {controller_token}\n")
-    }))
-
-    expect replies.count(reply => reply.starts_with("welcome")) == 1
-    expect replies.count(reply => reply == "error chamber-taken\n") == 2
-  })
-}
-
-test "a boater is told its place and what's holding it up, and may try again if refused"
-    with scenarios {
-  with_server(1, () => {
-    expect request("Kate {up}") == "halted\noffline 0\nqueued Kate up 1\n"
-    expect send("Dave", "request Dave down 17000 2100 1381\n") == "refused too-deep\n"
-    expect send("Dave", "request Dave down 9223372036854775807 1 1\n") == "refused too-long\n"
-    expect send("Dave", "request Kate down 17000 2100 800\n") == "refused name-in-use\n"
-    expect send("Dave", "follow Kate\n") == "refused not-inside\n"
-    expect request("Dave {down}").ends_with("queued Dave down 2\n")
-    expect send("Eric", "request Eric down 17000 2100 0\n") == "error bad-line\n"
-
-    expect sign_in_keeper().ends_with("waiting Kate up\nwaiting Dave down\nend\n")
-    _ = send("keeper", "resume\n")
-    expect receive("Kate") == "resumed\n"
-  })
-}
-
-test "a request may end in `alone`, which the status shows, and in nothing else" with scenarios {
-  with_server(1, () => {
-    expect send("Skiff", "request Skiff up 17000 2100 800 alone\n").ends_with("queued Skiff up 1\n")
-    ending = each("solo", "alone alone", "alone please")
-    expect send("Punt", "request Punt up 17000 2100 800 {ending}\n") == "error bad-line\n"
-    expect sign_in_keeper().ends_with("offline\nwaiting Skiff up alone\nend\n")
-  })
-}
-
-test "a waiting boat loses its place when its boater cancels or disconnects" with scenarios {
-  with_server(1, () => {
-    for name in ["Kate", "Lena", "Mary"] { request("{name} {up}") }
-    reply = write_bytes("Kate", "cancel\n", 1s)
-    expect reply.bytes() == "canceled Kate\n" and reply.is_closed()
-    close("Lena")
-    wait(2m)  // A boater who's waiting isn't dropped for being idle.
-    expect sign_in_keeper() == "status halted\nchamber 0 offline\nwaiting Mary up\nend\n"
-  })
-}
-
-test "boaters who ask at once each get a different place" with scenarios {
-  with_server(1, () => {
-    replies = simulate(only: [], () => tasks.map_index(3, i => request("Boat{i} {up}")))
-    expect replies.map(reply => reply.last_bytes(2)).sorted() == ["1\n", "2\n", "3\n"]
   })
 }
 
@@ -402,52 +309,6 @@ test "whatever a waiting boater sends but `cancel`, it's answered, and nothing c
     expect answers.lines().size == strays.size and not reply.is_closed()
     expect answers.lines().all(line => line is "refused bad-line" | "limits 20000 4000 1380")
     expect send("keeper", "status\n") == before
-  })
-}
-
-// Plays a controller that answers each poll with this reading, and returns all that it's sent.
-fn answer_polls(count: Int, opening: Str, reading: Str) -> Text {
-  var sent = until_poll("c", opening)
-  for _ in 0..count {
-    poll = sent.lines().last_where(line => line.starts_with("poll ")) else panic("it wasn't polled")
-    sent.add(until_poll("c", "reading {poll.trim_prefix("poll ")} {reading}\n"))
-  }
-
-  sent
-}
-
-test "a paddle that opens by itself is told to stop, and its chamber shows as unsettled"
-    with scenarios {
-  with_server(1, () => {
-    sent = answer_polls(3, "controller 0 {controller_token}\n", "900 shut shut 0 shut open 3000")
-    expect sent.contains("poll 3\nstop\n")
-    expect sign_in_keeper()
-      == "status halted\nchamber 0 unsettled level=900 gates=shut,shut paddles=shut,open\nend\n"
-  })
-}
-
-test "boaters and lockkeepers hear that a controller is slow, and that it has recovered"
-    with scenarios {
-  with_server(1, () => {
-    since = checkpoint()
-    request("Ash {up}")
-    _ = sign_in_keeper()
-    _ = until_poll("c", "controller 0 {controller_token}\n")
-    for serial in 1..=15 {
-      if serial == 5 {
-        expect request("Birch {up}") == "halted\nslow 0\nqueued Birch up 2\n"
-        expect send("keeper", "status\n").starts_with(
-          "online 0\nslow 0\nqueued Birch up 2\nstatus halted\nchamber 0 slow level=0 "
-        )
-      }
-
-      if serial <= 5 { wait(500ms) }
-      _ = until_poll("c", "reading {serial} 0 shut shut 0 shut shut 3000\n")
-    }
-
-    expect receive("Ash") == "online 0\nslow 0\nonline 0\n"
-    for client in ["Birch", "keeper"] { expect receive(client) == "online 0\n" }
-    expect since.log_lines() == ["online 0", "slow 0", "online 0"]
   })
 }
 

@@ -1,10 +1,11 @@
-// These tests run the real simulator at life's own speed, and play the server.
-import server/scenarios {
-  HostProcess, checkpoint, close, listen_at, start_command, wait, write_bytes, write_bytes_until,
-}
+// These tests run the real simulator at life's own speed, and play the server. The last one runs
+// the real server too.
+import server/scenarios { HostProcess, checkpoint, listen_at, start_command, wait, write_bytes }
 import /share/samples { even_layout }
 import /share/wire { Reading }
-import ../harness/scene { controller_token, survey_file }
+import ../harness/scene { controller_token, keeper_token, start_canal, survey_file, with_server }
+
+const too_long_token = "x".repeat(600)
 
 fn with_simulator(scenario: fn(HostProcess)) {
   survey = survey_file(1)
@@ -94,5 +95,18 @@ test "at a speed of 1, a gate takes its 20 seconds to swing" with scenarios {
       wait(890ms)  // With the 100 ms after each reply, the polls are just under a second apart.
       expect poll(second).below.gate == if second <= 20 { :swinging } else { :open }
     }
+  })
+}
+
+test "the simulator gives up on a wrong token or other dimensions" with scenarios {
+  (size, token, complaint) = each(
+    (1, controller_token, "other dimensions"),
+    (2, keeper_token, "bad-token"),
+    (2, too_long_token[..], "bad-line"),
+  )
+  with_server(2, () => {
+    simulation = start_canal(survey_file(size), token)
+    expect simulation.wait_for_exit(5s) == 1
+    expect simulation.stderr().contains(complaint)
   })
 }

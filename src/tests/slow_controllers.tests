@@ -1,8 +1,12 @@
-// Controllers that are slow to answer. These tests run Control against the simulated canal.
+// Controllers that are slow to answer.
+import server/scenarios { checkpoint, wait }
 import /share/wire { Heading }
-import ./control { tick_interval }
-import ./harness/rig { Rig, narrowboat }
-import ./status
+import ../control { tick_interval }
+import ../harness/rig { Rig, narrowboat }
+import ../harness/scene {
+  controller_token, receive, request, send, sign_in_keeper, until_poll, up, with_server,
+}
+import ../status
 
 test "nothing is ordered over a slow link, everyone is told, and work goes on when it recovers" {
   var rig = Rig.sample()
@@ -80,4 +84,29 @@ test "whenever a link changes speed, a boat gets through, or is told why not and
 
   rig.run_until_empty()
   expect rig.events_of("done") == ["Ash"]
+}
+
+test "boaters and lockkeepers hear that a controller is slow, and that it has recovered"
+    with scenarios {
+  with_server(1, () => {
+    since = checkpoint()
+    request("Ash {up}")
+    _ = sign_in_keeper()
+    _ = until_poll("c", "controller 0 {controller_token}\n")
+    for serial in 1..=15 {
+      if serial == 5 {
+        expect request("Birch {up}") == "halted\nslow 0\nqueued Birch up 2\n"
+        expect send("keeper", "status\n").starts_with(
+          "online 0\nslow 0\nqueued Birch up 2\nstatus halted\nchamber 0 slow level=0 "
+        )
+      }
+
+      if serial <= 5 { wait(500ms) }
+      _ = until_poll("c", "reading {serial} 0 shut shut 0 shut shut 3000\n")
+    }
+
+    expect receive("Ash") == "online 0\nslow 0\nonline 0\n"
+    for client in ["Birch", "keeper"] { expect receive(client) == "online 0\n" }
+    expect since.log_lines() == ["online 0", "slow 0", "online 0"]
+  })
 }
