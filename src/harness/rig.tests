@@ -26,6 +26,7 @@ pub data Rig {
   canal: Canal,
   lines: List<Line?>,
   round_trips: List<Duration>,
+  gauge_errors: Map<Int, Int> = Map(),  // how far too high a chamber reads its own level
   now: MonotonicTime,
   speed: Int = 50,  // how much faster the water runs than the network
   start_delay: Duration? = none,  // for boats that take time to act on a wave
@@ -228,7 +229,8 @@ pub fn Rig.tick_canal(edit self) {
     var line = @lines[chamber].take() else continue
     while line.stall is not :commands
         and next_due(edit line.to_controller, @now) is some((at, command)) {
-      report = @obey(edit line.controller, command, at) else continue
+      var report = @obey(edit line.controller, command, at) else continue
+      report.reading.level += @gauge_errors.get(chamber) else 0
       line.to_server.push((at + @round_trips[chamber] / 2, report))
     }
 

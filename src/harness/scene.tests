@@ -72,6 +72,14 @@ pub fn expect_reply(connection: Str, text: Str, expected: Str) -> Text {
   reply.bytes().utf8_lossy()
 }
 
+// Returns the rest of what a boater hears, up to the end of its connection.
+pub fn last_words(name: Str) -> Text {
+  reply = write_bytes_until(name, "", 2m, so_far => so_far.is_closed())
+  expect reply.is_closed()
+  close(name)
+  reply.bytes().utf8_lossy()
+}
+
 // Sends text, and reads only what the network already holds.
 pub fn send_blind(connection: Str, text: Str) { _ = write_bytes(connection, text, 0s) }
 
@@ -83,10 +91,13 @@ pub fn until_poll(connection: Str, line: Str) -> Text {
 const sample_file: [u8] = embed "../../staircase.json"
 const sample: Text = sample_file.utf8_lossy()
 
+// Starts the server on the sample staircase, with no simulator.
+pub fn with_sample_server(scenario: fn()) { with_program(server.main, sample, scenario) }
+
 // Runs the sample staircase. It gives `scenario` the simulator, once every controller is connected
 // and the lockkeeper has resumed. Ghost is absent.
 pub fn with_sample(scenario: fn(HostProcess), speed: Int = 50) {
-  with_program(server.main, sample, () => {
+  with_sample_server(() => {
     simulation = start_canal(sample, speed: speed)
     simulation.type_text("absent Ghost\n")
     wait(1s)

@@ -1,14 +1,16 @@
 // Boats that are inside when the server restarts, and so are taken over from the readings.
 import server/scenarios { close, wait }
 import /share/layout { Dimensions, Hull }
-import /share/samples { ash, birch, even_layout, layout_of, usual }
+import /share/samples { ash, birch, dave, even_layout, layout_of, usual }
 import /share/wire { Boat, Heading, Name }
 import ../control { tick_interval }
 import ../harness/draws { Pick, Ticks }
+import ../harness/puppets { Puppets, sample_at_rest }
 import ../harness/rig { Rig, mid_transfer }
 import ../harness/scene {
-  expect_held, expect_reply, keeper, keeper_token, lines_of, request, restart_server,
-  start_transfer, status, up, with_queue, with_sample, with_server,
+  down, expect_held, expect_reply, keeper, keeper_token, last_words, lines_of, receive, request,
+  restart_server, send, sign_in_keeper, start_transfer, status, up, with_queue, with_sample,
+  with_server,
 }
 
 // The names in the status's lines for the chambers.
@@ -271,5 +273,32 @@ test "a boat that's taken over gets no new partner" with scenarios {
     expect events.cut_text("proceed Birch").0.contains("shut-gate 0\n")
     expect events.cut_text("proceed Birch").0.contains("arrived Ash chamber 1\n")
     expect lines_of(events, "done") == ["Ash", "Birch"] and not events.contains("sharing")
+  })
+}
+
+test "both boats of a pair that's found at its open exit are done with no resume" with scenarios {
+  with_queue(["Ash {down}", "Birch {down}"], simulation => {
+    _ = keeper("resume\n", "proceed Ash gate 0\n")
+
+    // The simulator's boats start at once, so puppets take its place.
+    simulation.type_text("cut 0\ncut 1\ncut 2\n")
+    restart_server(["keeper", "Ash", "Birch"])
+    var puppets = Puppets(3), readings = sample_at_rest()
+    readings[0].below.gate = :open
+    readings[0].boats = [Boat { ..dave, name: "Ash" }, Boat { ..dave, name: "Birch" }]
+    puppets.answer(readings)
+    expect sign_in_keeper().count("confirmed") == 3
+    expect send("Birch", "follow Birch\n") == "halted\nfollowing Birch chamber 0\n"
+
+    for _ in 0..2 {
+      readings[0].below.gate = :crossing
+      puppets.answer(readings)
+      readings[0].below.gate = :open
+      readings[0].boats.remove(0)
+      puppets.answer(readings)
+    }
+
+    expect receive("keeper") == "done Ash\ndone Birch\n"
+    expect last_words("Birch") == "done Birch\n"
   })
 }

@@ -51,6 +51,24 @@ test "a boat that's held up inside by a slow link is told so, and goes on when i
   rig.run_until_event("done Ash")
 }
 
+test "a slow controller whose connection ends is just offline, and isn't slow when it's back" {
+  var rig = Rig.sample()
+  rig.round_trips[1] = 600ms
+  rig.run_until_event("slow 1")
+  rig.events.clear()
+  rig.cut(1)
+  rig.control.request("Ash", :up, narrowboat)
+  rig.deliver()
+  expect rig.events == ["offline 1", "queued Ash up 1"]
+  expect status.holdups(rig.control) == "offline 1\n"
+
+  rig.round_trips[1] = 0s
+  rig.connect(1)
+  expect not rig.status().contains("slow")
+  rig.run_until_event("done Ash")
+  expect rig.events_of("online") == ["1"] and rig.events_of("slow").is_empty()
+}
+
 type Chamber = Int where 0 <= it <= 2
 type Ticks = Int where 0 <= it <= 300
 type Twentieths = Int where 0 <= it <= 58

@@ -1,6 +1,9 @@
 // Lines that aren't understood, or are too long.
-import server/scenarios { write_bytes }
-import ../harness/scene { keeper_token, request, send, sign_in_keeper, up, with_queue, with_server }
+import server/scenarios { close, write_bytes }
+import ../harness/scene {
+  keeper, keeper_token, last_words, request, send, sign_in_keeper, up, with_queue, with_sample,
+  with_server,
+}
 
 type Verb = status | halt | resume | strike | promote | limits | follow | request | keeper
 type Strays = List<(Verb?, List<u8>, Bool)> where it.size <= 6
@@ -63,6 +66,23 @@ test "a waiting boater keeps its place after stray lines, and may ask for the li
     status = send("keeper", "status\n")
     expect status.starts_with("status halted\n")
     expect status.ends_with("waiting Ash up\nwaiting Birch up\nend\n")
+  })
+}
+
+test "a follower whose lines end in CR LF is understood, and keeps its boat after stray ones"
+    with scenarios {
+  with_sample(simulation => {
+    simulation.type_text("absent Ash\n")
+    request("Ash {up}")
+    _ = keeper("", "proceed Ash gate 0\n")
+    _ = keeper("halt\n", "halted")
+    close("Ash")
+    expect send("follower", "follow Ash\r\n") == "halted\nfollowing Ash entering\n"
+    expect send("follower", "limits\r\nfollow Ash\r\nrequest Birch {up}\r\ncancel\r\n")
+      == "limits 19000 4400 1280\n" + "refused bad-line\n".repeat(2) + "refused not-waiting\n"
+
+    _ = keeper("strike Ash\r\nresume\r\n", "canceled Ash\n")
+    expect last_words("follower") == "resumed\ncanceled Ash\n"
   })
 }
 

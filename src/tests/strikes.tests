@@ -1,14 +1,14 @@
 // Boats that a lockkeeper strikes off, such as those that are waved in and don't come.
 import tasks
-import server/scenarios { close, wait, write_bytes, write_bytes_until }
+import server/scenarios { close, wait, write_bytes }
 import /share/samples { even_layout }
 import /share/wire { Boat, Heading, Name }
 import ../control { tick_interval }
 import ../harness/draws { Pick, Step, Ticks }
-import ../harness/rig { Rig }
+import ../harness/rig { Rig, narrowboat }
 import ../harness/scene {
-  down, expect_reply, keeper, keeper_token, receive, request, send, sign_in_keeper, start_canal,
-  status, survey_file, up, with_sample, with_server,
+  down, expect_reply, keeper, keeper_token, last_words, receive, request, send, sign_in_keeper,
+  start_canal, status, survey_file, up, with_sample, with_server,
 }
 
 // Runs until Kate, who stays away, has been waved in. Dave is waiting to go the other way.
@@ -25,14 +25,6 @@ fn without_kate(heading: Heading) -> Rig {
 fn queue_behind_ghost() {
   for boat in ["Ghost {up}", "Heron {down}", "Wren {up}"] { request(boat) }
   _ = keeper("", "proceed Ghost gate 0\n")
-}
-
-// Returns the rest of what a boater hears, up to the end of its connection.
-fn last_words(name: Str) -> Text {
-  reply = write_bytes_until(name, "", 2m, so_far => so_far.is_closed())
-  expect reply.is_closed()
-  close(name)
-  reply.bytes().utf8_lossy()
 }
 
 // Ghost has been struck, and the lockkeeper has heard `so_far` since `striking`.
@@ -92,6 +84,25 @@ test "a strike stays pending wherever a halt catches the gate, even if it's shut
   rig.control.resume()
   rig.run_until_empty()
   expect rig.events_of("canceled") == ["Kate"] and rig.events_of("done") == ["Dave"]
+}
+
+test "a strike stays pending while the entrance's controller is slow" {
+  var rig = Rig.sample()
+  rig.canal.set_absent("Ash", true)
+  rig.control.request("Ash", :up, narrowboat)
+  rig.run_until_event("proceed Ash gate 0")
+  rig.round_trips[0] = 600ms
+  rig.run_until_event("slow 0")
+  rig.events.clear()
+  rig.control.strike("Ash")
+  rig.run_for(30s)
+  expect rig.events == ["striking Ash"]
+  expect rig.status().ends_with("entering Ash up struck\nend\n")
+
+  rig.events.clear()
+  rig.round_trips[0] = 0s
+  rig.run_for(30s)
+  expect rig.events == ["online 0", "ordered shut-gate 0", "canceled Ash"]
 }
 
 test "a boat inside carries on while a strike is pending behind it" {

@@ -2,10 +2,12 @@
 import server/scenarios { wait }
 import /share/layout { Dimensions, Level }
 import /share/samples { even_layout, kate, layout_of, readings_at, usual }
-import /share/wire { Boats, Gate, Reading, Report }
+import /share/wire { Boat, Boats, Gate, Reading, Report }
 import ../control { Passage }
 import ../harness/draws { Pick, Ticks }
+import ../harness/puppets { Puppets, sample_at_rest }
 import ../harness/rig { Rig, ash_waved }
+import ../harness/scene { receive, send, sign_in_keeper, with_sample_server }
 import ../sim/canal { Canal }
 
 // Runs the server on these readings, in place of the simulated canal's, until they're confirmed.
@@ -209,4 +211,17 @@ test "no readings make a tick panic, even on the largest chambers" (sightings: S
       }
     }
   }
+}
+
+test "a boat that's in just one reading is taken over, and is then lost" with scenarios {
+  with_sample_server(() => {
+    var puppets = Puppets(3), haunted = sample_at_rest()
+    puppets.answer(sample_at_rest())
+    expect sign_in_keeper().count("confirmed") == 3
+    haunted[1].boats = [Boat { ..kate, name: "Ghost" }]
+    puppets.answer(haunted, polls: 1)
+    puppets.answer(sample_at_rest())
+    expect receive("keeper") == "arrived Ghost chamber 1\nlost Ghost\nhalted\n"
+    expect send("Ghost", "follow Ghost\n") == "refused not-inside\n"
+  })
 }
