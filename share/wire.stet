@@ -16,6 +16,32 @@ pub fn Heading.entrance(self, staircase: Layout) -> Int {
 // The gate by which it leaves.
 pub fn Heading.exit(self, staircase: Layout) -> Int { staircase.size() - @entrance(staircase) }
 
+// The chamber that it comes into first, and the one that it leaves from.
+pub fn Heading.first_chamber(self, staircase: Layout) -> Int {
+  @chamber_ahead(@entrance(staircase))
+}
+
+pub fn Heading.last_chamber(self, staircase: Layout) -> Int { @chamber_behind(@exit(staircase)) }
+
+// The gates in front of it and behind it, while it's in this chamber.
+pub fn Heading.gate_ahead(self, chamber: Int) -> Int {
+  if self is :up { chamber + 1 } else { chamber }
+}
+
+pub fn Heading.gate_behind(self, chamber: Int) -> Int {
+  if self is :up { chamber } else { chamber + 1 }
+}
+
+// The chambers that it enters and leaves as it crosses this gate. A pound counts as chamber -1, or
+// as the one after the top.
+pub fn Heading.chamber_ahead(self, gate: Int) -> Int {
+  if self is :up { gate } else { gate - 1 }
+}
+
+pub fn Heading.chamber_behind(self, gate: Int) -> Int {
+  if self is :up { gate - 1 } else { gate }
+}
+
 pub type Name = Text where is_name(it)
 pub type Draft = Int where 1 <= it <= 1_000_000
 
@@ -44,9 +70,13 @@ pub data Reading { level: Level, below: End, above: End, boats: Boats = [] }
 
 pub fn Reading.shows(self, name: Str) -> Bool { @boats.any(boat => boat.name == name) }
 
-// The gate in front of a boat with this heading.
+// How the gates stand in front of a boat with this heading, and behind it.
 pub fn Reading.gate_ahead(self, heading: Heading) -> Gate {
   if heading is :up { @above.gate } else { @below.gate }
+}
+
+pub fn Reading.gate_behind(self, heading: Heading) -> Gate {
+  if heading is :up { @below.gate } else { @above.gate }
 }
 
 // A paddle drops by itself when the water above it falls to `floor`, the water below it rises to

@@ -2,6 +2,16 @@ import ./samples { ash, birch, even_layout, kate }
 
 expect welcome(even_layout(3), 1) == "welcome 3 20000 4000 1500 3000 6000 6500"
 
+test "each heading has its own ends, and its own sides of a chamber and of a gate" {
+  staircase = even_layout(3)
+  expect Heading.all.map(heading => heading.first_chamber(staircase)) == [0, 2]
+  expect Heading.all.map(heading => heading.last_chamber(staircase)) == [2, 0]
+  expect Heading.all.map(heading => heading.gate_ahead(1)) == [2, 1]
+  expect Heading.all.map(heading => heading.gate_behind(1)) == [1, 2]
+  expect Heading.all.map(heading => heading.chamber_ahead(0)) == [0, -1]
+  expect Heading.all.map(heading => heading.chamber_behind(3)) == [2, 3]
+}
+
 test "a reading gives the level, each end and any boat" {
   expect parse_report("reading 7 3000 shut open 0 ajar shut 6000 Kate up 17000 2100 800")
     == Report {

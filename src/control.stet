@@ -442,8 +442,8 @@ fn Control.partners(self, readings: [Reading], now: MonotonicTime) -> List<Appro
   var partners = List<Approach>()
   for chamber, reading in readings {
     [first] = reading.boats else continue
-    gate = if first.heading is :up { chamber } else { chamber + 1 }
-    if readings.get(chamber - first.heading.step) is some(behind) {
+    gate = first.heading.gate_behind(chamber)
+    if readings.get(first.heading.chamber_behind(gate)) is some(behind) {
       boat = behind.boats.first() else continue
       if @is_pair(first, boat) { partners.push(Approach { boat, gate }) }
     } else if @partner_outside(first, now) is some(boat) {
@@ -571,10 +571,8 @@ fn Control.settle_strike(edit self, now: MonotonicTime) {
   passage = @entering() else return
   (boat, seen) = (passage.boat, @interlock.picture)
   if not passage.is_struck or @interlock.is_halted or seen.shows(boat.name) { return }
-  chamber = @staircase().operator(boat.heading.entrance(@staircase()))
-  reading = seen.confirmed(chamber, now) else return
-  entrance = if boat.heading is :up { reading.below } else { reading.above }
-  if entrance.gate is not :shut { return }
+  reading = seen.confirmed(boat.heading.first_chamber(@staircase()), now) else return
+  if reading.gate_behind(boat.heading) is not :shut { return }
 
   @passages.retain(other => other.boat.name != boat.name)
   @announce(:canceled(boat.name))
@@ -594,7 +592,7 @@ fn Control.take_over(edit self, boat: Boat, chamber: Int) {
   }
 
   // If its exit is open, an earlier run of the server may have waved it out.
-  may_leave = chamber == @staircase().operator(boat.heading.exit(@staircase()))
+  may_leave = chamber == boat.heading.last_chamber(@staircase())
     and @gate_ahead(boat, chamber) is some(:open | :crossing)
   @passages.push(Passage { boat, company: :taken_over, chamber, is_waved: may_leave, may_leave })
 }
@@ -613,7 +611,7 @@ fn Control.note_departures(edit self, now: MonotonicTime) {
   for passage in copy @passages {
     (boat, chamber) = (passage.boat, passage.chamber else continue)
     ahead = chamber + boat.heading.step
-    is_last = not 0 <= ahead < @staircase().size()
+    is_last = chamber == boat.heading.last_chamber(@staircase())
     is_gone = not @interlock.picture.posts[chamber].shows(boat.name)
     has_left = is_last and passage.may_leave and is_gone
     if not has_left and @holds(chamber, boat, now) != false { continue }

@@ -211,7 +211,7 @@ fn Interlock.permits(self, order: Order, now: MonotonicTime) -> Bool {
 // were asked for and not by the clock, since an older one could miss a boat that has just started.
 fn Interlock.is_spent(self, wave: Wave) -> Bool {
   sides = @picture.staircase.beside(wave.gate)
-  ahead = if wave.boat.heading is :up { wave.gate } else { wave.gate - 1 }
+  ahead = wave.boat.heading.chamber_ahead(wave.gate)
   sides.all(side => @picture.posts[side].reading?.shows(wave.boat.name) == (side == ahead))
     or sides.all(side => {
       @picture.posts[side].answered is some(poll) and poll.sent_at - wave.at > wave_lifetime
@@ -246,7 +246,7 @@ fn Interlock.suits(self, chamber: Int, reading: Reading, order: Order) -> Bool {
         reading.level < near.beyond and cutoffs.ceiling <= @greatest_level(chamber)
       }
     :wave(boat) => {
-      is_source = is_upper == (boat.heading is :down)
+      is_source = chamber == boat.heading.chamber_behind(order.gate)
       may_enter = @has_room(reading.boats, boat) and reading.level >= @least_level(chamber, [boat])
       near.gate is :open
         and is_level

@@ -81,10 +81,7 @@ fn Scene.approaches(self, arrival: Boat?) -> List<Approach> {
   var approaches = List<Approach>()
   for chamber, reading in @readings {
     boat = reading.boats.first() else continue
-    approaches.push(Approach {
-      boat,
-      gate: if boat.heading is :up { chamber + 1 } else { chamber },
-    })
+    approaches.push(Approach { boat, gate: boat.heading.gate_ahead(chamber) })
   }
 
   approaches.sort_by(approach => -approach.gate * approach.boat.heading.step)
@@ -101,8 +98,7 @@ fn Scene.gate(self, gate: Int) -> Gate {
 
 // The first boat in the chamber that `boat` would enter by this gate.
 pub fn boat_ahead(readings: [Reading], gate: Int, boat: Boat) -> Boat? {
-  ahead = if boat.heading is :up { gate } else { gate - 1 }
-  (try readings.get(ahead)).boats.first()
+  (try readings.get(boat.heading.chamber_ahead(gate))).boats.first()
 }
 
 // Returns none while another boat is in the chamber ahead.

@@ -127,11 +127,10 @@ pub fn Rig.drop_orders(edit self, chamber: Int) {
 pub fn Rig.come_late(edit self) {
   boat = @control.entering()?.boat else return
   gate = boat.heading.entrance(@control.staircase())
-  chamber = @control.staircase().operator(gate)
+  chamber = boat.heading.first_chamber(@control.staircase())
   @cut(chamber)
   reading = @canal.sense(chamber)
-  entrance = if gate == 0 { reading.below } else { reading.above }
-  if entrance.gate is not :open or reading.shows(boat.name) { return }
+  if reading.gate_behind(boat.heading) is not :open or reading.shows(boat.name) { return }
   @canal.set_absent(boat.name, false)
   @canal.carry_out(Order { gate, action: :wave(boat) })
 }
