@@ -20,13 +20,12 @@ pub const options: listener.Options = listener.Options {
 // The listener can't evict a client while it's waiting to write to it.
 const stranger_write_timeout = 5s
 
-// It's sent just before the connection is closed, since the client may speak some other protocol.
-const bad_line = "error bad-line\n"
-
-// A lockkeeper or a boater gets this instead, so that a slip can't cost it a halt or its place.
-const not_understood = "refused bad-line\n"
-
-const full = "error full\n"
+// An error closes the connection. A bad line gets one if the client may speak some other protocol,
+// or the line is too long. Otherwise it's only refused, so that a slip can't cost a lockkeeper a
+// halt, or a boater its place.
+const bad_line_error = "error bad-line\n"
+const bad_line_refusal = "refused bad-line\n"
+const full_error = "error full\n"
 
 pub const max_token_size = max_line_size - "controller {max_chambers - 1} ".size
 
@@ -116,7 +115,7 @@ pub fn handle_connection(edit connection: listener.Connection, staircase: Layout
     // The listener only evicts clients that are idle. So one that keeps talking without a role is
     // sent away here, if a lockkeeper or a controller may need its connection.
     if has_spoken and shared_state.read(Shared, state => state.is_crowded()) {
-      connection.send(full)
+      connection.send(full_error)
       connection.flush()
       fail listener.EndReason.closed  // After a return, it could hold on for 8 seconds by talking.
     }
@@ -124,7 +123,7 @@ pub fn handle_connection(edit connection: listener.Connection, staircase: Layout
     connection.mark_idle()
     line = connection.read_line(max_line_size)
     has_spoken = true
-    match parse_opening(line) else return connection.send(bad_line) {
+    match parse_opening(line) else return connection.send(bad_line_error) {
       :limits => connection.send(limits_line(staircase))
       :request(name, heading, hull, is_alone) => {
         id = sessions.change(
@@ -134,7 +133,7 @@ pub fn handle_connection(edit connection: listener.Connection, staircase: Layout
           continue
         }
 
-        return serve_boater(edit connection, Session { id }, staircase)
+        return serve_boater(edit connection, SessionHandle { id }, staircase)
       }
       :follow(name) => {
         id = sessions.change((state, _, _) => state.open_follower(name)) catch refusal {
@@ -142,7 +141,7 @@ pub fn handle_connection(edit connection: listener.Connection, staircase: Layout
           continue
         }
 
-        return serve_boater(edit connection, Session { id }, staircase)
+        return serve_boater(edit connection, SessionHandle { id }, staircase)
       }
       :keeper(token) => {
         if signs_in(edit connection, token, access.keepers) { serve_keeper(edit connection) }
@@ -186,61 +185,69 @@ fn signs_in(edit connection: listener.Connection, token: Str, tokens: config.Tok
   false
 }
 
-fn serve_boater(edit connection: listener.Connection, take session: Session, staircase: Layout) {
+fn serve_boater(
+  edit connection: listener.Connection,
+  take session: SessionHandle,
+  staircase: Layout,
+) {
   converse(edit connection, session, line => {
     match line.trim().utf8() {
       some("cancel") => sessions.change((state, tx, _) => state.cancel(edit tx, session.id))
       some("limits") => session.reply(limits_line(staircase))
-      else => session.reply(not_understood)
+      else => session.reply(bad_line_refusal)
     }
-
-    true
   })
 }
 
 fn serve_keeper(edit connection: listener.Connection) {
-  session = Session { id: sessions.change((state, _, now) => state.open_keeper(now)) }
+  session = SessionHandle { id: sessions.change((state, _, now) => state.open_keeper(now)) }
   converse(edit connection, session, line => {
     if parse_instruction(line) is some(instruction) {
       sessions.change((state, tx, now) => state.instruct(edit tx, session.id, instruction, now))
     } else {
-      session.reply(not_understood)
+      session.reply(bad_line_refusal)
     }
-
-    true
   })
 }
 
 fn serve_controller(edit connection: listener.Connection, chamber: Int) {
   id = sessions.change((state, _, _) => state.open_controller(chamber))
     else return connection.send("error chamber-taken\n")
-  session = Session { id }
+  session = SessionHandle { id }
   converse(edit connection, session, line => {
-    report = wire.parse_report(line) else return false
+    report = wire.parse_report(line) else fail BadLine {}
     sessions.change((state, tx, now) => state.record(edit tx, session.id, report, now))
-    true
   })
 }
 
-// However the connection ends, even in a panic, its Session is dropped, and that runs the cleanup.
-unique type Session { id: SessionId } cleanup close(id)
+// A connection's hold on its session in the shared state. However the connection ends, even in a
+// panic, this is dropped, and that closes the session.
+unique type SessionHandle { id: SessionId } cleanup close(id)
 
 fn close(id: SessionId) { sessions.change((state, _, now) => state.close(id, now)) }
 
-fn Session.reply(self, text: Str) {
+fn SessionHandle.reply(self, text: Str) {
   sessions.change((state, tx, _) => state.tell(edit tx, @id, text))
 }
 
-// Passes each of the client's lines to `obey`, until that returns false or the session is over.
+// A line that ends the conversation, with `bad_line_error`.
+type BadLine {}
+
+// Passes each of the client's lines to `obey`, until one is a BadLine or the session is over.
 // Another task does the writing, so that a client that has stopped reading is still heard.
-fn converse(edit connection: listener.Connection, session: Session, obey: fn([u8]) -> Bool) {
+fn converse(
+  edit connection: listener.Connection,
+  session: SessionHandle,
+  obey: fn([u8]) fails BadLine,
+) {
   connection.idle_timeout = forever  // A client may only listen. TCP keepalive drops a dead one.
   connection.evict_when_full = :never
   connection.flush()
   (socket, id) = (connection.socket, session.id)
   tasks.cancel_when(
     () => {
-      farewell = if hear(edit connection, obey) is :bad_line { bad_line } else { "" }
+      var farewell: Str = ""
+      hear(edit connection, obey) catch _ { farewell = bad_line_error }
       sessions.change((state, tx, now) => state.finish(edit tx, id, farewell, now))
       _ = tasks.sleep(forever)  // That ends when the last of the output has been sent.
     },
@@ -248,16 +255,16 @@ fn converse(edit connection: listener.Connection, session: Session, obey: fn([u8
   )
 }
 
-type Ending = bad_line | no_more_lines
-
-fn hear(edit connection: listener.Connection, obey: fn([u8]) -> Bool) -> Ending {
+// Returns when the client has no more lines.
+fn hear(edit connection: listener.Connection, obey: fn([u8]) fails BadLine) {
   loop {
     connection.mark_idle()
     line = connection.read_line(max_line_size) catch reason {
-      return if reason is :too_long { :bad_line } else { :no_more_lines }
+      if reason is :too_long { fail BadLine {} }
+      return
     }
 
-    if not obey(line) { return :bad_line }
+    obey(line)
 
     // The reply gets a chance to go out, or a burst of lines could overflow the outbox.
     _ = tasks.sleep(0s)
@@ -279,8 +286,8 @@ fn send_output(socket: net.ConnId, id: SessionId) {
 // The listener calls this whenever a connection ends, unless handle_connection returned normally.
 pub fn send_goodbye(socket: net.Conn, reason: listener.EndReason) {
   match reason {
-    :full => _ = Net.write(socket, full)
-    :too_long => _ = Net.write(socket, bad_line)
+    :full => _ = Net.write(socket, full_error)
+    :too_long => _ = Net.write(socket, bad_line_error)
     :draining | :idle | :stopped(_) | :closed | :aborted => {}
   }
 }
