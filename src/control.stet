@@ -1,9 +1,10 @@
 // Sequences the passages. It takes requests, readings and the time, and leaves what's to be sent in
 // `outputs`, so the server and the tests drive it in the same way.
 import /share/layout { Hull, Layout }
-import /share/wire { Boat, Gate, Heading, Name, Reading, Report }
+import /share/wire { Boat, Heading, Name, Reading, Report }
 import ./events { Event }
-import ./interlock { Dispatch, Interlock, may_share, wave_lifetime }
+import ./interlock { Dispatch, Interlock, may_share }
+import ./passage { Company, Passage }
 import ./picture { Picture }
 import ./planner { Approach }
 import ./promises
@@ -26,30 +27,6 @@ pub type Refusal =
   | no_such_boat
 
 pub fn Refusal.line(self) -> Text { "refused {@name.replace("_", "-")}\n" }
-
-// How a boat came to be inside, which decides whom it may share with.
-pub type Company =
-  | alone             // It asked never to share.
-  | willing           // It came in by itself, and may be given a partner.
-  | partner_of(Name)  // It was waved in to join that boat.
-  | taken_over        // It keeps a partner that it was found with, and gets no new one.
-
-// A boat that has been let in. `chamber` is where it was last confirmed, or else where it was taken
-// over. It's none while the boat is entering.
-pub data Passage {
-  boat: Boat,
-  company: Company,
-  chamber: Int? = none,
-  has_arrived: Bool = false,        // whether it has been confirmed there
-  waved_at: MonotonicTime? = none,  // when it was last told to move on from there
-  is_waved: Bool = false,           // whether that still stands
-  may_leave: Bool = false,          // whether it was waved out, by a gate that has stayed open
-  is_struck: Bool = false,          // whether it's to be canceled, unless it's seen inside first
-}
-
-fn Passage.was_just_waved(self, now: MonotonicTime) -> Bool {
-  @waved_at is some(at) and now - at < wave_lifetime
-}
 
 // The queue is Frozen because the server copies a Control for each change, and few of them edit it.
 pub type Control {
@@ -82,7 +59,7 @@ pub type Control {
   // Nothing but a strike marks a boat as struck.
   claim every method except [strike] {
     every passage in @passages {
-      not passage.is_struck or is_struck(old @passages, passage.boat.name)
+      passage.stage is not :struck or is_struck(old @passages, passage.boat.name)
     }
   }
 
@@ -104,8 +81,10 @@ spec fn is_tracked(passages: [Passage], name: Name) -> Bool {
   any passage in passages { passage.boat.name == name }
 }
 
+spec fn is_entering(passage: Passage) -> Bool { passage.stage is :entering | :struck }
+
 spec fn is_struck(passages: [Passage], name: Name) -> Bool {
-  any passage in passages { passage.boat.name == name and passage.is_struck }
+  any passage in passages { passage.boat.name == name and passage.stage is :struck }
 }
 
 // These outputs include a stop for the controller that works the gate.
@@ -149,13 +128,13 @@ pub fn Control.passage_of(self, name: Str) -> read Passage? {
 // The boat that has been waved in, and hasn't yet been seen inside. The next one waits until it
 // has.
 pub fn Control.entering(self) -> read Passage? {
-  @passages.first_where(passage => passage.chamber is none)
+  @passages.first_where(passage => passage.chamber() is none)
 }
 
 // Where a boat is, or none if it's entering. One that was taken over may have crossed to a chamber
 // that can't be confirmed yet.
 pub fn Control.chamber_of(self, passage: Passage) -> Int? {
-  (chamber, posts) = (try passage.chamber, @interlock.picture.posts)
+  (chamber, posts) = (try passage.chamber(), @interlock.picture.posts)
   if passage.company is not :taken_over or posts[chamber].shows(passage.boat.name) {
     return chamber
   }
@@ -229,8 +208,8 @@ pub fn Control.strike(edit self, name: Name) fails Refusal {
   claim every at, was in old @passages {
     @passages[at] == was
       or (was.boat.name == name
-        and was.chamber is none
-        and @passages[at] == Passage { ..was, is_struck: true })
+        and is_entering(was)
+        and @passages[at] == Passage { ..was, stage: :struck })
   }
 
   // Every other waiting boat keeps its place.
@@ -239,15 +218,15 @@ pub fn Control.strike(edit self, name: Name) fails Refusal {
   // It's refused exactly if the boat is neither waiting nor entering, and then nothing changes.
   claim succeeds
     == ((old @turns.waiting).any(ticket => ticket.boat.name == name)
-      or (old @passages).any(passage => passage.boat.name == name and passage.chamber is none))
+      or (old @passages).any(passage => passage.boat.name == name and is_entering(passage)))
   claim if fails { identical(self, old self) }
   claim if succeeds and not (old @turns).has(name) { is_struck(@passages, name) }
 
   if @cancel(name) { return }
   at = @passages.find_where(passage => passage.boat.name == name)
     else fail if @interlock.picture.shows(name) { Refusal.inside } else { Refusal.no_such_boat }
-  if @passages[at].chamber is not none { fail Refusal.inside }
-  @passages[at].is_struck = true
+  if @passages[at].chamber() is not none { fail Refusal.inside }
+  @passages[at].stage = :struck
   @announce(:striking(name))
 }
 
@@ -311,23 +290,14 @@ pub fn Control.record(edit self, chamber: Int, report: Report, now: MonotonicTim
   }
 
   for boat in report.reading.boats {
-    if @passage_of(boat.name) is none { @take_over(boat, chamber) }
+    if @passage_of(boat.name) is none { @take_over(boat, chamber, report.reading) }
   }
 
-  @watch_exit(chamber, report.reading)
-  true
-}
-
-// Every reading counts here, since none is confirmed while a gate or a boat is moving.
-fn Control.watch_exit(edit self, chamber: Int, reading: Reading) {
   for edit passage in @passages {
-    if passage.chamber != chamber or not passage.may_leave { continue }
-    match reading.gate_ahead(passage.boat.heading) {
-      :open => {}
-      :crossing => passage.is_waved = true
-      :shut | :swinging | :ajar => passage.may_leave = false
-    }
+    if passage.chamber() == chamber { passage.note_reading(report.reading) }
   }
+
+  true
 }
 
 // Polls come last, so that an order reaches its controller while its reading is still the latest.
@@ -347,8 +317,8 @@ pub fn Control.tick(edit self, now: MonotonicTime) {
 
   // A boat on its way in is only forgotten if it was struck and can no longer come in.
   claim every passage in old @passages {
-    if passage.chamber is none and not is_tracked(@passages, passage.boat.name) {
-      passage.is_struck
+    if is_entering(passage) and not is_tracked(@passages, passage.boat.name) {
+      passage.stage is :struck
         and not old @interlock.is_halted
         and promises.is_shut_out(old @interlock.picture, passage.boat, now)
     }
@@ -377,8 +347,8 @@ fn Control.send_orders(edit self, now: MonotonicTime) {
   claim before Interlock.issue(_, order, _) {
     if order.action is :wave(boat)
         and promises.enters(old @interlock.picture, order.gate, boat)
-        and (old @passages).first_where(passage => passage.chamber is none) is some(entering) {
-      boat == entering.boat and not entering.is_struck
+        and (old @passages).first_where(passage => is_entering(passage)) is some(entering) {
+      boat == entering.boat and entering.stage is not :struck
     }
   }
 
@@ -411,7 +381,7 @@ fn Control.heading_inside(self) -> Heading? { @passages.first()?.boat.heading }
 // The boat to make the entrance ready for. One that was waved in but never came is tried again.
 // There's none while a strike is pending, so the planner shuts the entrance.
 fn Control.arrival(self, now: MonotonicTime) -> Boat? {
-  if @entering()?.is_struck == true { return none }
+  if @entering()?.stage == :struck { return none }
   entering: Boat? = @entering()?.boat
   next: Boat? = @turns.next(@heading_inside())
   boat = try (entering else next)
@@ -431,7 +401,7 @@ spec fn Control.may_join(self, partner: Approach, readings: [Reading]) -> Bool {
     and @will_share(first)
     and @will_share(partner.boat)
     and if partner.gate == way_in and @entering() is some(entering) {
-      partner.boat == entering.boat and not entering.is_struck
+      partner.boat == entering.boat and entering.stage is not :struck
     }
 }
 
@@ -461,11 +431,17 @@ fn Control.partner_outside(self, first: Boat, now: MonotonicTime) -> Boat? {
     boat.heading == first.heading
       and @will_share(first)
       and @will_share(boat)
-      and if @entering() is some(entering) { boat == entering.boat and not entering.is_struck }
+      and if @entering() is some(entering) {
+        boat == entering.boat and entering.stage is not :struck
+      }
   }
 
   if @entering() is some(passage) {
-    return if not passage.is_struck and @is_pair(first, passage.boat) { passage.boat } else { none }
+    return if passage.stage is not :struck and @is_pair(first, passage.boat) {
+      passage.boat
+    } else {
+      none
+    }
   }
 
   if not @takes_partner(first) or not @interlock.may_admit(first.heading, now) { return none }
@@ -496,12 +472,10 @@ fn Control.is_pair(self, first: Boat, second: Boat) -> Bool {
 fn Control.note_wave(edit self, boat: Boat, gate: Int, first: Boat?, now: MonotonicTime) {
   is_exit = gate == boat.heading.exit(@staircase())
   if edit @passages.first_where(passage => passage.boat.name == boat.name) is some(passage) {
-    passage.waved_at = now
-    passage.is_waved = true
-    passage.may_leave = is_exit
+    passage.note_wave(is_exit, now)
   } else {
     company = @call_in(boat, first)
-    @passages.push(Passage { boat, company, waved_at: now, is_waved: true })
+    @passages.push(passage.waved_in(boat, company, now))
   }
 
   @announce(:proceed(boat.name, gate))
@@ -523,43 +497,40 @@ fn Control.call_in(edit self, boat: Boat, first: Boat?) -> Company {
 
 fn Control.note_arrivals(edit self, now: MonotonicTime) {
   claim identical(@interlock, old @interlock)
-  claim every passage in @passages { passage.chamber is not none or (old @passages).has(passage) }
+  claim every passage in @passages { not is_entering(passage) or (old @passages).has(passage) }
 
   for chamber in 0..@staircase().size() {
-    reading = @interlock.picture.confirmed(chamber, now) else continue
-    for boat in copy reading.boats { @note_boat(boat, chamber, now) }
+    reading = copy (@interlock.picture.confirmed(chamber, now) else continue)
+    for boat in reading.boats { @note_boat(boat, chamber, reading, now) }
   }
 }
 
-fn Control.note_boat(edit self, boat: Boat, chamber: Int, now: MonotonicTime) {
+fn Control.note_boat(edit self, boat: Boat, chamber: Int, reading: Reading, now: MonotonicTime) {
   claim identical(@interlock, old @interlock)
-  claim every passage in @passages { passage.chamber is not none or (old @passages).has(passage) }
+  claim every passage in @passages { not is_entering(passage) or (old @passages).has(passage) }
 
   // It may have just been reported lost from another chamber.
-  if @passage_of(boat.name) is none { @take_over(boat, chamber) }
+  if @passage_of(boat.name) is none { @take_over(boat, chamber, reading) }
   at = @passages.find_where(passage => passage.boat.name == boat.name)
     else panic("it was just added")
-  was = @passages[at].chamber
 
   // If two chambers report the same name, the passage stays with the first.
-  if was is some(other) and other != chamber and @holds(other, boat, now) == true { return }
-  if was != chamber or not @passages[at].has_arrived { @announce(:arrived(boat.name, chamber)) }
-  if was == chamber {
-    // It hasn't moved yet. Its wave stands until the next is due, unless it's halted or shut in.
-    is_shut_in = @gate_ahead(boat, chamber) == :shut
-    is_waved = @passages[at].was_just_waved(now) and not @interlock.is_halted and not is_shut_in
-    @passages[at] = Passage { ..@passages[at], boat, has_arrived: true, is_waved }
-  } else {
-    @passages[at] = Passage { boat, company: @passages[at].company, chamber, has_arrived: true }
+  if @passages[at].chamber() is some(other)
+      and other != chamber
+      and @interlock.picture.holds(other, boat.name, now) == true {
+    return
   }
+
+  if @passages[at].stage != :arrived(chamber) { @announce(:arrived(boat.name, chamber)) }
+  @passages[at].note_confirmed(boat, chamber, reading, @interlock.is_halted, now)
 }
 
 // Cancels a struck boat once its entrance is confirmed shut with the boat outside. Until then it
 // could still come in, however long ago it was waved.
 fn Control.settle_strike(edit self, now: MonotonicTime) {
-  spec first = (old @passages).first_where(passage => passage.chamber is none)
+  spec first = (old @passages).first_where(passage => is_entering(passage))
   claim if first is some(passage)
-      and passage.is_struck
+      and passage.stage is :struck
       and not @interlock.is_halted
       and promises.is_shut_out(@interlock.picture, passage.boat, now) {
     @passages == (old @passages).filter(other => other.boat.name != passage.boat.name)
@@ -570,7 +541,7 @@ fn Control.settle_strike(edit self, now: MonotonicTime) {
 
   passage = @entering() else return
   (boat, seen) = (passage.boat, @interlock.picture)
-  if not passage.is_struck or @interlock.is_halted or seen.shows(boat.name) { return }
+  if passage.stage is not :struck or @interlock.is_halted or seen.shows(boat.name) { return }
   reading = seen.confirmed(boat.heading.first_chamber(@staircase()), now) else return
   if reading.gate_behind(boat.heading) is not :shut { return }
 
@@ -582,7 +553,7 @@ fn Control.settle_strike(edit self, now: MonotonicTime) {
 //
 // A waiting boat with the same name is either this one, whose boater has asked again, or a namesake
 // that can't be told apart from it in any message, and so loses its place.
-fn Control.take_over(edit self, boat: Boat, chamber: Int) {
+fn Control.take_over(edit self, boat: Boat, chamber: Int, reading: Reading) {
   require @passage_of(boat.name) is none
 
   if @turns.waiting.any(ticket => ticket.boat == boat) {
@@ -591,45 +562,25 @@ fn Control.take_over(edit self, boat: Boat, chamber: Int) {
     _ = @cancel(boat.name)
   }
 
-  // If its exit is open, an earlier run of the server may have waved it out.
-  may_leave = chamber == boat.heading.last_chamber(@staircase())
-    and @gate_ahead(boat, chamber) is some(:open | :crossing)
-  @passages.push(Passage { boat, company: :taken_over, chamber, is_waved: may_leave, may_leave })
-}
-
-// The gate in front of a boat in this chamber, as it was last seen.
-fn Control.gate_ahead(self, boat: Boat, chamber: Int) -> Gate? {
-  @interlock.picture.posts[chamber].reading?.gate_ahead(boat.heading)
+  @passages.push(passage.found(boat, chamber, reading, @staircase()))
 }
 
 // A boat that goes missing, other than by its exit, means that a sensor is wrong or someone has
 // moved it, so that halts the staircase until a lockkeeper has looked.
 fn Control.note_departures(edit self, now: MonotonicTime) {
   claim identical(@interlock.picture, old @interlock.picture)
-  claim every passage in old @passages { passage.chamber is not none or @passages.has(passage) }
+  claim every passage in old @passages { not is_entering(passage) or @passages.has(passage) }
 
   for passage in copy @passages {
-    (boat, chamber) = (passage.boat, passage.chamber else continue)
-    ahead = chamber + boat.heading.step
-    is_last = chamber == boat.heading.last_chamber(@staircase())
-    is_gone = not @interlock.picture.posts[chamber].shows(boat.name)
-    has_left = is_last and passage.may_leave and is_gone
-    if not has_left and @holds(chamber, boat, now) != false { continue }
-    if not is_last and @holds(ahead, boat, now) != false { continue }
-
-    @passages.retain(other => other.boat.name != boat.name)
-
-    // While its wave stands, it may also have left unseen, and had the gate shut behind it.
-    if has_left or (is_last and passage.is_waved) {
-      @announce(:done(boat.name))
-    } else {
-      @announce(:lost(boat.name))
-      @halt(now)
+    fate = passage.fate(@interlock.picture, now) else continue
+    name = passage.boat.name
+    @passages.retain(other => other.boat.name != name)
+    match fate {
+      :done => @announce(:done(name))
+      :lost => {
+        @announce(:lost(name))
+        @halt(now)
+      }
     }
   }
-}
-
-// Whether the boat is in the chamber, or none if the chamber isn't confirmed.
-fn Control.holds(self, chamber: Int, boat: Boat, now: MonotonicTime) -> Bool? {
-  (try @interlock.picture.confirmed(chamber, now)).shows(boat.name)
 }

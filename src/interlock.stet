@@ -9,7 +9,7 @@ import ./promises
 const side_clearance = 100
 const end_clearance = 500
 
-// How long a boat has to act on a wave.
+// How long a boat has to act on a wave. Control also waits this long before it repeats one.
 pub const wave_lifetime = 5s
 
 // Whether two boats may be in one chamber. `limits` is the largest boat that fits every chamber.
@@ -26,8 +26,11 @@ pub type Dispatch { pub readonly chamber: Int, pub readonly command: Command }
 data Wave { gate: Int, boat: Boat, at: MonotonicTime }
 
 // It starts halted, since an earlier run of the server may have been halted for a reason.
-// `traffic` is the heading of the last boat that was waved through a gate, and `waves` has every
-// wave that a boat may yet act on.
+// `traffic` is the heading of the last boat that was waved through a gate.
+//
+// `waves` has every wave that a boat may yet act on, so that its gate isn't shut. A Passage has its
+// boat's latest wave too, but only to space the repeats and to tell `done` from `lost`. It forgets
+// that as the boat arrives or is lost, and no safety rule may depend on Control's bookkeeping.
 pub type Interlock {
   pub readonly picture: Picture,
   pub readonly is_halted: Bool = true,

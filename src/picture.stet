@@ -254,6 +254,11 @@ fn Activity.settled_before(self, poll: Poll) -> Bool {
   @motion is :settled and @after < poll.serial
 }
 
+// Whether the boat is in the chamber, or none if the chamber isn't confirmed.
+pub fn Picture.holds(self, chamber: Int, name: Str, now: MonotonicTime) -> Bool? {
+  (try @confirmed(chamber, now)).shows(name)
+}
+
 // Whether any chamber's last reading, however old, has a boat of this name.
 pub fn Picture.shows(self, name: Str) -> Bool { @posts.any(post => post.shows(name)) }
 

@@ -14,7 +14,7 @@ pub fn describe(staircase: Control, now: MonotonicTime) -> Text {
   }
 
   if staircase.entering() is some(passage) {
-    mark = if passage.is_struck { " struck" } else { "" }
+    mark = if passage.stage is :struck { " struck" } else { "" }
     text.add("entering {passage.boat.name} {passage.boat.heading.name}{mark}\n")
   }
 

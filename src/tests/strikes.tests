@@ -159,7 +159,7 @@ test "whatever fails around a strike, no boat that comes is forgotten, and the o
   while not rig.control.turns.waiting.is_empty() or not rig.control.passages.is_empty() {
     expect rig.now < deadline
     if rig.control.entering() is some(passage)
-        and not passage.is_struck
+        and passage.stage is not :struck
         and absent.has(passage.boat.name) {
       struck.add(passage.boat.name)
       rig.control.strike(passage.boat.name)

@@ -3,11 +3,11 @@ import server/scenarios { wait }
 import /share/layout { Dimensions, Level }
 import /share/samples { even_layout, kate, layout_of, readings_at, usual }
 import /share/wire { Boat, Boats, Gate, Reading, Report }
-import ../control { Passage }
 import ../harness/draws { Pick, Ticks }
 import ../harness/puppets { Puppets, sample_at_rest }
 import ../harness/rig { Rig, ash_waved }
 import ../harness/scene { receive, send, sign_in_keeper, with_sample_server }
+import ../passage { Passage }
 import ../sim/canal { Canal }
 
 // Runs the server on these readings, in place of the simulated canal's, until they're confirmed.
@@ -46,16 +46,8 @@ test "a boat that's waved into a chamber and never arrives is lost, and isn't do
   var rig = Rig(even_layout(2)), readings = kate_at_open_gate(0)
   rig.show(readings)
   waved_at = rig.waved_at.get(("Kate", 1)) else panic("she wasn't waved")
-  expect rig.control.passages == [
-    Passage {
-      boat: kate,
-      company: :taken_over,
-      chamber: 0,
-      has_arrived: true,
-      waved_at,
-      is_waved: true,
-    },
-  ]
+  expect rig.control.passages
+    == [Passage { boat: kate, company: :taken_over, stage: :arrived(0), course: :going, waved_at }]
   readings[0].boats = []
   rig.show(readings)
   expect rig.events_of("lost") == ["Kate"] and rig.events_of("done").is_empty()
