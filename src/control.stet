@@ -173,6 +173,13 @@ pub fn Control.record(edit self, chamber: Int, report: Report, now: MonotonicTim
 
   was_slow = @interlock.picture.posts[chamber].pace.is_slow
   if not @interlock.record(chamber, report, now) { return false }
+  @note_pace(chamber, was_slow, now)
+  @note_reading(chamber, report.reading)
+  true
+}
+
+// A controller that has just become slow stops work at once, as a lost one does.
+fn Control.note_pace(edit self, chamber: Int, was_slow: Bool, now: MonotonicTime) {
   is_slow = @interlock.picture.posts[chamber].pace.is_slow
   if is_slow and not was_slow {
     @send_stops(now)
@@ -180,16 +187,6 @@ pub fn Control.record(edit self, chamber: Int, report: Report, now: MonotonicTim
   } else if was_slow and not is_slow {
     @announce(:online(chamber))
   }
-
-  for boat in report.reading.boats {
-    if @passage_of(boat.name) is none { @take_over(boat, chamber, report.reading) }
-  }
-
-  for edit passage in @passages {
-    if passage.chamber() == chamber { passage.note_reading(report.reading) }
-  }
-
-  true
 }
 
 // Polls come last, so that an order reaches its controller while its reading is still the latest.

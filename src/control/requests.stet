@@ -97,6 +97,9 @@ pub fn Control.strike(edit self, name: Name) fails Refusal {
   claim if succeeds and not (old @turns).has(name) { is_struck(@passages, name) }
 
   if @cancel(name) { return }
+
+  // A boat can be in a reading and have no passage, if it was lost or done in one chamber while
+  // another that isn't confirmed still showed it. That lasts until the other reports again.
   at = @passages.find_where(passage => passage.boat.name == name)
     else fail if @interlock.picture.shows(name) { Refusal.inside } else { Refusal.no_such_boat }
   if @passages[at].chamber() is not none { fail Refusal.inside }

@@ -12,20 +12,29 @@ pub fn Control.chamber_of(self, passage: Passage) -> Int? {
   posts.find_where(post => post.shows(passage.boat.name)) else chamber
 }
 
-// A boat that this server didn't let in, as after a restart, is taken over where it's found.
+// Takes in a reading as it comes, whether or not its chamber is confirmed.
+fn Control.note_reading(edit self, chamber: Int, reading: Reading) {
+  @take_over(chamber, reading)
+  for edit passage in @passages {
+    if passage.chamber() == chamber { passage.note_reading(reading) }
+  }
+}
+
+// Starts a passage for each boat in the reading that has none, as after a restart.
 //
 // A waiting boat with the same name is either this one, whose boater has asked again, or a namesake
 // that can't be told apart from it in any message, and so loses its place.
-fn Control.take_over(edit self, boat: Boat, chamber: Int, reading: Reading) {
-  require @passage_of(boat.name) is none
+fn Control.take_over(edit self, chamber: Int, reading: Reading) {
+  for boat in reading.boats {
+    if @passage_of(boat.name) is not none { continue }
+    if @turns.waiting.any(ticket => ticket.boat == boat) {
+      @turns.edit_value(queue => queue.leave(boat.name))
+    } else {
+      _ = @cancel(boat.name)
+    }
 
-  if @turns.waiting.any(ticket => ticket.boat == boat) {
-    @turns.edit_value(queue => queue.leave(boat.name))
-  } else {
-    _ = @cancel(boat.name)
+    @passages.push(passage.found(boat, chamber, reading, @staircase()))
   }
-
-  @passages.push(passage.found(boat, chamber, reading, @staircase()))
 }
 
 // A boat that goes missing, other than by its exit, means that a sensor is wrong or someone has
@@ -54,18 +63,19 @@ fn Control.note_arrivals(edit self, now: MonotonicTime) {
 
   for chamber in 0..@staircase().size() {
     reading = copy (@interlock.picture.confirmed(chamber, now) else continue)
-    for boat in reading.boats { @note_boat(boat, chamber, reading, now) }
+
+    // This tick may have ended a passage, in another chamber, for a boat that this one shows.
+    @take_over(chamber, reading)
+    for boat in reading.boats { @note_arrival(boat, chamber, reading, now) }
   }
 }
 
-fn Control.note_boat(edit self, boat: Boat, chamber: Int, reading: Reading, now: MonotonicTime) {
+fn Control.note_arrival(edit self, boat: Boat, chamber: Int, reading: Reading, now: MonotonicTime) {
   claim identical(@interlock, old @interlock)
   claim every passage in @passages { not is_entering(passage) or (old @passages).has(passage) }
 
-  // It may have just been reported lost from another chamber.
-  if @passage_of(boat.name) is none { @take_over(boat, chamber, reading) }
   at = @passages.find_where(passage => passage.boat.name == boat.name)
-    else panic("it was just added")
+    else panic("every boat in the reading has a passage")
 
   // If two chambers report the same name, the passage stays with the first.
   if @passages[at].chamber() is some(other)

@@ -176,6 +176,30 @@ test "a name that two chambers report stays with the first" {
   expect rig.events_of("arrived") == ["Kate chamber 0"]
 }
 
+test "a boat that's lost while a chamber out of its way shows it is taken over there at once" {
+  var rig = Rig(even_layout(3)), readings = readings_at([0, 0, 3_000, 6_000, 9_000])
+  readings[0].boats = [kate]
+  rig.control.halt(rig.now)
+  rig.show(readings)
+  rig.events.clear()
+  readings[0].boats = []
+  readings[2].boats = [kate]
+  rig.show(readings)
+  expect rig.events == ["lost Kate", "halted", "arrived Kate chamber 2"]
+}
+
+test "a strike takes a lost boat to be inside, while an offline chamber's last reading has it" {
+  var rig = Rig(even_layout(3)), readings = readings_at([0, 0, 3_000, 6_000, 9_000])
+  for chamber in [0, 2] { readings[chamber].boats = [kate] }
+  rig.control.halt(rig.now)
+  rig.show(readings)
+  rig.cut(2)
+  readings[0].boats = []
+  rig.show(readings)
+  expect rig.events_of("lost") == ["Kate"] and rig.control.passages.is_empty()
+  expect rig.control.strike("Kate") fails :inside
+}
+
 type Sightings = List<(Pick, Level, Boats, Gate)> where it.size <= 12
 
 // A panic in a tick would end the server. Neighbors are made to agree, so that orders get through.
