@@ -29,8 +29,8 @@ pub type Course =
 type Sign =
   | waved_on       // It's waved through any gate but its exit.
   | waved_out      // It's waved through its exit.
-  | gate_crossing  // A reading shows a boat in the gateway ahead.
-  | gate_not_open  // A reading shows that gate shut, swinging or ajar.
+  | exit_crossing  // A reading shows a boat in the gateway of its exit.
+  | exit_not_open  // A reading shows that gate shut, swinging or ajar.
   | wave_stands    // It's confirmed where it was, and may yet act on its wave.
   | wave_lapsed    // It's confirmed where it was, and is halted, shut in or out of time.
 
@@ -39,11 +39,11 @@ table next_course(course: Course, sign: Sign) -> Course {
   _                      | :waved_out                       => :leaving
   :staying or :going     | :wave_stands                     => :going
   :staying or :going     | :wave_lapsed                     => :staying
-  :staying or :going     | :gate_crossing or :gate_not_open => course
-  :leaving or :lingering | :wave_stands or :gate_crossing   => :leaving
+  :staying or :going     | :exit_crossing or :exit_not_open => course
+  :leaving or :lingering | :wave_stands or :exit_crossing   => :leaving
   :leaving or :lingering | :wave_lapsed                     => :lingering
-  :leaving               | :gate_not_open                   => :going
-  :lingering             | :gate_not_open                   => :staying
+  :leaving               | :exit_not_open                   => :going
+  :lingering             | :exit_not_open                   => :staying
 }
 
 pub type Fate = done | lost
@@ -90,11 +90,12 @@ pub fn Passage.note_wave(edit self, is_exit: Bool, now: MonotonicTime) {
 }
 
 // Every reading of its chamber counts here, since none is confirmed while a gate or a boat moves.
-pub fn Passage.note_reading(edit self, reading: Reading) {
+pub fn Passage.watch_exit(edit self, chamber: Int, reading: Reading) {
+  if @course is not :leaving | :lingering or @chamber() != chamber { return }
   match reading.gate_ahead(@boat.heading) {
     :open => {}
-    :crossing => @note(:gate_crossing)
-    :shut | :swinging | :ajar => @note(:gate_not_open)
+    :crossing => @note(:exit_crossing)
+    :shut | :swinging | :ajar => @note(:exit_not_open)
   }
 }
 

@@ -14,27 +14,28 @@ pub fn Control.chamber_of(self, passage: Passage) -> Int? {
 
 // Takes in a reading as it comes, whether or not its chamber is confirmed.
 fn Control.note_reading(edit self, chamber: Int, reading: Reading) {
-  @take_over(chamber, reading)
-  for edit passage in @passages {
-    if passage.chamber() == chamber { passage.note_reading(reading) }
-  }
+  claim every boat in reading.boats { is_tracked(@passages, boat.name) }
+
+  for boat in reading.boats { _ = @find_or_take_over(boat, chamber, reading) }
+  for edit passage in @passages { passage.watch_exit(chamber, reading) }
 }
 
-// Starts a passage for each boat in the reading that has none, as after a restart.
+// Returns the index of the boat's passage. One that has none, as after a restart, is taken over.
 //
 // A waiting boat with the same name is either this one, whose boater has asked again, or a namesake
 // that can't be told apart from it in any message, and so loses its place.
-fn Control.take_over(edit self, chamber: Int, reading: Reading) {
-  for boat in reading.boats {
-    if @passage_of(boat.name) is not none { continue }
-    if @turns.waiting.any(ticket => ticket.boat == boat) {
-      @turns.edit_value(queue => queue.leave(boat.name))
-    } else {
-      _ = @cancel(boat.name)
-    }
+fn Control.find_or_take_over(edit self, boat: Boat, chamber: Int, reading: Reading) -> Int {
+  claim 0 <= result < @passages.size and @passages[result].boat.name == boat.name
 
-    @passages.push(passage.found(boat, chamber, reading, @staircase()))
+  if @passages.find_where(passage => passage.boat.name == boat.name) is some(at) { return at }
+  if @turns.waiting.any(ticket => ticket.boat == boat) {
+    @turns.edit_value(queue => queue.leave(boat.name))
+  } else {
+    _ = @cancel(boat.name)
   }
+
+  @passages.push(passage.found(boat, chamber, reading, @staircase()))
+  @passages.size - 1
 }
 
 // A boat that goes missing, other than by its exit, means that a sensor is wrong or someone has
@@ -43,9 +44,11 @@ fn Control.note_departures(edit self, now: MonotonicTime) {
   claim identical(@interlock.picture, old @interlock.picture)
   claim every passage in old @passages { not is_entering(passage) or @passages.has(passage) }
 
-  for passage in copy @passages {
-    fate = passage.fate(@interlock.picture, now) else continue
-    name = passage.boat.name
+  endings = @passages.filter_map(passage => {
+    passage.fate(@interlock.picture, now).map(fate => (copy passage.boat.name, fate))
+  })
+
+  for (name, fate) in endings {
     @passages.retain(other => other.boat.name != name)
     match fate {
       :done => @announce(:done(name))
@@ -63,27 +66,19 @@ fn Control.note_arrivals(edit self, now: MonotonicTime) {
 
   for chamber in 0..@staircase().size() {
     reading = copy (@interlock.picture.confirmed(chamber, now) else continue)
+    for boat in reading.boats {
+      // It has no passage if this tick has just found it lost, or done, in another chamber.
+      at = @find_or_take_over(boat, chamber, reading)
 
-    // This tick may have ended a passage, in another chamber, for a boat that this one shows.
-    @take_over(chamber, reading)
-    for boat in reading.boats { @note_arrival(boat, chamber, reading, now) }
+      // If two chambers report the same name, the passage stays with the first.
+      if @passages[at].chamber() is some(other)
+          and other != chamber
+          and @interlock.picture.holds(other, boat.name, now) == true {
+        continue
+      }
+
+      if @passages[at].stage != :arrived(chamber) { @announce(:arrived(boat.name, chamber)) }
+      @passages[at].note_confirmed(boat, chamber, reading, @interlock.is_halted, now)
+    }
   }
-}
-
-fn Control.note_arrival(edit self, boat: Boat, chamber: Int, reading: Reading, now: MonotonicTime) {
-  claim identical(@interlock, old @interlock)
-  claim every passage in @passages { not is_entering(passage) or (old @passages).has(passage) }
-
-  at = @passages.find_where(passage => passage.boat.name == boat.name)
-    else panic("every boat in the reading has a passage")
-
-  // If two chambers report the same name, the passage stays with the first.
-  if @passages[at].chamber() is some(other)
-      and other != chamber
-      and @interlock.picture.holds(other, boat.name, now) == true {
-    return
-  }
-
-  if @passages[at].stage != :arrived(chamber) { @announce(:arrived(boat.name, chamber)) }
-  @passages[at].note_confirmed(boat, chamber, reading, @interlock.is_halted, now)
 }
