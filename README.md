@@ -1,6 +1,18 @@
 # Staircase lock session controller
 
-A TCP server that queues boats and guides them through a staircase of canal locks, and a simulator of the water and of each chamber's controller. Boaters request passage, controllers report levels and carry out orders, and a lockkeeper watches and can halt everything.
+This is a TCP server that queues boats and guides them through a staircase of canal locks. It keeps the gates and the water safe even when it loses touch with part of the staircase. It comes with a simulator of the water and the machinery, so you can run it all on one computer.
+
+## How a staircase works
+
+A staircase lifts boats through *chambers* that are built end to end, so that one chamber's upper gate is the next one's lower gate. The canal at the foot and the canal at the top are the two *pounds*. Beside each gate is a *paddle*, which is a valve that lets water down from one side to the other. A gate can open once the water is level on both sides.
+
+Three kinds of client connect to the server:
+
+- A **boater** asks to take a boat up or down, which is the boat's *heading*. When the gate ahead is open, the server *waves* the boat through, and the boater hears `proceed`. A boat is *waved in* at its first gate, and *waved out* at its last.
+- A **controller** looks after one chamber. The server polls it for a *reading* of the level, the gates, the paddles and the boats there, and sends it orders. A reading is *fresh* for 1 second from when it was asked for. The chamber is *confirmed* while it has a fresh one that was asked for after everything there had come to rest.
+- A **lockkeeper** watches, and can *halt* the staircase and resume it. A lockkeeper can also *strike off* a boat that doesn't come, or *promote* one to the front of the queue.
+
+If a reading shows a boat that the server isn't guiding, as after a restart, that boat is *taken over* and guided on from there.
 
 ## Running it
 
@@ -9,27 +21,50 @@ Build both programs into tmp/:
     stet build
     stet build src/sim/main.stet
 
-Then, in bash, start them and take a boat up, which takes about 40 seconds:
+Then run this in bash. It starts them, signs in as a lockkeeper, and takes up a boat that's 17 m long and 2.1 m wide, and reaches 0.8 m below the water.
 
     export KEEPER_TOKEN=$(od -An -N16 -tx1 /dev/urandom | tr -d ' ')
     export CONTROLLER_TOKEN=$(od -An -N16 -tx1 /dev/urandom | tr -d ' ')
-    tmp/main --listen 127.0.0.1:7400 --layout staircase.json & server=$!
-    tmp/sim --server 127.0.0.1:7400 --layout staircase.json & sim=$!
+    tmp/main --listen 127.0.0.1:7400 --layout staircase.json 2>tmp/server.log & server=$!
+    sleep 1
+    tmp/sim --server 127.0.0.1:7400 --layout staircase.json 2>tmp/sim.log & sim=$!
     sleep 2
 
-    exec 3<>/dev/tcp/127.0.0.1/7400 4<>/dev/tcp/127.0.0.1/7400
+    exec 3<>/dev/tcp/127.0.0.1/7400    # the lockkeeper
     printf 'keeper %s\nresume\n' "$KEEPER_TOKEN" >&3
+    head -n 6 <&3
+
+    exec 4<>/dev/tcp/127.0.0.1/7400    # a boater
     echo 'request Kingfisher up 17000 2100 800' >&4
     cat <&4
     kill $sim $server
 
-**The server always starts halted,** and nothing moves until a lockkeeper sends `resume`. Any line-based client, such as `nc`, will do. Each token is one word of at most 498 bytes, and the two have to differ.
+It takes about 35 seconds, and prints this. The lines from `status halted` to `resumed` are the lockkeeper's, and the rest after them are the boater's.
+
+    listening on 127.0.0.1:7400
+    status halted
+    chamber 0 confirmed level=0 gates=shut,shut paddles=shut,shut
+    chamber 1 confirmed level=3000 gates=shut,shut paddles=shut,shut
+    chamber 2 confirmed level=5600 gates=shut,shut paddles=shut,shut
+    end
+    resumed
+    queued Kingfisher up 1
+    proceed Kingfisher gate 0
+    arrived Kingfisher chamber 0
+    proceed Kingfisher gate 1
+    arrived Kingfisher chamber 1
+    proceed Kingfisher gate 2
+    arrived Kingfisher chamber 2
+    proceed Kingfisher gate 3
+    done Kingfisher
+
+**The server always starts halted,** and nothing moves until a lockkeeper sends `resume`. Any line-based client, such as `nc`, will do. The two tokens are the secrets with which lockkeepers and controllers sign in. Each is one word, and they have to differ.
 
 The simulator runs 30 times faster than life, which `--speed` changes. With `--console`, typing `cut 1` disconnects chamber 1's controller, and `restore 1` brings it back. After `absent Kingfisher` that boat ignores being waved in, until `present Kingfisher`. The simulated canal does whatever it's told, and exits with 1 if that leads to a mishap, such as a flood, a gate opened against water, a third boat in a chamber or two that don't fit it.
 
-## The staircase
+## Describing your staircase
 
-[staircase.json](staircase.json) lists 1 to 100 chambers from the bottom up. They may all differ.
+[staircase.json](staircase.json) lists the chambers from the bottom up, and `--layout` can name a file of your own. The chambers may all differ.
 
 | Field | Meaning | Range |
 |-|-|-|
@@ -38,19 +73,19 @@ The simulator runs 30 times faster than life, which `--speed` changes. With `--c
 | `depth_mm` | from its bed to its low level | 200 mm to 50 m |
 | `freeboard_mm` | from its high level to the top of its wall | 100 mm to 50 m |
 
-Chambers and gates are numbered from 0 at the bottom, so chamber 1 lies between gates 1 and 2. A paddle has its gate's number. Levels are millimeters above the lower pound, the canal at the foot. A chamber holds one boat or a pair, and boats of one heading follow each other through. Water that one chamber lacks is fetched from above, and any surplus is spilled below.
+Chambers and gates are numbered from 0 at the bottom, so chamber 1 lies between gates 1 and 2. A paddle has its gate's number. Levels are millimeters above the lower pound. A chamber holds one boat or a pair, and boats of one heading follow each other through. Water that one chamber lacks is fetched from above, and any surplus is spilled below.
 
 ### Sharing
 
-Two boats of one heading share the chambers if they fit within `limits`, either abreast with 100 mm between them or in line with 500 mm. A boat whose request ends in `alone` never shares.
+Two boats of one heading share the chambers if together they take no more room than the largest boat that fits, which is what `limits` replies. They may lie abreast with 100 mm between them, or in line with 500 mm. A boat whose request ends in `alone` never shares.
 
-When a boat has arrived by itself in its first chamber, the earliest waiting boat that may share with it is waved in as its *partner*, before the entrance is shut. Only a partner or a promoted boat may pass boats of its own heading, and no boat is passed more than three times. If there's no such partner, or a lost controller or a promoted boat keeps it out, the boat goes on by itself. The server never waits for a request, or reopens a gate, to make a pair. Once a partner has been waved in, the first boat waits until it arrives or is struck off.
+When a boat has arrived by itself in its first chamber, the earliest waiting boat that may share with it is waved in as its *partner*, before the entrance is shut. A boat *passes* another if it asked later and is waved in first. Only a partner or a promoted boat may pass boats of its own heading, and no boat is passed more than three times. If there's no such partner, or a lost controller or a promoted boat keeps it out, the boat goes on by itself. The server never waits for a request, or reopens a gate, to make a pair. Once a partner has been waved in, the first boat waits until it arrives or is struck off.
 
 At each later gate, the first boat is waved first, and the gate stays open until its partner has followed. After a restart, pairs are taken over from the readings. A boat that's taken over gets no new partner.
 
 ## Protocol
 
-Each message is a line of words, of at most 512 bytes. From a lockkeeper who has signed in, or a boater with a boat, a line that isn't understood gets `refused bad-line`, changes nothing, and leaves the connection open. That includes a bad name after `strike` or `promote`. From anyone else it gets `error bad-line`, as does any longer line, and every `error` closes the connection.
+Each message is a line of words, of at most 512 bytes. From a lockkeeper who has signed in, or a boater with a boat, a line that isn't understood gets `refused bad-line`, changes nothing, and leaves the connection open. That includes a bad name after `strike` or `promote`. From anyone else it gets `error bad-line`, as does any longer line, and every `error` closes the connection. A client that signs in with the wrong token gets `error bad-token`, and may get `error try-later` after many such tries.
 
 ### Boaters
 
@@ -61,11 +96,13 @@ Each message is a line of words, of at most 512 bytes. From a lockkeeper who has
 | `follow NAME`, to pick up a boat that's inside | `following NAME chamber N`, `following NAME entering`, or `refused` with `not-inside`, `name-in-use` or `queue-full` |
 | `cancel`, once queued | `canceled NAME`, or `refused not-waiting` if the boat has been waved in |
 
-A name is 1 to 32 ASCII letters, digits, `-` or `_`. The boater then hears `proceed NAME gate N` and `arrived NAME chamber N` as the simulated boat moves. If it doesn't move, `proceed` is repeated, at most once every 5 seconds. It hears `promoted NAME` if a lockkeeper promotes the boat. Both boaters of a pair hear `sharing FIRST PARTNER` once, before the partner's first `proceed`. The connection closes after `done NAME`, `canceled NAME` or `lost NAME`. Boaters also hear `halted`, `resumed`, `offline N`, `slow N` and `online N`, and those that are in force come before `queued` or `following`.
+A name is 1 to 32 ASCII letters, digits, `-` or `_`. A boat's beam is its width, and its draft is how far it reaches below the water.
+
+Once its boat is queued, a boater hears `proceed NAME gate N` and `arrived NAME chamber N` as the simulated boat moves. If it doesn't move, `proceed` is repeated, at most once every 5 seconds. It hears `promoted NAME` if a lockkeeper promotes the boat. Both boaters of a pair hear `sharing FIRST PARTNER` once, before the partner's first `proceed`. The connection closes after `done NAME`, `canceled NAME` or `lost NAME`. Boaters also hear `halted`, `resumed`, `offline N`, `slow N` and `online N`, and those that are in force come before `queued` or `following`.
 
 **A `proceed` is good for 5 seconds,** at every gate. Until the boat has gone through, that gate is ordered shut only on readings that were asked for more than 5 seconds after its latest `proceed`, and a gate that's waiting to be shut gets no further one. Halts and stops still act at once.
 
-A boat that has been waved out, and is gone while that gate has stayed open or crossing, is `done`, however late, even in a halt. A boat that vanishes from its chamber is `lost`, and that halts the staircase.
+A boat that has been waved out, and is gone while that gate has stayed open or `crossing`, which means that a boat is in the gateway, is `done`, however late, even in a halt. A boat that vanishes from its chamber is `lost`, and that halts the staircase.
 
 After a restart, a boat is inside as soon as the status shows it in a chamber, for `follow`, `request`, `strike` and `promote` alike. One that's found with its exit open or crossing counts as waved out.
 
@@ -87,7 +124,7 @@ Gates and paddles give the lower end first. There's a `boat=` for each boat, in 
 | The boat | What happens |
 |-|-|
 | is waiting | It's `canceled` at once. |
-| is entering | Every lockkeeper hears `striking NAME`. The boat is waved no more, and its entrance gate is shut once its last `proceed` has run out. It's `canceled` when that chamber is confirmed with the gate shut and without the boat, and no other boat is let in before then. The strike stays pending during a halt, or while that chamber's controller is lost or slow. If the boat is seen inside first, the strike lapses, and it's guided through as usual. |
+| is entering | Every lockkeeper hears `striking NAME`. The boat is waved no more, and its entrance gate is shut once its last `proceed` has run out. It's `canceled` when that chamber is confirmed with the gate shut and without the boat, and no other boat is let in before then. The strike stays pending during a halt, even if the gate is already shut, and while that chamber's controller is lost or slow. If the boat is seen inside first, the strike lapses, and it's guided through as usual. |
 | is inside | The lockkeeper who asked gets `refused inside`. |
 | is none of those | The lockkeeper who asked gets `refused no-such-boat`. |
 
@@ -109,7 +146,7 @@ Send `controller CHAMBER TOKEN`, and get `welcome CHAMBERS LENGTH WIDTH BED LOW 
 
 An END is the gate (`shut`, `swinging`, `ajar`, `open` or `crossing`), the paddle (`shut` or `open`), and the level beyond the gate. The lower end comes first.
 
-A controller must ignore an order unless SERIAL is that of its latest reading on this connection, taken within the last second and not followed by another order or a stop. It must also stop when its connection ends or is silent for 2 seconds. The server disconnects a controller that leaves a poll unanswered for 3 seconds (`error silent`) or answers the wrong one (`error not-polled`). A second controller for a chamber gets `error chamber-taken`.
+A controller must ignore an order unless SERIAL is that of its latest reading on this connection, taken within the last second and not followed by another order or a stop. It must also stop when its connection ends or is silent for 2 seconds. The server disconnects a controller that leaves a poll unanswered for 3 seconds (`error silent`) or answers the wrong one (`error not-polled`). A second controller for a chamber gets `error chamber-taken`, and one for a chamber that doesn't exist gets `error no-such-chamber`.
 
 A controller is *slow* once three answers in a row have each taken longer than 500 ms, until ten in a row haven't or its connection ends. It stays connected, but work stops just as if it were lost. Boaters and lockkeepers hear `slow N` once, and `online N` when it recovers, and work then goes on with no `resume`.
 
@@ -136,7 +173,9 @@ A controller is *slow* once three answers in a row have each taken longer than 5
 
 ## What's proved
 
-**Orders.** Every order that the server decides to send has passed the interlock (src/interlock.stet). These hold of the readings that it has, each of which comes from a report by that chamber's own controller.
+`stet prove` proves that the code keeps these rules for every input.
+
+**Orders.** Every order that the server decides to send has passed the *interlock*, which is the safety check in src/interlock.stet. These hold of the readings that it has, each of which comes from a report by that chamber's own controller.
 
 - An order is made only if each chamber beside its gate has a connected controller that isn't down as slow, and that answered a poll sent in the last second and after the last work there was over. The two have to agree on the gate, the paddle and both levels. Only the controller that works a gate can report that work as over.
 - A gate is ordered open only if the levels on both sides are equal, and all the gates and paddles of those chambers are shut. It's ordered shut only if no boat is in the gateway, and for each wave there since the server started, readings on both sides have shown the boat through, or were asked for more than 5 seconds after it.
@@ -146,7 +185,7 @@ A controller is *slow* once three answers in a row have each taken longer than 5
 - No order is made while the staircase is halted, and only a lockkeeper's `resume` ends a halt.
 - The interlock refuses no order that keeps these rules, as src/promises.stet spells them out, unless the gate's controller has a poll to answer first.
 
-**Stops.** Each tick puts out a stop for every gate with unfinished work, if the staircase is halted, a chamber beside it has no fresh reading, its paddle has taken the water past a safe level, or a reading shows something moving there or at the far end of those chambers that wasn't ordered. A halt, the end of a controller's session, and an answer that makes a controller slow all put out their stops at once.
+**Stops.** The server decides what to do ten times a second, in a *tick*. Each tick puts out a stop for every gate with unfinished work, if the staircase is halted, a chamber beside it has no fresh reading, its paddle has taken the water past a safe level, or a reading shows something moving there or at the far end of those chambers that wasn't ordered. A halt, the end of a controller's session, and an answer that makes a controller slow all put out their stops at once.
 
 **Roles.** A connection acts as a lockkeeper or a controller only after that role's token has been accepted.
 
@@ -173,20 +212,22 @@ The proofs stop at the messages that the server has decided to send, and take th
 
 ## What's only tested
 
-- That these rules add up to a safe canal, with no flood, grounding or opposing boats inside. Generated runs cut, delay and restart the connections, and the simulated water judges the result.
-- That they keep a gate from being shut on a boat that starts within 5 seconds, and that a gate that's waiting to be shut gets no further wave. Generated runs start boats late amid strikes, halts and lost controllers.
-- That the planner gets boats through at all, and after any repair. It's tried on chambers that differ up to 30 times in area.
-- That boats are waved in as the queue picks them, and are rightly reported as arrived, done or lost. That no waiting boat is dropped without its boater being told.
-- That a partner does get waved in, is announced once and is waited for, that no gate is shut between a pair, and that a boat that's taken over gets no new partner. Generated runs take mixed fleets through halts, strikes, lost controllers and restarts.
-- That a struck boat's entrance does get shut, so that it's canceled and every other boat gets its turn. Generated runs strike boats amid halts, lost controllers and boats that come late.
-- That the status lists promoted boats where they'll go, with the others in the same order as before, and that the right clients hear of a promotion. The queue is compared with a plain model, and generated runs promote boats amid halts, strikes, lost controllers and restarts.
-- That the same wave is repeated at most once every 5 seconds, and that the status lists every boat that's waiting or entering.
-- That a controller's session ends when it hangs up or falls silent, that it's down as slow after the right answers, and that clients hear of that.
-- That a halt is heard from a lockkeeper who is behind with reading or has sent stray lines, that those cost no boater its place, and that clients without a token can't keep the connections that lockkeepers and controllers need.
-- That orders and stops reach the right controller, and that nothing is kept for one that reconnects.
-- That a simulated controller hangs up when its connection ends or is silent for 2 seconds, and that paddles drop at their cutoffs.
-- That the tokens aren't logged, and that nothing an outsider hears depends on them.
-- Reading the settings and the dimensions' file, the protocol with its limits of size and time, and the built programs at 100 chambers with 1,000 boats waiting.
+`stet test --scripts` tests the following, and none of it is proved.
+
+- The rules above add up to a safe canal, with no flood, grounding or opposing boats inside. Generated runs cut, delay and restart the connections, and the simulated water judges the result.
+- They keep a gate from being shut on a boat that starts within 5 seconds, and a gate that's waiting to be shut gets no further wave. Generated runs start boats late amid strikes, halts and lost controllers.
+- Boats get through at all, and do so after any repair. That's tried on chambers that differ up to 30 times in area.
+- Boats are waved in as the queue picks them, and are rightly reported as arrived, done or lost. No waiting boat is dropped without its boater being told.
+- A partner does get waved in, is announced once and is waited for. No gate is shut between a pair, and a boat that's taken over gets no new partner. Generated runs take mixed fleets through halts, strikes, lost controllers and restarts.
+- A struck boat's entrance does get shut, so that it's canceled and every other boat gets its turn. Generated runs strike boats amid halts, lost controllers and boats that come late.
+- The status lists promoted boats where they'll go, with the others in the same order as before, and the right clients hear of a promotion. The queue is compared with a plain model, and generated runs promote boats amid halts, strikes, lost controllers and restarts.
+- The same wave is repeated at most once every 5 seconds, and the status lists every boat that's waiting or entering.
+- A controller's session ends when it hangs up or falls silent. It's down as slow after the right answers, and clients hear of that.
+- A halt is heard from a lockkeeper who is behind with reading or has sent stray lines, and stray lines cost no boater its place. Clients without a token can't keep the connections that lockkeepers and controllers need.
+- Orders and stops reach the right controller, and nothing is kept for one that reconnects.
+- A simulated controller hangs up when its connection ends or is silent for 2 seconds, and its paddles drop at the floor or the ceiling that they were given.
+- The tokens aren't logged, and nothing that an outsider hears depends on them.
+- The settings, the dimensions' file and the protocol are read rightly, with their limits of size and time. The built programs work at 100 chambers with 1,000 boats waiting.
 
 ## What's checked at run time
 
